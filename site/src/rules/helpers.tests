@@ -1,0 +1,12 @@
+import ./grid { Hole, all_holes }
+
+pub fn at(name: Str) -> Hole {
+  all_holes.first_where(hole => hole.name() == name) else panic("there's no such hole")
+}
+
+// Reads a list such as "A1 C3".
+pub fn holes(text: Str) -> List<Hole> {
+  text.split(' ').list().filter(name => not name.is_empty()).map(name => at(name))
+}
+
+pub fn names(list: [Hole]) -> Text { list.map(hole => hole.name()).join(" ") }
