@@ -1,0 +1,92 @@
+// What happens to one corner of a band when nothing holds it any more.
+import ./grid { Hole, Step, turn }
+
+// A stretch of band that runs from `from` to `tip`, and on to `to`.
+pub data Corner { from: Hole, tip: Hole, to: Hole }
+
+// A corner, and the path from `from` to `to` along which the band comes to rest.
+pub data Sweep { corner: Corner, path: List<Hole> }
+
+// Positive if the hole is on the tip's side of the line from a to b, which runs the band's way.
+fn Corner.side_of(self, a: Hole, b: Hole, hole: Hole) -> Int {
+  if turn(@from, @to, @tip) > 0 { turn(a, b, hole) } else { -turn(a, b, hole) }
+}
+
+// Whether the hole is in the corner's triangle. The two arms are left out, since the band only
+// moves away from those.
+pub fn Corner.encloses(self, hole: Hole) -> Bool {
+  @side_of(@from, @tip, hole) < 0
+    and @side_of(@tip, @to, hole) < 0
+    and @side_of(@from, @to, hole) >= 0
+}
+
+// Whether the peg would stop the band before it lay straight from a to b.
+fn Corner.is_stopped_by(self, peg: Hole, a: Hole, b: Hole) -> Bool {
+  peg.is_between(a, b) or (@encloses(peg) and @side_of(a, b, peg) > 0)
+}
+
+// The way that the corner snaps, which is square to the line between its ends. It's none if the
+// corner is flat, and so has no area to sweep.
+pub fn Corner.heading(self) -> Step? {
+  side = turn(@from, @to, @tip).sign()
+  if side == 0 { return none }
+  chord = @from.step_to(@to)
+  Step { x: chord.y * side, y: -chord.x * side }.to_neighbor()
+}
+
+// Lets the corner go, and finds the pegs that catch the band.
+pub fn Corner.release(self, pegs: [Hole]) -> Sweep {
+  claim result.corner == self
+  claim result.path.first() == @from and result.path.last() == @to
+  claim every hole in result.path { hole == @from or hole == @to or pegs.has(hole) }
+  claim result.is_clear_of(pegs)
+
+  var path: List<Hole> = [@from], here = @from
+  while here != @to {
+    invariant path.last() == here
+    invariant every i in 1..path.size {
+      every peg in pegs { not @is_stopped_by(peg, path[i - 1], path[i]) }
+    }
+
+    here = @next_contact(here, pegs)
+    path.push(here)
+  }
+
+  Sweep { corner: self, path }
+}
+
+// Aims at the corner's far end, and then at any peg that's in the way, until none is.
+fn Corner.next_contact(self, here: Hole, pegs: [Hole]) -> Hole {
+  claim result == @to or pegs.has(result)
+  claim every peg in pegs { not @is_stopped_by(peg, here, result) }
+
+  var aim = @to
+  loop {
+    aim = pegs.first_where(peg => @is_stopped_by(peg, here, aim)) else return aim
+  }
+}
+
+// Whether the hole is in the swept area. That has the line where the band lands, but not the line
+// that it left.
+pub fn Sweep.covers(self, hole: Hole) -> Bool {
+  claim result
+    == (@corner.encloses(hole)
+      and any i in 1..@path.size { @corner.side_of(@path[i - 1], @path[i], hole) >= 0 })
+
+  if not @corner.encloses(hole) { return false }
+  for i in 1..@path.size {
+    if @corner.side_of(@path[i - 1], @path[i], hole) >= 0 { return true }
+  }
+
+  false
+}
+
+// The band went past none of the pegs on its way, and doesn't end up running through one.
+pub spec fn Sweep.is_clear_of(self, pegs: [Hole]) -> Bool {
+  every i in 1..@path.size {
+    every peg in pegs {
+      not peg.is_between(@path[i - 1], @path[i])
+        and if @corner.encloses(peg) { @corner.side_of(@path[i - 1], @path[i], peg) <= 0 }
+    }
+  }
+}
