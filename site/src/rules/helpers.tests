@@ -1,3 +1,4 @@
+import ./band { Band }
 import ./grid { Hole, all_holes }
 
 pub fn at(name: Str) -> Hole {
@@ -10,3 +11,9 @@ pub fn holes(text: Str) -> List<Hole> {
 }
 
 pub fn names(list: [Hole]) -> Text { list.map(hole => hole.name()).join(" ") }
+
+// The band's pegs in order, starting from the one that's furthest left.
+pub fn outline(band: Band) -> Text {
+  pegs = band.wraps.map(wrap => wrap.peg)
+  List.filled_by(pegs.size, i => names(pegs[i..] + pegs[..i])).min() else ""
+}

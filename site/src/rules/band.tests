@@ -1,0 +1,76 @@
+import random
+import ./grid { all_holes }
+import ./helpers { at, holes, outline }
+import ./model
+
+fn after_pulling(pulled: Str, corners: Str, others: Str = "") -> Snap {
+  pegs = (holes(corners) + holes(others)).filter(peg => peg != at(pulled))
+  Band.around(holes(corners), 0).snap(pegs)
+}
+
+expect Band.around(holes("A1 E1 E4"), 0).length() == 12_000_000
+
+test "a band snaps in, and catches on a peg inside it" {
+  expect outline(after_pulling("E1", "A1 E1 E5 A5").band) == "A1 E5 A5"
+  expect outline(after_pulling("E1", "A1 E1 E5 A5", others: "D2 B4").band) == "A1 D2 E5 A5"
+}
+
+test "a dent snaps out, and catches on a peg outside the band" {
+  expect outline(after_pulling("C4", "A1 C4 E1 E5 A5", others: "C2").band) == "A1 C2 E1 E5 A5"
+}
+
+test "a snap can drag the band off a peg that's still standing" {
+  snap = after_pulling("A1", "A1 C4 E1 E5 A5")
+  expect outline(snap.band) == "A5 C4 E1 E5"
+
+  dragged = after_pulling("A1", "A1 C2 E1 E5 A5")
+  expect outline(dragged.band) == "A5 E1 E5"
+  expect dragged.slips.map(slip => slip.sweep.corner.tip) == holes("A1 C2")
+}
+
+test "a peg that only touches a straight band holds it on that side alone" {
+  expect outline(after_pulling("C1", "A1 C1 E1 C4").band) == "A1 E1 C4"
+  expect outline(after_pulling("A1", "A1 C1 E1 C4").band) == "C1 E1 C4"
+
+  // The band comes to rest with C3 touching it from outside, so it's free to move further in.
+  touching = after_pulling("A1", "A1 C3 E1 E5 B6 A5").band
+  expect outline(touching) == "A5 C3 E1 E5 B6"
+  expect outline(touching.snap(holes("A5 C3 E5 B6")).band) == "A5 E5 B6"
+}
+
+test "a band is left on two pegs, then hangs on one, and then drops off" {
+  pair = after_pulling("A1", "A1 E1 E4").band
+  expect outline(pair) == "E1 E4" and pair.length() == 6_000_000
+  ring = pair.snap(holes("E4")).band
+  expect outline(ring) == "E4" and ring.length() == 0
+  expect outline(ring.snap([]).band) == ""
+}
+
+test "a doubled band slides off a peg that it was only bent round" {
+  bent = after_pulling("A1", "A1 E1 C2 E5").band
+  expect outline(bent) == "C2 E1 C2 E5"
+  expect outline(bent.snap(holes("C2 E5")).band) == "E5"
+  expect outline(bent.snap(holes("E1 E5")).band) == "E1 E5"
+}
+
+test "however a band is wound, no pull takes it through a standing peg" (seed: u32) {
+  var rng = random.new(seed)
+
+  // Crowding the pegs into a few rows puts many of them exactly in line.
+  var pegs = rng.sample(all_holes[..rng.between(18, 63)], rng.between(4, 14))
+  var band = model.tangle(edit rng, pegs)
+  while pegs.pop() is not none {
+    after = band.snap(pegs).band
+    expect model.winds_the_same(band, after, pegs)
+    model.expect_taut(after, pegs)
+    expect after.length() <= band.length() + after.wraps.size
+    band = after
+  }
+}
+
+test "the model notices a band that has passed through a peg" {
+  pegs = holes("A1 E5 A5 D2")
+  before = Band.around(holes("A1 E1 E5 A5"), 0)
+  expect model.winds_the_same(before, Band.around(holes("A1 D2 E5 A5"), 0), pegs)
+  expect not model.winds_the_same(before, Band.around(holes("A1 E5 A5"), 0), pegs)
+}

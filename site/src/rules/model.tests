@@ -1,0 +1,104 @@
+// A second account of bands, for tests to compare with the rules. It lays each band out in floats,
+// round pegs that have a small width, and follows the curve. It shares no geometry with the rules.
+import math { pi, tau }
+import random { Rng }
+import ./band { Band }
+import ./grid { Hole, distance }
+import ./wrap { Wrap }
+
+const peg_radius = 0.001
+
+// A band that wanders from peg to peg at random, and may cross itself.
+pub fn tangle(edit rng: Rng, pegs: [Hole]) -> Band {
+  corners = rng.sample(pegs, rng.between(2, pegs.size))
+  var route = List<Hole>()
+  for i, from in corners {
+    to = corners[(i + 1) % corners.size]
+    route.push(from)
+    route.append(pegs.filter(peg => peg.is_between(from, to)).sorted_by(peg => distance(from, peg)))
+  }
+
+  Band.around(route, 1_000_000_000)
+}
+
+fn bearing(from: Hole, to: Hole) -> F64 {
+  angle = F64(to.y - from.y).atan2(F64(to.x - from.x))
+  if angle < 0.0 { angle + tau } else { angle }
+}
+
+// The angle that the band goes through, as its peg sees it.
+fn angle_round(wrap: Wrap) -> F64 {
+  bearing(wrap.peg, wrap.to) - bearing(wrap.peg, wrap.from) + tau * F64(wrap.laps)
+}
+
+fn curve(band: Band) -> List<(F64, F64)> {
+  band.wraps.flat_map(wrap => {
+    steps = 4 * (wrap.laps.abs() + 1)
+    List.filled_by(steps + 1, i => {
+      angle = bearing(wrap.peg, wrap.from) + angle_round(wrap) * F64(i) / F64(steps)
+      (F64(wrap.peg.x) + peg_radius * angle.cos(), F64(wrap.peg.y) + peg_radius * angle.sin())
+    })
+  })
+}
+
+// Each peg has a ray that runs down the board, at a slant that misses every other hole. This is how
+// far to the right of that ray's line a point is.
+fn beside_ray(peg: Hole, point: (F64, F64)) -> F64 {
+  point.0 - F64(peg.x) - 0.0317 * (point.1 - F64(peg.y))
+}
+
+// The rays that a straight line crosses, in order, and whether it's going right at each.
+fn crossings(from: (F64, F64), to: (F64, F64), pegs: [Hole]) -> List<(Hole, Bool)> {
+  var found = List<(Hole, Bool)>()
+  for peg in pegs {
+    (start, end) = (beside_ray(peg, from), beside_ray(peg, to))
+    if (start < 0.0) == (end < 0.0) { continue }
+    if from.1 + (to.1 - from.1) * start / (start - end) > F64(peg.y) {
+      found.push((peg, start < 0.0))
+    }
+  }
+
+  found.sort_with((a, b) => beside_ray(a.0, from).abs() < beside_ray(b.0, from).abs())
+  found
+}
+
+// The rays that the band crosses, without any crossing that it takes straight back.
+fn winding(band: Band, pegs: [Hole]) -> List<(Hole, Bool)> {
+  points = curve(band)
+  var word = List<(Hole, Bool)>()
+  for i, point in points {
+    for (peg, is_rightward) in crossings(point, points[(i + 1) % points.size], pegs) {
+      if word.last() == (peg, not is_rightward) {
+        _ = word.pop()
+      } else {
+        word.push((peg, is_rightward))
+      }
+    }
+  }
+
+  while word.size > 1 and word.last() == (word[0].0, not word[0].1) {
+    word = word[1..word.size - 1]
+  }
+
+  word
+}
+
+// One loop can be slid into another without crossing a peg just when they have the same winding.
+pub fn winds_the_same(a: Band, b: Band, pegs: [Hole]) -> Bool {
+  (first, second) = (winding(a, pegs), winding(b, pegs))
+  for start in 0..=first.size {
+    if first[start..] + first[..start] == second { return true }
+  }
+
+  false
+}
+
+// The band is one unbroken loop, presses on a standing peg at each bend, and runs through none.
+pub fn expect_taut(band: Band, pegs: [Hole]) {
+  for i, wrap in band.wraps {
+    next = band.wraps[(i + 1) % band.wraps.size]
+    expect wrap.to == next.peg and next.from == wrap.peg
+    expect pegs.has(wrap.peg) and angle_round(wrap).abs() > pi - 0.000001
+    expect not pegs.any(peg => peg.is_between(wrap.peg, wrap.to))
+  }
+}

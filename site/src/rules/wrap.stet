@@ -1,0 +1,62 @@
+// One place where a band goes round a peg.
+import ./grid { Hole, turn }
+
+// The band comes from one peg and goes on to another. Those three points don't say which way it
+// passes round the middle one, or how many times. So picture a ray that points east from the peg:
+// `laps` counts how often the band crosses that clockwise, less how often it crosses the other way.
+pub data Wrap { from: Hole, peg: Hole, to: Hole, laps: Int }
+
+// A wrap that goes round its peg just far enough to press on it.
+pub fn Wrap.new(from: Hole, peg: Hole, to: Hole, is_clockwise: Bool) -> Wrap {
+  laps = if is_clockwise {
+    if is_earlier(peg, from, to) { 0 } else { 1 }
+  } else {
+    if is_earlier(peg, to, from) { 0 } else { -1 }
+  }
+
+  Wrap { from, peg, to, laps }
+}
+
+pub fn Wrap.is_clockwise(self) -> Bool {
+  if @laps == 0 { is_earlier(@peg, @from, @to) } else { @laps > 0 }
+}
+
+// A band that takes the short way round isn't pressing on the peg, and will lift off it.
+pub fn Wrap.is_slack(self) -> Bool {
+  not @peg.is_between(@from, @to) and @laps == laps_the_short_way(@peg, @from, @to)
+}
+
+// The same wrap, after the arm that arrives has swung round to come from another peg.
+pub fn Wrap.coming_from(self, from: Hole) -> Wrap {
+  Wrap { ..self, from, laps: @laps + laps_the_short_way(@peg, from, @from) }
+}
+
+// The same wrap, after the arm that leaves has swung round to go to another peg.
+pub fn Wrap.going_to(self, to: Hole) -> Wrap {
+  Wrap { ..self, to, laps: @laps + laps_the_short_way(@peg, @to, to) }
+}
+
+// Two wraps of one peg become one when the hairpin between them has drawn back.
+pub fn Wrap.joined_to(self, next: Wrap) -> Wrap {
+  Wrap { ..next, from: @from, laps: @laps + next.laps }
+}
+
+fn laps_the_short_way(center: Hole, from: Hole, to: Hole) -> Int {
+  side = turn(center, from, to)
+  if side > 0 and is_earlier(center, to, from) { return 1 }
+  if side < 0 and is_earlier(center, from, to) { return -1 }
+  0
+}
+
+// Whether a clock's hand at `center`, which starts by pointing east, reaches a before b.
+fn is_earlier(center: Hole, a: Hole, b: Hole) -> Bool {
+  if is_in_first_half(center, a) == is_in_first_half(center, b) {
+    turn(center, a, b) > 0
+  } else {
+    is_in_first_half(center, a)
+  }
+}
+
+fn is_in_first_half(center: Hole, hole: Hole) -> Bool {
+  hole.y > center.y or (hole.y == center.y and hole.x > center.x)
+}
