@@ -1,5 +1,6 @@
 import ./band { Band }
-import ./grid { Hole, all_holes }
+import ./board { Board }
+import ./grid { Hole, all_holes, length_unit }
 
 pub fn at(name: Str) -> Hole {
   all_holes.first_where(hole => hole.name() == name) else panic("there's no such hole")
@@ -16,4 +17,17 @@ pub fn names(list: [Hole]) -> Text { list.map(hole => hole.name()).join(" ") }
 pub fn outline(band: Band) -> Text {
   pegs = band.wraps.map(wrap => wrap.peg)
   List.filled_by(pegs.size, i => names(pegs[i..] + pegs[..i])).min() else ""
+}
+
+// A board whose pegs are the bands' corners and the spares.
+pub fn board_of(
+  bands: [Str],
+  spares: Str = "",
+  beads: Str = "",
+  cups: Str = "",
+  limit: Int = 99,
+) -> Board {
+  pegs = all_holes.filter(hole => holes("{bands.join(" ")} {spares}").has(hole))
+  loops = bands.map(corners => Band.around(holes(corners), limit * length_unit))
+  Board.of(pegs, loops, holes(beads), holes(cups)) else panic("that isn't a lawful board")
 }

@@ -7,6 +7,8 @@ pub data Corner { from: Hole, tip: Hole, to: Hole }
 // A corner, and the path from `from` to `to` along which the band comes to rest.
 pub data Sweep { corner: Corner, path: List<Hole> }
 
+pub fn Corner.ends_at(self, hole: Hole) -> Bool { @from == hole or @to == hole }
+
 // Positive if the hole is on the tip's side of the line from a to b, which runs the band's way.
 fn Corner.side_of(self, a: Hole, b: Hole, hole: Hole) -> Int {
   if turn(@from, @to, @tip) > 0 { turn(a, b, hole) } else { -turn(a, b, hole) }

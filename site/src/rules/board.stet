@@ -1,0 +1,112 @@
+// A position in a puzzle, and the moves that change it.
+import ./band { Band, Snap }
+import ./flick { Flick, Push, flick, pushes_of }
+import ./grid { Hole }
+
+pub type Board {
+  pub readonly pegs: List<Hole>,
+  pub readonly bands: List<Band>,
+  pub readonly beads: List<Hole>,
+  pub readonly cups: List<Hole>,
+}
+  // No hole ever holds two beads, or a bead and a peg.
+  claim are_distinct(@beads)
+  claim every bead in @beads { not @pegs.has(bead) }
+  claim every band in @bands { band.is_tight_on(@pegs) }
+
+// All that pulling a peg would do. It has a snap for each band, and a flick for each bead.
+pub data Pull { peg: Hole, snaps: List<Snap>, pushes: List<Push>, flicks: List<Flick> }
+
+pub type PullRefusal = no_peg | clash
+
+spec fn are_distinct(holes: [Hole]) -> Bool {
+  every later in 0..holes.size {
+    every earlier in 0..later { holes[earlier] != holes[later] }
+  }
+}
+
+fn has_repeat(holes: [Hole]) -> Bool {
+  claim result == not are_distinct(holes)
+
+  for later, hole in holes {
+    if holes[..later].has(hole) { return true }
+  }
+
+  false
+}
+
+// Returns none if the pieces don't make a lawful board.
+pub fn Board.of(pegs: [Hole], bands: [Band], beads: [Hole], cups: [Hole]) -> Board? {
+  if has_repeat(beads) or beads.any(bead => pegs.has(bead)) { return none }
+  if not bands.all(band => band.is_tight_on(pegs) and band.length() <= band.limit) { return none }
+  Board { pegs, bands, beads, cups }
+}
+
+pub fn Board.beads_home(self) -> Int { @beads.count(bead => @cups.has(bead)) }
+
+pub fn Board.is_solved(self) -> Bool {
+  claim result == every bead in @beads { @cups.has(bead) }
+
+  @beads_home() == @beads.size
+}
+
+fn Board.pegs_without(self, peg: Hole) -> List<Hole> { @pegs.filter(other => other != peg) }
+
+// Works out a pull without making it, so that it can be shown even if it would be refused.
+pub fn Board.plan_pull(self, peg: Hole) -> Pull {
+  claim result.snaps.size == @bands.size and result.flicks.size == @beads.size
+  claim every snap in result.snaps { snap.band.is_tight_on(@pegs_without(peg)) }
+  claim every snap in result.snaps {
+    every slip in snap.slips { slip.sweep.is_clear_of(@pegs_without(peg)) }
+  }
+
+  standing = @pegs_without(peg)
+  var snaps = List<Snap>()
+  for band in @bands { snaps.push(band.snap(standing)) }
+  pushes = snaps.flat_map(snap => pushes_of(snap.slips))
+  var flicks = List<Flick>()
+  for bead in @beads { flicks.push(flick(bead, pushes, standing)) }
+  Pull { peg, snaps, pushes, flicks }
+}
+
+// Where each bead would end up, whether it moves or not.
+pub fn Pull.landings(self) -> List<Hole> { @flicks.map(each => each.to) }
+
+// The holes that would end up with more than one bead.
+pub fn Pull.clashes(self) -> List<Hole> {
+  landings = @landings()
+  var clashes = List<Hole>()
+  for i, hole in landings {
+    if landings[..i].has(hole) and not clashes.has(hole) { clashes.push(hole) }
+  }
+
+  clashes
+}
+
+pub fn Board.pull(edit self, peg: Hole) -> Pull {
+  claim succeeds == (old @pegs.has(peg) and are_distinct((old self).plan_pull(peg).landings()))
+  claim if fails { identical(self, old self) }
+  claim if succeeds {
+    @pegs == old @pegs.filter(other => other != peg) and @cups == old @cups
+  }
+
+  // No bead is lost, none goes further than the next hole, and only those that are swept move.
+  claim @beads.size == old @beads.size
+  claim every i, bead in old @beads {
+    (@beads[i].x - bead.x).abs() <= 1 and (@beads[i].y - bead.y).abs() <= 1
+  }
+
+  claim if succeeds {
+    every i, bead in old @beads {
+      @beads[i] == bead or result.pushes.any(push => push.sweep.covers(bead))
+    }
+  }
+
+  if not @pegs.has(peg) { fail PullRefusal.no_peg }
+  pull = @plan_pull(peg)
+  beads = pull.landings()
+  if has_repeat(beads) { fail PullRefusal.clash }
+  bands = pull.snaps.map(snap => snap.band)
+  self = Board { pegs: @pegs_without(peg), bands, beads, cups: @cups }
+  pull
+}

@@ -1,0 +1,59 @@
+// What a snap does to the beads.
+import ./band { Slip }
+import ./grid { Hole, Step }
+import ./sweep { Sweep }
+
+// A swept area, and the way that it flicks beads.
+pub data Push { sweep: Sweep, heading: Step }
+
+// What becomes of one bead. `heading` is none if no band reached it.
+pub data Flick { from: Hole, heading: Step?, to: Hole }
+
+// The bead was struck, but a peg, the rim or an opposite snap kept it in its hole.
+pub fn Flick.is_blocked(self) -> Bool { @heading is not none and @to == @from }
+
+// A corner that's dragged off its peg is part of the snap that dragged it, and pushes the same way.
+pub fn pushes_of(slips: [Slip]) -> List<Push> {
+  claim every push in result {
+    any slip in slips { slip.sweep == push.sweep }
+  }
+
+  var pushes = List<Push>()
+  for slip in slips {
+    corner = slip.sweep.corner
+    own_heading = corner.heading() else continue
+    cause = pushes.find_last_where(push => push.sweep.corner.ends_at(corner.tip))
+    heading = if cause is some(index) { pushes[index].heading } else { own_heading }
+    pushes.push(Push { sweep: slip.sweep, heading })
+  }
+
+  pushes
+}
+
+// If snaps go several ways across one bead, their directions are added.
+pub fn flick(bead: Hole, pushes: [Push], pegs: [Hole]) -> Flick {
+  claim result.from == bead
+  claim (result.heading is not none) == pushes.any(push => push.sweep.covers(bead))
+  claim if result.heading is none { result.to == bead }
+  claim if result.heading is some(heading) and bead.after(heading) is some(next) {
+    result.to == if pegs.has(next) { bead } else { next }
+  }
+
+  claim (result.to.x - bead.x).abs() <= 1 and (result.to.y - bead.y).abs() <= 1
+
+  striking = pushes.filter(push => push.sweep.covers(bead))
+  if striking.is_empty() { return Flick { from: bead, heading: none, to: bead } }
+  step = sum_of_headings(striking).to_neighbor()
+  target = bead.after(step) else bead
+  Flick { from: bead, heading: step, to: if pegs.has(target) { bead } else { target } }
+}
+
+// A direction counts once, however many snaps go that way.
+fn sum_of_headings(pushes: [Push]) -> Step {
+  var total = Step {}
+  for heading in Set.of(pushes.map(push => push.heading)) {
+    total = Step { x: total.x + heading.x, y: total.y + heading.y }
+  }
+
+  total
+}
