@@ -2,6 +2,7 @@
 import ./band { Band, Snap }
 import ./flick { Flick, Push, flick, pushes_of }
 import ./grid { Hole }
+import ./hook { Hook, HookRefusal, hooked }
 
 pub type Board {
   pub readonly pegs: List<Hole>,
@@ -109,4 +110,41 @@ pub fn Board.pull(edit self, peg: Hole) -> Pull {
   bands = pull.snaps.map(snap => snap.band)
   self = Board { pegs: @pegs_without(peg), bands, beads, cups: @cups }
   pull
+}
+
+// A spare peg is one that no band leans on.
+pub fn Board.is_spare(self, peg: Hole) -> Bool {
+  @pegs.has(peg) and not @bands.any(band => band.leans_on(peg))
+}
+
+// Works out what a hook would make of its band, without making it.
+pub fn Board.plan_hook(self, hook: Hook) -> Band {
+  if not @is_spare(hook.peg) { fail HookRefusal.not_spare }
+  band = @bands.get(hook.band) else fail HookRefusal.no_span
+  hooked(band, hook, @pegs)
+}
+
+pub fn Board.hook(edit self, hook: Hook) {
+  claim if fails { identical(self, old self) }
+  claim @pegs == old @pegs and @beads == old @beads and @cups == old @cups
+  claim every i, band in old @bands { i == hook.band or @bands[i] == band }
+  claim if succeeds {
+    (old self).is_spare(hook.peg) and @bands[hook.band].leans_on(hook.peg)
+  }
+
+  claim if succeeds { @bands[hook.band].length() <= old @bands[hook.band].limit }
+
+  @bands[hook.band] = @plan_hook(hook)
+}
+
+// A hook from each span of each band to this peg, whether or not it would be allowed.
+pub fn Board.hooks_to(self, peg: Hole) -> List<Hook> {
+  var hooks = List<Hook>()
+  for index, band in @bands {
+    for wrap in band.wraps {
+      hooks.push(Hook { band: index, from: wrap.peg, to: wrap.to, peg })
+    }
+  }
+
+  hooks
 }

@@ -26,6 +26,16 @@ pub fn Wrap.is_slack(self) -> Bool {
   not @peg.is_between(@from, @to) and @laps == laps_the_short_way(@peg, @from, @to)
 }
 
+// Whether the band goes so far round the peg that its two arms cross.
+pub fn Wrap.crosses_itself(self) -> Bool {
+  match @laps {
+    0 => false
+    1 => is_earlier(@peg, @from, @to)
+    -1 => is_earlier(@peg, @to, @from)
+    else => true
+  }
+}
+
 // The same wrap, after the arm that arrives has swung round to come from another peg.
 pub fn Wrap.coming_from(self, from: Hole) -> Wrap {
   Wrap { ..self, from, laps: @laps + laps_the_short_way(@peg, from, @from) }

@@ -1,0 +1,67 @@
+// Stretching a band over one more peg.
+import ./band { Band, starting_at }
+import ./grid { Hole, turn }
+import ./sweep { Corner }
+import ./wrap { Wrap }
+
+// A band, by its place in the board's list, the span of it that's picked up, and the peg to hook.
+pub data Hook { band: Int, from: Hole, to: Hole, peg: Hole }
+
+pub type HookRefusal =
+  | no_span
+  | not_spare
+  | blocked(by: Hole)
+  | no_hold
+  | tangled
+  | too_long(length: Int)
+
+// The band is lifted over the top of the one peg, and can't be drawn across any other.
+pub fn hooked(band: Band, hook: Hook, pegs: [Hole]) -> Band {
+  claim if succeeds { result.length() <= band.limit and result.limit == band.limit }
+  claim if succeeds { result.is_tight_on(pegs) and result.leans_on(hook.peg) }
+  claim if succeeds {
+    every peg in pegs { not hook.passes_over(peg) }
+  }
+
+  index = band.wraps.find_where(wrap => wrap.peg == hook.from and wrap.to == hook.to)
+    else fail HookRefusal.no_span
+  if band.wraps.size > 1 and turn(hook.from, hook.peg, hook.to) == 0 { fail HookRefusal.no_hold }
+  if pegs.first_where(peg => hook.passes_over(peg)) is some(peg) { fail HookRefusal.blocked(peg) }
+  wraps = stretched(starting_at(band.wraps, index), hook)
+  if is_tangled(wraps, hook) { fail HookRefusal.tangled }
+
+  // The stretch may lift the band off the pegs at either end of the span.
+  settled = Band { wraps, limit: band.limit }.snap(pegs).band
+  if not settled.leans_on(hook.peg) { fail HookRefusal.no_hold }
+  if settled.length() > band.limit { fail HookRefusal.too_long(settled.length()) }
+  settled
+}
+
+// Whether the span would reach this hole as it's drawn out to the peg.
+pub fn Hook.passes_over(self, hole: Hole) -> Bool {
+  Corner { from: @from, tip: @peg, to: @to }.encloses(hole)
+    or hole.is_between(@from, @peg)
+    or hole.is_between(@peg, @to)
+}
+
+// Puts the hook's peg between the first two wraps.
+fn stretched(wraps: [Wrap], hook: Hook) -> List<Wrap> {
+  Hook { from, to, peg, .. } = hook
+  added = Wrap(from, peg, to, turn(from, peg, to) >= 0)
+  if wraps.size == 1 { return [Wrap(peg, from, peg, true), added] }
+  [wraps[0].going_to(peg), added, wraps[1].coming_from(peg)] + wraps[2..]
+}
+
+// Whether the new corner would lie across another part of its own band.
+fn is_tangled(wraps: [Wrap], hook: Hook) -> Bool {
+  wraps.any(wrap => {
+    is_beside = wrap.to == hook.peg or wrap.from == hook.peg
+    (is_beside and wrap.crosses_itself())
+      or spans_cross(wrap.peg, wrap.to, hook.from, hook.peg)
+      or spans_cross(wrap.peg, wrap.to, hook.peg, hook.to)
+  })
+}
+
+fn spans_cross(a: Hole, b: Hole, c: Hole, d: Hole) -> Bool {
+  turn(a, b, c) * turn(a, b, d) < 0 and turn(c, d, a) * turn(c, d, b) < 0
+}

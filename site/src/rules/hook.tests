@@ -1,0 +1,72 @@
+import ./board { Board }
+import ./helpers { at, board_of, holes, names, outline }
+
+// Reads the span's start, the peg to hook, and the span's end.
+fn hook_of(text: Str) -> Hook {
+  [from, peg, to] = holes(text) else panic("a hook has three holes")
+  Hook { band: 0, from, to, peg }
+}
+
+fn after_hooking(text: Str, take board: Board) -> Text {
+  board.hook(hook_of(text))
+  outline(board.bands[0])
+}
+
+test "a hook moves no bead, and stores a snap that does" {
+  var board = board_of(["A5 I5 E7"], spares: "E1", beads: "E3")
+  board.hook(hook_of("A5 E1 I5"))
+  expect outline(board.bands[0]) == "A5 E1 I5 E7" and names(board.beads) == "E3"
+  _ = board.pull(at("E1"))
+  expect outline(board.bands[0]) == "A5 I5 E7" and names(board.beads) == "E4"
+}
+
+test "a band can be hooked inward, and then snaps outward" {
+  var board = board_of(["A2 I2 E7"], spares: "E5", beads: "E3")
+  board.hook(hook_of("A2 E5 I2"))
+  _ = board.pull(at("E5"))
+  expect outline(board.bands[0]) == "A2 I2 E7" and names(board.beads) == "E2"
+}
+
+test "a hook can lift the band off a peg" {
+  expect after_hooking("C4 A1 G4", board_of(["C4 G4 G6 C6"], spares: "A1")) == "A1 G4 G6 C6"
+}
+
+test "a band that hangs on one peg can be stretched to a second" {
+  var board = board_of(["A1 C1"], spares: "C5 C7")
+  _ = board.pull(at("A1"))
+  expect after_hooking("C1 C5 C1", board) == "C1 C5"
+  expect after_hooking("C1 C7 C1", board) fails HookRefusal.blocked(at("C5"))
+}
+
+test "a band stretches exactly to its limit, and no further" {
+  expect after_hooking("A4 E1 E4", board_of(["A4 E4"], spares: "E1", limit: 12)) == "A4 E1 E4"
+  expect after_hooking(
+    "A4 E1 E4",
+    board_of(["A4 E4"], spares: "E1", limit: 11),
+  ) fails HookRefusal.too_long(12_000_000)
+}
+
+test "a peg in the triangle, or exactly on its side, is in the way" {
+  expect after_hooking("A5 E1 I5", board_of(["A5 I5"], spares: "E1 E3")) fails HookRefusal.blocked(
+    at("E3")
+  )
+  expect after_hooking("A5 E1 I5", board_of(["A5 I5"], spares: "E1 G3")) fails HookRefusal.blocked(
+    at("G3")
+  )
+  expect after_hooking("A5 E1 I5", board_of(["A5 I5"], spares: "E1 H3")) == "A5 E1 I5"
+}
+
+test "only a spare peg can be hooked" {
+  board = board_of(["A5 I5", "E1 G1"])
+  expect after_hooking("A5 E1 I5", board) fails HookRefusal.not_spare
+  expect after_hooking("A5 C2 I5", board) fails HookRefusal.not_spare
+}
+
+test "a band can't be hooked across itself, or along its own line" {
+  expect after_hooking("I5 E1 A5", board_of(["A5 I5"], spares: "E1")) fails HookRefusal.tangled
+  expect after_hooking(
+    "G6 E1 C6",
+    board_of(["A4 I4 G6 C6"], spares: "E1"),
+  ) fails HookRefusal.tangled
+  expect after_hooking("A5 I5 E5", board_of(["A5 E5"], spares: "I5")) fails HookRefusal.no_hold
+}
