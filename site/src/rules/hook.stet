@@ -47,8 +47,11 @@ pub fn Hook.passes_over(self, hole: Hole) -> Bool {
 // Puts the hook's peg between the first two wraps.
 fn stretched(wraps: [Wrap], hook: Hook) -> List<Wrap> {
   Hook { from, to, peg, .. } = hook
-  added = Wrap(from, peg, to, turn(from, peg, to) >= 0)
-  if wraps.size == 1 { return [Wrap(peg, from, peg, true), added] }
+  if wraps is [ring] {
+    return [Wrap { ..ring, from: peg, to: peg }, Wrap(from, peg, to, ring.is_clockwise())]
+  }
+
+  added = Wrap(from, peg, to, turn(from, peg, to) > 0)
   [wraps[0].going_to(peg), added, wraps[1].coming_from(peg)] + wraps[2..]
 }
 

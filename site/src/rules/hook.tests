@@ -38,6 +38,14 @@ test "a band that hangs on one peg can be stretched to a second" {
   expect after_hooking("C1 C7 C1", board) fails HookRefusal.blocked(at("C5"))
 }
 
+test "a hanging band keeps the way that it goes round its peg" {
+  var board = board_of(["A1 C3 C1"], spares: "G1")
+  _ = board.pull(at("A1"))
+  _ = board.pull(at("C3"))
+  board.hook(hook_of("C1 G1 C1"))
+  expect board.bands[0].wraps.map(wrap => wrap.is_clockwise()) == [false, false]
+}
+
 test "a band stretches exactly to its limit, and no further" {
   expect after_hooking("A4 E1 E4", board_of(["A4 E4"], spares: "E1", limit: 12)) == "A4 E1 E4"
   expect after_hooking(
