@@ -1,16 +1,33 @@
 // A second account of bands, for tests to compare with the rules. It lays each band out in floats,
-// round pegs that have a small width, and follows the curve. It shares no geometry with the rules.
+// round pegs that have a small width, and follows the curve. It knows nothing of how bands snap.
 import math { pi, tau }
 import random { Rng }
 import ./band { Band }
-import ./grid { Hole, distance }
+import ./grid { Hole, distance, turn }
 import ./wrap { Wrap }
 
 const peg_radius = 0.001
 
 // A band that wanders from peg to peg at random, and may cross itself.
 pub fn tangle(edit rng: Rng, pegs: [Hole]) -> Band {
-  corners = rng.sample(pegs, rng.between(2, pegs.size))
+  band_through(rng.sample(pegs, rng.between(2, pegs.size)), pegs)
+}
+
+// A band that goes once round the middle of its corners, with dents but no crossings.
+pub fn untangled(edit rng: Rng, pegs: [Hole]) -> Band {
+  loop {
+    var corners = rng.sample(pegs, rng.between(3, pegs.size))
+    if turn(corners[0], corners[1], corners[2]) == 0 { continue }
+    x = F64(corners.sum(corner => corner.x)) / F64(corners.size) + 0.00123
+    y = F64(corners.sum(corner => corner.y)) / F64(corners.size) + 0.00071
+    corners.sort_with(
+      (a, b) => (F64(a.y) - y).atan2(F64(a.x) - x) < (F64(b.y) - y).atan2(F64(b.x) - x)
+    )
+    return band_through(corners, pegs)
+  }
+}
+
+fn band_through(corners: [Hole], pegs: [Hole]) -> Band {
   var route = List<Hole>()
   for i, from in corners {
     to = corners[(i + 1) % corners.size]

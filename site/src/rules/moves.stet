@@ -1,0 +1,29 @@
+// The two kinds of move as one type, for whatever has to list or replay them.
+import ./board { Board }
+import ./grid { Hole }
+import ./hook { Hook }
+
+pub type Move = pull(Hole) | hook(Hook)
+
+pub fn Move.peg(self) -> Hole {
+  match self {
+    :pull(peg) => peg
+    :hook(hook) => hook.peg
+  }
+}
+
+// Every move that might be tried, including some that would be refused.
+pub fn candidates(board: Board) -> List<Move> {
+  hooks = board.pegs.filter(peg => board.is_spare(peg)).flat_map(peg => board.hooks_to(peg))
+  board.pegs.map(peg => Move.pull(peg)) + hooks.map(hook => Move.hook(hook))
+}
+
+// Returns none if the move is refused.
+pub fn after(take board: Board, move: Move) -> Board? {
+  match move {
+    :pull(peg) => _ = board.pull(peg) catch _ { return none }
+    :hook(hook) => board.hook(hook) catch _ { return none }
+  }
+
+  board
+}

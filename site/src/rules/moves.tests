@@ -1,0 +1,51 @@
+import random { Rng }
+import ./band { Band, starting_at }
+import ./grid { all_holes }
+import ./model
+
+fn random_board(edit rng: Rng) -> Board {
+  chosen = rng.sample(all_holes[..rng.between(27, 63)], 14)
+  pegs = chosen[..10]
+  bands = [model.tangle(edit rng, pegs), model.tangle(edit rng, pegs)]
+  Board.of(pegs, bands, chosen[10..], []) else panic("that isn't a lawful board")
+}
+
+test "in any game, a band only gets past the peg that's pulled or hooked" (seed: u32) {
+  var rng = random.new(seed)
+  var board = random_board(edit rng)
+  while rng.choice(candidates(board)) is some(move) {
+    next = after(board, move) else {
+      if rng.chance(0.05) { return }
+      continue
+    }
+
+    others = next.pegs.filter(peg => peg != move.peg())
+    for i, band in next.bands {
+      model.expect_taut(band, next.pegs)
+      expect model.winds_the_same(board.bands[i], band, others)
+    }
+
+    board = next
+  }
+}
+
+test "a band that doesn't cross itself sweeps just the holes that it has to cross" (seed: u32) {
+  var rng = random.new(seed)
+  var pegs = rng.sample(all_holes, 10)
+  var band = model.untangled(edit rng, pegs)
+  while pegs.pop() is not none {
+    snap = band.snap(pegs)
+    spans = band.wraps + snap.band.wraps
+    for hole in all_holes {
+      if pegs.has(hole)
+          or spans.any(span => hole == span.peg or hole.is_between(span.peg, span.to)) {
+        continue
+      }
+
+      has_to_cross = not model.winds_the_same(band, snap.band, pegs + [hole])
+      expect snap.slips.any(slip => slip.sweep.covers(hole)) == has_to_cross
+    }
+
+    band = snap.band
+  }
+}
