@@ -59,7 +59,7 @@ fn laps_the_short_way(center: Hole, from: Hole, to: Hole) -> Int {
 }
 
 // Whether a clock's hand at `center`, which starts by pointing east, reaches a before b.
-fn is_earlier(center: Hole, a: Hole, b: Hole) -> Bool {
+pub fn is_earlier(center: Hole, a: Hole, b: Hole) -> Bool {
   if is_in_first_half(center, a) == is_in_first_half(center, b) {
     turn(center, a, b) > 0
   } else {
