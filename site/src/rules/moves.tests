@@ -1,5 +1,4 @@
 import random { Rng }
-import ./band { Band, starting_at }
 import ./grid { all_holes }
 import ./model
 

@@ -1,0 +1,117 @@
+// The curve of a band. To the rules a peg is a point, but here it has a width to go round.
+import math { pi, tau }
+import ../rules/band { Band }
+import ../rules/grid { Hole }
+import ../rules/wrap { Wrap }
+import ./point { Point, center }
+
+// How far from a peg's center the first band on it runs, and how much further out each next one is.
+const first_lane = 17.0
+const lane_width = 8.0
+
+// A circle that the band goes round, clockwise if the radius is positive.
+pub data Post { at: Point, radius: F64 }
+
+// The straight part of a band between two posts.
+data Run { from: Point, to: Point, angle: F64 }
+
+// What a band has to be drawn round: the standing pegs, and the bands that are nearer to them.
+pub data Surroundings { pegs: List<Hole>, inner_bands: List<Band> }
+
+fn Post.round(peg: Hole, is_clockwise: Bool, lane: Int = 0) -> Post {
+  radius = first_lane + lane_width * F64(lane)
+  Post { at: center(peg), radius: if is_clockwise { radius } else { -radius } }
+}
+
+// Bands that share a span take separate lanes, so that neither hides the other.
+pub fn Surroundings.posts(self, wraps: [Wrap]) -> List<Post> {
+  wraps.map(wrap => {
+    lane = @inner_bands.count(band => band.wraps.any(other => share_a_span(wrap, other)))
+    Post.round(wrap.peg, wrap.is_clockwise(), lane: lane)
+  })
+}
+
+fn share_a_span(a: Wrap, b: Wrap) -> Bool {
+  a.peg == b.peg and [a.from, a.to].any(end => end == b.from or end == b.to)
+}
+
+// An SVG path for a band that goes round these posts.
+pub fn Surroundings.path(self, corners: [Post]) -> Text {
+  if corners.is_empty() { return "" }
+  if corners is [only] { return hanging_loop(only) }
+  posts = @with_grazes(corners)
+  runs = runs_between(posts)
+  var path = "M {runs[0].from.svg()}"
+  for i, run in runs {
+    next = (i + 1) % runs.size
+    path.add(" L {run.to.svg()} {bend(run, posts[next], runs[next])}")
+  }
+
+  path + " Z"
+}
+
+fn Surroundings.with_grazes(self, corners: [Post]) -> List<Post> {
+  var posts = List<Post>()
+  for i, corner in corners {
+    posts.push(corner)
+    posts.append(@grazes(corner, corners[(i + 1) % corners.size]))
+  }
+
+  posts
+}
+
+// A span can miss a peg's center by less than the peg's width. It's then drawn bending round that
+// peg, on the side where it really passes.
+fn Surroundings.grazes(self, start: Post, end: Post) -> List<Post> {
+  run = run_between(start, end)
+  span = end.at - start.at
+  var found = List<Post>()
+  for peg in @pegs {
+    offset = center(peg) - start.at
+    if not (0.0 < offset.dot(span) < span.dot(span)) { continue }
+    post = Post.round(peg, span.cross(offset) > 0.0)
+    room = (run.from - post.at).dot(leftward(run.angle))
+    if room / post.radius < 1.0 { found.push(post) }
+  }
+
+  found.sort_with((a, b) => a.at.dot(span) < b.at.dot(span))
+  found
+}
+
+fn runs_between(posts: [Post]) -> List<Run> {
+  List.filled_by(posts.size, i => run_between(posts[i], posts[(i + 1) % posts.size]))
+}
+
+// The line that's tangent to both posts, on the band's side of each.
+fn run_between(start: Post, end: Post) -> Run {
+  span = end.at - start.at
+  tilt = ((start.radius - end.radius) / max(span.length(), 1.0)).clamp(-1.0, 1.0).asin()
+  angle = span.angle() + tilt
+  side = leftward(angle)
+  Run { from: start.at + side * start.radius, to: end.at + side * end.radius, angle }
+}
+
+fn leftward(angle: F64) -> Point { Point { x: angle.sin(), y: -angle.cos() } }
+
+fn bend(arriving: Run, post: Post, leaving: Run) -> Text {
+  is_clockwise = post.radius > 0.0
+  change = if is_clockwise {
+    leaving.angle - arriving.angle
+  } else {
+    arriving.angle - leaving.angle
+  }
+
+  turned = change - tau * (change / tau).floor()
+
+  // A band that only just touches a peg can seem to turn slightly backward, which isn't a full lap.
+  if turned > 0.85 * tau { return "L {leaving.from.svg()}" }
+  radius = post.radius.abs()
+  "A {radius} {radius} 0 {Int(turned > pi)} {Int(is_clockwise)} {leaving.from.svg()}"
+}
+
+// A band that has only one peg left droops from it.
+fn hanging_loop(post: Post) -> Text {
+  radius = post.radius.abs()
+  start = post.at - Point { x: radius }
+  "M {start.svg()} a {radius} {radius} 0 0 1 {2.0 * radius} 0 c 8 66 {-2.0 * radius - 8.0} 66 {-2.0 * radius} 0 Z"
+}
