@@ -1,21 +1,17 @@
 @import "stet/look";
+@import "./styles/layout.css";
 @import "./styles/pieces.css";
+@import "./styles/marks.css";
 
 @palette { color: #f0b429 }
 
 :root {
   --font-heading: "Iowan Old Style", "Palatino Linotype", Palatino, Georgia, serif;
   --bench: #12292c;
-  --panel: #1b383c;
-  --line: #35565a;
+  --panel: #22444a;
+  --line: #3d6267;
   --cream: #f8eedb;
   --quiet: #a9c2c0;
   --gold: #f5c04a;
   --alarm: #d0182f;
-}
-
-body {
-  min-height: 100dvh;
-  background: radial-gradient(ellipse at 40% 35%, #1f4448, var(--bench) 75%) var(--bench);
-  color: var(--cream);
 }

@@ -1,9 +1,30 @@
-import ./puzzles/catalog
+import widgets/shortcuts
+import ./state/commands
+import ./state/game
+import ./views/caption { Caption }
+import ./views/panel { Brief, Score, Tools }
 import ./views/playfield { Playfield }
 
 view Page() {
-  <main class="game dark">
-    <h1>"Pull the Peg"</h1>
-    <Playfield board={catalog.numbered(15).board}/>
-  </main>
+  var listener = shortcuts.Listener()
+
+  <div
+    class="app dark"
+    on.keydown={if @listener.press(event, commands.all) is some(command) { commands.run(command) }}
+  >
+    <header class="masthead">
+      <h1><img src="/icon.svg" alt=""/>"Pull the Peg"</h1>
+    </header>
+    <main class="game">
+      <Brief/>
+      <div class="stage">
+        <Playfield key={game.number}/>
+        <Caption/>
+      </div>
+      <aside>
+        <Score/>
+        <Tools/>
+      </aside>
+    </main>
+  </div>
 }

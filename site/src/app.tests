@@ -1,9 +1,82 @@
-import test_tabs { css, open_tab }
+import test_tabs { css, open_blank_tab, open_tab }
+import ./reading { caption, holes_with, open_puzzle, score }
 
 with test_tabs
 
-test "the board shows each piece of the puzzle" {
-  tab = open_tab("/")
-  expect tab.count(css(".hole")) == 63 and tab.count(css(".peg")) == 10
-  expect tab.count(css(".band")) == 4 and tab.count(css(".bead")) == 4
+test "the first screen is the first puzzle" {
+  tab = open_tab(each("/", "/?puzzle=0", "/?puzzle=ten", "/?puzzle=10000"))
+  expect tab.is_visible("First Snap") and score(tab) == ["0/2", "0", "2"]
+  expect holes_with(tab, "Peg") == "E1 A6 I6" and holes_with(tab, "Spare peg") == "D3 G5"
+  expect holes_with(tab, "Bead") == "E3 F4" and holes_with(tab, "Cup") == "F3 G4"
+}
+
+test "pointing at a peg shows its swept area and its flicks, and changes nothing" {
+  tab = open_puzzle(1)
+  tab.hover("Peg E1")
+  expect tab.attribute(css(".swept"), "d") == "M 90 590 L 390 290 L 890 590 L 490 90 Z"
+  expect caption(tab) == "Pull E1: E3 → E4, F4 → F5."
+  expect tab.count(css(".arrow")) == 2
+  expect tab.count(css(".arrow[transform='translate(490 290) rotate(90)']")) == 1
+  expect tab.count(css(".landing[transform='translate(590 490)']")) == 1
+  tab.hover(css("h1"))
+  expect tab.count(css(".swept")) == 0 and holes_with(tab, "Bead") == "E3 F4"
+}
+
+test "two pulls solve the first puzzle, and then the board takes no more" {
+  tab = open_puzzle(1)
+  tab.click("Peg E1")
+  expect holes_with(tab, "Bead") == "E4 F5" and holes_with(tab, "Peg") == "D3 A6 I6"
+  expect caption(tab) == "Pulled E1: E3 → E4, F4 → F5."
+  tab.press_in("Peg A6", "enter")
+  expect score(tab) == ["2/2", "2", "2"] and tab.count(css(".cup.filled")) == 2
+  expect tab.attribute(css("[aria-label='Bead G4']"), "style")?.contains("690px 390px") == true
+  tab.press_in("Peg I6", "enter")
+  expect holes_with(tab, "Peg") == "D3 G5 I6"
+}
+
+test "a pull that would clash is refused, and the clash stays on show" {
+  tab = open_puzzle(4)
+  tab.click("Peg A2")
+  tab.hover(css("h1"))
+
+  // B4 would be flicked onto C5, which the peg at D3 shelters from the snap.
+  expect caption(tab) == "Can’t pull A2: beads would clash in C5."
+  expect holes_with(tab, "Clash") == "C5" and tab.count(css(".flick.clashing")) == 1
+  expect holes_with(tab, "Bead") == "G3 B4 C5" and tab.is_visible("Peg A2")
+  expect score(tab) == ["0/3", "0", "3"] and tab.is_disabled("Undo")
+  tab.click("Peg B6")
+  expect holes_with(tab, "Clash") == ""
+}
+
+test "moves can be undone and redone, even after a restart" {
+  tab = open_puzzle(1)
+  expect tab.is_disabled("Undo") and tab.is_disabled("Redo")
+  tab.click("Peg E1")
+  tab.click("Peg I6")
+  tab.press("z")
+  expect holes_with(tab, "Bead") == "E4 F5" and score(tab)[1] == "1"
+  tab.click("Restart")
+  expect holes_with(tab, "Bead") == "E3 F4" and score(tab)[1] == "0"
+  tab.click("Redo")
+  expect holes_with(tab, "Bead") == "E4 F5" and tab.is_enabled("Redo")
+  tab.click("Peg D3")
+  expect tab.is_disabled("Redo")
+}
+
+test "a finger's first tap shows the snap, and its second pulls" {
+  tab = open_blank_tab()
+  tab.add_touch_screen()
+  tab.visit("/")
+  tab.tap("Peg A6")
+  tab.tap("Peg E1")
+  expect caption(tab) == "Pull E1: E3 → E4, F4 → F5." and score(tab)[1] == "0"
+  tab.tap("Peg E1")
+  expect holes_with(tab, "Bead") == "E4 F5"
+}
+
+test "the page says when nothing is left to snap" {
+  tab = open_puzzle(2)
+  tab.click("Peg I4")
+  tab.click("Peg B1")
+  expect caption(tab) == "Nothing is left that could move a bead. Undo, or restart."
 }

@@ -13,6 +13,12 @@ pub data Slip { before: List<Wrap>, sweep: Sweep }
 // A band that has drawn tight, and the steps by which it did.
 pub data Snap { band: Band, slips: List<Slip> }
 
+// Whether the span that leaves this wrap is one that the snap laid down.
+pub fn Snap.has_moved(self, wrap: Wrap) -> Bool {
+  first = @slips.first() else return false
+  not first.before.any(other => other.peg == wrap.peg and other.to == wrap.to)
+}
+
 // A band that visits these pegs in order. It passes clockwise round any where it doesn't bend.
 pub fn Band.around(pegs: [Hole], limit: Int) -> Band {
   wraps = List.filled_by(pegs.size, i => {

@@ -3,7 +3,7 @@ import ./board { Board }
 import ./grid { Hole }
 import ./moves { Move }
 
-// A position, and one of the shortest ways to reach it.
+// A position, and the moves that led to it.
 pub data Line { board: Board, moves: List<Move> }
 
 pub type Answer = found(Line) | impossible | gave_up

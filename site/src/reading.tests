@@ -1,0 +1,16 @@
+// Ways for page tests to read the board back.
+import test_tabs { BrowserTab, css, open_tab }
+import ./rules/grid { all_holes }
+
+pub fn open_puzzle(number: Int) -> BrowserTab { open_tab("/?puzzle={number}") }
+
+// The holes that have this kind of thing, such as "Bead", in reading order.
+pub fn holes_with(tab: BrowserTab, thing: Str) -> Text {
+  names = all_holes.map(hole => hole.name())
+  names.filter(name => tab.count(css("[aria-label='{thing} {name}']")) > 0).join(" ")
+}
+
+pub fn caption(tab: BrowserTab) -> Text { tab.texts(css(".caption [role=status]")).join("") }
+
+// The beads in cups, the moves and the par.
+pub fn score(tab: BrowserTab) -> List<Text> { tab.texts(css(".score dd")) }

@@ -1,0 +1,83 @@
+/* The page round the board. */
+
+.app {
+  /* The board is as large as it can be while its caption still fits in the window. */
+  --board-width: clamp(26rem, (100dvh - 10.5rem) * 980 / 780, 66rem);
+
+  display: grid;
+  grid-template-columns: minmax(0, calc(var(--board-width) + 22rem));
+  place-content: start center;
+  min-height: 100dvh;
+  padding: 0 1.25rem;
+  background: radial-gradient(ellipse at 40% 40%, #21484c, var(--bench) 75%);
+  color: var(--cream);
+}
+
+.masthead { display: flex; align-items: center; gap: 0.25rem; height: 4rem }
+.masthead h1 { display: flex; align-items: center; gap: 0.6rem; margin-inline-end: auto; font-size: 1.5rem; white-space: nowrap }
+.masthead img { width: 1.9rem }
+
+.game {
+  display: grid;
+  grid-template: "stage brief" auto "stage aside" 1fr / minmax(0, 1fr) 20rem;
+  gap: 1.25rem 2rem;
+}
+
+.stage { grid-area: stage }
+.brief { grid-area: brief }
+.game aside { grid-area: aside; display: flex; flex-direction: column; gap: 1rem }
+
+#board {
+  display: block;
+  width: 100%;
+  border-radius: 3.5% / 4.4%;
+  outline: none;
+  box-shadow: 0 0.35rem 0 #4a2b14, 0 1rem 2rem #0007;
+  user-select: none;
+  -webkit-user-select: none;
+  -webkit-tap-highlight-color: transparent;
+}
+
+.eyebrow, .score dt { color: var(--quiet); font: 600 0.75rem/1.5 var(--font-sans); letter-spacing: 0.09em; text-transform: uppercase }
+.brief h2 { margin: 0.15rem 0 0.5rem; font: 700 2.25rem/1.15 var(--font-heading) }
+.tip { min-height: 4.5em; font-size: 1rem; line-height: 1.5 }
+
+.score { display: grid; grid-template-columns: repeat(3, 1fr); gap: 0; padding: 0.75rem 0; border-radius: 0.75rem; background: var(--panel); text-align: center }
+.score div { display: block }
+.score div + div { border-inline-start: 1px solid var(--line) }
+.score dd { margin: 0; font-size: 1.75rem; font-weight: 700; line-height: 1.2; font-variant-numeric: tabular-nums }
+
+.tools { display: grid; grid-auto-columns: 1fr; grid-auto-flow: column; gap: 0.5rem }
+.tools button { flex-direction: column; gap: 0.2rem; height: auto; padding: 0.6rem 0 }
+.app button:not(.primary, .ghost, .plain) { border-color: var(--line); background: var(--panel) }
+.app button:not(.primary, :disabled):hover { background: var(--line) }
+
+.caption {
+  display: flex;
+  flex-wrap: wrap;
+  align-items: center;
+  place-content: center;
+  gap: 0.35rem 0.9rem;
+  min-height: 4.9rem;
+  margin-top: 1rem;
+  padding: 0.4rem 0.9rem;
+  border-radius: 0.75rem;
+  background: #0c1f21b0;
+  font-size: 1rem;
+  text-align: center;
+}
+
+.caption.refusal { background: #5c1520; color: #ffe1e1 }
+
+@media (width < 52rem) and (orientation: portrait), (width < 40rem) {
+  .app { padding: 0 0.6rem 1.5rem }
+  .masthead { height: 3.25rem }
+  .masthead h1 { font-size: 1.15rem }
+  .game { grid-template: "brief" "stage" "aside" / minmax(0, 1fr); gap: 0.6rem }
+  .game aside { gap: 0.6rem }
+  .brief h2 { margin: 0 0 0.2rem; font-size: 1.5rem }
+  .tip, .caption { font-size: 0.9rem }
+  .tip { min-height: 3em }
+  .score { padding: 0.4rem 0 }
+  .score dd { font-size: 1.3rem }
+}
