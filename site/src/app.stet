@@ -2,7 +2,7 @@ import widgets/shortcuts
 import ./state/commands
 import ./state/game
 import ./views/caption { Caption }
-import ./views/panel { Brief, Score, Tools }
+import ./views/panel { Brief, Gauges, Score, Tools }
 import ./views/playfield { Playfield }
 
 view Page() {
@@ -24,6 +24,7 @@ view Page() {
       <aside>
         <Score/>
         <Tools/>
+        <Gauges/>
       </aside>
     </main>
   </div>

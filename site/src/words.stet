@@ -1,15 +1,32 @@
 // What the page says about moves.
 import ./rules/board { Board, Pull }
 import ./rules/flick { Flick }
+import ./rules/grid { length_unit }
+import ./rules/hook { Hook, HookRefusal }
+import ./rules/moves
 import ./rules/plan { Plan }
+
+// These match the colors in styles/pieces.css.
+pub const band_names: List<Text> = ["red", "green", "violet", "orange"]
+
+// A length is rounded up, so that one that's over a limit never reads as within it.
+pub fn length_text(length: Int) -> Text {
+  tenths = length.ceil_div(length_unit / 10)
+  "{tenths / 10}.{tenths % 10}"
+}
 
 // Says what a move would do to this board.
 pub fn forecast(plan: Plan, board: Board) -> Text {
   match plan {
     :pull(pull) if plan.is_refused() => "Can’t pull {pull.peg.name()}: beads would clash in {pull.clashes().map(hole => hole.name()).join(" and ")}."
-    :pull(pull) if board.is_spare(pull.peg) => "{pull.peg.name()} is a spare peg."
+    :pull(pull) if not moves.allowed_hooks(board, pull.peg).is_empty() =>
+      "{pull.peg.name()} is spare. Hook a band over it, or pull it out."
+    :pull(pull) if board.is_spare(pull.peg) =>
+      "{pull.peg.name()} is spare, but no band can be hooked over it. You can pull it out."
     :pull(pull) => "Pull {pull.peg.name()}: {flicks(pull)}."
-    else => ""
+    :hook(hook, band) => "Hook {hooking(hook)}: it stretches to {length_text(band.length())} of {band.limit / length_unit}."
+    :refused_hook(hook, refusal) =>
+      "Can’t hook {hooking(hook)}: {reason(refusal, board.bands[hook.band].limit)}."
   }
 }
 
@@ -17,7 +34,26 @@ pub fn forecast(plan: Plan, board: Board) -> Text {
 pub fn report(plan: Plan) -> Text {
   match plan {
     :pull(pull) => "Pulled {pull.peg.name()}: {flicks(pull)}."
-    else => ""
+    :hook(hook, _) => "Hooked {hooking(hook)}."
+    :refused_hook(hook, _) => "Couldn’t hook {hooking(hook)}."
+  }
+}
+
+pub fn span(hook: Hook) -> Text {
+  "{min(hook.from, hook.to).name()}–{max(hook.from, hook.to).name()}"
+}
+
+fn hooking(hook: Hook) -> Text { "the {band_names[hook.band]} band over {hook.peg.name()}" }
+
+fn reason(refusal: HookRefusal, limit: Int) -> Text {
+  match refusal {
+    :no_span => "that part of the band has moved"
+    :not_spare => "that peg already holds a band"
+    :blocked(peg) => "the peg at {peg.name()} is in the way"
+    :no_hold => "it wouldn’t make a corner there"
+    :tangled => "it would cross itself"
+    :too_long(length) =>
+      "it would overstretch to {length_text(length)}, and its limit is {limit / length_unit}"
   }
 }
 

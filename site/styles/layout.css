@@ -52,6 +52,15 @@
 .app button:not(.primary, .ghost, .plain) { border-color: var(--line); background: var(--panel) }
 .app button:not(.primary, :disabled):hover { background: var(--line) }
 
+.gauges ul { display: grid; gap: 0.4rem; margin: 0.4rem 0 0; padding: 0 }
+.gauges li { display: grid; grid-template-columns: 3.2rem 1fr 4.6rem; align-items: center; gap: 0.6rem; margin: 0 }
+.gauges .name { text-transform: capitalize }
+.track { height: 0.55rem; border-radius: 1rem; background: #0a1a1c }
+.track span { display: block; height: 100%; border-radius: inherit; background: var(--rubber); transition: width 0.2s }
+.reading { color: var(--quiet); text-align: end; white-space: nowrap; font-variant-numeric: tabular-nums }
+.over .track { outline: 2px solid #ff9aa4; outline-offset: 2px }
+.over .reading { color: #ff9aa4; font-weight: 700 }
+
 .caption {
   display: flex;
   flex-wrap: wrap;
@@ -68,6 +77,8 @@
 }
 
 .caption.refusal { background: #5c1520; color: #ffe1e1 }
+.choices { display: flex; flex-basis: 100%; flex-wrap: wrap; justify-content: center; gap: 0.4rem }
+.swatch { width: 0.85rem; height: 0.85rem; border: 3px solid var(--rubber); border-radius: 50% }
 
 @media (width < 52rem) and (orientation: portrait), (width < 40rem) {
   .app { padding: 0 0.6rem 1.5rem }

@@ -12,6 +12,9 @@
 .swept { fill: var(--rubber); fill-opacity: 0.3 }
 .new-span { fill: none; stroke: var(--rubber-edge); stroke-width: 3.5; stroke-dasharray: 9 9; stroke-linejoin: round }
 
+.hook-line { fill: var(--rubber); fill-opacity: 0.12; stroke: var(--rubber); stroke-width: 8; stroke-dasharray: 16 14; stroke-linecap: round; stroke-linejoin: round }
+.hook-line.refused { fill: none; stroke: #5b4a3a; stroke-width: 4 }
+
 .flick { fill: none; stroke: #12306e; stroke-linecap: round; stroke-linejoin: round }
 .flick.clashing { stroke: var(--alarm) }
 .arrow { stroke-width: 7 }

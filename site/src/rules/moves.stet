@@ -18,6 +18,10 @@ pub fn candidates(board: Board) -> List<Move> {
   board.pegs.map(peg => Move.pull(peg)) + hooks.map(hook => Move.hook(hook))
 }
 
+pub fn allowed_hooks(board: Board, peg: Hole) -> List<Hook> {
+  board.hooks_to(peg).filter(hook => after(board, :hook(hook)) is not none)
+}
+
 // Returns none if the move is refused.
 pub fn after(take board: Board, move: Move) -> Board? {
   match move {

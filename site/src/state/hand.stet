@@ -28,10 +28,12 @@ pub fn point_away(move: Move) {
   if @pointed == move { @pointed = none }
 }
 
-// A finger can't hover, so its first press only shows what the pull would do.
+// A first press only chooses the peg if it could be hooked instead, or if it's by a finger, which
+// can't hover to see what the pull would do.
 pub fn press(peg: Hole, is_finger: Bool = false) {
   if game.is_solved { return }
-  if is_finger and @chosen != peg { @chosen = peg } else { play(:pull(peg)) }
+  needs_choosing = is_finger or not moves.allowed_hooks(game.board, peg).is_empty()
+  if needs_choosing and @chosen != peg { @chosen = peg } else { play(:pull(peg)) }
 }
 
 pub fn play(move: Move) {

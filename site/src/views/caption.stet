@@ -1,4 +1,6 @@
 // The strip under the board, which says what's about to happen, or what just did.
+import ../rules/grid { Hole }
+import ../rules/moves { Move }
 import ../state/game
 import ../state/hand
 import ../words
@@ -6,7 +8,36 @@ import ../words
 pub view Caption() {
   <div class="caption" class.refusal={hand.preview?.is_refused() == true}>
     <p role="status">{message()}</p>
+    if hand.chosen is some(peg) { <Choices peg={peg}/> }
   </div>
+}
+
+view Choices(peg: Hole) {
+  <div class="choices" key={peg.name()}>
+    for i, hook in moves.allowed_hooks(game.board, peg) key i {
+      <Choice move={:hook(hook)} is_first={i == 0}>
+        <span class="swatch band-{hook.band}"></span>
+        "Hook {words.band_names[hook.band]} {words.span(hook)}"
+      </Choice>
+    }
+    <Choice move={:pull(peg)} is_first={false}>"Pull {peg.name()}"</Choice>
+  </div>
+}
+
+view Choice(move: Move, is_first: Bool, children: view()) {
+  <button
+    id={if is_first { "first-choice" }}
+    on.pointerenter={hand.point_at(move)}
+    on.pointerleave={hand.point_away(move)}
+    on.focus={hand.point_at(move)}
+    on.blur={hand.point_away(move)}
+    on.click={
+      hand.play(move)
+      Window.focus("board")
+    }
+  >
+    children()
+  </button>
 }
 
 fn message() -> Text {

@@ -3,6 +3,7 @@ import math { pi }
 import ../drawing/point { Point, line_through, placed_at }
 import ../rules/board { Pull }
 import ../rules/flick { Flick }
+import ../rules/hook { Hook, HookRefusal }
 
 // These go under the pieces.
 pub view SweptAreas(pull: Pull) {
@@ -29,6 +30,22 @@ pub view BeadMarks(pull: Pull) {
   }
   for hole in @clashes key hole.name() {
     <g class="clash" transform={placed_at(hole)} role="img" aria-label="Clash {hole.name()}">
+      <Cross/>
+    </g>
+  }
+}
+
+pub view HookMarks(hook: Hook, refusal: HookRefusal?) {
+  <g class="band-{hook.band}">
+    <path
+      class="hook-line"
+      class.refused={refusal is not none}
+      d={line_through([hook.from, hook.peg, hook.to])}
+    />
+  </g>
+  if refusal is some(why) {
+    culprit = if why is :blocked(peg) { peg } else { hook.peg }
+    <g transform={placed_at(culprit)} role="img" aria-label="Refused at {culprit.name()}">
       <Cross/>
     </g>
   }

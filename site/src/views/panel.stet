@@ -1,8 +1,11 @@
 // What stands beside the board: the puzzle's name, the score and the tools.
 import icons { Icon }
 import ../puzzles/catalog
+import ../rules/grid { length_unit }
 import ../state/commands
 import ../state/game
+import ../state/hand
+import ../words
 
 pub view Brief() {
   <section class="brief">
@@ -18,6 +21,34 @@ pub view Score() {
     <div><dt>"Moves"</dt><dd>"{game.line.moves.size}"</dd></div>
     <div><dt>"Par"</dt><dd>"{game.puzzle.par()}"</dd></div>
   </dl>
+}
+
+// How far each band is stretched, or would be by the hook that's being aimed.
+pub view Gauges() {
+  <section class="gauges">
+    <h3 class="eyebrow">"Stretch"</h3>
+    <ul>
+      for index, band in game.board.bands key index {
+        <Gauge index={index} length={aimed_length(index) else band.length()} limit={band.limit}/>
+      }
+    </ul>
+  </section>
+}
+
+fn aimed_length(index: Int) -> Int? {
+  match try hand.preview {
+    :hook(hook, band) if hook.band == index => band.length()
+    :refused_hook(hook, :too_long(length)) if hook.band == index => length
+    else => none
+  }
+}
+
+view Gauge(index: Int, length: Int, limit: Int) {
+  <li class="band-{index}" class.over={length > limit}>
+    <span class="name">{words.band_names[index]}</span>
+    <span class="track"><span style.width="{min(100 * length / limit, 100)}%"></span></span>
+    <span class="reading">"{words.length_text(length)} of {limit / length_unit}"</span>
+  </li>
 }
 
 pub view Tools() {

@@ -5,7 +5,7 @@ import ../rules/grid { Hole }
 import ../rules/moves { Move }
 import ../state/game
 import ../state/hand
-import ./forecast { BeadMarks, SweptAreas }
+import ./forecast { BeadMarks, HookMarks, SweptAreas }
 import ./pieces { Bead, Cup, Paints, PegHead, Pegboard, Rubber }
 
 pub view Playfield() {
@@ -22,7 +22,12 @@ pub view Playfield() {
     <g class="scene"><Scene/></g>
     for peg in game.board.pegs key peg.name() { <Peg peg={peg}/> }
     <g class="scene">
-      if hand.preview is some(:pull(pull)) { <BeadMarks pull={pull}/> }
+      match hand.preview {
+        some(:pull(pull)) => <BeadMarks pull={pull}/>
+        some(:hook(hook, _)) => <HookMarks hook={hook} refusal={none}/>
+        some(:refused_hook(hook, refusal)) => <HookMarks hook={hook} refusal={refusal}/>
+        none => {}
+      }
     </g>
   </svg>
 }
@@ -62,7 +67,9 @@ view Peg(peg: Hole) {
     on.keydown={
       if event.key is not "Enter" | " " { return }
       event.prevent_default()
-      if not event.repeat { hand.press(peg) }
+      if event.repeat { return }
+      hand.press(peg)
+      if hand.chosen == peg { Window.focus("first-choice") }
     }
   >
     <circle class="reach" r="48"/>
