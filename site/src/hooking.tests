@@ -1,5 +1,6 @@
-import test_tabs { css }
+import test_tabs { BrowserTab, css, open_blank_tab }
 import ./reading { caption, holes_with, open_puzzle, score }
+import ./rules/helpers { at }
 
 with test_tabs
 
@@ -44,4 +45,67 @@ test "undoing a move forgets the peg that was chosen after it" {
   expect tab.count(css(".choices")) == 1
   tab.click("Undo")
   expect tab.count(css(".choices")) == 0 and holes_with(tab, "Spare peg") == "A7 D7 F7 I7"
+}
+
+fn place(name: Str) -> (F64, F64) { (F64(90 + 100 * at(name).x), F64(90 + 100 * at(name).y)) }
+
+fn point_at(tab: BrowserTab, name: Str) {
+  (x, y) = place(name)
+  tab.point_at(css("#board"), x, y)
+}
+
+fn begin_drag(tab: BrowserTab, from: Str, to: Str) {
+  point_at(tab, from)
+  tab.pointer_down()
+  point_at(tab, to)
+}
+
+test "dragging a band onto a spare peg hooks it" {
+  tab = open_puzzle(8)
+  begin_drag(tab, "D2", "D7")
+  expect tab.texts(css(".reading")) == ["17.8 of 18"] and score(tab)[1] == "0"
+  tab.pointer_up()
+  expect holes_with(tab, "Peg") == "B2 H2 D7" and score(tab)[1] == "1"
+}
+
+test "a drag that would overstretch the band is refused" {
+  tab = open_puzzle(8)
+  begin_drag(tab, "D2", "A7")
+  expect tab.texts(css(".over .reading")) == ["19.8 of 18"]
+  tab.pointer_up()
+  expect caption(tab)
+    == "Can’t hook the red band over A7: it would overstretch to 19.8, and its limit is 18."
+  expect holes_with(tab, "Refused at") == "A7" and score(tab)[1] == "0"
+  expect tab.texts(css(".reading")) == ["12.0 of 18"]
+}
+
+test "a drag past another peg is refused, and that peg is marked" {
+  tab = open_puzzle(9)
+  begin_drag(tab, "H4", "A4")
+  expect caption(tab) == "Can’t hook the green band over A4: the peg at E4 is in the way."
+  expect holes_with(tab, "Refused at") == "E4"
+}
+
+test "a drag that ends on no peg, or is interrupted, changes nothing" {
+  tab = open_puzzle(8)
+  at_rest = tab.attribute(css(".band-body"), "d")
+  key = each("", "escape", "r")
+  begin_drag(tab, "D2", if key.is_empty() { "C5" } else { "D7" })
+  expect tab.attribute(css(".band-body"), "d") != at_rest
+  if not key.is_empty() { tab.press(key) }
+  tab.pointer_up()
+  expect tab.attribute(css(".band-body"), "d") == at_rest and score(tab)[1] == "0"
+}
+
+test "a finger can drag a band, unless its touch is canceled" {
+  tab = open_blank_tab()
+  tab.add_touch_screen()
+  tab.visit("/?puzzle=8")
+  (start, end) = (place("D2"), place("F7"))
+  for is_canceled in [true, false] {
+    tab.finger_down(css("#board"), start.0, start.1)
+    tab.finger_move(css("#board"), end.0, end.1)
+    if is_canceled { tab.cancel_touch() } else { tab.finger_up() }
+    expect tab.is_visible("Spare peg F7") == is_canceled and tab.count(css(".dragging")) == 0
+  }
 }

@@ -33,6 +33,7 @@
   border-radius: 3.5% / 4.4%;
   outline: none;
   box-shadow: 0 0.35rem 0 #4a2b14, 0 1rem 2rem #0007;
+  touch-action: pinch-zoom;
   user-select: none;
   -webkit-user-select: none;
   -webkit-tap-highlight-color: transparent;

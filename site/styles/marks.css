@@ -1,6 +1,9 @@
 /* What the board shows of a move before it's made. */
 
-.scene, .solved .peg { pointer-events: none }
+.scene, .solved .peg, .solved .handle { pointer-events: none }
+
+.handle { fill: none; stroke: transparent; stroke-width: 70; stroke-linecap: round; cursor: grab }
+.dragging .handle { cursor: grabbing }
 
 .peg { cursor: pointer; outline: none }
 .reach { fill: transparent }

@@ -9,8 +9,9 @@ import ./point { Point, center }
 const first_lane = 17.0
 const lane_width = 8.0
 
-// A circle that the band goes round, clockwise if the radius is positive.
-pub data Post { at: Point, radius: F64 }
+// A circle that the band goes round, clockwise if the radius is positive. If it's looped, the band
+// goes so far round that it crosses itself.
+pub data Post { at: Point, radius: F64, is_looped: Bool = false }
 
 // The straight part of a band between two posts.
 data Run { from: Point, to: Point, angle: F64 }
@@ -27,7 +28,8 @@ fn Post.round(peg: Hole, is_clockwise: Bool, lane: Int = 0) -> Post {
 pub fn Surroundings.posts(self, wraps: [Wrap]) -> List<Post> {
   wraps.map(wrap => {
     lane = @inner_bands.count(band => band.wraps.any(other => share_a_span(wrap, other)))
-    Post.round(wrap.peg, wrap.is_clockwise(), lane: lane)
+    post = Post.round(wrap.peg, wrap.is_clockwise(), lane: lane)
+    Post { ..post, is_looped: wrap.crosses_itself() }
   })
 }
 
@@ -103,8 +105,9 @@ fn bend(arriving: Run, post: Post, leaving: Run) -> Text {
 
   turned = change - tau * (change / tau).floor()
 
-  // A band that only just touches a peg can seem to turn slightly backward, which isn't a full lap.
-  if turned > 0.85 * tau { return "L {leaving.from.svg()}" }
+  // A band that's barely touching a peg, or leaving it, turns backward. That isn't most of a lap.
+  most = if post.is_looped { tau } else { 0.65 * tau }
+  if turned > most { return "L {leaving.from.svg()}" }
   radius = post.radius.abs()
   "A {radius} {radius} 0 {Int(turned > pi)} {Int(is_clockwise)} {leaving.from.svg()}"
 }

@@ -1,4 +1,6 @@
 // What the player is pointing at or has chosen, which isn't yet a move.
+import ../drawing/grip { Grip }
+import ../drawing/point { Point }
 import ../rules/grid { Hole }
 import ../rules/moves { Move }
 import ../rules/plan { Plan }
@@ -10,16 +12,31 @@ var pointed: Move? = none
 // A peg that has had one press, and that a second will pull.
 pub var chosen: Hole? = none
 
-pub live aim: Move? = @pointed else @chosen.map(peg => Move.pull(peg))
+// The span that's being dragged, and the pointer that's dragging it.
+pub var grip: Grip? = none
+var pointer_id = 0
+
+pub live aim: Move? = aimed_move()
 
 // What the board shows ahead of time. A refusal stays up until something else is aimed at.
 pub live preview: Plan? = plan_to_show()
 
+fn aimed_move() -> Move? {
+  if @grip is some(held) { return Move.hook(try held.hook(game.board)) }
+  @pointed else Move.pull(try @chosen)
+}
+
 fn plan_to_show() -> Plan? {
   if game.is_solved { return none }
-  if @aim is some(move) { return Plan(game.board, move) }
+  if @aim is some(move) and not is_on_refused_peg() { return Plan(game.board, move) }
   tried = try game.last_try
   if tried.is_refused() { tried } else { none }
+}
+
+// A drag that's refused leaves the mouse on its peg, which mustn't hide the reason.
+fn is_on_refused_peg() -> Bool {
+  some(:refused_hook(hook, _)) = game.last_try else return false
+  @chosen is none and @aim == Move.pull(hook.peg)
 }
 
 pub fn point_at(move: Move) { @pointed = move }
@@ -36,6 +53,30 @@ pub fn press(peg: Hole, is_finger: Bool = false) {
   if needs_choosing and @chosen != peg { @chosen = peg } else { play(:pull(peg)) }
 }
 
+pub fn pick_up(band: Int, span: Int, id: Int) {
+  if game.is_solved { return }
+  let_go()
+  @grip = Grip { band, span }
+  @pointer_id = id
+}
+
+pub fn drag_to(pointer: Point, id: Int) {
+  if @grip is some(held) and id == @pointer_id { @grip = held.moved_to(pointer, game.board) }
+}
+
+pub fn drop(id: Int) {
+  if @grip is none or id != @pointer_id { return }
+  if @aim is some(move) { play(move) } else { let_go() }
+}
+
+// A button that's released over another window is never reported.
+task drop_on_leaving {
+  loop {
+    await Window.wait_for(["blur"])
+    @grip = none
+  }
+}
+
 pub fn play(move: Move) {
   let_go()
   game.try_move(move)
@@ -44,4 +85,5 @@ pub fn play(move: Move) {
 pub fn let_go() {
   @pointed = none
   @chosen = none
+  @grip = none
 }

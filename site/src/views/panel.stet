@@ -36,6 +36,7 @@ pub view Gauges() {
 }
 
 fn aimed_length(index: Int) -> Int? {
+  if hand.aim is not some(:hook(_)) { return none }
   match try hand.preview {
     :hook(hook, band) if hook.band == index => band.length()
     :refused_hook(hook, :too_long(length)) if hook.band == index => length

@@ -1,12 +1,13 @@
 // The board in play.
-import ../drawing/outline { Surroundings }
-import ../drawing/point { picture_height, picture_width, placed_at }
+import ../drawing/grip { peg_reach }
+import ../drawing/point { Point, picture_height, picture_width, placed_at }
 import ../rules/grid { Hole }
 import ../rules/moves { Move }
 import ../state/game
 import ../state/hand
+import ./bands { Bands, Handles }
 import ./forecast { BeadMarks, HookMarks, SweptAreas }
-import ./pieces { Bead, Cup, Paints, PegHead, Pegboard, Rubber }
+import ./pieces { Bead, Cup, Paints, PegHead, Pegboard }
 
 pub view Playfield() {
   <svg
@@ -16,10 +17,15 @@ pub view Playfield() {
     aria-label="Pegboard"
     tabindex="-1"
     class.solved={game.is_solved}
+    class.dragging={hand.grip is not none}
+    on.pointermove={hand.drag_to(place_of(event), event.id)}
+    on.pointerup={hand.drop(event.id)}
+    on.pointercancel={hand.let_go()}
   >
     <Paints/>
     <g on.click={hand.let_go()}><Pegboard/></g>
     <g class="scene"><Scene/></g>
+    <Handles/>
     for peg in game.board.pegs key peg.name() { <Peg peg={peg}/> }
     <g class="scene">
       match hand.preview {
@@ -32,16 +38,18 @@ pub view Playfield() {
   </svg>
 }
 
+// An event gives pixels on the screen, and the board may be drawn at any size.
+fn place_of(event: PointerEvent) -> Point {
+  Point { x: event.x, y: event.y } * (picture_width / event.width)
+}
+
 view Scene() {
   board = game.board
 
   if hand.preview is some(:pull(pull)) { <SweptAreas pull={pull}/> }
   for cup in board.cups key cup.name() { <Cup hole={cup} is_filled={board.beads.has(cup)}/> }
   for i, bead in board.beads key i { <Bead hole={bead}/> }
-  for i, band in board.bands key i {
-    around = Surroundings { pegs: board.pegs, inner_bands: board.bands[..i] }
-    <Rubber index={i} path={around.path(around.posts(band.wraps))}/>
-  }
+  <Bands/>
 }
 
 view Peg(peg: Hole) {
@@ -72,7 +80,7 @@ view Peg(peg: Hole) {
       if hand.chosen == peg { Window.focus("first-choice") }
     }
   >
-    <circle class="reach" r="48"/>
+    <circle class="reach" r={peg_reach}/>
     <circle class="halo" r="32"/>
     <PegHead is_spare={@is_spare}/>
   </g>
