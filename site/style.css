@@ -2,6 +2,7 @@
 @import "./styles/layout.css";
 @import "./styles/pieces.css";
 @import "./styles/marks.css";
+@import "./styles/motion.css";
 
 @palette { color: #f0b429 }
 

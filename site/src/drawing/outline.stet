@@ -10,8 +10,8 @@ const first_lane = 17.0
 const lane_width = 8.0
 
 // A circle that the band goes round, clockwise if the radius is positive. If it's looped, the band
-// goes so far round that it crosses itself.
-pub data Post { at: Point, radius: F64, is_looped: Bool = false }
+// goes so far round that it crosses itself. `sway` bows the span that leaves it.
+pub data Post { at: Point, radius: F64, is_looped: Bool = false, sway: F64 = 0.0 }
 
 // The straight part of a band between two posts.
 data Run { from: Point, to: Point, angle: F64 }
@@ -19,7 +19,7 @@ data Run { from: Point, to: Point, angle: F64 }
 // What a band has to be drawn round: the standing pegs, and the bands that are nearer to them.
 pub data Surroundings { pegs: List<Hole>, inner_bands: List<Band> }
 
-fn Post.round(peg: Hole, is_clockwise: Bool, lane: Int = 0) -> Post {
+pub fn Post.round(peg: Hole, is_clockwise: Bool, lane: Int = 0) -> Post {
   radius = first_lane + lane_width * F64(lane)
   Post { at: center(peg), radius: if is_clockwise { radius } else { -radius } }
 }
@@ -46,7 +46,7 @@ pub fn Surroundings.path(self, corners: [Post]) -> Text {
   var path = "M {runs[0].from.svg()}"
   for i, run in runs {
     next = (i + 1) % runs.size
-    path.add(" L {run.to.svg()} {bend(run, posts[next], runs[next])}")
+    path.add(" {line(run, posts[i].sway)} {bend(run, posts[next], runs[next])}")
   }
 
   path + " Z"
@@ -94,6 +94,12 @@ fn run_between(start: Post, end: Post) -> Run {
 }
 
 fn leftward(angle: F64) -> Point { Point { x: angle.sin(), y: -angle.cos() } }
+
+fn line(run: Run, sway: F64) -> Text {
+  if sway == 0.0 { return "L {run.to.svg()}" }
+  bow = leftward(run.angle) * (-sway * (run.to - run.from).length())
+  "Q {(run.from.toward(run.to, 0.5) + bow).svg()} {run.to.svg()}"
+}
 
 fn bend(arriving: Run, post: Post, leaving: Run) -> Text {
   is_clockwise = post.radius > 0.0

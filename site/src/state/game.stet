@@ -15,6 +15,7 @@ var history = undo.History<Line>.new()
 // The move that was just tried, whether it was made or refused.
 pub var last_try: Plan? = none
 
+pub live last_move: Plan? = if @last_try?.is_refused() == false { @last_try } else { none }
 pub live board: Board = @line.board
 pub live is_solved = @board.is_solved()
 pub live can_undo = @history.can_undo()

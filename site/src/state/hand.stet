@@ -5,6 +5,7 @@ import ../rules/grid { Hole }
 import ../rules/moves { Move }
 import ../rules/plan { Plan }
 import ./game
+import ./motion
 
 // The move of the control that's under the mouse, or that has the focus.
 var pointed: Move? = none
@@ -80,6 +81,7 @@ task drop_on_leaving {
 pub fn play(move: Move) {
   let_go()
   game.try_move(move)
+  motion.start()
 }
 
 pub fn let_go() {

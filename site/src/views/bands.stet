@@ -1,8 +1,10 @@
 // The bands in play.
 import ../drawing/outline { Post, Surroundings }
 import ../drawing/point { Point, center }
+import ../drawing/snapping { posts_during, quivering, snap_time }
 import ../state/game
 import ../state/hand
+import ../state/motion
 import ./pieces { Rubber }
 
 pub view Bands() {
@@ -11,13 +13,31 @@ pub view Bands() {
 
 fn path_of(index: Int) -> Text {
   around = Surroundings { pegs: game.board.pegs, inner_bands: game.board.bands[..index] }
-  var posts = around.posts(game.board.bands[index].wraps)
-  if hand.grip is some(grip) and grip.band == index {
-    if hand.preview is some(:hook(_, hooked)) { return around.path(around.posts(hooked.wraps)) }
-    posts.insert(grip.span + 1, Post { at: grip.tip(game.board), radius: 0.0 })
-  }
+  posts = dragged_posts(index, around) else moving_posts(index, around)
+  around.path(posts else around.posts(game.board.bands[index].wraps))
+}
 
-  around.path(posts)
+fn dragged_posts(index: Int, around: Surroundings) -> List<Post>? {
+  grip = try hand.grip
+  if grip.band != index { return none }
+  if hand.preview is some(:hook(_, hooked)) { return around.posts(hooked.wraps) }
+  var posts = around.posts(game.board.bands[index].wraps)
+  posts.insert(grip.span + 1, Post { at: grip.tip(game.board), radius: 0.0 })
+  posts
+}
+
+fn moving_posts(index: Int, around: Surroundings) -> List<Post>? {
+  elapsed = try motion.elapsed
+  match try game.last_move {
+    :pull(pull) if not pull.snaps[index].slips.is_empty() => {
+      snap = pull.snaps[index]
+      if elapsed < snap_time { return posts_during(snap.slips, elapsed, around) }
+      quivering(snap.band.wraps, elapsed - snap_time, around, wrap => snap.has_moved(wrap))
+    }
+    :hook(hook, band) if hook.band == index =>
+      quivering(band.wraps, elapsed, around, wrap => wrap.peg == hook.peg or wrap.to == hook.peg)
+    else => none
+  }
 }
 
 // Each span has an unseen strip by which it can be picked up.

@@ -68,7 +68,8 @@ pub view Bead(hole: Hole) {
 
   <g class="bead" style.translate="{@at.x}px {@at.y}px" role="img" aria-label="Bead {hole.name()}">
     <circle class="shadow" cx="3" cy="6" r="21"/>
-    <g class="ball">
+    // A new key starts the hop again.
+    <g class="ball" key={hole.name()}>
       <circle fill="url(#glass)" r="21"/>
       <ellipse class="glint" cx="-7" cy="-9" rx="6" ry="4"/>
     </g>

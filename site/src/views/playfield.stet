@@ -28,6 +28,11 @@ pub view Playfield() {
     <Handles/>
     for peg in game.board.pegs key peg.name() { <Peg peg={peg}/> }
     <g class="scene">
+      if game.last_move is some(:pull(pull)) {
+        <g class="pulled" key={pull.peg.name()} transform={placed_at(pull.peg)}>
+          <PegHead is_spare={pull.snaps.all(snap => snap.slips.is_empty())}/>
+        </g>
+      }
       match hand.preview {
         some(:pull(pull)) => <BeadMarks pull={pull}/>
         some(:hook(hook, _)) => <HookMarks hook={hook} refusal={none}/>
