@@ -1,5 +1,6 @@
 @import "stet/look";
 @import "./styles/layout.css";
+@import "./styles/popups.css";
 @import "./styles/pieces.css";
 @import "./styles/marks.css";
 @import "./styles/motion.css";

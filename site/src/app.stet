@@ -1,8 +1,10 @@
+import icons { Icon }
 import widgets/shortcuts
 import ./state/commands
 import ./state/game
 import ./views/caption { Caption }
 import ./views/panel { Brief, Gauges, Score, Tools }
+import ./views/picker { Picker }
 import ./views/playfield { Playfield }
 
 view Page() {
@@ -14,6 +16,9 @@ view Page() {
   >
     <header class="masthead">
       <h1><img src="/icon.svg" alt=""/>"Pull the Peg"</h1>
+      <button class="ghost" on.click={commands.run(:puzzles)}>
+        <Icon name={icons.layout_grid}/>"Puzzles"
+      </button>
     </header>
     <main class="game">
       <Brief/>
@@ -27,5 +32,6 @@ view Page() {
         <Gauges/>
       </aside>
     </main>
+    if commands.popup == :puzzles { <Picker/> }
   </div>
 }

@@ -39,6 +39,14 @@ pub fn report(plan: Plan) -> Text {
   }
 }
 
+pub fn verdict(moves_made: Int, par: Int) -> Text {
+  if moves_made <= par {
+    return "Solved in {moves_made} moves. Nobody can do it in fewer!"
+  }
+
+  "Solved in {moves_made} moves. It can be done in {par}."
+}
+
 pub fn span(hook: Hook) -> Text {
   "{min(hook.from, hook.to).name()}–{max(hook.from, hook.to).name()}"
 }

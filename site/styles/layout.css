@@ -78,6 +78,13 @@
 }
 
 .caption.refusal { background: #5c1520; color: #ffe1e1 }
+.caption.victory { background: #14543a; font-size: 1.1rem; font-weight: 600 }
+.victory .stars { font-size: 1.9rem }
+
+.stars, .stars span { display: inline-flex; gap: 0.1em }
+.stars svg { width: 1em; height: 1em; color: #6b8d8d }
+.stars .earned svg { color: var(--gold); fill: var(--gold) }
+
 .choices { display: flex; flex-basis: 100%; flex-wrap: wrap; justify-content: center; gap: 0.4rem }
 .swatch { width: 0.85rem; height: 0.85rem; border: 3px solid var(--rubber); border-radius: 50% }
 

@@ -9,6 +9,13 @@
   .cup.filled .ripple { animation: ripple 0.7s ease-out 0.42s }
   .solved .cup .ripple { animation-iteration-count: 3 }
   .cross { animation: throb 0.35s 2 }
+  .victory .earned { animation: pop 0.45s cubic-bezier(0.3, 1.8, 0.5, 1) 0.5s backwards }
+  .victory .earned:nth-child(2) { animation-delay: 0.65s }
+  .victory .earned:nth-child(3) { animation-delay: 0.8s }
+}
+
+@keyframes pop {
+  from { scale: 0; rotate: -70deg }
 }
 
 @keyframes pull-out {

@@ -16,3 +16,5 @@ test "the chapters' numbers match their files" {
   expect chapter_title(6) == "Pulling" and chapter_title(7) == "Hooking"
   expect chapter_title(18) == "Tangles" and chapter_title(19) == "Endless"
 }
+
+expect [2, 3, 4, 5].map(moves => numbered(1).stars_for(moves)) == [3, 2, 2, 1]

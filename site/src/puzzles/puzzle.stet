@@ -5,3 +5,8 @@ import ../rules/moves { Move }
 pub data Puzzle { title: Text, tip: Text, board: Board, solution: List<Move> }
 
 pub fn Puzzle.par(self) -> Int { @solution.size }
+
+// Par earns three stars, up to two moves more earn two, and any other solution earns one.
+pub fn Puzzle.stars_for(self, moves: Int) -> Int {
+  if moves <= @par() { 3 } else if moves <= @par() + 2 { 2 } else { 1 }
+}

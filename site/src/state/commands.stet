@@ -1,14 +1,20 @@
 // What the buttons and the keyboard's shortcuts do.
 import widgets/shortcuts
+import ../puzzles/catalog { PuzzleNumber }
 import ./game
 import ./hand
 
-pub type Command = undo | redo | restart | let_go
+pub type Command = undo | redo | restart | next | puzzles | let_go
+pub type Popup = puzzles
+
+pub var popup: Popup? = none
 
 pub const all: List<shortcuts.Command<Command>> = [
   shortcuts.Command { id: Command.undo, label: "Undo", keys: "z" },
   shortcuts.Command { id: Command.redo, label: "Redo", keys: "y" },
   shortcuts.Command { id: Command.restart, label: "Restart", keys: "r" },
+  shortcuts.Command { id: Command.next, label: "Next puzzle", keys: "n" },
+  shortcuts.Command { id: Command.puzzles, label: "All puzzles", keys: "p" },
   shortcuts.Command { id: Command.let_go, label: "Let go", keys: "escape" },
 ]
 
@@ -19,6 +25,16 @@ pub fn run(command: Command) {
     :undo => game.take_back()
     :redo => game.redo()
     :restart => game.restart()
+    :next => open_puzzle(PuzzleNumber.of(game.number + 1) else 1)
+    :puzzles => @popup = :puzzles
     :let_go => {}
   }
 }
+
+pub fn open_puzzle(number: PuzzleNumber) {
+  hand.let_go()
+  close_popup()
+  game.open(number)
+}
+
+pub fn close_popup() { @popup = none }

@@ -6,8 +6,9 @@ import ../rules/board { Board }
 import ../rules/moves { Move }
 import ../rules/plan { Plan }
 import ../rules/solver { Line }
+import ./progress
 
-pub var number: PuzzleNumber = number_in_address() else 1
+pub var number: PuzzleNumber = number_in_address() else progress.first_unsolved(1)
 pub var puzzle = catalog.numbered(@number)
 pub var line = Line { board: @puzzle.board, moves: [] }
 var history = undo.History<Line>.new()
@@ -26,12 +27,28 @@ fn number_in_address() -> PuzzleNumber? {
   PuzzleNumber.of(try text.to_int())
 }
 
+// The address always names the puzzle, so that it can be reloaded or sent to a friend.
+task show_number_in_address {
+  restart on @number
+
+  router.replace("?puzzle={@number}")
+}
+
+pub fn open(wanted: PuzzleNumber) {
+  @number = wanted
+  @puzzle = catalog.numbered(wanted)
+  @line = Line { board: @puzzle.board, moves: [] }
+  @history.clear()
+  @last_try = none
+}
+
 pub fn try_move(move: Move) {
   if @is_solved { return }
   @last_try = Plan(@board, move)
   next = moves.after(@board, move) else return
   @history.record(@line)
   @line = Line { board: next, moves: @line.moves + [move] }
+  if @is_solved { progress.record(@number, @line.moves.size) }
 }
 
 pub fn take_back() {

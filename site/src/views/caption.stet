@@ -4,10 +4,22 @@ import ../rules/moves { Move }
 import ../state/game
 import ../state/hand
 import ../words
+import ./parts { Stars }
+import ../state/commands
 
 pub view Caption() {
-  <div class="caption" class.refusal={hand.preview?.is_refused() == true}>
+  <div
+    class="caption"
+    class.victory={game.is_solved}
+    class.refusal={hand.preview?.is_refused() == true}
+  >
+    if game.is_solved {
+      <Stars count={game.puzzle.stars_for(game.line.moves.size)}/>
+    }
     <p role="status">{message()}</p>
+    if game.is_solved {
+      <button class="primary" autofocus on.click={commands.run(:next)}>"Next puzzle"</button>
+    }
     if hand.chosen is some(peg) { <Choices peg={peg}/> }
   </div>
 }
@@ -42,7 +54,7 @@ view Choice(move: Move, is_first: Bool, children: view()) {
 
 fn message() -> Text {
   if game.is_solved {
-    return "Solved in {game.line.moves.size.with_noun("move", "moves")}."
+    return words.verdict(game.line.moves.size, game.puzzle.par())
   }
 
   if hand.preview is some(plan) { return words.forecast(plan, game.board) }

@@ -1,0 +1,90 @@
+import test_tabs { BrowserTab, css, open_tab, role }
+import ./puzzles/catalog
+import ./reading { caption, holes_with, open_puzzle, score }
+import ./words
+
+with test_tabs
+
+fn pull(tab: BrowserTab, pegs: [Str]) {
+  for peg in pegs { tab.click("Peg {peg}") }
+}
+
+// The stars that the list of puzzles shows for one in the first chapter.
+fn listed_stars(tab: BrowserTab, number: Int) -> Int {
+  tab.click("Puzzles")
+  stars = tab.count(css(".tile:nth-child({number}) .earned"))
+  tab.click("Close")
+  stars
+}
+
+test "every puzzle can be played to par with the page's own controls" {
+  number = each(1..=19)
+  tab = open_puzzle(number)
+  for move in catalog.numbered(number).solution {
+    peg = move.peg().name()
+    tab.click(if tab.is_visible("Peg {peg}") { "Peg {peg}" } else { "Spare peg {peg}" })
+    match move {
+      :hook(hook) => tab.click("Hook {words.band_names[hook.band]} {words.span(hook)}")
+      :pull(_) => if tab.is_visible("Pull {peg}") { tab.click("Pull {peg}") }
+    }
+  }
+
+  expect tab.is_visible(role(:img, "3 of 3 stars"))
+    and caption(tab).ends_with("Nobody can do it in fewer!")
+}
+
+test "the next puzzle starts afresh, and has an address of its own" {
+  tab = open_tab("/")
+  pull(tab, ["E1", "A6"])
+  tab.click("Next puzzle")
+  expect tab.is_visible("Arrowhead") and score(tab) == ["0/2", "0", "2"]
+  expect holes_with(tab, "Bead") == "C3 D4" and tab.is_disabled("Undo")
+  expect tab.address() == "/?puzzle=2"
+}
+
+test "only the best result is kept, and a new visit goes to the first puzzle that's unsolved" {
+  tab = open_puzzle(2)
+  pull(tab, ["E4", "I4"])
+  expect open_tab("/").is_visible("First Snap")
+
+  tab.visit("/?puzzle=1")
+  for (pegs, earned, listed) in [(["E1", "I6"], 0, 0), (["E1", "A6"], 3, 3)] {
+    pull(tab, pegs)
+    expect tab.count(css(".caption .earned")) == earned and listed_stars(tab, 1) == listed
+    tab.click("Restart")
+  }
+
+  tab.click("Spare peg G5")
+  tab.click("Pull G5")
+  pull(tab, ["E1", "A6"])
+  expect caption(tab) == "Solved in 3 moves. It can be done in 2."
+    and tab.is_visible(role(:img, "2 of 3 stars"))
+  expect listed_stars(tab, 1) == 3 and open_tab("/").is_visible("Crossfire")
+}
+
+test "two tabs that are played side by side keep each other's results" {
+  (first, second) = (open_puzzle(1), open_puzzle(2))
+  pull(first, ["E1"])
+  pull(second, ["E4", "I4"])
+  pull(first, ["A6"])
+  second.reload()
+  expect [1, 2, 3].map(number => listed_stars(second, number)) == [3, 3, 0]
+}
+
+test "a puzzle can still be won if nothing can be saved" {
+  tab = open_puzzle(1)
+  tab.set_storage_full(true)
+  pull(tab, ["E1", "A6"])
+  expect tab.is_visible("Next puzzle")
+}
+
+test "any puzzle can be opened from the list, even in the middle of a snap" {
+  tab = open_puzzle(15)
+  pull(tab, ["B2"])
+  tab.press("p")
+  tab.click(css(".tile .title", text: "7. Slingshot"))
+  expect tab.is_visible("Puzzle 7 · Hooking") and tab.count(css(".band")) == 1
+  tab.click("Puzzles")
+  tab.click("Play puzzle 19")
+  expect tab.is_visible("Puzzle 19 · Endless") and score(tab) == ["0/3", "0", "4"]
+}

@@ -1,0 +1,20 @@
+/* The dialogs. */
+
+.popup { width: min(58rem, 100vw - 1.2rem); max-width: none; border: 1px solid var(--line); background: var(--bench); color: var(--cream) }
+.popup header { display: flex; flex-direction: row; align-items: center; justify-content: space-between; margin: 0 }
+.popup h2 { font: 700 1.6rem/1.2 var(--font-heading) }
+.popup h3 { margin: 0.9rem 0 0.35rem }
+.popup h3:first-child { margin-top: 0 }
+
+.tiles { display: grid; grid-template-columns: repeat(6, minmax(0, 1fr)); gap: 0.3rem }
+.tile { display: grid; align-content: start; justify-items: center; gap: 0.2rem; padding: 0.4rem; border-radius: 0.7rem; font-size: 0.85rem; text-align: center }
+.tile[aria-current] { background: var(--panel); box-shadow: inset 0 0 0 2px var(--gold) }
+.thumbnail { width: 100%; height: auto; border-radius: 0.4rem; background: #f0d9ae }
+.thumbnail path { fill: none; stroke: var(--rubber); stroke-width: 22; stroke-linejoin: round }
+
+.endless { display: flex; flex-wrap: wrap; align-items: center; justify-content: space-between; gap: 0.5rem }
+
+@media (width < 44rem) {
+  .tiles { grid-template-columns: repeat(3, minmax(0, 1fr)) }
+  .tile { font-size: 0.75rem }
+}
