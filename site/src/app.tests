@@ -104,3 +104,23 @@ test "undoing in the middle of a snap puts the band straight back" {
   tab.click("Undo")
   expect tab.attribute(css(".band-body"), "d") == at_first
 }
+
+test "a hint starts from where the player is, and says when that's a dead end" {
+  tab = open_puzzle(1)
+  tab.click("Spare peg G5")
+  tab.click("Pull G5")
+  tab.click("Hint")
+  expect caption(tab) == "Hint: pull E1. You can win in 2 moves."
+  expect tab.name_of(css(".aimed")) == "Peg E1" and score(tab)[1] == "1"
+  tab.click("Peg I6")
+  expect tab.count(css(".aimed")) == 0
+  tab.click("Hint")
+  expect caption(tab) == "There’s no way to win from here. Undo a move, and ask again."
+}
+
+test "a hint can be a hook" {
+  tab = open_puzzle(7)
+  tab.press("h")
+  expect caption(tab) == "Hint: hook the red band over E6, from B2–H2. You can win in 2 moves."
+  expect tab.count(css(".hook-line")) == 1
+}

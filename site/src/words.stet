@@ -1,9 +1,10 @@
 // What the page says about moves.
+import ./puzzles/hint { Hint }
 import ./rules/board { Board, Pull }
 import ./rules/flick { Flick }
 import ./rules/grid { length_unit }
 import ./rules/hook { Hook, HookRefusal }
-import ./rules/moves
+import ./rules/moves { Move }
 import ./rules/plan { Plan }
 
 // These match the colors in styles/pieces.css.
@@ -36,6 +37,22 @@ pub fn report(plan: Plan) -> Text {
     :pull(pull) => "Pulled {pull.peg.name()}: {flicks(pull)}."
     :hook(hook, _) => "Hooked {hooking(hook)}."
     :refused_hook(hook, _) => "Couldn’t hook {hooking(hook)}."
+  }
+}
+
+pub fn advice(hint: Hint) -> Text {
+  match hint {
+    :play(move, moves_left) =>
+      "Hint: {instruction(move)}. You can win in {moves_left.with_noun("move", "moves")}."
+    :lost => "There’s no way to win from here. Undo a move, and ask again."
+    :unsure => "There’s no quick win from here. Undo a move, and ask again."
+  }
+}
+
+fn instruction(move: Move) -> Text {
+  match move {
+    :pull(peg) => "pull {peg.name()}"
+    :hook(hook) => "hook {hooking(hook)}, from {span(hook)}"
   }
 }
 

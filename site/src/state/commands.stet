@@ -4,7 +4,7 @@ import ../puzzles/catalog { PuzzleNumber }
 import ./game
 import ./hand
 
-pub type Command = undo | redo | restart | next | puzzles | let_go
+pub type Command = undo | redo | restart | hint | next | puzzles | let_go
 pub type Popup = puzzles
 
 pub var popup: Popup? = none
@@ -13,6 +13,7 @@ pub const all: List<shortcuts.Command<Command>> = [
   shortcuts.Command { id: Command.undo, label: "Undo", keys: "z" },
   shortcuts.Command { id: Command.redo, label: "Redo", keys: "y" },
   shortcuts.Command { id: Command.restart, label: "Restart", keys: "r" },
+  shortcuts.Command { id: Command.hint, label: "Hint", keys: "h" },
   shortcuts.Command { id: Command.next, label: "Next puzzle", keys: "n" },
   shortcuts.Command { id: Command.puzzles, label: "All puzzles", keys: "p" },
   shortcuts.Command { id: Command.let_go, label: "Let go", keys: "escape" },
@@ -25,6 +26,7 @@ pub fn run(command: Command) {
     :undo => game.take_back()
     :redo => game.redo()
     :restart => game.restart()
+    :hint => hand.ask_for_hint()
     :next => open_puzzle(PuzzleNumber.of(game.number + 1) else 1)
     :puzzles => @popup = :puzzles
     :let_go => {}

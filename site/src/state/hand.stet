@@ -1,6 +1,7 @@
 // What the player is pointing at or has chosen, which isn't yet a move.
 import ../drawing/grip { Grip }
 import ../drawing/point { Point }
+import ../puzzles/hint { Hint, hint_for }
 import ../rules/grid { Hole }
 import ../rules/moves { Move }
 import ../rules/plan { Plan }
@@ -17,6 +18,8 @@ pub var chosen: Hole? = none
 pub var grip: Grip? = none
 var pointer_id = 0
 
+pub var advice: Hint? = none
+
 pub live aim: Move? = aimed_move()
 
 // What the board shows ahead of time. A refusal stays up until something else is aimed at.
@@ -24,12 +27,15 @@ pub live preview: Plan? = plan_to_show()
 
 fn aimed_move() -> Move? {
   if @grip is some(held) { return Move.hook(try held.hook(game.board)) }
-  @pointed else Move.pull(try @chosen)
+  if @pointed is not none { return @pointed }
+  if @chosen is some(peg) { return Move.pull(peg) }
+  (try @advice).move()
 }
 
 fn plan_to_show() -> Plan? {
   if game.is_solved { return none }
   if @aim is some(move) and not is_on_refused_peg() { return Plan(game.board, move) }
+  if @advice is not none { return none }
   tried = try game.last_try
   if tried.is_refused() { tried } else { none }
 }
@@ -78,6 +84,10 @@ task drop_on_leaving {
   }
 }
 
+pub fn ask_for_hint() {
+  if not game.is_solved { @advice = hint_for(game.puzzle, game.line) }
+}
+
 pub fn play(move: Move) {
   let_go()
   game.try_move(move)
@@ -88,4 +98,5 @@ pub fn let_go() {
   @pointed = none
   @chosen = none
   @grip = none
+  @advice = none
 }

@@ -57,6 +57,7 @@ fn message() -> Text {
     return words.verdict(game.line.moves.size, game.puzzle.par())
   }
 
+  if hand.advice is some(hint) and hand.aim == hint.move() { return words.advice(hint) }
   if hand.preview is some(plan) { return words.forecast(plan, game.board) }
   if game.board.bands.all(band => band.wraps.is_empty()) or game.board.pegs.size < 3 {
     return "Nothing is left that could move a bead. Undo, or restart."

@@ -63,5 +63,8 @@ pub view Tools() {
     <button disabled={not game.can_undo} on.click={commands.run(:restart)}>
       <Icon name={icons.rotate_ccw}/>"Restart"
     </button>
+    <button disabled={game.is_solved} on.click={commands.run(:hint)}>
+      <Icon name={icons.lightbulb}/>"Hint"
+    </button>
   </div>
 }
