@@ -1,8 +1,11 @@
 import icons { Icon }
 import widgets/shortcuts
+import widgets/tooltips
 import ./state/commands
 import ./state/game
+import ./state/sound
 import ./views/caption { Caption }
+import ./views/help { Help }
 import ./views/panel { Brief, Gauges, Score, Tools }
 import ./views/picker { Picker }
 import ./views/playfield { Playfield }
@@ -14,12 +17,7 @@ view Page() {
     class="app dark"
     on.keydown={if @listener.press(event, commands.all) is some(command) { commands.run(command) }}
   >
-    <header class="masthead">
-      <h1><img src="/icon.svg" alt=""/>"Pull the Peg"</h1>
-      <button class="ghost" on.click={commands.run(:puzzles)}>
-        <Icon name={icons.layout_grid}/>"Puzzles"
-      </button>
-    </header>
+    <Masthead/>
     <main class="game">
       <Brief/>
       <div class="stage">
@@ -33,5 +31,33 @@ view Page() {
       </aside>
     </main>
     if commands.popup == :puzzles { <Picker/> }
+    if commands.popup == :help { <Help/> }
+    <tooltips.Tooltips/>
   </div>
+}
+
+view Masthead() {
+  <header class="masthead">
+    <h1><img src="/icon.svg" alt=""/>"Pull the Peg"</h1>
+    <button class="ghost" on.click={commands.run(:puzzles)}>
+      <Icon name={icons.layout_grid}/>"Puzzles"
+    </button>
+    <button
+      class="ghost icon"
+      aria-label="How to play"
+      data-tip="How to play"
+      on.click={commands.run(:help)}
+    >
+      <Icon name={icons.circle_question_mark}/>
+    </button>
+    <button
+      class="ghost icon"
+      aria-label="Mute"
+      data-tip="Mute"
+      aria-pressed={not sound.is_on}
+      on.click={commands.run(:sound)}
+    >
+      <Icon name={if sound.is_on { icons.volume_2 } else { icons.volume_x }}/>
+    </button>
+  </header>
 }

@@ -124,3 +124,23 @@ test "a hint can be a hook" {
   expect caption(tab) == "Hint: hook the red band over E6, from B2–H2. You can win in 2 moves."
   expect tab.count(css(".hook-line")) == 1
 }
+
+test "the help opens and closes, and keys don't reach the game behind it" {
+  tab = open_puzzle(1)
+  tab.click("Peg E1")
+  tab.click("How to play")
+  tab.press("z")
+  expect tab.is_visible("Mind the clash")
+  tab.press("escape")
+  expect not tab.is_visible("Mind the clash") and score(tab)[1] == "1"
+}
+
+test "muting is remembered" {
+  tab = open_puzzle(1)
+  expect tab.attribute("Mute", "aria-pressed") == "false"
+  tab.click("Mute")
+  tab.reload()
+  expect tab.attribute("Mute", "aria-pressed") == "true"
+}
+
+test "random presses never break the page" { open_puzzle(each(8, 15)).run_random_steps(60) }

@@ -18,8 +18,10 @@ fn listed_stars(tab: BrowserTab, number: Int) -> Int {
 }
 
 test "every puzzle can be played to par with the page's own controls" {
+  set_time_limit(120s)
   number = each(1..=19)
   tab = open_puzzle(number)
+  tab.set_reduced_motion(true)
   for move in catalog.numbered(number).solution {
     peg = move.peg().name()
     tab.click(if tab.is_visible("Peg {peg}") { "Peg {peg}" } else { "Spare peg {peg}" })

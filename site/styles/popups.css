@@ -14,6 +14,11 @@
 
 .endless { display: flex; flex-wrap: wrap; align-items: center; justify-content: space-between; gap: 0.5rem }
 
+.goal { font-size: 1.1rem }
+.rules, .popup .shortcuts { display: grid; grid-template-columns: repeat(auto-fit, minmax(15rem, 1fr)); gap: 0.3rem 2rem }
+.rules { margin: 1.2rem 0 1.5rem; row-gap: 1.2rem }
+.rules h3 { color: var(--gold) }
+
 @media (width < 44rem) {
   .tiles { grid-template-columns: repeat(3, minmax(0, 1fr)) }
   .tile { font-size: 0.75rem }

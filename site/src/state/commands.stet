@@ -3,9 +3,10 @@ import widgets/shortcuts
 import ../puzzles/catalog { PuzzleNumber }
 import ./game
 import ./hand
+import ./sound
 
-pub type Command = undo | redo | restart | hint | next | puzzles | let_go
-pub type Popup = puzzles
+pub type Command = undo | redo | restart | hint | next | puzzles | help | sound | let_go
+pub type Popup = puzzles | help
 
 pub var popup: Popup? = none
 
@@ -16,6 +17,8 @@ pub const all: List<shortcuts.Command<Command>> = [
   shortcuts.Command { id: Command.hint, label: "Hint", keys: "h" },
   shortcuts.Command { id: Command.next, label: "Next puzzle", keys: "n" },
   shortcuts.Command { id: Command.puzzles, label: "All puzzles", keys: "p" },
+  shortcuts.Command { id: Command.help, label: "How to play", keys: "?" },
+  shortcuts.Command { id: Command.sound, label: "Sound on or off", keys: "m" },
   shortcuts.Command { id: Command.let_go, label: "Let go", keys: "escape" },
 ]
 
@@ -29,6 +32,8 @@ pub fn run(command: Command) {
     :hint => hand.ask_for_hint()
     :next => open_puzzle(PuzzleNumber.of(game.number + 1) else 1)
     :puzzles => @popup = :puzzles
+    :help => @popup = :help
+    :sound => sound.toggle()
     :let_go => {}
   }
 }

@@ -7,6 +7,7 @@ import ../rules/moves { Move }
 import ../rules/plan { Plan }
 import ./game
 import ./motion
+import ./sound
 
 // The move of the control that's under the mouse, or that has the focus.
 var pointed: Move? = none
@@ -92,6 +93,7 @@ pub fn play(move: Move) {
   let_go()
   game.try_move(move)
   motion.start()
+  if game.last_try is some(plan) { sound.accompany(plan, game.board) }
 }
 
 pub fn let_go() {

@@ -1,0 +1,47 @@
+// The dialog that explains the rules.
+import widgets/shortcuts
+import ../state/commands
+import ./parts { Popup }
+
+pub view Help() {
+  <Popup title="How to play">
+    <p class="goal">
+      "Land every bead in a cup, in as few moves as you can. Par is the fewest possible."
+    </p>
+    <div class="rules">
+      <Rule title="Pull a peg">
+        "Each band that leaned on it snaps tight against the pegs that are left. Point at a peg, or "
+        "tap it once, to see the snap first. From the keyboard, use Tab and Enter."
+      </Rule>
+      <Rule title="Flick the beads">
+        "A bead in the swept area moves one hole, straight or diagonally, square to the line between "
+        "the corner’s two neighbors. A peg or the rim stops it."
+      </Rule>
+      <Rule title="Hook a band">
+        "A brass peg is spare. Drag a band onto it, or press the peg and choose a hook. The band "
+        "can’t pass another peg, cross itself or stretch past its limit. A hook moves no beads."
+      </Rule>
+      <Rule title="Mind the clash">
+        "A pull that would leave two beads in one hole is refused, and the hole is marked. A refused "
+        "move costs nothing."
+      </Rule>
+      <Rule title="On the line">
+        "A bead that’s exactly where the band lands is flicked. One that’s exactly under the band as "
+        "it leaves isn’t."
+      </Rule>
+      <Rule title="Two snaps at once">
+        "If snaps cross a bead in different directions, those are added, and it still moves just "
+        "one hole. Opposite snaps cancel."
+      </Rule>
+    </div>
+    <h3 class="eyebrow">"Keys"</h3>
+    <shortcuts.Sheet commands={commands.all}/>
+  </Popup>
+}
+
+view Rule(title: Str, children: view()) {
+  <div>
+    <h3>{title}</h3>
+    <p>children()</p>
+  </div>
+}
