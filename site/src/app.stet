@@ -6,7 +6,7 @@ import ./state/game
 import ./state/sound
 import ./views/caption { Caption }
 import ./views/help { Help }
-import ./views/panel { Brief, Gauges, Score, Tools }
+import ./views/panel { Brief, Gauges, Legend, Score, Tools }
 import ./views/picker { Picker }
 import ./views/playfield { Playfield }
 
@@ -28,6 +28,7 @@ view Page() {
         <Score/>
         <Tools/>
         <Gauges/>
+        <Legend/>
       </aside>
     </main>
     if commands.popup == :puzzles { <Picker/> }

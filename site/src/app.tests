@@ -144,3 +144,13 @@ test "muting is remembered" {
 }
 
 test "random presses never break the page" { open_puzzle(each(8, 15)).run_random_steps(60) }
+
+test "the board and its caption fit a phone, either way up, and a laptop" {
+  (width, height) = each((360, 740), (844, 390), (1280, 720))
+  tab = open_puzzle(12)
+  tab.resize(width, height)
+  expect not tab.overflows_horizontally(css("html"))
+  for box in tab.bounding_boxes(css("#board, .caption")) {
+    expect box.y + box.height <= F64(height)
+  }
+}

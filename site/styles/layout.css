@@ -13,6 +13,8 @@
   color: var(--cream);
 }
 
+:where(.app) :where(h1, h2, h3, p, dl, ul, li) { margin: 0 }
+
 .masthead { display: flex; align-items: center; gap: 0.25rem; height: 4rem }
 .masthead h1 { display: flex; align-items: center; gap: 0.6rem; margin-inline-end: auto; font-size: 1.5rem; white-space: nowrap }
 .masthead img { width: 1.9rem }
@@ -62,6 +64,11 @@
 .over .track { outline: 2px solid #ff9aa4; outline-offset: 2px }
 .over .reading { color: #ff9aa4; font-weight: 700 }
 
+.legend { display: grid; gap: 0.5rem; padding: 1rem 0 0; border-top: 1px solid var(--line); color: var(--quiet) }
+.legend li { display: flex; align-items: center; gap: 0.7rem }
+.legend svg { flex: none; width: 1.5rem }
+.legend .peg-shadow { display: none }
+
 .caption {
   display: flex;
   flex-wrap: wrap;
@@ -85,7 +92,9 @@
 .stars svg { width: 1em; height: 1em; color: #6b8d8d }
 .stars .earned svg { color: var(--gold); fill: var(--gold) }
 
-.choices { display: flex; flex-basis: 100%; flex-wrap: wrap; justify-content: center; gap: 0.4rem }
+/* The choices come first, so that they stay put when the words about them change length. */
+.caption:has(.choices) { align-content: start }
+.choices { order: -1; display: flex; flex-basis: 100%; flex-wrap: wrap; justify-content: center; gap: 0.4rem }
 .swatch { width: 0.85rem; height: 0.85rem; border: 3px solid var(--rubber); border-radius: 50% }
 
 @media (width < 52rem) and (orientation: portrait), (width < 40rem) {
@@ -97,6 +106,21 @@
   .brief h2 { margin: 0 0 0.2rem; font-size: 1.5rem }
   .tip, .caption { font-size: 0.9rem }
   .tip { min-height: 3em }
+  #board .rank { font-size: 25px }
   .score { padding: 0.4rem 0 }
   .score dd { font-size: 1.3rem }
+}
+
+/* On a phone that's held sideways, the caption moves beside the board. */
+@media (height < 30rem) and (width >= 40rem) {
+  .app { --board-width: calc((100dvh - 3.6rem) * 980 / 780) }
+  .masthead { height: 2.75rem }
+  .masthead h1, .brief h2 { margin-block: 0; font-size: 1.2rem }
+  .game { grid-template: "stage brief" auto "stage caption" auto "stage aside" 1fr / minmax(0, 1fr) 21rem; gap: 0.5rem 1rem }
+  .stage { display: contents }
+  #board { grid-area: stage; position: sticky; top: 0.5rem }
+  .caption { grid-area: caption; min-height: 3.4rem; margin: 0 }
+  .tip { min-height: 0 }
+  .tip, .caption { font-size: 0.85rem }
+  .tools { order: -1 }
 }

@@ -10,7 +10,7 @@
 .halo { fill: #fff5; stroke: #12292c; stroke-width: 3; opacity: 0; transition: opacity 0.12s }
 .head { transition: scale 0.12s }
 .aimed .halo, .peg:focus-visible .halo { opacity: 1 }
-.aimed .head { scale: 1.3 }
+.aimed .head { scale: 1.15 }
 
 .swept { fill: var(--rubber); fill-opacity: 0.3 }
 .new-span { fill: none; stroke: var(--rubber-edge); stroke-width: 3.5; stroke-dasharray: 9 9; stroke-linejoin: round }

@@ -1,7 +1,7 @@
 /* The dialogs. */
 
 .popup { width: min(58rem, 100vw - 1.2rem); max-width: none; border: 1px solid var(--line); background: var(--bench); color: var(--cream) }
-.popup header { display: flex; flex-direction: row; align-items: center; justify-content: space-between; margin: 0 }
+.popup header { display: flex; flex-direction: row; align-items: center; justify-content: space-between; margin: 0 0 0.6rem }
 .popup h2 { font: 700 1.6rem/1.2 var(--font-heading) }
 .popup h3 { margin: 0.9rem 0 0.35rem }
 .popup h3:first-child { margin-top: 0 }

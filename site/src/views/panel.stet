@@ -6,6 +6,7 @@ import ../state/commands
 import ../state/game
 import ../state/hand
 import ../words
+import ./pieces { PegHead }
 
 pub view Brief() {
   <section class="brief">
@@ -50,6 +51,17 @@ view Gauge(index: Int, length: Int, limit: Int) {
     <span class="track"><span style.width="{min(100 * length / limit, 100)}%"></span></span>
     <span class="reading">"{words.length_text(length)} of {limit / length_unit}"</span>
   </li>
+}
+
+pub view Legend() {
+  <ul class="legend">
+    <li><PegSample is_spare={false}/>"A steel peg holds a band. Pull it to snap."</li>
+    <li><PegSample is_spare={true}/>"A brass peg is spare. Hook a band on it."</li>
+  </ul>
+}
+
+view PegSample(is_spare: Bool) {
+  <svg viewBox="-22 -34 44 52" aria-hidden="true"><PegHead is_spare={is_spare}/></svg>
 }
 
 pub view Tools() {

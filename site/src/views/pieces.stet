@@ -15,18 +15,12 @@ pub view Paints() {
         d="M0 20 Q240 4 470 22 T980 16 M0 52 Q300 74 560 54 T980 62 M0 104 Q180 88 420 106 T980 96"
       />
     </pattern>
-    <Shine id="steel" light="#ffffff" body="#aab4bd" shade="#59646e"/>
-    <Shine id="brass" light="#fff6cf" body="#f0b429" shade="#96630a"/>
-    <Shine id="glass" light="#c9e6ff" body="#2470e0" shade="#0d2a6b"/>
+    <radialGradient id="glass" cx="0.36" cy="0.3" r="0.8">
+      <stop offset="0" stop-color="#c9e6ff"/>
+      <stop offset="0.45" stop-color="#2470e0"/>
+      <stop offset="1" stop-color="#0d2a6b"/>
+    </radialGradient>
   </defs>
-}
-
-view Shine(id: Literal, light: Literal, body: Literal, shade: Literal) {
-  <radialGradient id={id} cx="0.36" cy="0.3" r="0.8">
-    <stop offset="0" stop-color={light}/>
-    <stop offset="0.45" stop-color={body}/>
-    <stop offset="1" stop-color={shade}/>
-  </radialGradient>
 }
 
 pub view Pegboard() {
@@ -86,7 +80,9 @@ pub view Rubber(index: Int, path: Str) {
 
 pub view PegHead(is_spare: Bool) {
   <g class="head" class.spare={is_spare}>
-    <path class="peg-shadow" d="M0 0 L9 15"/>
-    <circle class="cap" r="14"/>
+    <path class="peg-shadow" d="M0 0 L15 13"/>
+    <path class="shank" d="M-13 -17 V0 A13 13 0 0 0 13 0 V-17 Z"/>
+    <ellipse class="cap" cy="-17" rx="17" ry="14"/>
+    <path class="gleam" d="M-10 -18 A10 8 0 0 1 0 -25"/>
   </g>
 }

@@ -86,7 +86,7 @@ view Peg(peg: Hole) {
     }
   >
     <circle class="reach" r={peg_reach}/>
-    <circle class="halo" r="32"/>
+    <circle class="halo" cy="-7" r="37"/>
     <PegHead is_spare={@is_spare}/>
   </g>
 }
