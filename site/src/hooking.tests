@@ -25,7 +25,8 @@ test "a hook can be made from the keyboard, and Escape backs out of one" {
   tab.press_in("Spare peg E6", "enter")
   tab.press("escape")
   expect tab.count(css(".choices")) == 0 and score(tab)[1] == "0"
-  tab.press_in("Spare peg E6", "space")
+  expect tab.is_focused("Spare peg E6")
+  tab.press("space")
   expect score(tab)[1] == "0"
   tab.press("enter")
   expect caption(tab) == "Hooked the red band over E6."
@@ -92,6 +93,7 @@ test "a drag that ends on no peg, or is interrupted, changes nothing" {
   key = each("", "escape", "r")
   begin_drag(tab, "D2", if key.is_empty() { "C5" } else { "D7" })
   expect tab.attribute(css(".band-body"), "d") != at_rest
+  expect caption(tab).starts_with("Let go on a brass peg") == key.is_empty()
   if not key.is_empty() { tab.press(key) }
   tab.pointer_up()
   expect tab.attribute(css(".band-body"), "d") == at_rest and score(tab)[1] == "0"

@@ -45,7 +45,7 @@ pub fn advice(hint: Hint) -> Text {
     :play(move, moves_left) =>
       "Hint: {instruction(move)}. You can win in {moves_left.with_noun("move", "moves")}."
     :lost => "There’s no way to win from here. Undo a move, and ask again."
-    :unsure => "There’s no quick win from here. Undo a move, and ask again."
+    :unsure => "No win turned up in a quick search. Undo a move, and ask again."
   }
 }
 

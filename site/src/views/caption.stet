@@ -25,7 +25,7 @@ pub view Caption() {
 }
 
 view Choices(peg: Hole) {
-  <div class="choices" key={peg.name()}>
+  <div class="choices" key={peg.name()} on.keydown.escape={Window.focus("peg-{peg.name()}")}>
     for i, hook in moves.allowed_hooks(game.board, peg) key i {
       <Choice move={:hook(hook)} is_first={i == 0}>
         <span class="swatch band-{hook.band}"></span>
@@ -59,6 +59,7 @@ fn message() -> Text {
 
   if hand.advice is some(hint) and hand.aim == hint.move() { return words.advice(hint) }
   if hand.preview is some(plan) { return words.forecast(plan, game.board) }
+  if hand.grip is not none { return "Let go on a brass peg to hook the band over it." }
   if game.board.bands.all(band => band.wraps.is_empty()) or game.board.pegs.size < 3 {
     return "Nothing is left that could move a bead. Undo, or restart."
   }

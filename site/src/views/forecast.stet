@@ -1,6 +1,7 @@
 // The marks that show what a move would do.
 import math { pi }
 import ../drawing/point { Point, line_through, placed_at }
+import ../rules/band { Band }
 import ../rules/board { Pull }
 import ../rules/flick { Flick }
 import ../rules/hook { Hook, HookRefusal }
@@ -35,20 +36,18 @@ pub view BeadMarks(pull: Pull) {
   }
 }
 
-pub view HookMarks(hook: Hook, refusal: HookRefusal?) {
-  <g class="band-{hook.band}">
-    <path
-      class="hook-line"
-      class.refused={refusal is not none}
-      d={line_through([hook.from, hook.peg, hook.to])}
-    />
-  </g>
-  if refusal is some(why) {
-    culprit = if why is :blocked(peg) { peg } else { hook.peg }
-    <g transform={placed_at(culprit)} role="img" aria-label="Refused at {culprit.name()}">
-      <Cross/>
-    </g>
-  }
+// A hook may lift the band off the ends of its span, so the corner is read from the hooked band.
+pub view NewCorner(hook: Hook, hooked: Band) {
+  wrap = hooked.wraps.first_where(other => other.peg == hook.peg) else return
+
+  <path class="hook-line band-{hook.band}" d={line_through([wrap.from, wrap.peg, wrap.to])}/>
+}
+
+pub view RefusedHook(hook: Hook, refusal: HookRefusal) {
+  culprit = if refusal is :blocked(peg) { peg } else { hook.peg }
+
+  <path class="hook-line refused" d={line_through([hook.from, hook.peg, hook.to])}/>
+  <g transform={placed_at(culprit)} role="img" aria-label="Refused at {culprit.name()}"><Cross/></g>
 }
 
 view Cross() {

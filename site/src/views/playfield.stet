@@ -6,7 +6,7 @@ import ../rules/moves { Move }
 import ../state/game
 import ../state/hand
 import ./bands { Bands, Handles }
-import ./forecast { BeadMarks, HookMarks, SweptAreas }
+import ./forecast { BeadMarks, NewCorner, RefusedHook, SweptAreas }
 import ./pieces { Bead, Cup, Paints, PegHead, Pegboard }
 
 pub view Playfield() {
@@ -35,8 +35,8 @@ pub view Playfield() {
       }
       match hand.preview {
         some(:pull(pull)) => <BeadMarks pull={pull}/>
-        some(:hook(hook, _)) => <HookMarks hook={hook} refusal={none}/>
-        some(:refused_hook(hook, refusal)) => <HookMarks hook={hook} refusal={refusal}/>
+        some(:hook(hook, band)) => <NewCorner hook={hook} hooked={band}/>
+        some(:refused_hook(hook, refusal)) => <RefusedHook hook={hook} refusal={refusal}/>
         none => {}
       }
     </g>
@@ -65,6 +65,7 @@ view Peg(peg: Hole) {
   live is_spare = game.board.is_spare(peg)
 
   <g
+    id="peg-{peg.name()}"
     class="peg"
     class.aimed={hand.aim?.peg() == peg}
     transform={placed_at(peg)}
