@@ -61,6 +61,12 @@ pub fn Board.plan_pull(self, peg: Hole) -> Pull {
     every slip in snap.slips { slip.sweep.is_clear_of(@pegs_without(peg)) }
   }
 
+  claim every push in result.pushes {
+    any snap in result.snaps {
+      any slip in snap.slips { slip.sweep == push.sweep }
+    }
+  }
+
   standing = @pegs_without(peg)
   var snaps = List<Snap>()
   for band in @bands { snaps.push(band.snap(standing)) }
@@ -75,6 +81,10 @@ pub fn Pull.landings(self) -> List<Hole> { @flicks.map(each => each.to) }
 
 // The holes that would end up with more than one bead.
 pub fn Pull.clashes(self) -> List<Hole> {
+  claim every hole: Hole {
+    result.has(hole) == (@landings().count(other => other == hole) > 1)
+  }
+
   landings = @landings()
   var clashes = List<Hole>()
   for i, hole in landings {
@@ -91,7 +101,16 @@ pub fn Board.pull(edit self, peg: Hole) -> Pull {
     @pegs == old @pegs.filter(other => other != peg) and @cups == old @cups
   }
 
+  // Each band ends where its snap left it, and no step of that snap went past a standing peg.
+  claim if succeeds { @bands == result.snaps.map(snap => snap.band) }
+  claim if succeeds {
+    every snap in result.snaps {
+      every slip in snap.slips { slip.sweep.is_clear_of(@pegs) }
+    }
+  }
+
   // No bead is lost, none goes further than the next hole, and only those that are swept move.
+  claim if succeeds { @beads == result.landings() }
   claim @beads.size == old @beads.size
   claim every i, bead in old @beads {
     (@beads[i].x - bead.x).abs() <= 1 and (@beads[i].y - bead.y).abs() <= 1

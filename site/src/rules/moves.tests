@@ -1,4 +1,5 @@
 import random { Rng }
+import ./band { Band, starting_at }
 import ./grid { all_holes }
 import ./model
 
@@ -46,5 +47,21 @@ test "a band that doesn't cross itself sweeps just the holes that it has to cros
     }
 
     band = snap.band
+  }
+}
+
+// The solver relies on this when it treats two positions as one.
+test "a pull does the same to the beads, whichever peg each band is listed from" (seed: u32) {
+  var rng = random.new(seed)
+  var board = random_board(edit rng)
+  for peg in rng.sample(board.pegs, 8) {
+    bands = board.bands.map(band => Band {
+      ..band,
+      wraps: starting_at(band.wraps, rng.below(band.wraps.size + 1)),
+    })
+
+    relisted = Board.of(board.pegs, bands, board.beads, []) else panic("that isn't a lawful board")
+    expect relisted.plan_pull(peg).landings() == board.plan_pull(peg).landings()
+    board = after(board, :pull(peg)) else continue
   }
 }
