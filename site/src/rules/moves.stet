@@ -23,11 +23,12 @@ pub fn allowed_hooks(board: Board, peg: Hole) -> List<Hook> {
 }
 
 // Returns none if the move is refused.
-pub fn after(take board: Board, move: Move) -> Board? {
+pub fn after(board: Board, move: Move) -> Board? {
+  var next = board
   match move {
-    :pull(peg) => _ = board.pull(peg) catch _ { return none }
-    :hook(hook) => board.hook(hook) catch _ { return none }
+    :pull(peg) => _ = next.pull(peg) catch _ { return none }
+    :hook(hook) => next.hook(hook) catch _ { return none }
   }
 
-  board
+  next
 }

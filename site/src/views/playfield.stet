@@ -23,7 +23,7 @@ pub view Playfield() {
     on.pointercancel={hand.let_go()}
   >
     <Paints/>
-    <g on.click={hand.let_go()}><Pegboard/></g>
+    <g role="presentation" on.click={hand.let_go()}><Pegboard/></g>
     <g class="scene"><Scene/></g>
     <Handles/>
     for peg in game.board.pegs key peg.name() { <Peg peg={peg}/> }
