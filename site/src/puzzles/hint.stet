@@ -10,8 +10,9 @@ pub fn Hint.move(self) -> Move? {
   if self is :play(move, _) { move } else { none }
 }
 
-// The search is limited, since the page stands still while it runs.
-pub fn hint_for(puzzle: Puzzle, line: Line, max_positions: Int = 8000) -> Hint {
+// The search is limited, since the page stands still while it runs. The default takes about
+// half a second on a laptop.
+pub fn hint_for(puzzle: Puzzle, line: Line, max_positions: Int = 25_000) -> Hint {
   made = line.moves.size
   if made < puzzle.par() and line.moves == puzzle.solution[..made] {
     return :play(puzzle.solution[made], puzzle.par() - made)
