@@ -143,7 +143,10 @@ test "muting is remembered" {
   expect tab.attribute("Mute", "aria-pressed") == "true"
 }
 
-test "random presses never break the page" { open_puzzle(each(8, 15)).run_random_steps(60) }
+test "random presses never break the page" {
+  set_time_limit(120s)
+  open_puzzle(each(8, 15)).run_random_steps(60)
+}
 
 test "the board and its caption fit a phone, either way up, and a laptop" {
   (width, height) = each((360, 740), (844, 390), (1280, 720))

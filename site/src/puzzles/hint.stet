@@ -11,7 +11,7 @@ pub fn Hint.move(self) -> Move? {
 }
 
 // The search is limited, since the page stands still while it runs. The default takes about
-// half a second on a laptop.
+// half a second.
 pub fn hint_for(puzzle: Puzzle, line: Line, max_positions: Int = 25_000) -> Hint {
   made = line.moves.size
   if made < puzzle.par() and line.moves == puzzle.solution[..made] {

@@ -60,6 +60,8 @@ fn message() -> Text {
   if hand.advice is some(hint) and hand.aim == hint.move() { return words.advice(hint) }
   if hand.preview is some(plan) { return words.forecast(plan, game.board) }
   if hand.grip is not none { return "Let go on a brass peg to hook the band over it." }
+
+  // It takes three pegs to make a corner that has any area to sweep.
   if game.board.bands.all(band => band.wraps.is_empty()) or game.board.pegs.size < 3 {
     return "Nothing is left that could move a bead. Undo, or restart."
   }
