@@ -46,7 +46,7 @@ These hold for every board, whenever the code returns. That it always returns is
 - When a corner lets go, the path that's found for it passes none of the standing pegs in that
   corner's triangle, and runs through no standing peg.
 - A pull loses no bead, moves none by more than one hole, and moves only those in a swept area. A
-  swept bead does take its step, unless that leads to a peg or off the board.
+  swept bead does take the step that's worked out for it, unless a peg or the rim is in the way.
 - Pulling a standing peg is refused exactly when two beads would end in one hole, and the holes that
   are reported as clashes are exactly those. A refused pull or hook changes nothing.
 - A hook that's accepted is over a spare peg, has no other peg in its triangle, and leaves the band

@@ -67,6 +67,13 @@ pub fn Board.plan_pull(self, peg: Hole) -> Pull {
     }
   }
 
+  claim every i, bead in @beads {
+    result.flicks[i] == flick(bead, result.pushes, @pegs_without(peg))
+  }
+
+  claim every i, bead in @beads { result.flicks[i].to.is_within_a_step_of(bead) }
+  claim every each in result.flicks { not @pegs_without(peg).has(each.to) }
+
   standing = @pegs_without(peg)
   var snaps = List<Snap>()
   for band in @bands { snaps.push(band.snap(standing)) }
@@ -112,9 +119,7 @@ pub fn Board.pull(edit self, peg: Hole) -> Pull {
   // No bead is lost, none goes further than the next hole, and only those that are swept move.
   claim if succeeds { @beads == result.landings() }
   claim @beads.size == old @beads.size
-  claim every i, bead in old @beads {
-    (@beads[i].x - bead.x).abs() <= 1 and (@beads[i].y - bead.y).abs() <= 1
-  }
+  claim every i, bead in old @beads { @beads[i].is_within_a_step_of(bead) }
 
   claim if succeeds {
     every i, bead in old @beads {
@@ -125,6 +130,7 @@ pub fn Board.pull(edit self, peg: Hole) -> Pull {
   if not @pegs.has(peg) { fail PullRefusal.no_peg }
   pull = @plan_pull(peg)
   beads = pull.landings()
+  prove every i, bead in @beads { beads[i].is_within_a_step_of(bead) }
   if has_repeat(beads) { fail PullRefusal.clash }
   bands = pull.snaps.map(snap => snap.band)
   self = Board { pegs: @pegs_without(peg), bands, beads, cups: @cups }

@@ -39,7 +39,8 @@ pub fn flick(bead: Hole, pushes: [Push], pegs: [Hole]) -> Flick {
     result.to == if pegs.has(next) { bead } else { next }
   }
 
-  claim (result.to.x - bead.x).abs() <= 1 and (result.to.y - bead.y).abs() <= 1
+  claim result.to == bead or not pegs.has(result.to)
+  claim result.to.is_within_a_step_of(bead)
 
   striking = pushes.filter(push => push.sweep.covers(bead))
   if striking.is_empty() { return Flick { from: bead, heading: none, to: bead } }

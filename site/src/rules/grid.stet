@@ -30,6 +30,10 @@ pub fn Hole.after(self, step: Step) -> Hole? {
   Hole { x: try Column.of(@x + step.x), y: try Row.of(@y + step.y) }
 }
 
+pub spec fn Hole.is_within_a_step_of(self, other: Hole) -> Bool {
+  -1 <= other.x - @x <= 1 and -1 <= other.y - @y <= 1
+}
+
 // Positive if the path a, b, c turns clockwise, negative if it turns the other way, and zero if the
 // three are in line.
 pub fn turn(a: Hole, b: Hole, c: Hole) -> Int {
