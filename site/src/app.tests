@@ -15,11 +15,19 @@ test "pointing at a peg shows its swept area and its flicks, and changes nothing
   tab.hover("Peg E1")
   expect tab.attribute(css(".swept"), "d") == "M 90 590 L 390 290 L 890 590 L 490 90 Z"
   expect caption(tab) == "Pull E1: E3 → E4, F4 → F5."
-  expect tab.count(css(".arrow")) == 2
+  expect tab.count(css(".arrow")) == 2 and tab.count(css(".new-span")) == 2
+  expect tab.count(css(".new-span[d='M 390 290 L 890 590']")) == 1
   expect tab.count(css(".arrow[transform='translate(490 290) rotate(90)']")) == 1
   expect tab.count(css(".landing[transform='translate(590 490)']")) == 1
   tab.hover(css("h1"))
   expect tab.count(css(".swept")) == 0 and holes_with(tab, "Bead") == "E3 F4"
+}
+
+test "a bead that a peg would stop is shown as blocked" {
+  tab = open_puzzle(3)
+  tab.hover("Peg F1")
+  expect caption(tab) == "Pull F1: F3 blocked."
+  expect tab.count(css(".arrow")) == 1 and tab.count(css(".landing")) == 0
 }
 
 test "two pulls solve the first puzzle, and then the board takes no more" {
