@@ -10,6 +10,13 @@ test "the first screen is the first puzzle" {
   expect holes_with(tab, "Bead") == "E3 F4" and holes_with(tab, "Cup") == "F3 G4"
 }
 
+test "a link to a generated puzzle opens the board that was published" {
+  tab = open_puzzle(19)
+  expect tab.is_visible("Restless Cobweb") and holes_with(tab, "Spare peg") == "F7"
+  expect holes_with(tab, "Peg") == "E1 I1 B2 F3 A4 C5 G5 B7"
+  expect holes_with(tab, "Bead") == "E2 G3 B6" and holes_with(tab, "Cup") == "D1 F4 A6"
+}
+
 test "pointing at a peg shows its swept area and its flicks, and changes nothing" {
   tab = open_puzzle(1)
   tab.hover("Peg E1")

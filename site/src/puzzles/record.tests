@@ -1,0 +1,20 @@
+// Links and saved results name a puzzle by its number alone. If a test here fails, some number has
+// been given another meaning, so mend the change and leave these as they are.
+
+test "the first and last generated puzzles are the ones that were published" {
+  expect record_of(19)
+    == "Restless Cobweb: pegs A4 B2 B7 C5 E1 F3 F7 G5 I1; "
+      + "bands G5 A4 B2 I1 up to 21, C5 B7 A4 E1 F3 up to 18; beads B6 E2 G3; cups A6 D1 F4; par 4"
+  expect record_of(9999)
+    == "Wiry Catapult: pegs A1 C7 D2 E4 E6 G1 H4 H6 I1; "
+      + "bands H4 H6 E6 D2 I1 up to 19, H6 D2 A1 G1 up to 21; beads E2 F5 G2; cups E1 G1 G3; par 4"
+}
+
+// These are a sample, and slow/every_puzzle.stet checks them all.
+test digest_of {
+  1, 18      => "435a33eb46eacf85"
+  19, 50     => "fc5e7c2536ce5789"
+  51, 100    => "7a6c0e19e40472cf"
+  5000, 5049 => "a13652f66acd69cc"
+  9950, 9999 => "057ee3670045041f"
+}
