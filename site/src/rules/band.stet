@@ -34,6 +34,20 @@ pub fn Band.length(self) -> Int { @wraps.sum(wrap => distance(wrap.peg, wrap.to)
 
 pub fn Band.leans_on(self, peg: Hole) -> Bool { @wraps.any(wrap => wrap.peg == peg) }
 
+// The wraps, listed from a start that depends on the band's shape and not on how it got there. If a
+// band visits a peg or a span twice, this settles which visit a move deals with first.
+pub fn Band.in_order(self) -> List<Wrap> {
+  greatest = @wraps.max() else return []
+  var best = List<Wrap>()
+  for index, wrap in @wraps {
+    if wrap != greatest { continue }
+    listing = starting_at(@wraps, index)
+    if best.is_empty() or listing > best { best = listing }
+  }
+
+  best
+}
+
 // Every bend in the band presses on one of these pegs.
 pub fn Band.is_tight_on(self, pegs: [Hole]) -> Bool { @wraps.all(wrap => is_held(wrap, pegs)) }
 
@@ -46,7 +60,8 @@ pub fn Band.snap(self, pegs: [Hole]) -> Snap {
   claim every slip in result.slips { slip.sweep.is_clear_of(pegs) }
   claim if @is_tight_on(pegs) { result.band == self and result.slips.is_empty() }
 
-  var wraps = @wraps, slips = List<Slip>()
+  if @is_tight_on(pegs) { return Snap { band: self, slips: [] } }
+  var wraps = @in_order(), slips = List<Slip>()
   while next_to_slip(wraps, pegs) is some(index) {
     before = starting_at(wraps, (index - 1).floor_mod(wraps.size))
     loose = wraps[index]

@@ -32,6 +32,15 @@ test "every band on the peg snaps, and their directions are added" {
   expect board.bands.map(band => outline(band)) == ["A5 I5", "E1 E7"]
 }
 
+// Puzzle 16 can reach this band by several orders of moves, which list it from different pegs. The
+// pull used to clash after some of them, and not after others.
+test "a band that goes round the pulled peg twice always snaps the same way" {
+  corners = holes("A1 D5 F4 H3 I7 G7 F4 D5 B4")
+  start = each(0..corners.size)
+  board = board_of([names(corners[start..] + corners[..start])], beads: "D3 E3")
+  expect beads_after("D5", board) == "E2 F2"
+}
+
 test "a peg or the rim stops a bead" {
   expect beads_after("E1", board_of(["A5 E1 I5"], spares: "E3", beads: "E2")) == "E2"
   expect beads_after("E1", board_of(["A7 E1 I7"], beads: "E7")) == "E7"

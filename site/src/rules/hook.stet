@@ -23,11 +23,12 @@ pub fn hooked(band: Band, hook: Hook, pegs: [Hole]) -> Band {
     every peg in pegs { not hook.passes_over(peg) }
   }
 
-  index = band.wraps.find_where(wrap => wrap.peg == hook.from and wrap.to == hook.to)
-    else fail HookRefusal.no_span
+  if not band.wraps.any(wrap => hook.picks_up(wrap)) { fail HookRefusal.no_span }
   if band.wraps.size > 1 and turn(hook.from, hook.peg, hook.to) == 0 { fail HookRefusal.no_hold }
   if pegs.first_where(peg => hook.passes_over(peg)) is some(peg) { fail HookRefusal.blocked(peg) }
-  wraps = stretched(starting_at(band.wraps, index), hook)
+  listed = band.in_order()
+  index = listed.find_where(wrap => hook.picks_up(wrap)) else panic("the span has gone")
+  wraps = stretched(starting_at(listed, index), hook)
   if is_tangled(wraps, hook) { fail HookRefusal.tangled }
 
   // The stretch may lift the band off the pegs at either end of the span.
@@ -36,6 +37,9 @@ pub fn hooked(band: Band, hook: Hook, pegs: [Hole]) -> Band {
   if settled.length() > band.limit { fail HookRefusal.too_long(settled.length()) }
   settled
 }
+
+// Whether the hook takes the span that leaves this wrap.
+fn Hook.picks_up(self, wrap: Wrap) -> Bool { wrap.peg == @from and wrap.to == @to }
 
 // Whether the span would reach this hole as it's drawn out to the peg.
 pub fn Hook.passes_over(self, hole: Hole) -> Bool {

@@ -8,9 +8,22 @@ import ./wrap { Wrap }
 
 const peg_radius = 0.001
 
-// A band that wanders from peg to peg at random, and may cross itself.
+// A band that wanders from peg to peg at random, and may cross itself. It often comes back to a peg
+// or a span, and passes either side of a peg where it doesn't bend.
 pub fn tangle(edit rng: Rng, pegs: [Hole]) -> Band {
-  band_through(rng.sample(pegs, rng.between(2, pegs.size)), pegs)
+  var corners = rng.sample(pegs, rng.between(2, pegs.size))
+  if rng.chance(0.5) {
+    for _ in 0..rng.between(1, 4) { corners.push(corners[rng.below(corners.size)]) }
+  }
+
+  var band = band_through(corners, pegs)
+  for edit wrap in band.wraps {
+    if turn(wrap.from, wrap.peg, wrap.to) == 0 {
+      wrap = Wrap(wrap.from, wrap.peg, wrap.to, rng.chance(0.5))
+    }
+  }
+
+  band
 }
 
 // A band that goes once round the middle of its corners, with dents but no crossings.
@@ -31,6 +44,7 @@ fn band_through(corners: [Hole], pegs: [Hole]) -> Band {
   var route = List<Hole>()
   for i, from in corners {
     to = corners[(i + 1) % corners.size]
+    if from == to { continue }
     route.push(from)
     route.append(pegs.filter(peg => peg.is_between(from, to)).sorted_by(peg => distance(from, peg)))
   }

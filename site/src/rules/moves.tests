@@ -2,6 +2,7 @@ import random { Rng }
 import ./band { Band, starting_at }
 import ./grid { all_holes }
 import ./model
+import ./wrap { Wrap }
 
 fn random_board(edit rng: Rng) -> Board {
   chosen = rng.sample(all_holes[..rng.between(27, 63)], 14)
@@ -51,17 +52,34 @@ test "a band that doesn't cross itself sweeps just the holes that it has to cros
 }
 
 // The solver relies on this when it treats two positions as one.
-test "a pull does the same to the beads, whichever peg each band is listed from" (seed: u32) {
+test "a move does the same, whichever peg each band is listed from" (seed: u32) {
   var rng = random.new(seed)
   var board = random_board(edit rng)
-  for peg in rng.sample(board.pegs, 8) {
+  for _ in 0..8 {
     bands = board.bands.map(band => Band {
       ..band,
       wraps: starting_at(band.wraps, rng.below(band.wraps.size + 1)),
     })
 
     relisted = Board.of(board.pegs, bands, board.beads, []) else panic("that isn't a lawful board")
-    expect relisted.plan_pull(peg).landings() == board.plan_pull(peg).landings()
-    board = after(board, :pull(peg)) else continue
+    for peg in board.pegs {
+      expect relisted.plan_pull(peg).pushes == board.plan_pull(peg).pushes
+    }
+
+    for move in candidates(board) {
+      expect after(relisted, move).map(next => look(next))
+        == after(board, move).map(next => look(next))
+    }
+
+    board = after(board, rng.choice(candidates(board)) else return) else continue
   }
+}
+
+// The beads, and each band as it's listed from every one of its wraps.
+fn look(board: Board) -> (List<Hole>, List<Set<List<Wrap>>>) {
+  listings = board.bands.map(band => {
+    Set.of(List.filled_by(band.wraps.size, i => starting_at(band.wraps, i)))
+  })
+
+  (board.beads, listings)
 }

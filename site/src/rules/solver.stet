@@ -2,6 +2,7 @@
 import ./board { Board }
 import ./grid { Hole }
 import ./moves { Move }
+import ./wrap { Wrap }
 
 // A position, and the moves that led to it.
 pub data Line { board: Board, moves: List<Move> }
@@ -10,10 +11,10 @@ pub type Answer = found(Line) | impossible | gave_up
 
 // What two positions share if they play alike. Beads are interchangeable, and a band's wraps may be
 // listed from any of its pegs.
-data Fingerprint { pegs: List<Hole>, beads: List<Hole>, bands: List<List<(Hole, Hole, Int)>> }
+data Fingerprint { pegs: List<Hole>, beads: List<Hole>, bands: List<List<Wrap>> }
 
 fn fingerprint(board: Board) -> Fingerprint {
-  bands = board.bands.map(band => band.wraps.map(wrap => (wrap.peg, wrap.to, wrap.laps)).sorted())
+  bands = board.bands.map(band => band.in_order())
   Fingerprint { pegs: board.pegs, beads: board.beads.sorted(), bands }
 }
 
