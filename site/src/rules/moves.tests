@@ -2,7 +2,7 @@ import random { Rng }
 import ./band { Band, starting_at }
 import ./grid { all_holes }
 import ./model
-import ./wrap { Wrap }
+import ./positions { look }
 
 fn random_board(edit rng: Rng) -> Board {
   chosen = rng.sample(all_holes[..rng.between(27, 63)], 14)
@@ -67,19 +67,10 @@ test "a move does the same, whichever peg each band is listed from" (seed: u32) 
     }
 
     for move in candidates(board) {
-      expect after(relisted, move).map(next => look(next))
-        == after(board, move).map(next => look(next))
+      expect after(relisted, move).map(next => (next.beads, look(next)))
+        == after(board, move).map(next => (next.beads, look(next)))
     }
 
     board = after(board, rng.choice(candidates(board)) else return) else continue
   }
-}
-
-// The beads, and each band as it's listed from every one of its wraps.
-fn look(board: Board) -> (List<Hole>, List<Set<List<Wrap>>>) {
-  listings = board.bands.map(band => {
-    Set.of(List.filled_by(band.wraps.size, i => starting_at(band.wraps, i)))
-  })
-
-  (board.beads, listings)
 }
