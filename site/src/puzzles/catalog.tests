@@ -1,4 +1,7 @@
+import ../rules/band { Band }
+import ../rules/grid { Hole }
 import ../rules/model
+import ../rules/positions { reachable }
 import ./checks { expect_exact_par }
 
 test "each puzzle starts with taut bands, and can be solved in par but no sooner" {
@@ -6,6 +9,21 @@ test "each puzzle starts with taut bands, and can be solved in par but no sooner
   for band in puzzle.board.bands { model.expect_taut(band, puzzle.board.pegs) }
   expect puzzle.board.cups.size == puzzle.board.beads.size and not puzzle.board.is_solved()
   expect_exact_par(puzzle)
+}
+
+test "where a puzzle's band crosses itself, no pull sweeps a hole that it needn't cross" {
+  set_time_limit(120s)
+  var tried = Set<(List<Hole>, Band)>()
+  for board, _ in reachable(numbered(each(6, 13)).board) {
+    for band in board.bands {
+      if not tried.add((board.pegs, band)) { continue }
+      for wrap in band.wraps {
+        standing = board.pegs.filter(peg => peg != wrap.peg)
+        snap = band.snap(standing)
+        model.expect_swept(band, snap.band, standing, snap.slips)
+      }
+    }
+  }
 }
 
 test "the chapters' numbers match their files" {

@@ -2,8 +2,8 @@
 // round pegs that have a small width, and follows the curve. It knows nothing of how bands snap.
 import math { pi, tau }
 import random { Rng }
-import ./band { Band }
-import ./grid { Hole, distance, turn }
+import ./band { Band, Slip }
+import ./grid { Hole, all_holes, distance, turn }
 import ./wrap { Wrap }
 
 const peg_radius = 0.001
@@ -131,5 +131,19 @@ pub fn expect_taut(band: Band, pegs: [Hole]) {
     expect wrap.to == next.peg and next.from == wrap.peg
     expect pegs.has(wrap.peg) and angle_round(wrap).abs() > pi - 0.000001
     expect not pegs.any(peg => peg.is_between(wrap.peg, wrap.to))
+  }
+}
+
+// The slips sweep just the holes that the band has to cross, to get from one shape to the other.
+// A hole that's right under either shape is on neither side of it, and is left out.
+pub fn expect_swept(before: Band, after: Band, pegs: [Hole], slips: [Slip]) {
+  spans = before.wraps + after.wraps
+  for hole in all_holes {
+    if pegs.has(hole) or spans.any(span => hole == span.peg or hole.is_between(span.peg, span.to)) {
+      continue
+    }
+
+    has_to_cross = not winds_the_same(before, after, pegs + [hole])
+    expect slips.any(slip => slip.sweep.covers(hole)) == has_to_cross
   }
 }

@@ -36,17 +36,28 @@ test "a band that doesn't cross itself sweeps just the holes that it has to cros
   var band = model.untangled(edit rng, pegs)
   while pegs.pop() is not none {
     snap = band.snap(pegs)
-    spans = band.wraps + snap.band.wraps
-    for hole in all_holes {
-      if pegs.has(hole)
-          or spans.any(span => hole == span.peg or hole.is_between(span.peg, span.to)) {
-        continue
-      }
+    model.expect_swept(band, snap.band, pegs, snap.slips)
+    band = snap.band
+  }
+}
 
-      has_to_cross = not model.winds_the_same(band, snap.band, pegs + [hole])
-      expect snap.slips.any(slip => slip.sweep.covers(hole)) == has_to_cross
+test "however a band is tangled, each corner sweeps just the holes that it has to cross" (
+  seed: u32,
+) {
+  var rng = random.new(seed)
+  var pegs = rng.sample(all_holes[..rng.between(27, 63)], 7)
+  var band = model.tangle(edit rng, pegs)
+  while pegs.pop() is not none {
+    snap = band.snap(pegs)
+    for i, slip in snap.slips {
+      before = if i == 0 { band.wraps } else { slip.before }
+      after = snap.slips.get(i + 1)?.before else snap.band.wraps
+      model.expect_swept(Band { ..band, wraps: before }, Band { ..band, wraps: after }, pegs, [
+        slip,
+      ])
     }
 
+    expect snap.slips.is_empty() == (snap.band == band)
     band = snap.band
   }
 }
