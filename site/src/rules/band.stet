@@ -37,15 +37,18 @@ pub fn Band.leans_on(self, peg: Hole) -> Bool { @wraps.any(wrap => wrap.peg == p
 // The wraps, listed from a start that depends on the band's shape and not on how it got there. If a
 // band visits a peg or a span twice, this settles which visit a move deals with first.
 pub fn Band.in_order(self) -> List<Wrap> {
-  greatest = @wraps.max() else return []
-  var best = List<Wrap>()
+  claim any index in 0..=@wraps.size { result == starting_at(@wraps, index) }
+  claim is_relisting(result, @wraps)
+
+  var start = 0
   for index, wrap in @wraps {
-    if wrap != greatest { continue }
-    listing = starting_at(@wraps, index)
-    if best.is_empty() or listing > best { best = listing }
+    if index == 0 or wrap < @wraps[start] { continue }
+    if wrap > @wraps[start] or starting_at(@wraps, index) > starting_at(@wraps, start) {
+      start = index
+    }
   }
 
-  best
+  starting_at(@wraps, start)
 }
 
 // Every bend in the band presses on one of these pegs.
@@ -53,9 +56,39 @@ pub fn Band.is_tight_on(self, pegs: [Hole]) -> Bool { @wraps.all(wrap => is_held
 
 fn is_held(wrap: Wrap, pegs: [Hole]) -> Bool { pegs.has(wrap.peg) and not wrap.is_slack() }
 
+// The wraps join up. Only a band that hangs on a single peg has a span that goes nowhere.
+pub spec fn is_loop(wraps: [Wrap]) -> Bool {
+  (every i in 1..wraps.size { wraps[i - 1].leads_to(wraps[i]) })
+    and (wraps.size == 0 or wraps[wraps.size - 1].leads_to(wraps[0]))
+    and (wraps.size == 1 or every wrap in wraps { wrap.peg != wrap.to })
+}
+
+// No span runs through the hole, though one may end there.
+pub spec fn misses(wraps: [Wrap], hole: Hole) -> Bool {
+  every wrap in wraps { not hole.is_between(wrap.peg, wrap.to) }
+}
+
+pub spec fn is_strung(wraps: [Wrap], pegs: [Hole]) -> Bool {
+  is_loop(wraps) and every peg in pegs { misses(wraps, peg) }
+}
+
+pub fn Band.is_strung_on(self, pegs: [Hole]) -> Bool {
+  claim result == is_strung(@wraps, pegs)
+
+  for i, wrap in @wraps {
+    if not wrap.leads_to(@wraps.get(i + 1) else @wraps[0]) { return false }
+    if @wraps.size > 1 and wrap.peg == wrap.to { return false }
+    if pegs.any(peg => peg.is_between(wrap.peg, wrap.to)) { return false }
+  }
+
+  true
+}
+
 // Draws the band tight against the standing pegs, one corner at a time. Letting one corner go can
 // drag the band off the next peg, and then that corner goes too.
 pub fn Band.snap(self, pegs: [Hole]) -> Snap {
+  proved require is_strung(@wraps, pegs)
+  claim is_strung(result.band.wraps, pegs)
   claim result.band.is_tight_on(pegs) and result.band.limit == @limit
   claim every slip in result.slips { slip.sweep.is_clear_of(pegs) }
   claim if @is_tight_on(pegs) { result.band == self and result.slips.is_empty() }
@@ -63,9 +96,12 @@ pub fn Band.snap(self, pegs: [Hole]) -> Snap {
   if @is_tight_on(pegs) { return Snap { band: self, slips: [] } }
   var wraps = @in_order(), slips = List<Slip>()
   while next_to_slip(wraps, pegs) is some(index) {
+    invariant is_strung(wraps, pegs)
+
     before = starting_at(wraps, (index - 1).floor_mod(wraps.size))
-    loose = wraps[index]
-    sweep = Corner { from: loose.from, tip: loose.peg, to: loose.to }.release(pegs)
+    prove is_strung(before, pegs)
+    sweep = corner_of(before[1 % before.size]).release(pegs)
+    prove every peg in pegs { sweep.misses(peg) }
     wraps = rerouted(before, sweep)
     slips.push(Slip { before, sweep })
   }
@@ -73,24 +109,61 @@ pub fn Band.snap(self, pegs: [Hole]) -> Snap {
   Snap { band: Band { wraps, limit: @limit }, slips }
 }
 
+fn corner_of(wrap: Wrap) -> Corner { Corner { from: wrap.from, tip: wrap.peg, to: wrap.to } }
+
 // The corners that have lost their peg go first, since they're what sets the others moving.
 fn next_to_slip(wraps: [Wrap], pegs: [Hole]) -> Int? {
   if wraps.find_where(wrap => not pegs.has(wrap.peg)) is some(index) { return index }
   wraps.find_where(wrap => wrap.is_slack())
 }
 
-pub fn starting_at(wraps: [Wrap], index: Int) -> List<Wrap> { wraps[index..] + wraps[..index] }
+// What stays true of a band, wherever its list starts.
+pub spec fn is_relisting(listed: [Wrap], wraps: [Wrap]) -> Bool {
+  is_permutation(listed, wraps)
+    and listed.size == wraps.size
+    and (if is_loop(wraps) { is_loop(listed) })
+    and every hole: Hole {
+      if misses(wraps, hole) { misses(listed, hole) }
+    }
+}
+
+pub fn starting_at(wraps: [Wrap], index: Int) -> List<Wrap> {
+  claim is_relisting(result, wraps)
+
+  wraps[index..] + wraps[..index]
+}
 
 // Replaces the second wrap with the sweep's path.
 fn rerouted(wraps: [Wrap], sweep: Sweep) -> List<Wrap> {
+  proved require is_loop(wraps) and wraps.size > 0 and sweep.is_joined_up()
+  proved require sweep.corner == corner_of(wraps[1 % wraps.size])
+  claim is_loop(result)
+  claim every hole: Hole {
+    if misses(wraps, hole) and sweep.misses(hole) { misses(result, hole) }
+  }
+
   if wraps.size == 1 { return [] }
   first = wraps[0]
   if wraps.size == 2 { return [Wrap { ..first, from: first.peg, to: first.peg }] }
   path = sweep.path
   if path.size == 1 { return [first.joined_to(wraps[2])] + wraps[3..] }
 
-  // A peg that catches the band is on the inside of the same bend as the corner was.
+  laid = [first.going_to(path[1])] + caught_by(sweep)
+  rest = [wraps[2].coming_from(path[path.size - 2])] + wraps[3..]
+  prove every hole: Hole {
+    if sweep.misses(hole) { misses(laid, hole) }
+  }
+
+  prove every hole: Hole {
+    if misses(wraps, hole) { misses(rest, hole) }
+  }
+
+  laid + rest
+}
+
+// A peg that catches the band is on the inside of the same bend as the corner was.
+fn caught_by(sweep: Sweep) -> List<Wrap> {
+  path = sweep.path
   is_clockwise = turn(sweep.corner.from, sweep.corner.tip, sweep.corner.to) > 0
-  caught = List.filled_by(path.size - 2, i => Wrap(path[i], path[i + 1], path[i + 2], is_clockwise))
-  [first.going_to(path[1])] + caught + [wraps[2].coming_from(path[path.size - 2])] + wraps[3..]
+  List.filled_by(path.size - 2, i => Wrap(path[i], path[i + 1], path[i + 2], is_clockwise))
 }

@@ -1,5 +1,5 @@
 // A position in a puzzle, and the moves that change it.
-import ./band { Band, Snap }
+import ./band { Band, Snap, is_strung }
 import ./flick { Flick, Push, flick, pushes_of }
 import ./grid { Hole }
 import ./hook { Hook, HookRefusal, hooked }
@@ -10,10 +10,12 @@ pub type Board {
   pub readonly beads: List<Hole>,
   pub readonly cups: List<Hole>,
 }
-  // No hole ever holds two beads, or a bead and a peg.
-  claim are_distinct(@beads)
+  // No hole ever holds two beads, two pegs, or a bead and a peg.
+  claim are_distinct(@beads) and are_distinct(@pegs)
   claim every bead in @beads { not @pegs.has(bead) }
+  // Each band is one loop, which presses on a standing peg at each bend, and runs through none.
   claim every band in @bands { band.is_tight_on(@pegs) }
+  claim every band in @bands { is_strung(band.wraps, @pegs) }
 
 // All that pulling a peg would do. It has a snap for each band, and a flick for each bead.
 pub data Pull { peg: Hole, snaps: List<Snap>, pushes: List<Push>, flicks: List<Flick> }
@@ -38,8 +40,9 @@ fn has_repeat(holes: [Hole]) -> Bool {
 
 // Returns none if the pieces don't make a lawful board.
 pub fn Board.of(pegs: [Hole], bands: [Band], beads: [Hole], cups: [Hole]) -> Board? {
-  if has_repeat(beads) or beads.any(bead => pegs.has(bead)) { return none }
-  if not bands.all(band => band.is_tight_on(pegs) and band.length() <= band.limit) { return none }
+  if has_repeat(pegs) or has_repeat(beads) or beads.any(bead => pegs.has(bead)) { return none }
+  if not bands.all(band => band.is_strung_on(pegs) and band.is_tight_on(pegs)) { return none }
+  if bands.any(band => band.length() > band.limit) { return none }
   Board { pegs, bands, beads, cups }
 }
 
@@ -57,6 +60,7 @@ fn Board.pegs_without(self, peg: Hole) -> List<Hole> { @pegs.filter(other => oth
 pub fn Board.plan_pull(self, peg: Hole) -> Pull {
   claim result.snaps.size == @bands.size and result.flicks.size == @beads.size
   claim every snap in result.snaps { snap.band.is_tight_on(@pegs_without(peg)) }
+  claim every snap in result.snaps { is_strung(snap.band.wraps, @pegs_without(peg)) }
   claim every snap in result.snaps {
     every slip in snap.slips { slip.sweep.is_clear_of(@pegs_without(peg)) }
   }

@@ -58,7 +58,7 @@ fn expect_clash(peg: Str, board: Board, clashes: Str) {
 }
 
 test "a pull is refused if two flicked beads would meet" {
-  expect_clash("A1", board_of(["A1 I3 E3", "A1 G4 G7"], beads: "F3 E4"), "F4")
+  expect_clash("A1", board_of(["A1 I3 E3", "A1 G5 G7"], beads: "F3 E4"), "F4")
 }
 
 test "a pull is refused if a bead would land on one that stays, or one that's stopped" {
@@ -85,4 +85,19 @@ test "a board can't start with a shared hole, or a band that's loose or too long
   expect Board.of(holes("A1 E1"), [Band.around(pegs, 12_000_000)], [], []) is none
   expect Board.of(pegs, [], holes("B5 B5"), []) is none
   expect Board.of(pegs, [], holes("E4"), []) is none
+}
+
+test "a board can't start with two pegs in one hole" {
+  expect Board.of(holes("A1 E1"), [], [], []) is not none
+  expect Board.of(holes("A1 E1 A1"), [], [], []) is none
+}
+
+test "a board can't start with a band that runs through a peg, or doesn't join up" {
+  band = Band.around(holes("A1 E1 E4"), 99_000_000)
+  pegs = holes("A1 E1 E4 C2")
+  expect Board.of(pegs, [band], [], []) is not none
+  expect Board.of(holes("A1 E1 E4 C1"), [band], [], []) is none
+  expect Board.of(pegs, [Band { ..band, wraps: band.wraps[..2] }], [], []) is none
+  expect Board.of(pegs, [Band { ..band, wraps: band.wraps.reversed() }], [], []) is none
+  expect Board.of(pegs, [Band.around(holes("A1 E1 E1 E4"), 99_000_000)], [], []) is none
 }

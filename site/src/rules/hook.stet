@@ -1,5 +1,5 @@
 // Stretching a band over one more peg.
-import ./band { Band, starting_at }
+import ./band { Band, is_loop, is_strung, misses, starting_at }
 import ./grid { Hole, turn }
 import ./sweep { Corner }
 import ./wrap { Wrap }
@@ -17,6 +17,8 @@ pub type HookRefusal =
 
 // The band is lifted over the top of the one peg, and can't be drawn across any other.
 pub fn hooked(band: Band, hook: Hook, pegs: [Hole]) -> Band {
+  proved require is_strung(band.wraps, pegs) and not band.leans_on(hook.peg)
+  claim if succeeds { is_strung(result.wraps, pegs) }
   claim if succeeds { result.length() <= band.limit and result.limit == band.limit }
   claim if succeeds { result.is_tight_on(pegs) and result.leans_on(hook.peg) }
   claim if succeeds {
@@ -28,7 +30,11 @@ pub fn hooked(band: Band, hook: Hook, pegs: [Hole]) -> Band {
   if pegs.first_where(peg => hook.passes_over(peg)) is some(peg) { fail HookRefusal.blocked(peg) }
   listed = band.in_order()
   index = listed.find_where(wrap => hook.picks_up(wrap)) else panic("the span has gone")
-  wraps = stretched(starting_at(listed, index), hook)
+  prove is_strung(listed, pegs)
+  picked = starting_at(listed, index)
+  prove is_strung(picked, pegs)
+  wraps = stretched(picked, hook)
+  prove is_strung(wraps, pegs)
   if is_tangled(wraps, hook) { fail HookRefusal.tangled }
 
   // The stretch may lift the band off the pegs at either end of the span.
@@ -50,6 +56,13 @@ pub fn Hook.passes_over(self, hole: Hole) -> Bool {
 
 // Puts the hook's peg between the first two wraps.
 fn stretched(wraps: [Wrap], hook: Hook) -> List<Wrap> {
+  proved require is_loop(wraps) and wraps.size > 0 and hook.picks_up(wraps[0])
+  proved require hook.peg != hook.from and hook.peg != hook.to
+  claim is_loop(result)
+  claim every hole: Hole {
+    if misses(wraps, hole) and not hook.passes_over(hole) { misses(result, hole) }
+  }
+
   Hook { from, to, peg, .. } = hook
   if wraps is [ring] {
     return [Wrap { ..ring, from: peg, to: peg }, Wrap(from, peg, to, ring.is_clockwise())]

@@ -39,7 +39,7 @@ pub fn Corner.heading(self) -> Step? {
 // Lets the corner go, and finds the pegs that catch the band.
 pub fn Corner.release(self, pegs: [Hole]) -> Sweep {
   claim result.corner == self
-  claim result.path.first() == @from and result.path.last() == @to
+  claim result.is_joined_up()
   claim every hole in result.path { hole == @from or hole == @to or pegs.has(hole) }
   claim result.is_clear_of(pegs)
 
@@ -59,7 +59,8 @@ pub fn Corner.release(self, pegs: [Hole]) -> Sweep {
 
 // Aims at the corner's far end, and then at any peg that's in the way, until none is.
 fn Corner.next_contact(self, here: Hole, pegs: [Hole]) -> Hole {
-  claim result == @to or pegs.has(result)
+  proved require here != @to
+  claim result != here and (result == @to or pegs.has(result))
   claim every peg in pegs { not @is_stopped_by(peg, here, result) }
 
   var aim = @to
@@ -81,6 +82,18 @@ pub fn Sweep.covers(self, hole: Hole) -> Bool {
   }
 
   false
+}
+
+// The path leads from one end of the corner to the other, and each of its spans goes somewhere.
+pub spec fn Sweep.is_joined_up(self) -> Bool {
+  @path.first() == @corner.from
+    and @path.last() == @corner.to
+    and (every i in 1..@path.size { @path[i - 1] != @path[i] })
+    and (@path.size == 1) == (@corner.from == @corner.to)
+}
+
+pub spec fn Sweep.misses(self, hole: Hole) -> Bool {
+  every i in 1..@path.size { not hole.is_between(@path[i - 1], @path[i]) }
 }
 
 // The band went past none of the pegs on its way, and doesn't end up running through one.

@@ -18,6 +18,9 @@ pub fn Wrap.new(from: Hole, peg: Hole, to: Hole, is_clockwise: Bool) -> Wrap {
   Wrap { from, peg, to, laps }
 }
 
+// Whether the span that leaves this wrap is the one that arrives at the next.
+pub fn Wrap.leads_to(self, next: Wrap) -> Bool { @to == next.peg and next.from == @peg }
+
 pub fn Wrap.is_clockwise(self) -> Bool {
   if @laps == 0 { is_earlier(@peg, @from, @to) } else { @laps > 0 }
 }
