@@ -19,6 +19,8 @@ pub fn Snap.has_moved(self, wrap: Wrap) -> Bool {
   not first.before.any(other => other.peg == wrap.peg and other.to == wrap.to)
 }
 
+pub spec fn Snap.covers(self, hole: Hole) -> Bool { @slips.any(slip => slip.sweep.covers(hole)) }
+
 // A band that visits these pegs in order. It passes clockwise round any where it doesn't bend.
 pub fn Band.around(pegs: [Hole], limit: Int) -> Band {
   wraps = List.filled_by(pegs.size, i => {

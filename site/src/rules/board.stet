@@ -59,6 +59,14 @@ fn Board.pegs_without(self, peg: Hole) -> List<Hole> { @pegs.filter(other => oth
 // Works out a pull without making it, so that it can be shown even if it would be refused.
 pub fn Board.plan_pull(self, peg: Hole) -> Pull {
   claim result.snaps.size == @bands.size and result.flicks.size == @beads.size
+  claim result.peg == peg
+
+  // Each band has its own snap, which does nothing unless the band leaned on this peg.
+  claim every i, band in @bands { result.snaps[i] == band.snap(@pegs_without(peg)) }
+  claim every i, band in @bands {
+    band.leans_on(peg) or (result.snaps[i].band == band and result.snaps[i].slips.is_empty())
+  }
+
   claim every snap in result.snaps { snap.band.is_tight_on(@pegs_without(peg)) }
   claim every snap in result.snaps { is_strung(snap.band.wraps, @pegs_without(peg)) }
   claim every snap in result.snaps {
@@ -75,13 +83,24 @@ pub fn Board.plan_pull(self, peg: Hole) -> Pull {
     result.flicks[i] == flick(bead, result.pushes, @pegs_without(peg))
   }
 
+  // A bead is struck exactly when it's in the swept area of one of those snaps.
+  claim result.pushes == result.snaps.flat_map(snap => pushes_of(snap.slips))
+  claim every i, bead in @beads {
+    (result.flicks[i].heading is not none) == any snap in result.snaps { snap.covers(bead) }
+  }
+
   claim every i, bead in @beads { result.flicks[i].to.is_within_a_step_of(bead) }
   claim every each in result.flicks { not @pegs_without(peg).has(each.to) }
 
   standing = @pegs_without(peg)
+  prove every band in @bands { band.leans_on(peg) or band.is_tight_on(standing) }
   var snaps = List<Snap>()
   for band in @bands { snaps.push(band.snap(standing)) }
   pushes = snaps.flat_map(snap => pushes_of(snap.slips))
+  prove every hole: Hole {
+    pushes.any(push => push.sweep.covers(hole)) == any snap in snaps { snap.covers(hole) }
+  }
+
   var flicks = List<Flick>()
   for bead in @beads { flicks.push(flick(bead, pushes, standing)) }
   Pull { peg, snaps, pushes, flicks }
@@ -107,7 +126,7 @@ pub fn Pull.clashes(self) -> List<Hole> {
 
 pub fn Board.pull(edit self, peg: Hole) -> Pull {
   claim succeeds == (old @pegs.has(peg) and are_distinct((old self).plan_pull(peg).landings()))
-  claim if fails { identical(self, old self) }
+  claim if fails { identical(self, old self) } else { result == (old self).plan_pull(peg) }
   claim if succeeds {
     @pegs == old @pegs.filter(other => other != peg) and @cups == old @cups
   }

@@ -18,6 +18,17 @@ pub fn pushes_of(slips: [Slip]) -> List<Push> {
     any slip in slips { slip.sweep == push.sweep }
   }
 
+  // Every area that's swept pushes, and the first corner to go pushes its own way.
+  claim every hole: Hole {
+    result.any(push => push.sweep.covers(hole)) == slips.any(slip => slip.sweep.covers(hole))
+  }
+
+  claim every push in result {
+    any slip in slips { slip.sweep.corner.heading() == push.heading }
+  }
+
+  claim if result.first() is some(push) { push.sweep.corner.heading() == push.heading }
+
   var pushes = List<Push>()
   for slip in slips {
     corner = slip.sweep.corner
@@ -39,6 +50,16 @@ pub fn flick(bead: Hole, pushes: [Push], pegs: [Hole]) -> Flick {
     result.to == if pegs.has(next) { bead } else { next }
   }
 
+  // If all that strike it go one way, that's the way that it's sent.
+  claim every push in pushes {
+    if push.sweep.covers(bead) and push.heading.is_to_neighbor() and every other in pushes {
+      if other.sweep.covers(bead) { other.heading == push.heading }
+    } {
+      result.heading == push.heading
+    }
+  }
+
+  claim if result.heading is some(heading) and bead.after(heading) is none { result.to == bead }
   claim result.to == bead or not pegs.has(result.to)
   claim result.to.is_within_a_step_of(bead)
 
@@ -51,6 +72,11 @@ pub fn flick(bead: Hole, pushes: [Push], pegs: [Hole]) -> Flick {
 
 // A direction counts once, however many snaps go that way.
 fn sum_of_headings(pushes: [Push]) -> Step {
+  claim if pushes.first() is some(first)
+      and every push in pushes { push.heading == first.heading } {
+    result == first.heading
+  }
+
   var total = Step {}
   for heading in Set.of(pushes.map(push => push.heading)) {
     total = Step { x: total.x + heading.x, y: total.y + heading.y }

@@ -34,6 +34,10 @@ pub spec fn Hole.is_within_a_step_of(self, other: Hole) -> Bool {
   -1 <= other.x - @x <= 1 and -1 <= other.y - @y <= 1
 }
 
+pub spec fn Step.is_to_neighbor(self) -> Bool {
+  -1 <= @x <= 1 and -1 <= @y <= 1 and (@x != 0 or @y != 0)
+}
+
 // Positive if the path a, b, c turns clockwise, negative if it turns the other way, and zero if the
 // three are in line.
 pub fn turn(a: Hole, b: Hole, c: Hole) -> Int {
@@ -63,6 +67,8 @@ pub fn distance(a: Hole, b: Hole) -> Int {
 // since the borders between those directions have irrational slopes.
 pub fn Step.to_neighbor(self) -> Step {
   claim -1 <= result.x <= 1 and -1 <= result.y <= 1
+  claim if @is_to_neighbor() { result == self }
+  claim (@x == 0 and @y == 0) or result.x * @x + result.y * @y > 0
 
   Step { x: part_along(@x, @y), y: part_along(@y, @x) }
 }

@@ -30,6 +30,14 @@ fn Corner.is_stopped_by(self, peg: Hole, a: Hole, b: Hole) -> Bool {
 // The way that the corner snaps, which is square to the line between its ends. It's none if the
 // corner is flat, and so has no area to sweep.
 pub fn Corner.heading(self) -> Step? {
+  claim (result is none) == (turn(@from, @tip, @to) == 0)
+
+  // A step that way leads from the tip toward the line between the ends.
+  claim if result is some(step) {
+    crossing = (@to.x - @from.x) * step.y - (@to.y - @from.y) * step.x
+    step.is_to_neighbor() and if turn(@from, @to, @tip) > 0 { crossing < 0 } else { crossing > 0 }
+  }
+
   side = turn(@from, @to, @tip).sign()
   if side == 0 { return none }
   chord = @from.step_to(@to)
@@ -75,6 +83,8 @@ pub fn Sweep.covers(self, hole: Hole) -> Bool {
   claim result
     == (@corner.encloses(hole)
       and any i in 1..@path.size { @corner.side_of(@path[i - 1], @path[i], hole) >= 0 })
+
+  claim if result { turn(@corner.from, @corner.tip, @corner.to) != 0 }
 
   if not @corner.encloses(hole) { return false }
   for i in 1..@path.size {
