@@ -1,5 +1,6 @@
 // What happens to one corner of a band when nothing holds it any more.
 import ./grid { Hole, Step, turn }
+import ./proofs/legs
 
 // A stretch of band that runs from `from` to `tip`, and on to `to`.
 pub data Corner { from: Hole, tip: Hole, to: Hole }
@@ -9,8 +10,10 @@ pub data Sweep { corner: Corner, path: List<Hole> }
 
 pub fn Corner.ends_at(self, hole: Hole) -> Bool { @from == hole or @to == hole }
 
+pub spec fn Corner.is_flat(self) -> Bool { turn(@from, @tip, @to) == 0 }
+
 // Positive if the hole is on the tip's side of the line from a to b, which runs the band's way.
-fn Corner.side_of(self, a: Hole, b: Hole, hole: Hole) -> Int {
+pub fn Corner.side_of(self, a: Hole, b: Hole, hole: Hole) -> Int {
   if turn(@from, @to, @tip) > 0 { turn(a, b, hole) } else { -turn(a, b, hole) }
 }
 
@@ -23,14 +26,24 @@ pub fn Corner.encloses(self, hole: Hole) -> Bool {
 }
 
 // Whether the peg would stop the band before it lay straight from a to b.
-fn Corner.is_stopped_by(self, peg: Hole, a: Hole, b: Hole) -> Bool {
+pub fn Corner.is_stopped_by(self, peg: Hole, a: Hole, b: Hole) -> Bool {
   peg.is_between(a, b) or (@encloses(peg) and @side_of(a, b, peg) > 0)
+}
+
+// A leg is a span that the band could come to rest on. It's inside the triangle, and heads on past
+// the tip without dipping below the far end.
+pub spec fn Corner.is_leg(self, a: Hole, b: Hole) -> Bool {
+  not @is_flat()
+    and (a == @from or @encloses(a))
+    and (b == @to or @encloses(b))
+    and @side_of(a, b, @tip) > 0
+    and @side_of(a, b, @to) <= 0
 }
 
 // The way that the corner snaps, which is square to the line between its ends. It's none if the
 // corner is flat, and so has no area to sweep.
 pub fn Corner.heading(self) -> Step? {
-  claim (result is none) == (turn(@from, @tip, @to) == 0)
+  claim (result is none) == @is_flat()
 
   // A step that way leads from the tip toward the line between the ends.
   claim if result is some(step) {
@@ -50,6 +63,10 @@ pub fn Corner.release(self, pegs: [Hole]) -> Sweep {
   claim result.is_joined_up()
   claim every hole in result.path { hole == @from or hole == @to or pegs.has(hole) }
   claim result.is_clear_of(pegs)
+  claim if not @is_flat() { result.is_arch() }
+  claim if @is_flat() and every peg in pegs { not peg.is_between(@from, @to) } {
+    result.path.size <= 2
+  }
 
   var path: List<Hole> = [@from], here = @from
   while here != @to {
@@ -58,22 +75,54 @@ pub fn Corner.release(self, pegs: [Hole]) -> Sweep {
       every peg in pegs { not @is_stopped_by(peg, path[i - 1], path[i]) }
     }
 
-    here = @next_contact(here, pegs)
+    invariant path.size > 0 and (path.size > 1 or here == @from)
+    invariant if not @is_flat() {
+      every i in 1..path.size { @is_leg(path[i - 1], path[i]) }
+    }
+
+    invariant if not @is_flat() {
+      every i in 2..path.size { @side_of(path[i - 2], path[i - 1], path[i]) <= 0 }
+    }
+
+    invariant if @is_flat() and every peg in pegs { not peg.is_between(@from, @to) } {
+      path.size == 1 or (path.size == 2 and here == @to)
+    }
+
+    here = @next_contact(here, pegs, proof_only(path[max(path.size - 2, 0)]))
     path.push(here)
   }
 
   Sweep { corner: self, path }
 }
 
-// Aims at the corner's far end, and then at any peg that's in the way, until none is.
-fn Corner.next_contact(self, here: Hole, pegs: [Hole]) -> Hole {
+// Aims at the corner's far end, and then at any peg that's in the way, until none is. `behind`
+// is the contact before this one.
+fn Corner.next_contact(self, here: Hole, pegs: [Hole], behind: ProofOnly<Hole>) -> Hole {
   proved require here != @to
+  proved require @is_flat()
+    or (here == @from and behind == here)
+    or (@is_leg(behind, here) and every peg in pegs { not @is_stopped_by(peg, behind, here) })
+  claim @is_flat() or (@is_leg(here, result) and @side_of(behind, here, result) <= 0)
+  claim if every peg in pegs { not @is_stopped_by(peg, here, @to) } { result == @to }
   claim result != here and (result == @to or pegs.has(result))
   claim every peg in pegs { not @is_stopped_by(peg, here, result) }
 
   var aim = @to
+  proof if not @is_flat() { legs.straight_to_the_end(self, here) }
   loop {
-    aim = pegs.first_where(peg => @is_stopped_by(peg, here, aim)) else return aim
+    invariant @is_flat() or (@is_leg(here, aim) and @side_of(behind, here, aim) <= 0)
+    invariant aim == @to or any peg in pegs { @is_stopped_by(peg, here, @to) }
+
+    peg = pegs.first_where(peg => @is_stopped_by(peg, here, aim)) else return aim
+    proof if not @is_flat() {
+      if peg.is_between(here, aim) {
+        legs.part_of_a_leg(self, here, aim, peg)
+      } else {
+        legs.further_out(self, behind, here, aim, peg)
+      }
+    }
+
+    aim = peg
   }
 }
 
@@ -84,7 +133,7 @@ pub fn Sweep.covers(self, hole: Hole) -> Bool {
     == (@corner.encloses(hole)
       and any i in 1..@path.size { @corner.side_of(@path[i - 1], @path[i], hole) >= 0 })
 
-  claim if result { turn(@corner.from, @corner.tip, @corner.to) != 0 }
+  claim if result { not @corner.is_flat() }
 
   if not @corner.encloses(hole) { return false }
   for i in 1..@path.size {
@@ -100,6 +149,12 @@ pub spec fn Sweep.is_joined_up(self) -> Bool {
     and @path.last() == @corner.to
     and (every i in 1..@path.size { @path[i - 1] != @path[i] })
     and (@path.size == 1) == (@corner.from == @corner.to)
+}
+
+// The path is made of legs, and only ever bends away from the tip.
+pub spec fn Sweep.is_arch(self) -> Bool {
+  (every i in 1..@path.size { @corner.is_leg(@path[i - 1], @path[i]) })
+    and every i in 2..@path.size { @corner.side_of(@path[i - 2], @path[i - 1], @path[i]) <= 0 }
 }
 
 pub spec fn Sweep.misses(self, hole: Hole) -> Bool {
