@@ -1,5 +1,6 @@
 // A rubber band, as the pegs that it goes round, and how it draws tight.
 import ./grid { Hole, distance, turn }
+import ./proofs/splices
 import ./sweep { Corner, Sweep }
 import ./wrap { Wrap }
 
@@ -74,6 +75,18 @@ pub spec fn is_strung(wraps: [Wrap], pegs: [Hole]) -> Bool {
   is_loop(wraps) and every peg in pegs { misses(wraps, peg) }
 }
 
+// How many times the band goes clockwise round the hole, less how many times it goes the other way.
+// A stretch of band that passed through the hole would change this by one.
+pub spec fn laps_round(wraps: [Wrap], hole: Hole) -> Int {
+  wraps.sum(wrap => wrap.laps_round(hole))
+}
+
+pub spec fn keeps_laps(before: Band, after: Band, pegs: [Hole]) -> Bool {
+  every peg in pegs {
+    laps_round(after.wraps, peg) == laps_round(before.wraps, peg)
+  }
+}
+
 pub fn Band.is_strung_on(self, pegs: [Hole]) -> Bool {
   claim result == is_strung(@wraps, pegs)
 
@@ -93,16 +106,22 @@ pub fn Band.snap(self, pegs: [Hole]) -> Snap {
   claim is_strung(result.band.wraps, pegs)
   claim result.band.is_tight_on(pegs) and result.band.limit == @limit
   claim every slip in result.slips { slip.sweep.is_clear_of(pegs) }
+  claim keeps_laps(self, result.band, pegs)
   claim if @is_tight_on(pegs) { result.band == self and result.slips.is_empty() }
 
   if @is_tight_on(pegs) { return Snap { band: self, slips: [] } }
   var wraps = @in_order(), slips = List<Slip>()
   while next_to_slip(wraps, pegs) is some(index) {
     invariant is_strung(wraps, pegs)
+    invariant every peg in pegs { laps_round(wraps, peg) == laps_round(@wraps, peg) }
 
     before = starting_at(wraps, (index - 1).floor_mod(wraps.size))
     prove is_strung(before, pegs)
-    sweep = corner_of(before[1 % before.size]).release(pegs)
+    loose = before[1 % before.size]
+    prove loose == wraps[index]
+    proof splices.nothing_is_in_line(before, pegs, loose)
+    sweep = corner_of(loose).release(pegs)
+    prove every peg in pegs { stays_put(before, sweep, peg) }
     prove every peg in pegs { sweep.misses(peg) }
     wraps = rerouted(before, sweep)
     slips.push(Slip { before, sweep })
@@ -111,7 +130,7 @@ pub fn Band.snap(self, pegs: [Hole]) -> Snap {
   Snap { band: Band { wraps, limit: @limit }, slips }
 }
 
-fn corner_of(wrap: Wrap) -> Corner { Corner { from: wrap.from, tip: wrap.peg, to: wrap.to } }
+pub fn corner_of(wrap: Wrap) -> Corner { Corner { from: wrap.from, tip: wrap.peg, to: wrap.to } }
 
 // The corners that have lost their peg go first, since they're what sets the others moving.
 fn next_to_slip(wraps: [Wrap], pegs: [Hole]) -> Int? {
@@ -124,6 +143,7 @@ pub spec fn is_relisting(listed: [Wrap], wraps: [Wrap]) -> Bool {
   is_permutation(listed, wraps)
     and listed.size == wraps.size
     and (if is_loop(wraps) { is_loop(listed) })
+    and (every hole: Hole { laps_round(listed, hole) == laps_round(wraps, hole) })
     and every hole: Hole {
       if misses(wraps, hole) { misses(listed, hole) }
     }
@@ -135,37 +155,40 @@ pub fn starting_at(wraps: [Wrap], index: Int) -> List<Wrap> {
   wraps[index..] + wraps[..index]
 }
 
+// The hole is off the band, isn't swept, and isn't where a peg was pulled from under the corner.
+pub spec fn stays_put(wraps: [Wrap], sweep: Sweep, hole: Hole) -> Bool {
+  wraps.size > 0
+    and misses(wraps, hole)
+    and sweep.spares(hole)
+    and (hole != sweep.corner.tip or wraps[1 % wraps.size].is_slack())
+}
+
 // Replaces the second wrap with the sweep's path.
 fn rerouted(wraps: [Wrap], sweep: Sweep) -> List<Wrap> {
-  proved require is_loop(wraps) and wraps.size > 0 and sweep.is_joined_up()
-  proved require sweep.corner == corner_of(wraps[1 % wraps.size])
+  proved require splices.lets_go(wraps, sweep)
   claim is_loop(result)
   claim every hole: Hole {
     if misses(wraps, hole) and sweep.misses(hole) { misses(result, hole) }
   }
 
+  claim every hole: Hole {
+    if stays_put(wraps, sweep, hole) { laps_round(result, hole) == laps_round(wraps, hole) }
+  }
+
   if wraps.size == 1 { return [] }
   first = wraps[0]
-  if wraps.size == 2 { return [Wrap { ..first, from: first.peg, to: first.peg }] }
   path = sweep.path
-  if path.size == 1 { return [first.joined_to(wraps[2])] + wraps[3..] }
-
-  laid = [first.going_to(path[1])] + caught_by(sweep)
-  rest = [wraps[2].coming_from(path[path.size - 2])] + wraps[3..]
-  prove every hole: Hole {
-    if sweep.misses(hole) { misses(laid, hole) }
+  if path.size == 1 {
+    proof splices.hairpin_has_no_laps(wraps, sweep)
+    if wraps.size == 2 { return [Wrap { ..first, from: first.peg, to: first.peg }] }
+    prove wraps == [first, wraps[1], wraps[2]] + wraps[3..]
+    return [first.joined_to(wraps[2])] + wraps[3..]
   }
 
-  prove every hole: Hole {
-    if misses(wraps, hole) { misses(rest, hole) }
-  }
-
-  laid + rest
-}
-
-// A peg that catches the band is on the inside of the same bend as the corner was.
-fn caught_by(sweep: Sweep) -> List<Wrap> {
-  path = sweep.path
-  is_clockwise = turn(sweep.corner.from, sweep.corner.tip, sweep.corner.to) > 0
-  List.filled_by(path.size - 2, i => Wrap(path[i], path[i + 1], path[i + 2], is_clockwise))
+  caught = List.filled_by(path.size - 2, i => sweep.caught(i))
+  after =
+    [first.going_to(path[1])] + caught + [wraps[2].coming_from(path[path.size - 2])] + wraps[3..]
+  proof splices.splice_joins_up(after, wraps, sweep)
+  proof splices.splice_keeps_laps(after, wraps, sweep)
+  after
 }

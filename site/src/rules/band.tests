@@ -74,3 +74,14 @@ test "the model notices a band that has passed through a peg" {
   expect model.winds_the_same(before, Band.around(holes("A1 D2 E5 A5"), 0), pegs)
   expect not model.winds_the_same(before, Band.around(holes("A1 E5 A5"), 0), pegs)
 }
+
+// The proofs count laps in whole numbers. This shows that they count what the model does.
+test "a band's laps round a hole are the times that it goes round it" (seed: u32) {
+  var rng = random.new(seed)
+  pegs = rng.sample(all_holes[..rng.between(18, 63)], rng.between(4, 10))
+  band = model.tangle(edit rng, pegs)
+  for hole in all_holes {
+    if band.wraps.any(wrap => hole.is_between(wrap.peg, wrap.to)) { continue }
+    claim laps_round(band.wraps, hole) == model.times_round(band, hole)
+  }
+}

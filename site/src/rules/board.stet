@@ -1,5 +1,5 @@
 // A position in a puzzle, and the moves that change it.
-import ./band { Band, Snap, is_strung }
+import ./band { Band, Snap, is_strung, keeps_laps }
 import ./flick { Flick, Push, flick, pushes_of }
 import ./grid { Hole }
 import ./hook { Hook, HookRefusal, hooked }
@@ -67,6 +67,7 @@ pub fn Board.plan_pull(self, peg: Hole) -> Pull {
     band.leans_on(peg) or (result.snaps[i].band == band and result.snaps[i].slips.is_empty())
   }
 
+  claim every i, band in @bands { keeps_laps(band, result.snaps[i].band, @pegs_without(peg)) }
   claim every snap in result.snaps { snap.band.is_tight_on(@pegs_without(peg)) }
   claim every snap in result.snaps { is_strung(snap.band.wraps, @pegs_without(peg)) }
   claim every snap in result.snaps {
@@ -139,6 +140,9 @@ pub fn Board.pull(edit self, peg: Hole) -> Pull {
     }
   }
 
+  // Each band goes round each standing peg as many times as it did before.
+  claim every i, band in old @bands { keeps_laps(band, @bands[i], @pegs) }
+
   // No bead is lost, none goes further than the next hole, and only those that are swept move.
   claim if succeeds { @beads == result.landings() }
   claim @beads.size == old @beads.size
@@ -181,6 +185,11 @@ pub fn Board.hook(edit self, hook: Hook) {
   }
 
   claim if succeeds { @bands[hook.band].length() <= old @bands[hook.band].limit }
+
+  // The band is lifted over that peg alone.
+  claim if succeeds {
+    keeps_laps(old @bands[hook.band], @bands[hook.band], @pegs_without(hook.peg))
+  }
 
   @bands[hook.band] = @plan_hook(hook)
 }

@@ -1,6 +1,7 @@
 // Stretching a band over one more peg.
-import ./band { Band, is_loop, is_strung, misses, starting_at }
+import ./band { Band, is_loop, is_strung, laps_round, misses, starting_at }
 import ./grid { Hole, turn }
+import ./proofs/laps
 import ./sweep { Corner }
 import ./wrap { Wrap }
 
@@ -23,6 +24,12 @@ pub fn hooked(band: Band, hook: Hook, pegs: [Hole]) -> Band {
   claim if succeeds { result.is_tight_on(pegs) and result.leans_on(hook.peg) }
   claim if succeeds {
     every peg in pegs { not hook.passes_over(peg) }
+  }
+
+  claim if succeeds {
+    every peg in pegs {
+      peg == hook.peg or laps_round(result.wraps, peg) == laps_round(band.wraps, peg)
+    }
   }
 
   if not band.wraps.any(wrap => hook.picks_up(wrap)) { fail HookRefusal.no_span }
@@ -58,9 +65,28 @@ pub fn Hook.passes_over(self, hole: Hole) -> Bool {
 fn stretched(wraps: [Wrap], hook: Hook) -> List<Wrap> {
   proved require is_loop(wraps) and wraps.size > 0 and hook.picks_up(wraps[0])
   proved require hook.peg != hook.from and hook.peg != hook.to
+  proved require wraps.size == 1 or turn(hook.from, hook.peg, hook.to) != 0
   claim is_loop(result)
   claim every hole: Hole {
     if misses(wraps, hole) and not hook.passes_over(hole) { misses(result, hole) }
+  }
+
+  claim every hole: Hole {
+    hole == hook.peg
+      or hook.passes_over(hole)
+      or laps_round(result, hole) == laps_round(wraps, hole)
+  } by {
+    laps.straight_laps(Corner { from: hook.from, tip: hook.peg, to: hook.to }, hole)
+    if wraps.size > 1 {
+      prove wraps == [wraps[0], wraps[1]] + wraps[2..]
+      prove laps_round(wraps, hole)
+        == wraps[0].laps_round(hole) + wraps[1].laps_round(hole) + laps_round(wraps[2..], hole)
+      prove laps_round(result, hole)
+        == result[0].laps_round(hole)
+          + result[1].laps_round(hole)
+          + result[2].laps_round(hole)
+          + laps_round(wraps[2..], hole)
+    }
   }
 
   Hook { from, to, peg, .. } = hook

@@ -124,6 +124,11 @@ pub fn winds_the_same(a: Band, b: Band, pegs: [Hole]) -> Bool {
   false
 }
 
+// How many times the band goes clockwise round the hole, less how many times it goes the other way.
+pub fn times_round(band: Band, hole: Hole) -> Int {
+  winding(band, [hole]).sum(((_, is_rightward)) => if is_rightward { -1 } else { 1 })
+}
+
 // The band is one unbroken loop, presses on a standing peg at each bend, and runs through none.
 pub fn expect_taut(band: Band, pegs: [Hole]) {
   for i, wrap in band.wraps {

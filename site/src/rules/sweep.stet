@@ -1,6 +1,7 @@
 // What happens to one corner of a band when nothing holds it any more.
 import ./grid { Hole, Step, turn }
 import ./proofs/legs
+import ./wrap { Wrap }
 
 // A stretch of band that runs from `from` to `tip`, and on to `to`.
 pub data Corner { from: Hole, tip: Hole, to: Hole }
@@ -11,6 +12,11 @@ pub data Sweep { corner: Corner, path: List<Hole> }
 pub fn Corner.ends_at(self, hole: Hole) -> Bool { @from == hole or @to == hole }
 
 pub spec fn Corner.is_flat(self) -> Bool { turn(@from, @tip, @to) == 0 }
+
+// Neither arm runs through the hole.
+pub spec fn Corner.misses(self, hole: Hole) -> Bool {
+  not hole.is_between(@from, @tip) and not hole.is_between(@tip, @to)
+}
 
 // Positive if the hole is on the tip's side of the line from a to b, which runs the band's way.
 pub fn Corner.side_of(self, a: Hole, b: Hole, hole: Hole) -> Int {
@@ -63,9 +69,8 @@ pub fn Corner.release(self, pegs: [Hole]) -> Sweep {
   claim result.is_joined_up()
   claim every hole in result.path { hole == @from or hole == @to or pegs.has(hole) }
   claim result.is_clear_of(pegs)
-  claim if not @is_flat() { result.is_arch() }
-  claim if @is_flat() and every peg in pegs { not peg.is_between(@from, @to) } {
-    result.path.size <= 2
+  claim if not @is_flat() or every peg in pegs { not peg.is_between(@from, @to) } {
+    result.is_arch()
   }
 
   var path: List<Hole> = [@from], here = @from
@@ -126,6 +131,13 @@ fn Corner.next_contact(self, here: Hole, pegs: [Hole], behind: ProofOnly<Hole>) 
   }
 }
 
+// The wrap at one of the pegs that caught the band, which is on the inside of the same bend as the
+// corner was.
+pub fn Sweep.caught(self, index: Int) -> Wrap {
+  is_clockwise = turn(@corner.from, @corner.tip, @corner.to) > 0
+  Wrap(@path[index], @path[index + 1], @path[index + 2], is_clockwise)
+}
+
 // Whether the hole is in the swept area. That has the line where the band lands, but not the line
 // that it left.
 pub fn Sweep.covers(self, hole: Hole) -> Bool {
@@ -151,10 +163,17 @@ pub spec fn Sweep.is_joined_up(self) -> Bool {
     and (@path.size == 1) == (@corner.from == @corner.to)
 }
 
-// The path is made of legs, and only ever bends away from the tip.
+// The path is made of legs, and only ever bends away from the tip. A flat corner has no room
+// for legs, and goes straight.
 pub spec fn Sweep.is_arch(self) -> Bool {
+  if @corner.is_flat() { return @path.size <= 2 }
   (every i in 1..@path.size { @corner.is_leg(@path[i - 1], @path[i]) })
     and every i in 2..@path.size { @corner.side_of(@path[i - 2], @path[i - 1], @path[i]) <= 0 }
+}
+
+// The band neither went past the hole nor landed across it.
+pub spec fn Sweep.spares(self, hole: Hole) -> Bool {
+  every i in 1..@path.size { not @corner.is_stopped_by(hole, @path[i - 1], @path[i]) }
 }
 
 pub spec fn Sweep.misses(self, hole: Hole) -> Bool {

@@ -55,7 +55,14 @@ pub fn Wrap.joined_to(self, next: Wrap) -> Wrap {
   Wrap { ..next, from: @from, laps: @laps + next.laps }
 }
 
-fn laps_the_short_way(center: Hole, from: Hole, to: Hole) -> Int {
+// How often this wrap, and the span that leaves it, cross the ray that points east from any hole.
+pub spec fn Wrap.laps_round(self, hole: Hole) -> Int {
+  laps_the_short_way(hole, @peg, @to) + if hole == @peg { @laps } else { 0 }
+}
+
+// What a straight line adds to the laps round the center: 1 if it crosses the center's ray
+// clockwise, and -1 if it crosses the other way.
+pub fn laps_the_short_way(center: Hole, from: Hole, to: Hole) -> Int {
   side = turn(center, from, to)
   if side > 0 and is_earlier(center, to, from) { return 1 }
   if side < 0 and is_earlier(center, from, to) { return -1 }
@@ -71,6 +78,6 @@ pub fn is_earlier(center: Hole, a: Hole, b: Hole) -> Bool {
   }
 }
 
-fn is_in_first_half(center: Hole, hole: Hole) -> Bool {
+pub fn is_in_first_half(center: Hole, hole: Hole) -> Bool {
   hole.y > center.y or (hole.y == center.y and hole.x > center.x)
 }

@@ -33,6 +33,24 @@ pub proof fn four_directions(from: Hole, a: Hole, b: Hole, c: Hole, d: Hole) {
   signs_add_up(ab, cd, ad, bc, ac, bd)
 }
 
+// The same, where the fourth direction is due east.
+pub proof fn three_directions(from: Hole, a: Hole, b: Hole, c: Hole) {
+  claim could_add_up(
+    sign_of_product(turn(from, a, b), c.y - from.y),
+    sign_of_product(turn(from, b, c), a.y - from.y),
+    sign_of_product(turn(from, a, c), b.y - from.y),
+  )
+
+  signs_add_up(
+    turn(from, a, b),
+    c.y - from.y,
+    turn(from, b, c),
+    a.y - from.y,
+    turn(from, a, c),
+    b.y - from.y,
+  )
+}
+
 // If a and b aren't on opposite sides of the line from c to d, a hole between them is on their
 // side.
 pub proof fn side_between(hole: Hole, a: Hole, b: Hole, c: Hole, d: Hole) {
@@ -46,4 +64,52 @@ pub proof fn side_between(hole: Hole, a: Hole, b: Hole, c: Hole, d: Hole) {
   prove (near + far) * turn(c, d, hole) - far * turn(c, d, a) - near * turn(c, d, b)
     == -turn(a, b, hole) * ((d.x - c.x) * ax + (d.y - c.y) * ay)
   signs_add_up(far, turn(c, d, a), near, turn(c, d, b), near + far, turn(c, d, hole))
+}
+
+proof fn weighted_total(a: Int, b: Int, c: Int, x: Int, y: Int, z: Int, mean: Int) {
+  require (a > 0 and b > 0 and c > 0) or (a < 0 and b < 0 and c < 0)
+  require (a + b + c) * mean == a * x + b * y + c * z
+  claim if x >= 0 and y >= 0 and z >= 0 { mean.sign() == (x + y + z).sign() }
+  claim if x <= 0 and y <= 0 and z <= 0 { mean.sign() == (x + y + z).sign() }
+}
+
+// The same holds for a hole inside the triangle a, b, c, and the line from d to e.
+pub proof fn side_inside(hole: Hole, a: Hole, b: Hole, c: Hole, d: Hole, e: Hole) {
+  spec x = turn(d, e, a)
+  spec y = turn(d, e, b)
+  spec z = turn(d, e, c)
+
+  require (turn(b, c, hole) > 0 and turn(c, a, hole) > 0 and turn(a, b, hole) > 0)
+    or (turn(b, c, hole) < 0 and turn(c, a, hole) < 0 and turn(a, b, hole) < 0)
+
+  claim if (x >= 0 and y >= 0 and z >= 0) or (x <= 0 and y <= 0 and z <= 0) {
+    turn(d, e, hole).sign() == (x + y + z).sign()
+  }
+
+  weighted_total(turn(b, c, hole), turn(c, a, hole), turn(a, b, hole), x, y, z, turn(d, e, hole))
+}
+
+// On the line through a and b, being between them is a matter of one coordinate.
+proof fn between_on_a_line(hole: Hole, a: Hole, b: Hole) {
+  claim hole.is_between(a, b)
+    == (turn(a, b, hole) == 0
+      and (a.x < hole.x < b.x or b.x < hole.x < a.x or a.y < hole.y < b.y or b.y < hole.y < a.y))
+}
+
+// If a, b and c are in line, the way from a to c by way of b covers the straight one.
+pub proof fn in_line(hole: Hole, a: Hole, b: Hole, c: Hole) {
+  claim if turn(a, b, c) == 0 and hole.is_between(a, c) {
+    hole == b or hole.is_between(a, b) or hole.is_between(b, c)
+  }
+
+  if turn(a, b, c) == 0 and hole.is_between(a, c) {
+    side_between(hole, a, c, a, b)
+    side_between(hole, a, c, b, c)
+    prove turn(a, b, hole) == 0 and turn(b, c, hole) == 0
+    between_on_a_line(hole, a, c)
+    between_on_a_line(hole, a, b)
+    between_on_a_line(hole, b, c)
+    prove if a.x != c.x and hole.x == b.x { hole == b }
+    prove if a.y != c.y and hole.y == b.y { hole == b }
+  }
 }
