@@ -87,6 +87,14 @@ pub spec fn keeps_laps(before: Band, after: Band, pegs: [Hole]) -> Bool {
   }
 }
 
+// No part of the band is over the hole.
+pub spec fn Band.is_off(self, hole: Hole) -> Bool { misses(@wraps, hole) and not @leans_on(hole) }
+
+// The hole is still clear of the band's spans, and on the same side of them.
+pub spec fn stays_aside(before: [Wrap], after: [Wrap], hole: Hole) -> Bool {
+  misses(after, hole) and laps_round(after, hole) == laps_round(before, hole)
+}
+
 pub fn Band.is_strung_on(self, pegs: [Hole]) -> Bool {
   claim result == is_strung(@wraps, pegs)
 
@@ -109,11 +117,22 @@ pub fn Band.snap(self, pegs: [Hole]) -> Snap {
   claim keeps_laps(self, result.band, pegs)
   claim if @is_tight_on(pegs) { result.band == self and result.slips.is_empty() }
 
+  // The band can't get across a hole, or come to lie over it, without sweeping it.
+  claim every hole: Hole {
+    if @is_off(hole) and not result.covers(hole) { stays_aside(@wraps, result.band.wraps, hole) }
+  }
+
   if @is_tight_on(pegs) { return Snap { band: self, slips: [] } }
   var wraps = @in_order(), slips = List<Slip>()
   while next_to_slip(wraps, pegs) is some(index) {
     invariant is_strung(wraps, pegs)
     invariant every peg in pegs { laps_round(wraps, peg) == laps_round(@wraps, peg) }
+    invariant every wrap in wraps { pegs.has(wrap.peg) or @leans_on(wrap.peg) }
+    invariant every hole: Hole {
+      if @is_off(hole) and not slips.any(slip => slip.sweep.covers(hole)) {
+        stays_aside(@wraps, wraps, hole)
+      }
+    }
 
     before = starting_at(wraps, (index - 1).floor_mod(wraps.size))
     prove is_strung(before, pegs)
@@ -123,6 +142,14 @@ pub fn Band.snap(self, pegs: [Hole]) -> Snap {
     sweep = corner_of(loose).release(pegs)
     prove every peg in pegs { stays_put(before, sweep, peg) }
     prove every peg in pegs { sweep.misses(peg) }
+    proof splices.unswept_holes_stay_put(before, sweep)
+    prove every wrap in before { pegs.has(wrap.peg) or @leans_on(wrap.peg) }
+    prove every hole: Hole {
+      if @is_off(hole) and misses(before, hole) and not sweep.covers(hole) {
+        stays_put(before, sweep, hole) and sweep.misses(hole)
+      }
+    }
+
     wraps = rerouted(before, sweep)
     slips.push(Slip { before, sweep })
   }
@@ -167,6 +194,10 @@ pub spec fn stays_put(wraps: [Wrap], sweep: Sweep, hole: Hole) -> Bool {
 fn rerouted(wraps: [Wrap], sweep: Sweep) -> List<Wrap> {
   proved require splices.lets_go(wraps, sweep)
   claim is_loop(result)
+  claim every wrap in result {
+    sweep.path.has(wrap.peg) or wraps.any(other => other.peg == wrap.peg)
+  }
+
   claim every hole: Hole {
     if misses(wraps, hole) and sweep.misses(hole) { misses(result, hole) }
   }

@@ -4,6 +4,7 @@ import ../grid { Hole }
 import ../sweep { Sweep }
 import ../wrap { Wrap }
 import ./laps
+import ./legs
 import ./lines
 
 // The sweep is that of the second wrap.
@@ -102,5 +103,29 @@ pub proof fn hairpin_has_no_laps(wraps: [Wrap], sweep: Sweep) {
     }
   } by {
     laps.there_and_back(hole, wraps[0].peg, wraps[1].peg)
+  }
+}
+
+// A hole that the band goes past, or lands across, is in the swept area.
+pub proof fn unswept_holes_stay_put(wraps: [Wrap], sweep: Sweep) {
+  require lets_go(wraps, sweep)
+  claim every hole: Hole {
+    if misses(wraps, hole)
+        and not sweep.covers(hole)
+        and (hole != sweep.corner.tip or wraps[1 % wraps.size].is_slack()) {
+      stays_put(wraps, sweep, hole) and sweep.misses(hole)
+    }
+  } by {
+    corner = sweep.corner
+    prove wraps[0].leads_to(wraps[1 % wraps.size])
+    prove corner.misses(hole)
+    lines.in_line(hole, corner.from, corner.tip, corner.to)
+    prove every i in 1..sweep.path.size {
+      not hole.is_between(sweep.path[i - 1], sweep.path[i])
+    } by {
+      if not corner.is_flat() {
+        legs.part_of_a_leg(corner, sweep.path[i - 1], sweep.path[i], hole)
+      }
+    }
   }
 }
