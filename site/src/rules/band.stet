@@ -33,7 +33,13 @@ pub fn Band.around(pegs: [Hole], limit: Int) -> Band {
   Band { wraps, limit }
 }
 
-pub fn Band.length(self) -> Int { @wraps.sum(wrap => distance(wrap.peg, wrap.to)) }
+pub fn Band.length(self) -> Int {
+  claim result == length_of(@wraps)
+
+  @wraps.sum(wrap => distance(wrap.peg, wrap.to))
+}
+
+pub spec fn length_of(wraps: [Wrap]) -> Int { wraps.sum(wrap => distance(wrap.peg, wrap.to)) }
 
 pub fn Band.leans_on(self, peg: Hole) -> Bool { @wraps.any(wrap => wrap.peg == peg) }
 
@@ -112,6 +118,7 @@ pub fn Band.is_strung_on(self, pegs: [Hole]) -> Bool {
 pub fn Band.snap(self, pegs: [Hole]) -> Snap {
   proved require is_strung(@wraps, pegs)
   claim is_strung(result.band.wraps, pegs)
+  claim length_of(result.band.wraps) <= length_of(@wraps)
   claim result.band.is_tight_on(pegs) and result.band.limit == @limit
   claim every slip in result.slips { slip.sweep.is_clear_of(pegs) }
   claim keeps_laps(self, result.band, pegs)
@@ -125,7 +132,7 @@ pub fn Band.snap(self, pegs: [Hole]) -> Snap {
   if @is_tight_on(pegs) { return Snap { band: self, slips: [] } }
   var wraps = @in_order(), slips = List<Slip>()
   while next_to_slip(wraps, pegs) is some(index) {
-    invariant is_strung(wraps, pegs)
+    invariant is_strung(wraps, pegs) and length_of(wraps) <= length_of(@wraps)
     invariant every peg in pegs { laps_round(wraps, peg) == laps_round(@wraps, peg) }
     invariant every wrap in wraps { pegs.has(wrap.peg) or @leans_on(wrap.peg) }
     invariant every hole: Hole {
@@ -169,6 +176,7 @@ fn next_to_slip(wraps: [Wrap], pegs: [Hole]) -> Int? {
 pub spec fn is_relisting(listed: [Wrap], wraps: [Wrap]) -> Bool {
   is_permutation(listed, wraps)
     and listed.size == wraps.size
+    and length_of(listed) == length_of(wraps)
     and (if is_loop(wraps) { is_loop(listed) })
     and (every hole: Hole { laps_round(listed, hole) == laps_round(wraps, hole) })
     and every hole: Hole {
@@ -193,7 +201,7 @@ pub spec fn stays_put(wraps: [Wrap], sweep: Sweep, hole: Hole) -> Bool {
 // Replaces the second wrap with the sweep's path.
 fn rerouted(wraps: [Wrap], sweep: Sweep) -> List<Wrap> {
   proved require splices.lets_go(wraps, sweep)
-  claim is_loop(result)
+  claim is_loop(result) and length_of(result) <= length_of(wraps)
   claim every wrap in result {
     sweep.path.has(wrap.peg) or wraps.any(other => other.peg == wrap.peg)
   }
@@ -221,5 +229,6 @@ fn rerouted(wraps: [Wrap], sweep: Sweep) -> List<Wrap> {
     [first.going_to(path[1])] + caught + [wraps[2].coming_from(path[path.size - 2])] + wraps[3..]
   proof splices.splice_joins_up(after, wraps, sweep)
   proof splices.splice_keeps_laps(after, wraps, sweep)
+  proof splices.splice_is_shorter(after, wraps, sweep)
   after
 }

@@ -63,7 +63,7 @@ test "however a band is wound, no pull takes it through a standing peg" (seed: u
     after = band.snap(pegs).band
     expect model.winds_the_same(band, after, pegs)
     model.expect_taut(after, pegs)
-    expect after.length() <= band.length() + after.wraps.size
+    expect after.length() <= band.length()
     band = after
   }
 }

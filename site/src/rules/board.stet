@@ -1,5 +1,5 @@
 // A position in a puzzle, and the moves that change it.
-import ./band { Band, Snap, is_strung, keeps_laps }
+import ./band { Band, Snap, is_strung, keeps_laps, length_of }
 import ./flick { Flick, Push, flick, pushes_of }
 import ./grid { Hole }
 import ./hook { Hook, HookRefusal, hooked }
@@ -16,6 +16,8 @@ pub type Board {
   // Each band is one loop, which presses on a standing peg at each bend, and runs through none.
   claim every band in @bands { band.is_tight_on(@pegs) }
   claim every band in @bands { is_strung(band.wraps, @pegs) }
+  // No band is ever overstretched.
+  claim every band in @bands { length_of(band.wraps) <= band.limit }
 
 // All that pulling a peg would do. It has a snap for each band, and a flick for each bead.
 pub data Pull { peg: Hole, snaps: List<Snap>, pushes: List<Push>, flicks: List<Flick> }
@@ -68,6 +70,11 @@ pub fn Board.plan_pull(self, peg: Hole) -> Pull {
   }
 
   claim every i, band in @bands { keeps_laps(band, result.snaps[i].band, @pegs_without(peg)) }
+  claim every i, band in @bands {
+    result.snaps[i].band.limit == band.limit
+      and length_of(result.snaps[i].band.wraps) <= length_of(band.wraps)
+  }
+
   claim every snap in result.snaps { snap.band.is_tight_on(@pegs_without(peg)) }
   claim every snap in result.snaps { is_strung(snap.band.wraps, @pegs_without(peg)) }
   claim every snap in result.snaps {
@@ -143,6 +150,8 @@ pub fn Board.pull(edit self, peg: Hole) -> Pull {
   // Each band goes round each standing peg as many times as it did before.
   claim every i, band in old @bands { keeps_laps(band, @bands[i], @pegs) }
 
+  claim every i, band in old @bands { @bands[i].limit == band.limit }
+
   // No bead is lost, none goes further than the next hole, and only those that are swept move.
   claim if succeeds { @beads == result.landings() }
   claim @beads.size == old @beads.size
@@ -185,6 +194,8 @@ pub fn Board.hook(edit self, hook: Hook) {
   }
 
   claim if succeeds { @bands[hook.band].length() <= old @bands[hook.band].limit }
+  claim @bands.size == old @bands.size
+    and every i, band in old @bands { @bands[i].limit == band.limit }
 
   // The band is lifted over that peg alone.
   claim if succeeds {

@@ -1,10 +1,11 @@
 // Why a band is still one loop, round the same pegs, after a corner's path is spliced into it.
-import ../band { corner_of, is_loop, is_strung, laps_round, misses, stays_put }
-import ../grid { Hole }
+import ../band { corner_of, is_loop, is_strung, laps_round, length_of, misses, stays_put }
+import ../grid { Hole, distance }
 import ../sweep { Sweep }
 import ../wrap { Wrap }
 import ./laps
 import ./legs
+import ./lengths
 import ./lines
 
 // The sweep is that of the second wrap.
@@ -128,4 +129,25 @@ pub proof fn unswept_holes_stay_put(wraps: [Wrap], sweep: Sweep) {
       }
     }
   }
+}
+
+pub proof fn splice_is_shorter(after: [Wrap], wraps: [Wrap], sweep: Sweep) {
+  require lets_go(wraps, sweep) and is_spliced(after, wraps, sweep)
+  claim length_of(after) <= length_of(wraps)
+
+  last = sweep.path.size - 1
+  lengths.arch_is_shorter(sweep, after[1..last])
+  prove wraps[0].leads_to(wraps[1]) and wraps[1].leads_to(wraps[2])
+  prove wraps == wraps[..2] + [wraps[2]] + wraps[3..]
+  prove after == [after[0]] + after[1..last] + [after[last]] + wraps[3..]
+  prove length_of(wraps)
+    == distance(wraps[0].peg, wraps[0].to)
+      + distance(wraps[1].peg, wraps[1].to)
+      + distance(wraps[2].peg, wraps[2].to)
+      + length_of(wraps[3..])
+  prove length_of(after)
+    == distance(after[0].peg, after[0].to)
+      + length_of(after[1..last])
+      + distance(after[last].peg, after[last].to)
+      + length_of(wraps[3..])
 }
