@@ -42,6 +42,10 @@ fn has_repeat(holes: [Hole]) -> Bool {
 
 // Returns none if the pieces don't make a lawful board.
 pub fn Board.of(pegs: [Hole], bands: [Band], beads: [Hole], cups: [Hole]) -> Board? {
+  claim if result is some(board) {
+    board.pegs == pegs and board.bands == bands and board.beads == beads and board.cups == cups
+  }
+
   if has_repeat(pegs) or has_repeat(beads) or beads.any(bead => pegs.has(bead)) { return none }
   if not bands.all(band => band.is_strung_on(pegs) and band.is_tight_on(pegs)) { return none }
   if bands.any(band => band.length() > band.limit) { return none }

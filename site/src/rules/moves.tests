@@ -2,6 +2,7 @@ import random { Rng }
 import ./band { Band, starting_at }
 import ./grid { all_holes }
 import ./model
+import ./plan { Plan }
 import ./positions { look }
 
 fn random_board(edit rng: Rng) -> Board {
@@ -59,6 +60,27 @@ test "however a band is tangled, each corner sweeps just the holes that it has t
 
     expect snap.slips.is_empty() == (snap.band == band)
     band = snap.band
+  }
+}
+
+test "a move's preview is what then happens, and a clash is shown for each refused pull" (
+  seed: u32,
+) {
+  var rng = random.new(seed)
+  var board = random_board(edit rng)
+  for _ in 0..8 {
+    for move in candidates(board) {
+      plan = Plan(board, move)
+      expect plan.is_refused() == (after(board, move) is none)
+      next = after(board, move) else continue
+      match plan {
+        :pull(pull) => expect next.beads == pull.landings() and pull.clashes().is_empty()
+        :hook(hook, band) => expect next.bands[hook.band] == band
+        :refused_hook(_, _) => panic("a refused hook was made")
+      }
+    }
+
+    board = after(board, rng.choice(candidates(board)) else return) else continue
   }
 }
 

@@ -1,4 +1,5 @@
 // A breadth-first search of the positions that a board can reach.
+import ./band { starting_at }
 import ./board { Board }
 import ./grid { Hole }
 import ./moves { Move }
@@ -14,6 +15,13 @@ pub type Answer = found(Line) | impossible | gave_up
 data Fingerprint { pegs: List<Hole>, beads: List<Hole>, bands: List<List<Wrap>> }
 
 fn fingerprint(board: Board) -> Fingerprint {
+  // Nothing is forgotten but the beads' order, and where each band's list starts.
+  claim result.pegs == board.pegs and is_permutation(result.beads, board.beads)
+  claim result.bands.size == board.bands.size
+  claim every i, band in board.bands {
+    any start in 0..=band.wraps.size { result.bands[i] == starting_at(band.wraps, start) }
+  }
+
   bands = board.bands.map(band => band.in_order())
   Fingerprint { pegs: board.pegs, beads: board.beads.sorted(), bands }
 }
