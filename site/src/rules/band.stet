@@ -133,6 +133,8 @@ pub fn Band.snap(self, pegs: [Hole]) -> Snap {
   var wraps = @in_order(), slips = List<Slip>()
   while next_to_slip(wraps, pegs) is some(index) {
     invariant is_strung(wraps, pegs) and length_of(wraps) <= length_of(@wraps)
+
+    // No slip takes the band through a standing peg, or past a hole that it doesn't sweep.
     invariant every peg in pegs { laps_round(wraps, peg) == laps_round(@wraps, peg) }
     invariant every wrap in wraps { pegs.has(wrap.peg) or @leans_on(wrap.peg) }
     invariant every hole: Hole {
@@ -142,7 +144,6 @@ pub fn Band.snap(self, pegs: [Hole]) -> Snap {
     }
 
     before = starting_at(wraps, (index - 1).floor_mod(wraps.size))
-    prove is_strung(before, pegs)
     loose = before[1 % before.size]
     prove loose == wraps[index]
     proof splices.nothing_is_in_line(before, pegs, loose)
@@ -151,11 +152,6 @@ pub fn Band.snap(self, pegs: [Hole]) -> Snap {
     prove every peg in pegs { sweep.misses(peg) }
     proof splices.unswept_holes_stay_put(before, sweep)
     prove every wrap in before { pegs.has(wrap.peg) or @leans_on(wrap.peg) }
-    prove every hole: Hole {
-      if @is_off(hole) and misses(before, hole) and not sweep.covers(hole) {
-        stays_put(before, sweep, hole) and sweep.misses(hole)
-      }
-    }
 
     wraps = rerouted(before, sweep)
     slips.push(Slip { before, sweep })

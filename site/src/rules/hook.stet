@@ -41,7 +41,6 @@ pub fn hooked(band: Band, hook: Hook, pegs: [Hole]) -> Band {
   picked = starting_at(listed, index)
   prove is_strung(picked, pegs)
   wraps = stretched(picked, hook)
-  prove is_strung(wraps, pegs)
   if is_tangled(wraps, hook) { fail HookRefusal.tangled }
 
   // The stretch may lift the band off the pegs at either end of the span.

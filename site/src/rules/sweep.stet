@@ -76,9 +76,6 @@ pub fn Corner.release(self, pegs: [Hole]) -> Sweep {
   var path: List<Hole> = [@from], here = @from
   while here != @to {
     invariant path.last() == here
-    invariant every i in 1..path.size {
-      every peg in pegs { not @is_stopped_by(peg, path[i - 1], path[i]) }
-    }
 
     invariant path.size > 0 and (path.size > 1 or here == @from)
     invariant if not @is_flat() {
@@ -115,8 +112,8 @@ fn Corner.next_contact(self, here: Hole, pegs: [Hole], behind: ProofOnly<Hole>) 
   var aim = @to
   proof if not @is_flat() { legs.straight_to_the_end(self, here) }
   loop {
+    // Each peg that's aimed at is further out than the last, but never past the leg before.
     invariant @is_flat() or (@is_leg(here, aim) and @side_of(behind, here, aim) <= 0)
-    invariant aim == @to or any peg in pegs { @is_stopped_by(peg, here, @to) }
 
     peg = pegs.first_where(peg => @is_stopped_by(peg, here, aim)) else return aim
     proof if not @is_flat() {

@@ -86,11 +86,8 @@ proof fn leg_laps(corner: Corner, a: Hole, b: Hole, hole: Hole) {
     == laps_onward(corner, a, hole) - laps_onward(corner, b, hole)
 
   tip = corner.tip
-  if hole == a or hole == b {
-    there_and_back(hole, b, tip)
-  } else if hole == tip {
-    prove corner.side_of(a, corner.to, tip) > 0
-    prove b == corner.to or corner.side_of(b, corner.to, tip) > 0
+  if hole == a or hole == b { return }
+  if hole == tip {
     by_way_of(tip, a, b, corner.to)
   } else {
     prove not hole.is_between(a, tip) by {
@@ -140,8 +137,6 @@ pub proof fn straight_laps(corner: Corner, hole: Hole) {
       + (if hole == to { laps_the_short_way(to, tip, from) } else { 0 })
     == laps_the_short_way(hole, from, to)
 
-  there_and_back(hole, to, tip)
-  there_and_back(hole, from, tip)
   if from != to {
     if hole.is_between(from, to) { legs.part_of_a_leg(corner, from, to, hole) }
     leg_laps(corner, from, to, hole)

@@ -29,7 +29,5 @@ pub proof fn further_out(corner: Corner, behind: Hole, here: Hole, aim: Hole, pe
   claim corner.is_leg(here, peg)
 
   four_directions(here, behind, aim, peg, corner.tip)
-  prove corner.side_of(here, peg, corner.tip) > 0
   four_directions(here, corner.to, aim, peg, corner.tip)
-  prove corner.side_of(here, corner.to, corner.tip) > 0
 }

@@ -72,17 +72,11 @@ proof fn sum_of_roots(first: Int, second: Int, direct: Int, m: Int, n: Int, prod
   unit = length_unit * length_unit
   product_grows(m * unit, n * unit, first * first, second * second)
   by_squares(product * unit, first * second)
-  if direct > first + second {
-    product_grows(first + second, first + second, direct - 1, direct - 1)
-  }
 }
 
 proof fn straight_is_shortest(a: Hole, b: Hole, c: Hole) {
   claim distance(a, c) <= distance(a, b) + distance(b, c)
 
-  measured(a, b)
-  measured(b, c)
-  measured(a, c)
   two_steps(a, b, b, c)
   sum_of_roots(
     distance(a, b),
@@ -103,14 +97,7 @@ proof fn step_forward(a: Hole, b: Hole, tip: Hole) {
   require a != b
   claim distance(a, b) * fine + 100 + ahead(a, b, b, tip) <= ahead(a, b, a, tip)
 
-  two_steps(a, b, a, b)
-  measured(a, b)
   scale_covers(distance(a, b), dot(a, b, a, b))
-  multiply_both_sides(
-    dot(a, b, a, tip),
-    dot(a, b, b, tip) + dot(a, b, a, b),
-    scale(dot(a, b, a, b)),
-  )
 }
 
 proof fn slanted(product: Int, span: Int, square: Int, length: Int) {
@@ -119,10 +106,6 @@ proof fn slanted(product: Int, span: Int, square: Int, length: Int) {
   claim -length * fine <= product * scale(span) <= length * fine
 
   ratio = scale(span)
-  mul_monotonic(product * product, span * square - 1, ratio * ratio)
-  mul_monotonic(ratio * ratio * span, gap * gap, square)
-  prove ratio >= gap / 10
-  product_grows(gap / 10, gap / 10, ratio, ratio)
   by_squares(product * ratio, length * fine)
 }
 
@@ -132,8 +115,6 @@ proof fn off_to_one_side(a: Hole, b: Hole, here: Hole, tip: Hole) {
   claim -distance(here, tip) * fine <= ahead(a, b, here, tip) <= distance(here, tip) * fine
 
   two_steps(a, b, here, tip)
-  measured(here, tip)
-  prove turn(a, b, tip) == (b.x - a.x) * (tip.y - here.y) - (b.y - a.y) * (tip.x - here.x)
   slanted(dot(a, b, here, tip), dot(a, b, a, b), dot(here, tip, here, tip), distance(here, tip))
 }
 
@@ -154,20 +135,9 @@ proof fn nearer_the_tip(near: Slant, far: Slant, reach: Int) {
 
   (k, j, r, s) = (near.along, far.along, scale(near.square) + 1, scale(far.square))
   prove k >= 0
-  product_grows(j * near.across, j * near.across, k * far.across, k * far.across)
-  multiply_both_sides(k * k + near.across * near.across, near.square * reach, j * j)
-  multiply_both_sides(j * j + far.across * far.across, far.square * reach, k * k)
   prove j * j * near.square * reach <= k * k * far.square * reach
-  prove j * j * near.square <= k * k * far.square
   product_grows(j * j * near.square, s * s * far.square, k * k * far.square, r * r * near.square)
-  prove near.square * far.square > 0
-  cancel(j * s * j * s, k * r * k * r, near.square * far.square)
   by_squares(j * s, k * r)
-}
-
-proof fn cancel(less: Int, more: Int, factor: Int) {
-  require factor > 0 and less * factor <= more * factor
-  claim less <= more
 }
 
 proof fn further_round(near: Slant, far: Slant, reach: Int) {
@@ -175,6 +145,7 @@ proof fn further_round(near: Slant, far: Slant, reach: Int) {
   require far.along * near.across <= near.along * far.across
   claim far.along * scale(far.square) <= near.along * scale(near.square) + 100
 
+  // If the tip is behind both, they change places in the mirror.
   if far.along >= 0 {
     nearer_the_tip(near, far, reach)
   } else if near.along <= 0 {
@@ -228,7 +199,6 @@ proof fn walk(sweep: Sweep, caught: [Wrap]) {
     off_to_one_side(path[0], path[1], path[0], corner.tip)
   } else {
     walk(sweep, caught[..count - 1])
-    prove corner.is_leg(path[count - 1], path[count])
     bend_away(corner, path[count - 1], path[count], path[count + 1])
     prove length_of(caught)
       == length_of(caught[..count - 1]) + distance(path[count], path[count + 1])
@@ -248,7 +218,6 @@ pub proof fn arch_is_shorter(sweep: Sweep, caught: [Wrap]) {
     straight_is_shortest(corner.from, corner.tip, corner.to)
   } else {
     walk(sweep, caught)
-    prove corner.is_leg(path[path.size - 2], corner.to)
     off_to_one_side(path[path.size - 2], corner.to, corner.to, corner.tip)
     measured(corner.to, corner.tip)
   }

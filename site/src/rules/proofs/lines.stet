@@ -14,10 +14,6 @@ pub spec fn could_add_up(first: Int, second: Int, total: Int) -> Bool {
 proof fn signs_add_up(a: Int, b: Int, c: Int, d: Int, e: Int, f: Int) {
   require a * b + c * d == e * f
   claim could_add_up(sign_of_product(a, b), sign_of_product(c, d), sign_of_product(e, f))
-
-  prove sign_of_product(a, b) == (a * b).sign()
-  prove sign_of_product(c, d) == (c * d).sign()
-  prove sign_of_product(e, f) == (e * f).sign()
 }
 
 // The turns between four directions from one hole aren't independent.
@@ -40,15 +36,6 @@ pub proof fn three_directions(from: Hole, a: Hole, b: Hole, c: Hole) {
     sign_of_product(turn(from, b, c), a.y - from.y),
     sign_of_product(turn(from, a, c), b.y - from.y),
   )
-
-  signs_add_up(
-    turn(from, a, b),
-    c.y - from.y,
-    turn(from, b, c),
-    a.y - from.y,
-    turn(from, a, c),
-    b.y - from.y,
-  )
 }
 
 // If a and b aren't on opposite sides of the line from c to d, a hole between them is on their
@@ -57,12 +44,11 @@ pub proof fn side_between(hole: Hole, a: Hole, b: Hole, c: Hole, d: Hole) {
   require hole.is_between(a, b)
   claim could_add_up(turn(c, d, a).sign(), turn(c, d, b).sign(), turn(c, d, hole).sign())
 
+  // The hole is a weighted mean of a and b, and so its turn is the same mean of theirs.
   (ax, ay, bx, by) = (a.x - hole.x, a.y - hole.y, b.x - hole.x, b.y - hole.y)
   near = ax * ax + ay * ay
   far = -(ax * bx + ay * by)
   prove near > 0 and far > 0
-  prove (near + far) * turn(c, d, hole) - far * turn(c, d, a) - near * turn(c, d, b)
-    == -turn(a, b, hole) * ((d.x - c.x) * ax + (d.y - c.y) * ay)
   signs_add_up(far, turn(c, d, a), near, turn(c, d, b), near + far, turn(c, d, hole))
 }
 
@@ -104,12 +90,6 @@ pub proof fn in_line(hole: Hole, a: Hole, b: Hole, c: Hole) {
 
   if turn(a, b, c) == 0 and hole.is_between(a, c) {
     side_between(hole, a, c, a, b)
-    side_between(hole, a, c, b, c)
-    prove turn(a, b, hole) == 0 and turn(b, c, hole) == 0
-    between_on_a_line(hole, a, c)
     between_on_a_line(hole, a, b)
-    between_on_a_line(hole, b, c)
-    prove if a.x != c.x and hole.x == b.x { hole == b }
-    prove if a.y != c.y and hole.y == b.y { hole == b }
   }
 }

@@ -28,7 +28,6 @@ pub proof fn nothing_is_in_line(wraps: [Wrap], pegs: [Hole], loose: Wrap) {
     not (corner.is_flat() and peg.is_between(loose.from, loose.to))
   } by {
     prove wraps[0].leads_to(loose) and misses(wraps, peg)
-    prove corner.misses(peg)
     lines.in_line(peg, loose.from, loose.peg, loose.to)
   }
 }
@@ -66,8 +65,6 @@ pub proof fn splice_joins_up(after: [Wrap], wraps: [Wrap], sweep: Sweep) {
   prove every i in last..after.size {
     after[i].peg == wraps[i - last + 2].peg and after[i].to == wraps[i - last + 2].to
   }
-
-  prove every i in last + 1..after.size { after[i] == wraps[i - last + 2] }
 }
 
 pub proof fn splice_keeps_laps(after: [Wrap], wraps: [Wrap], sweep: Sweep) {
@@ -102,8 +99,6 @@ pub proof fn hairpin_has_no_laps(wraps: [Wrap], sweep: Sweep) {
       wraps[0].laps_round(hole) + wraps[1].laps_round(hole)
         == if hole == wraps[0].peg { wraps[0].laps } else { 0 }
     }
-  } by {
-    laps.there_and_back(hole, wraps[0].peg, wraps[1].peg)
   }
 }
 
@@ -137,8 +132,6 @@ pub proof fn splice_is_shorter(after: [Wrap], wraps: [Wrap], sweep: Sweep) {
 
   last = sweep.path.size - 1
   lengths.arch_is_shorter(sweep, after[1..last])
-  prove wraps[0].leads_to(wraps[1]) and wraps[1].leads_to(wraps[2])
-  prove wraps == wraps[..2] + [wraps[2]] + wraps[3..]
   prove after == [after[0]] + after[1..last] + [after[last]] + wraps[3..]
   prove length_of(wraps)
     == distance(wraps[0].peg, wraps[0].to)
