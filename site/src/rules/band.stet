@@ -1,6 +1,7 @@
 // A rubber band, as the pegs that it goes round, and how it draws tight.
 import ./grid { Hole, distance, turn }
-import ./proofs/splices
+import ./proofs/splices { stays_put }
+import ./shape { is_loop, is_relisting, is_strung, laps_round, length_of, misses, stays_aside }
 import ./sweep { Corner, Sweep }
 import ./wrap { Wrap }
 
@@ -39,8 +40,6 @@ pub fn Band.length(self) -> Int {
   @wraps.sum(wrap => distance(wrap.peg, wrap.to))
 }
 
-pub spec fn length_of(wraps: [Wrap]) -> Int { wraps.sum(wrap => distance(wrap.peg, wrap.to)) }
-
 pub fn Band.leans_on(self, peg: Hole) -> Bool { @wraps.any(wrap => wrap.peg == peg) }
 
 // The wraps, listed from a start that depends on the band's shape and not on how it got there. If a
@@ -65,28 +64,6 @@ pub fn Band.is_tight_on(self, pegs: [Hole]) -> Bool { @wraps.all(wrap => is_held
 
 fn is_held(wrap: Wrap, pegs: [Hole]) -> Bool { pegs.has(wrap.peg) and not wrap.is_slack() }
 
-// The wraps join up. Only a band that hangs on a single peg has a span that goes nowhere.
-pub spec fn is_loop(wraps: [Wrap]) -> Bool {
-  (every i in 1..wraps.size { wraps[i - 1].leads_to(wraps[i]) })
-    and (wraps.size == 0 or wraps[wraps.size - 1].leads_to(wraps[0]))
-    and (wraps.size == 1 or every wrap in wraps { wrap.peg != wrap.to })
-}
-
-// No span runs through the hole, though one may end there.
-pub spec fn misses(wraps: [Wrap], hole: Hole) -> Bool {
-  every wrap in wraps { not hole.is_between(wrap.peg, wrap.to) }
-}
-
-pub spec fn is_strung(wraps: [Wrap], pegs: [Hole]) -> Bool {
-  is_loop(wraps) and every peg in pegs { misses(wraps, peg) }
-}
-
-// How many times the band goes clockwise round the hole, less how many times it goes the other way.
-// A stretch of band that passed through the hole would change this by one.
-pub spec fn laps_round(wraps: [Wrap], hole: Hole) -> Int {
-  wraps.sum(wrap => wrap.laps_round(hole))
-}
-
 pub spec fn keeps_laps(before: Band, after: Band, pegs: [Hole]) -> Bool {
   every peg in pegs {
     laps_round(after.wraps, peg) == laps_round(before.wraps, peg)
@@ -95,11 +72,6 @@ pub spec fn keeps_laps(before: Band, after: Band, pegs: [Hole]) -> Bool {
 
 // No part of the band is over the hole.
 pub spec fn Band.is_off(self, hole: Hole) -> Bool { misses(@wraps, hole) and not @leans_on(hole) }
-
-// The hole is still clear of the band's spans, and on the same side of them.
-pub spec fn stays_aside(before: [Wrap], after: [Wrap], hole: Hole) -> Bool {
-  misses(after, hole) and laps_round(after, hole) == laps_round(before, hole)
-}
 
 pub fn Band.is_strung_on(self, pegs: [Hole]) -> Bool {
   claim result == is_strung(@wraps, pegs)
@@ -168,30 +140,10 @@ fn next_to_slip(wraps: [Wrap], pegs: [Hole]) -> Int? {
   wraps.find_where(wrap => wrap.is_slack())
 }
 
-// What stays true of a band, wherever its list starts.
-pub spec fn is_relisting(listed: [Wrap], wraps: [Wrap]) -> Bool {
-  is_permutation(listed, wraps)
-    and listed.size == wraps.size
-    and length_of(listed) == length_of(wraps)
-    and (if is_loop(wraps) { is_loop(listed) })
-    and (every hole: Hole { laps_round(listed, hole) == laps_round(wraps, hole) })
-    and every hole: Hole {
-      if misses(wraps, hole) { misses(listed, hole) }
-    }
-}
-
 pub fn starting_at(wraps: [Wrap], index: Int) -> List<Wrap> {
   claim is_relisting(result, wraps)
 
   wraps[index..] + wraps[..index]
-}
-
-// The hole is off the band, isn't swept, and isn't where a peg was pulled from under the corner.
-pub spec fn stays_put(wraps: [Wrap], sweep: Sweep, hole: Hole) -> Bool {
-  wraps.size > 0
-    and misses(wraps, hole)
-    and sweep.spares(hole)
-    and (hole != sweep.corner.tip or wraps[1 % wraps.size].is_slack())
 }
 
 // Replaces the second wrap with the sweep's path.

@@ -1,8 +1,9 @@
 // A position in a puzzle, and the moves that change it.
-import ./band { Band, Snap, is_strung, keeps_laps, length_of }
+import ./band { Band, Snap, keeps_laps }
 import ./flick { Flick, Push, flick, pushes_of }
 import ./grid { Hole }
 import ./hook { Hook, HookRefusal, hooked }
+import ./shape { is_strung, length_of }
 
 pub type Board {
   pub readonly pegs: List<Hole>,

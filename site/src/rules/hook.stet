@@ -1,7 +1,8 @@
 // Stretching a band over one more peg.
-import ./band { Band, is_loop, is_strung, laps_round, misses, starting_at }
+import ./band { Band, starting_at }
 import ./grid { Hole, turn }
 import ./proofs/laps
+import ./shape { is_loop, is_strung, laps_round, misses }
 import ./sweep { Corner }
 import ./wrap { Wrap }
 

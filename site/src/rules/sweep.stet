@@ -76,7 +76,6 @@ pub fn Corner.release(self, pegs: [Hole]) -> Sweep {
   var path: List<Hole> = [@from], here = @from
   while here != @to {
     invariant path.last() == here
-
     invariant path.size > 0 and (path.size > 1 or here == @from)
     invariant if not @is_flat() {
       every i in 1..path.size { @is_leg(path[i - 1], path[i]) }

@@ -1,7 +1,8 @@
 // Why a corner that lets go keeps the band's laps round each hole that it doesn't sweep. Each leg
 // makes a triangle with the tip, and a loop doesn't go round a hole that's outside it.
-import ../band { corner_of, laps_round }
+import ../band { corner_of }
 import ../grid { Hole, turn }
+import ../shape { laps_round }
 import ../sweep { Corner, Sweep }
 import ../wrap { Wrap, is_in_first_half, laps_the_short_way }
 import ./legs
@@ -28,7 +29,7 @@ proof fn across_the_ray(hole: Hole, a: Hole, b: Hole) {
 }
 
 // Going from a to c is the same as going by way of b, if they're all on one side of the hole.
-pub proof fn by_way_of(hole: Hole, a: Hole, b: Hole, c: Hole) {
+proof fn by_way_of(hole: Hole, a: Hole, b: Hole, c: Hole) {
   require hole != a and hole != b and hole != c
   require not hole.is_between(a, b) and not hole.is_between(b, c) and not hole.is_between(a, c)
   require not (turn(hole, a, b) > 0 and turn(hole, b, c) > 0 and turn(hole, c, a) > 0)

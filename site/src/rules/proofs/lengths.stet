@@ -4,8 +4,8 @@
 // travel. A step forward keeps that total, and a bend away from the tip can only lower it. It
 // starts below the first arm's length, and at the end the tip is behind by less than the second
 // arm's.
-import ../band { length_of }
 import ../grid { Hole, distance, length_unit, turn }
+import ../shape { length_of }
 import ../sweep { Corner, Sweep }
 import ../wrap { Wrap }
 

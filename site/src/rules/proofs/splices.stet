@@ -1,6 +1,7 @@
 // Why a band is still one loop, round the same pegs, after a corner's path is spliced into it.
-import ../band { corner_of, is_loop, is_strung, laps_round, length_of, misses, stays_put }
+import ../band { corner_of }
 import ../grid { Hole, distance }
+import ../shape { is_loop, is_strung, laps_round, length_of, misses }
 import ../sweep { Sweep }
 import ../wrap { Wrap }
 import ./laps
@@ -15,6 +16,14 @@ pub spec fn lets_go(wraps: [Wrap], sweep: Sweep) -> Bool {
     and sweep.corner == corner_of(wraps[1 % wraps.size])
     and sweep.is_joined_up()
     and sweep.is_arch()
+}
+
+// The hole is off the band, isn't swept, and isn't where a peg was pulled from under the corner.
+pub spec fn stays_put(wraps: [Wrap], sweep: Sweep, hole: Hole) -> Bool {
+  wraps.size > 0
+    and misses(wraps, hole)
+    and sweep.spares(hole)
+    and (hole != sweep.corner.tip or wraps[1 % wraps.size].is_slack())
 }
 
 // No peg stands on the arms of a loose corner, or between the ends of one that's flat.
