@@ -11,6 +11,9 @@ It's written in Stet, whose pages are experimental. It has only been tried in Ch
     stet prove
     stet release        # writes the site to site/dist
 
+After a change to the rules, the solver or the generator, check that all 9999 numbers still mean the
+same puzzles, by `stet run slow/every_puzzle.stet`. That takes two or three minutes.
+
 ## Playing
 
 - **Pull:** point at a peg to see its snap, and click to pull it. With a finger, tap once to see and
@@ -29,6 +32,8 @@ The brief is in SPEC.md. Where it's silent, these were decided here.
 - The swept area includes the line where the band lands, but not the line that it left.
 - A corner snaps square to the line between its two neighbors, rounded to the nearest of eight
   directions. A stretch that it drags along goes the same way.
+- Corners let go one at a time. If a band goes round the pulled peg twice, its shape on the board
+  and the way that it runs decide which goes first, and not the moves that led there.
 - If snaps cross a bead in different directions, those are added. The bead stays put if they cancel,
   or if a peg or the rim is in its way. A cup doesn't protect a bead, and any bead fits any cup.
 - A bead that would land on one that stays put is a clash too.
@@ -36,40 +41,69 @@ The brief is in SPEC.md. Where it's silent, these were decided here.
   the band would pass another peg, cross itself or make no corner.
 - A hook that would overstretch a band is refused, so a band never breaks. Each span's length is
   rounded up to a millionth of the gap between holes.
+- A number always means the same puzzle, since links and saved results have nothing else to go by.
 
 ## What's proved
 
-These hold for every board, whenever the code returns. That it always returns is only tested.
+These hold for every board that can be made or reached, whenever the code returns.
 
-- No hole ever holds two beads, or a bead and a peg.
-- Every bend of every band is at a standing peg.
-- When a corner lets go, the path that's found for it passes none of the standing pegs in that
-  corner's triangle, and runs through no standing peg.
-- A pull loses no bead, moves none by more than one hole, and moves only those in a swept area. A
-  swept bead does take the step that's worked out for it, unless a peg or the rim is in the way.
+**Bands**
+- Each band is one unbroken loop. It presses on a standing peg at each bend, and runs through none.
+- No pull changes how many times a band goes round any peg that's left standing, as getting through
+  that peg would. Nor does a hook, but for the peg that's hooked. No corner passes a standing peg in
+  its triangle as it lets go.
+- No band is ever over its limit. A snap never lengthens a band, no move changes a limit, and a span
+  is never measured as shorter than it is.
+- A pull leaves a band as it was, unless that band leaned on the peg.
+- A hook that's accepted is over a spare peg, has no other peg in its triangle, and changes nothing
+  but that band.
+
+**Beads**
+- No hole ever holds two beads, two pegs, or a bead and a peg.
+- A bead is struck exactly when it's in the swept area of some band's snap. A pull loses no bead,
+  moves only those that are struck, and moves none by more than one hole.
+- If a band was clear of a hole, a snap can't lay a span over that hole, or change how many times
+  the band goes round it, without sweeping it.
+- A corner's direction leads from its tip toward the line between its neighbors. If all that strike
+  a bead go one way, it's sent that way. It takes that step unless a peg or the rim is in the way.
 - Pulling a standing peg is refused exactly when two beads would end in one hole, and the holes that
   are reported as clashes are exactly those. A refused pull or hook changes nothing.
-- A hook that's accepted is over a spare peg, has no other peg in its triangle, and leaves the band
-  within its limit. It changes nothing but that band. A span is never measured as shorter than it is.
+
+**The solver** tells positions apart by a fingerprint. Two only share one if they have the same
+pegs, beads in the same holes, and bands that go round the same pegs in the same order and with the
+same laps.
 
 ## What's only tested
 
-- **That a band as a whole never gets through a peg.** The proof is about one corner at a time, and
-  not about joining the paths up, or about when a band lifts off a peg. So random games on tangled
-  bands are compared with a separate model of how a loop winds round pegs.
-- **The geometry that the proofs share with the code,** which says what's in a triangle or a swept
-  area. That's compared with the same model, for bands that don't cross themselves. A snap's
-  direction, and that lawful hooks are accepted, are tested by examples.
-- **Par.** A search of every position confirms it for the set puzzles, and for a few generated ones.
-- **Hints, and all that the page draws, says and saves.** Page tests play each set puzzle, and try
-  the mouse, touch and the keyboard. No test listens to the sounds.
+- **That the code always returns.**
+- **The order in which a band winds round the pegs.** The proof counts laps round each peg alone, so
+  it would miss two passes through one peg that cancel. Random games on tangled bands are compared
+  with a separate model of winding, which wouldn't. That model checks the count of laps too.
+- **That the swept area is no larger than it should be.** In random tangles, each corner sweeps
+  just the holes that the model says it has to cross. So does a whole snap, for random bands that
+  don't cross themselves, and in every position of puzzles 6 and 13. In other tangles, a band that
+  goes round a peg twice can sweep out over a hole and back, and a bead there is struck.
+- **The geometry that the proofs share with the code,** which says whether a band presses on a peg,
+  and whether a hole is on a span. The model checks the first, and the second has examples.
+- **The rest of a flick's direction:** its rounding, which way a dragged stretch goes, and how
+  different directions add up. These have examples, and the rounding is compared with angles.
+- **That lawful boards and hooks are accepted,** and that tangled hooks are refused, by examples.
+- **Par and hints.** The solver is compared with a plain search of every position on small random
+  boards, and so is the hint for every position of puzzles 1, 2, 7 and 13. Random games check that
+  positions which it takes as one do play alike. A plain search confirms par for the set puzzles,
+  and for a few generated ones.
+- **What each number means.** The tests pin the set puzzles and 182 generated ones, and the slow
+  check pins them all.
+- **All that the page draws, says and saves.** Page tests play each set puzzle, and try the mouse,
+  touch and the keyboard. No test listens to the sounds.
 
 ## The code
 
 | In site/src | What it has |
 |-|-|
-| rules/ | The game, in whole numbers. Read sweep, wrap, band and board, in that order |
-| puzzles/ | The set puzzles, the generator and the hints |
+| rules/ | The game, in whole numbers. Read sweep, wrap, band and board, in that order. shape has the words that claims use |
+| rules/proofs/ | The lemmas behind those claims, which never run |
+| puzzles/ | The set puzzles, the generator, the hints, and the record of what each number means |
 | drawing/ | The curves of bands, in floats that never decide a rule |
 | state/ | The game in play, what the player has in hand, saved results and sound |
 | views/ | The markup and the SVG, which site/styles dresses |
