@@ -78,3 +78,12 @@ test "a band can't be hooked across itself, or along its own line" {
   ) fails HookRefusal.tangled
   expect after_hooking("A5 I5 E5", board_of(["A5 E5"], spares: "I5")) fails HookRefusal.no_hold
 }
+
+test "one strand of a doubled band can't be hooked across the other" {
+  // The band runs east along the top of these pegs, and back underneath them.
+  board = board_of(["A4 C4 G4 I4 G4 C4"], spares: "E1 E7")
+  expect after_hooking("C4 E1 G4", board) == "A4 E1 I4 G4 C4"
+  expect after_hooking("G4 E7 C4", board) == "A4 C4 G4 I4 E7"
+  expect after_hooking("G4 E1 C4", board) fails HookRefusal.tangled
+  expect after_hooking("C4 E7 G4", board) fails HookRefusal.tangled
+}
