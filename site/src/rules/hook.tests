@@ -1,5 +1,10 @@
+import random
 import ./board { Board }
+import ./grid { all_holes }
 import ./helpers { at, board_of, holes, names, outline }
+import ./model
+import ./moves
+import ./positions { foldings }
 
 // Reads the span's start, the peg to hook, and the span's end.
 fn hook_of(text: Str) -> Hook {
@@ -86,4 +91,66 @@ test "one strand of a doubled band can't be hooked across the other" {
   expect after_hooking("G4 E7 C4", board) == "A4 C4 G4 I4 E7"
   expect after_hooking("G4 E1 C4", board) fails HookRefusal.tangled
   expect after_hooking("C4 E7 G4", board) fails HookRefusal.tangled
+}
+
+fn crossings_of(corners: Str) -> Int {
+  board = board_of([corners])
+  model.self_crossings(board.bands[0], board.pegs)
+}
+
+test crossings_of {
+  "A1 C4 E1 E5 A5"    => 0
+  "A4 C4 G4 I4 G4 C4" => 0
+  "A1 E5 E1 A5"       => 1
+  "A1 E1 E5 A1 E1 E5" => 1
+  "E1 G7 A3 I3 C7"    => 5
+}
+
+// What the model makes of leading each strand that the hook could mean round its peg.
+fn detours(band: Band, hook: Hook) -> List<Band> {
+  var found = List<Band>()
+  for span, wrap in band.wraps {
+    if (wrap.peg, wrap.to) == (hook.from, hook.to) {
+      found.push(model.with_detour(band, span, hook.peg))
+    }
+  }
+
+  found
+}
+
+test "a hook is made exactly when one strand can go round the peg without crossing another" (
+  seed: u32,
+) {
+  var rng = random.new(seed)
+  pegs = rng.sample(all_holes, 6)
+  for board in foldings(edit rng, model.untangled(edit rng, pegs), pegs) {
+    band = board.bands[0]
+    expect model.self_crossings(band, pegs) == 0
+    for peg in pegs.filter(peg => board.is_spare(peg)) {
+      for wrap in band.wraps {
+        hook = Hook { band: 0, from: wrap.peg, to: wrap.to, peg }
+        if turn(hook.from, peg, hook.to) == 0 or pegs.any(other => hook.passes_over(other)) {
+          continue
+        }
+
+        lawful = detours(band, hook).first_where(led => model.self_crossings(led, pegs) == 0) else {
+          expect board.plan_hook(hook) fails HookRefusal.tangled
+          continue
+        }
+
+        expect model.winds_the_same(board.plan_hook(hook), lawful, pegs)
+      }
+    }
+  }
+}
+
+test "however a band is tangled, no hook makes it cross itself more often" (seed: u32) {
+  var rng = random.new(seed)
+  pegs = rng.sample(all_holes, 6)
+  for board in foldings(edit rng, model.tangle(edit rng, pegs), pegs) {
+    before = model.self_crossings(board.bands[0], pegs)
+    for hook in pegs.flat_map(peg => moves.allowed_hooks(board, peg)) {
+      expect model.self_crossings(board.plan_hook(hook), pegs) <= before
+    }
+  }
 }

@@ -129,6 +129,50 @@ pub fn times_round(band: Band, hole: Hole) -> Int {
   winding(band, [hole]).sum(((_, is_rightward)) => if is_rightward { -1 } else { 1 })
 }
 
+// The fewest places where the band has to cross itself, however it's slid about among the pegs.
+//
+// The rays cut the board into one piece, which each stretch of the band enters by one side of a ray
+// and leaves by another. Two stretches cross if their ends alternate round the edge of that piece.
+pub fn self_crossings(band: Band, pegs: [Hole]) -> Int {
+  rays = pegs.sorted_by(peg => 10_000 * peg.x - 317 * peg.y)
+  exits = winding(band, pegs).map(((peg, is_rightward)) => {
+    2 * (rays.find(peg) else panic("that's no peg")) + Int(not is_rightward)
+  })
+
+  ends = List.filled_by(exits.size, i => {
+    ahead = exits[i..] + exits[..i]
+    (far_end(ahead.reversed().map(side => side ^ 1), rays.size), far_end(ahead, rays.size))
+  })
+
+  // Stretches that run side by side are counted where they meet, once for each of the two.
+  var meetings = 0
+  for (back, front) in ends {
+    for (a, b) in ends {
+      if back[0] == a[0] or back[0] == b[0] { continue }
+      if ((back < a) != (front < a)) != ((back < b) != (front < b)) { meetings += 1 }
+    }
+  }
+
+  // A band that makes the same round twice crosses over once, to get back to its start.
+  meetings / 2 + ends[min(1, ends.size)..].count(end => end == ends[0])
+}
+
+// Where a stretch that leaves by these sides ends up, as a list that sorts in order round the edge.
+fn far_end(exits: [Int], rays: Int) -> List<Int> {
+  List.filled_by(2 * exits.size, i => {
+    entry = if i == 0 { 0 } else { exits[(i - 1) % exits.size] ^ 1 }
+    (exits[i % exits.size] - entry).floor_mod(2 * rays)
+  })
+}
+
+// The curve of a band, once the span that leaves this wrap has been led round one more peg.
+pub fn with_detour(band: Band, span: Int, peg: Hole) -> Band {
+  Wrap { peg: from, to, .. } = band.wraps[span]
+  var wraps = band.wraps
+  wraps.insert(span + 1, Wrap(from, peg, to, turn(from, peg, to) > 0))
+  Band { ..band, wraps }
+}
+
 // The band is one unbroken loop, presses on a standing peg at each bend, and runs through none.
 pub fn expect_taut(band: Band, pegs: [Hole]) {
   for i, wrap in band.wraps {
