@@ -18,3 +18,29 @@ test digest_of {
   5000, 5049 => "a13652f66acd69cc"
   9950, 9999 => "057ee3670045041f"
 }
+
+fn goal_of(number: PuzzleNumber) -> Text {
+  record = record_of(number)
+  record.cut_text("cups ").1 else panic("a record names its cups")
+}
+
+// The search for each of these meets a doubled band, so a change to hooks can move their cups.
+test goal_of {
+  745  => "C5 E4 F3; par 4"
+  1362 => "D2 E2 G6; par 4"
+  1446 => "B5 D2 H5; par 4"
+  1453 => "C4 E5 G6; par 4"
+  1584 => "B2 D2 F3; par 4"
+  2693 => "A3 B2 C1; par 4"
+  3641 => "D2 E1 E2; par 4"
+  3764 => "C2 D4 G4; par 4"
+  3887 => "D6 H5 I4; par 4"
+  3985 => "A3 A4 F3; par 4"
+  4197 => "B3 C4 I3; par 4"
+  4872 => "C4 D3 D5; par 4"
+  6760 => "C2 G2 G3; par 4"
+  9307 => "A3 D4 G4; par 4"
+  9385 => "C5 G4 H3; par 4"
+  9569 => "D5 D6 H4; par 4"
+  9577 => "E4 E5 I3; par 4"
+}
