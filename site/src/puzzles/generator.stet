@@ -3,15 +3,16 @@
 import random { Rng }
 import ../rules/band { Band }
 import ../rules/board { Board }
-import ../rules/grid { Hole, all_holes, distance, length_unit, turn }
+import ../rules/grid { Hole, all_holes, distance, length_unit, names, turn }
 import ../rules/solver { Line }
 import ../rules/wrap { is_earlier }
+import ./published
 import ./puzzle { Puzzle }
 
 const par = 4
 const bead_count = 3
 
-// A board that needs a longer search is dropped, so that a puzzle opens promptly.
+// The search for goals stops here, so that a puzzle opens promptly.
 const max_positions = 2500
 
 const adjectives: List<Text> = [
@@ -29,9 +30,11 @@ pub fn generate(seed: Int) -> Puzzle {
     if in_reach.size < bead_count { continue }
     beads = rng.sample(in_reach, bead_count)
     start = Board.of(strung.pegs, strung.bands, beads, []) else continue
-    goal = rng.choice(goals(start)) else continue
+    chosen = rng.choice(goals(start)) else continue
+    goal = published_goal(seed, start) else chosen
     board = Board.of(start.pegs, start.bands, beads, goal.board.beads) else continue
-    tip = "This board was strung at random. It can be solved in {par} moves, and no fewer."
+    tip =
+      "This board was strung at random. It can be solved in {goal.moves.size} moves, and no fewer."
     return Puzzle { title, tip, board, solution: goal.moves }
   }
 }
@@ -47,6 +50,13 @@ fn goals(start: Board) -> List<Line> {
   })
 
   found
+}
+
+fn published_goal(seed: Int, start: Board) -> Line? {
+  cups = try published.cups_of(seed)
+  answer = solver.search(start, Int.max_value(), line => names(line.board.beads.sorted()) == cups)
+  :found(line) = answer else panic("the published cups can't be reached")
+  line
 }
 
 // The empty holes that a first pull would sweep, and that no band lies over.

@@ -3,7 +3,7 @@
 import codec
 import sha256
 import ../rules/band { Band }
-import ../rules/grid { Hole, length_unit }
+import ../rules/grid { length_unit, names }
 import ./catalog { PuzzleNumber }
 
 // The solution is left out, since any other that's as short would do.
@@ -23,8 +23,6 @@ fn record_of(number: PuzzleNumber) -> Text {
 fn band_record(band: Band) -> Text {
   "{names(band.wraps.map(wrap => wrap.peg))} up to {band.limit / length_unit}"
 }
-
-fn names(holes: [Hole]) -> Text { holes.map(hole => hole.name()).join(" ") }
 
 pub fn digest_of(first: PuzzleNumber, last: PuzzleNumber) -> Text {
   var hash = sha256.Sha256()

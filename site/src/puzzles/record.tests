@@ -28,7 +28,7 @@ fn goal_of(number: PuzzleNumber) -> Text {
 test goal_of {
   745  => "C5 E4 F3; par 4"
   1362 => "D2 E2 G6; par 4"
-  1446 => "B5 D2 H5; par 4"
+  1446 => "B5 D2 H5; par 5"
   1453 => "C4 E5 G6; par 4"
   1584 => "B2 D2 F3; par 4"
   2693 => "A3 B2 C1; par 4"

@@ -1,4 +1,5 @@
-import ./helpers { at, board_of, holes, names, outline }
+import ./grid { names }
+import ./helpers { at, board_of, holes, outline }
 
 fn beads_after(peg: Str, take board: Board) -> Text {
   _ = board.pull(at(peg))

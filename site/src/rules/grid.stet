@@ -23,6 +23,8 @@ pub fn column_name(x: Column) -> Text { "{Char('A' + u8(x))}" }
 
 pub fn Hole.name(self) -> Text { "{column_name(@x)}{@y + 1}" }
 
+pub fn names(holes: [Hole]) -> Text { holes.map(hole => hole.name()).join(" ") }
+
 pub fn Hole.step_to(self, other: Hole) -> Step { Step { x: other.x - @x, y: other.y - @y } }
 
 // Returns none if the step leads off the board.

@@ -1,6 +1,6 @@
 import ./band { Band }
 import ./board { Board }
-import ./grid { Hole, all_holes, length_unit }
+import ./grid { Hole, all_holes, length_unit, names }
 
 pub fn at(name: Str) -> Hole {
   all_holes.first_where(hole => hole.name() == name) else panic("there's no such hole")
@@ -10,8 +10,6 @@ pub fn at(name: Str) -> Hole {
 pub fn holes(text: Str) -> List<Hole> {
   text.split(' ').list().filter(name => not name.is_empty()).map(name => at(name))
 }
-
-pub fn names(list: [Hole]) -> Text { list.map(hole => hole.name()).join(" ") }
 
 // The band's pegs in order, starting from the one that's furthest left.
 pub fn outline(band: Band) -> Text {

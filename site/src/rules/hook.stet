@@ -3,6 +3,7 @@ import ./band { Band, starting_at }
 import ./grid { Hole, turn }
 import ./proofs/laps
 import ./shape { is_loop, is_strung, laps_round, misses }
+import ./strands
 import ./sweep { Corner }
 import ./wrap { Wrap }
 
@@ -37,7 +38,8 @@ pub fn hooked(band: Band, hook: Hook, pegs: [Hole]) -> Band {
   if band.wraps.size > 1 and turn(hook.from, hook.peg, hook.to) == 0 { fail HookRefusal.no_hold }
   if pegs.first_where(peg => hook.passes_over(peg)) is some(peg) { fail HookRefusal.blocked(peg) }
   listed = band.in_order()
-  index = listed.find_where(wrap => hook.picks_up(wrap)) else panic("the span has gone")
+  index = hook.facing_strand(listed) else fail HookRefusal.tangled
+  if not hook.picks_up(listed[index]) { fail HookRefusal.tangled }
   prove is_strung(listed, pegs)
   picked = starting_at(listed, index)
   prove is_strung(picked, pegs)
@@ -53,6 +55,12 @@ pub fn hooked(band: Band, hook: Hook, pegs: [Hole]) -> Band {
 
 // Whether the hook takes the span that leaves this wrap.
 fn Hook.picks_up(self, wrap: Wrap) -> Bool { wrap.peg == @from and wrap.to == @to }
+
+// Where a band runs along the span more than once, only the strand that faces the peg can be drawn
+// out to it without crossing the others.
+fn Hook.facing_strand(self, wraps: [Wrap]) -> Int? {
+  strands.outermost(wraps, @from, @to, turn(@from, @to, @peg) < 0)
+}
 
 // Whether the span would reach this hole as it's drawn out to the peg.
 pub fn Hook.passes_over(self, hole: Hole) -> Bool {

@@ -1,7 +1,7 @@
 import random
 import ./board { Board }
-import ./grid { all_holes }
-import ./helpers { at, board_of, holes, names, outline }
+import ./grid { all_holes, names }
+import ./helpers { at, board_of, holes, outline }
 import ./model
 import ./moves
 import ./positions { foldings }

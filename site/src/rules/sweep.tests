@@ -1,5 +1,5 @@
-import ./grid { all_holes }
-import ./helpers { at, holes, names }
+import ./grid { all_holes, names }
+import ./helpers { at, holes }
 
 fn corner(text: Str) -> Corner {
   [from, tip, to] = holes(text) else panic("a corner has three holes")

@@ -21,6 +21,11 @@ pub fn Wrap.new(from: Hole, peg: Hole, to: Hole, is_clockwise: Bool) -> Wrap {
 // Whether the span that leaves this wrap is the one that arrives at the next.
 pub fn Wrap.leads_to(self, next: Wrap) -> Bool { @to == next.peg and next.from == @peg }
 
+// Whether the span that leaves this wrap runs between these pegs, one way or the other.
+pub fn Wrap.joins(self, a: Hole, b: Hole) -> Bool {
+  (@peg == a and @to == b) or (@peg == b and @to == a)
+}
+
 pub fn Wrap.is_clockwise(self) -> Bool {
   if @laps == 0 { is_earlier(@peg, @from, @to) } else { @laps > 0 }
 }
