@@ -111,3 +111,34 @@ test "a finger can drag a band, unless its touch is canceled" {
     expect tab.is_visible("Spare peg F7") == is_canceled and tab.count(css(".dragging")) == 0
   }
 }
+
+// Three strands of the green band end up between G4 and G6, and two of them run the same way.
+fn open_folded_puzzle() -> BrowserTab {
+  tab = open_puzzle(7705)
+  tab.set_reduced_motion(true)
+  steps: List<Text> = [
+    "Peg G1",
+    "Spare peg G4", "Hook green E3–I7",
+    "Spare peg G6", "Hook green E3–G4",
+    "Peg I7",
+    "Spare peg I1", "Hook green B4–E3",
+    "Spare peg E3", "Hook green B4–G6",
+    "Peg B4",
+  ]
+
+  for step in steps { tab.click(step) }
+  tab
+}
+
+test "a span with several strands is offered once" {
+  tab = open_folded_puzzle()
+  tab.click("Spare peg E3")
+  expect tab.count(css(".choices button", text: "Hook green G4–G6")) == 1
+}
+
+test "a span with several strands can be dragged to a peg that it can be hooked over" {
+  tab = open_folded_puzzle()
+  begin_drag(tab, "G5", "E3")
+  tab.pointer_up()
+  expect caption(tab) == "Hooked the green band over E3."
+}
