@@ -140,5 +140,6 @@ test "a span with several strands can be dragged to a peg that it can be hooked 
   tab = open_folded_puzzle()
   begin_drag(tab, "G5", "E3")
   tab.pointer_up()
+  tab.hover(css("h1"))
   expect caption(tab) == "Hooked the green band over E3."
 }

@@ -3,6 +3,7 @@
 import ../rules/board { Board }
 import ../rules/grid { Hole, distance, length_unit }
 import ../rules/hook { Hook }
+import ../rules/strands
 import ./point { Point, center, hole_gap }
 
 // How near to a peg the pointer has to be to count as on it.
@@ -16,19 +17,20 @@ pub data Grip { band: Int, span: Int, pointer: Point? = none }
 pub fn Grip.moved_to(self, pointer: Point, board: Board) -> Grip {
   wraps = board.bands[@band].wraps
   held = wraps[@span]
-  twin = wraps.find_where(wrap => wrap.peg == held.to and wrap.to == held.peg) else @span
-  is_clockwise = wraps.all(wrap => wrap.from != wrap.to or wrap.is_clockwise())
   is_on_left = (center(held.to) - center(held.peg)).cross(pointer - center(held.peg)) < 0.0
-  Grip { band: @band, span: if is_on_left == is_clockwise { @span } else { twin }, pointer }
+  span = strands.outermost(wraps, held.peg, held.to, is_on_left) else @span
+  Grip { band: @band, span, pointer }
 }
 
 // The hook that letting go would try, if the pointer is on a peg.
 pub fn Grip.hook(self, board: Board) -> Hook? {
-  held = board.bands[@band].wraps[@span]
+  wraps = board.bands[@band].wraps
+  held = wraps[@span]
   pointer = try @pointer
   peg = try board.pegs.first_where(peg => (center(peg) - pointer).length() < peg_reach)
   if peg == held.peg or peg == held.to { return none }
-  Hook { band: @band, from: held.peg, to: held.to, peg }
+  strand = wraps[strands.facing(wraps, held, peg)]
+  Hook { band: @band, from: strand.peg, to: strand.to, peg }
 }
 
 // The band follows the pointer until it meets a peg or its limit.

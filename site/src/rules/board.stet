@@ -4,6 +4,7 @@ import ./flick { Flick, Push, flick, pushes_of }
 import ./grid { Hole }
 import ./hook { Hook, HookRefusal, hooked }
 import ./shape { is_strung, length_of }
+import ./strands
 
 pub type Board {
   pub readonly pegs: List<Hole>,
@@ -210,11 +211,12 @@ pub fn Board.hook(edit self, hook: Hook) {
   @bands[hook.band] = @plan_hook(hook)
 }
 
-// A hook from each span of each band to this peg, whether or not it would be allowed.
+// One hook from each span of each band to this peg, whether or not it would be allowed.
 pub fn Board.hooks_to(self, peg: Hole) -> List<Hook> {
   var hooks = List<Hook>()
   for index, band in @bands {
-    for wrap in band.wraps {
+    for span, wrap in band.wraps {
+      if strands.facing(band.wraps, wrap, peg) != span { continue }
       hooks.push(Hook { band: index, from: wrap.peg, to: wrap.to, peg })
     }
   }

@@ -1,7 +1,16 @@
 // Which strand lies on which side, where a band runs between the same two pegs more than once.
 import ./band { starting_at }
-import ./grid { Hole }
+import ./grid { Hole, turn }
 import ./wrap { Wrap, is_earlier }
+
+// Of the strands that share this wrap's span, finds the one that a hook to the peg has to take. If
+// none faces the peg, it's the first, so that a span always stands for one hook.
+pub fn facing(wraps: [Wrap], wrap: Wrap, peg: Hole) -> Int {
+  first =
+    wraps.find_where(other => other.joins(wrap.peg, wrap.to)) else panic("it has no such span")
+  (from, to) = (wraps[first].peg, wraps[first].to)
+  outermost(wraps, from, to, turn(from, to, peg) < 0) else first
+}
 
 // Finds the strand between these pegs that has no other to one side of it, as seen on the way from
 // `from` to `to`. The result is the position of the wrap that it leaves, whichever way it runs.
