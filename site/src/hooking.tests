@@ -80,6 +80,16 @@ test "a drag that would overstretch the band is refused" {
   expect tab.texts(css(".reading")) == ["12.0 of 18"]
 }
 
+test "a peg that refused a drag shows its snap when it's next pointed at" {
+  tab = open_puzzle(1)
+  begin_drag(tab, "E6", "E1")
+  tab.pointer_up()
+  expect caption(tab) == "Can’t hook the red band over E1: that peg already holds a band."
+  tab.hover(css("h1"))
+  tab.hover("Peg E1")
+  expect caption(tab) == "Pull E1: E3 → E4, F4 → F5." and tab.count(css(".swept")) == 1
+}
+
 test "a drag past another peg is refused, and that peg is marked" {
   tab = open_puzzle(9)
   begin_drag(tab, "H4", "A4")
