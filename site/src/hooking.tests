@@ -1,6 +1,5 @@
 import test_tabs { BrowserTab, css, open_blank_tab }
-import ./reading { caption, holes_with, open_puzzle, score }
-import ./rules/helpers { at }
+import ./reading { begin_drag, caption, holes_with, open_puzzle, place, score }
 
 with test_tabs
 
@@ -46,19 +45,6 @@ test "undoing a move forgets the peg that was chosen after it" {
   expect tab.count(css(".choices")) == 1
   tab.click("Undo")
   expect tab.count(css(".choices")) == 0 and holes_with(tab, "Spare peg") == "A7 D7 F7 I7"
-}
-
-fn place(name: Str) -> (F64, F64) { (F64(90 + 100 * at(name).x), F64(90 + 100 * at(name).y)) }
-
-fn point_at(tab: BrowserTab, name: Str) {
-  (x, y) = place(name)
-  tab.point_at(css("#board"), x, y)
-}
-
-fn begin_drag(tab: BrowserTab, from: Str, to: Str) {
-  point_at(tab, from)
-  tab.pointer_down()
-  point_at(tab, to)
 }
 
 test "dragging a band onto a spare peg hooks it" {

@@ -1,6 +1,7 @@
-// Ways for page tests to read the board back.
+// Ways for page tests to handle the board, and read it back.
 import test_tabs { BrowserTab, css, open_tab }
 import ./rules/grid { all_holes }
+import ./rules/helpers { at }
 
 pub fn open_puzzle(number: Int) -> BrowserTab { open_tab("/?puzzle={number}") }
 
@@ -14,3 +15,16 @@ pub fn caption(tab: BrowserTab) -> Text { tab.texts(css(".caption [role=status]"
 
 // The beads in cups, the moves and the par.
 pub fn score(tab: BrowserTab) -> List<Text> { tab.texts(css(".score dd")) }
+
+pub fn place(name: Str) -> (F64, F64) { (F64(90 + 100 * at(name).x), F64(90 + 100 * at(name).y)) }
+
+fn point_at(tab: BrowserTab, name: Str) {
+  (x, y) = place(name)
+  tab.point_at(css("#board"), x, y)
+}
+
+pub fn begin_drag(tab: BrowserTab, from: Str, to: Str) {
+  point_at(tab, from)
+  tab.pointer_down()
+  point_at(tab, to)
+}

@@ -1,0 +1,44 @@
+import test_tabs { BrowserTab, css }
+import ./reading { begin_drag, caption, open_puzzle }
+
+with test_tabs
+
+// Things to do in puzzle 4 that make no move. Its hint is to pull B6.
+type Gesture = hover | focus | hint | hold_band | drop_on_peg | clash
+
+fn perform(tab: BrowserTab, gesture: Gesture) {
+  match gesture {
+    :hover => tab.hover("Peg B6")
+    :focus => tab.focus("Peg B6")
+    :hint => tab.press("h")
+    :hold_band => begin_drag(tab, "E7", "E5")
+    :drop_on_peg => {
+      begin_drag(tab, "E7", "B6")
+      tab.pointer_up()
+    }
+    :clash => tab.click("Peg A2")
+  }
+}
+
+// Performs the gesture, reads what the page shows for it, and then stops aiming.
+fn shown_for(tab: BrowserTab, gesture: Gesture) -> (Text, List<Int>) {
+  perform(tab, gesture)
+  shown = (caption(tab), [".swept", ".arrow", ".cross"].map(mark => tab.count(css(mark))))
+  if gesture == :hold_band { tab.pointer_up() }
+  if gesture == :hint { tab.press("escape") }
+  tab.hover(css("h1"))
+  tab.focus("Puzzles")
+  shown
+}
+
+test "what's shown for an aim doesn't depend on what was refused before" {
+  set_time_limit(120s)
+  refused = each(Gesture.drop_on_peg, Gesture.clash)
+  aims = [Gesture.hover, :focus, :hint, :hold_band]
+  tab = open_puzzle(4)
+  at_first = aims.map(aim => shown_for(tab, aim))
+  for i, aim in aims {
+    expect shown_for(tab, refused).0.starts_with("Can’t")
+    expect shown_for(tab, aim) == at_first[i]
+  }
+}
