@@ -19,6 +19,9 @@ pub var chosen: Hole? = none
 pub var grip: Grip? = none
 var pointer_id = 0
 
+// A drag that's refused leaves the mouse on its peg, which mustn't hide the reason.
+var dropped_on: Hole? = none
+
 pub var advice: Hint? = none
 
 pub live aim: Move? = aimed_move()
@@ -35,19 +38,18 @@ fn aimed_move() -> Move? {
 
 fn plan_to_show() -> Plan? {
   if game.is_solved { return none }
-  if @aim is some(move) and not is_on_refused_peg() { return Plan(game.board, move) }
-  if @advice is not none { return none }
+  if @aim is some(move) { return Plan(game.board, move) }
+  if @advice is not none or @grip is not none { return none }
   tried = try game.last_try
   if tried.is_refused() { tried } else { none }
 }
 
-// A drag that's refused leaves the mouse on its peg, which mustn't hide the reason.
-fn is_on_refused_peg() -> Bool {
-  some(:refused_hook(hook, _)) = game.last_try else return false
-  @chosen is none and @aim == Move.pull(hook.peg)
-}
-
 pub fn point_at(move: Move) { @pointed = move }
+
+// The mouse only enters the peg that a drag ends on once the band is let go, and that isn't aiming.
+pub fn hover(peg: Hole) {
+  if @dropped_on.take() != peg { point_at(:pull(peg)) }
+}
 
 pub fn point_away(move: Move) {
   if @pointed == move { @pointed = none }
@@ -74,7 +76,9 @@ pub fn drag_to(pointer: Point, id: Int) {
 
 pub fn drop(id: Int) {
   if @grip is none or id != @pointer_id { return }
-  if @aim is some(move) { play(move) } else { let_go() }
+  move = @aim else return let_go()
+  play(move)
+  if game.last_move is none { @dropped_on = move.peg() }
 }
 
 // A button that's released over another window is never reported.
@@ -100,5 +104,6 @@ pub fn let_go() {
   @pointed = none
   @chosen = none
   @grip = none
+  @dropped_on = none
   @advice = none
 }

@@ -72,7 +72,7 @@ view Peg(peg: Hole) {
     role="button"
     tabindex={if game.is_solved { -1 } else { 0 }}
     aria-label={if @is_spare { "Spare peg {peg.name()}" } else { "Peg {peg.name()}" }}
-    on.pointerenter={if not event.touch { hand.point_at(@move) }}
+    on.pointerenter={if not event.touch { hand.hover(peg) }}
     on.pointerleave={hand.point_away(@move)}
     on.focus={hand.point_at(@move)}
     on.blur={hand.point_away(@move)}
