@@ -31,6 +31,15 @@ test "a hook can be made from the keyboard, and Escape backs out of one" {
   expect caption(tab) == "Hooked the red band over E6."
 }
 
+test "the keyboard can find out why a hook is refused" {
+  tab = open_puzzle(8)
+  tab.press_in("Spare peg A7", "right")
+  expect caption(tab)
+    == "Can’t hook the red band over A7: it would overstretch to 19.8, and its limit is 18."
+  expect tab.texts(css(".over .reading")) == ["19.8 of 18"]
+    and holes_with(tab, "Refused at") == "A7"
+}
+
 test "a second press pulls a spare peg" {
   tab = open_puzzle(7)
   tab.click("Spare peg E6")
