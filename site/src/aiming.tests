@@ -1,5 +1,8 @@
 import test_tabs { BrowserTab, css }
-import ./reading { begin_drag, caption, open_puzzle }
+import ./puzzles/catalog
+import ./reading { begin_drag, caption, open_puzzle, score }
+import ./rules/plan { Plan }
+import ./words
 
 with test_tabs
 
@@ -40,5 +43,26 @@ test "what's shown for an aim doesn't depend on what was refused before" {
   for i, aim in aims {
     expect shown_for(tab, refused).0.starts_with("Can’t")
     expect shown_for(tab, aim) == at_first[i]
+  }
+}
+
+// A drag makes one of these same hooks, as grip.tests shows.
+test "the arrow keys show every hook over a spare peg, and Enter tries the one that's shown" {
+  set_time_limit(120s)
+  number = each(8, 9, 13)
+  board = catalog.numbered(number).board
+  tab = open_puzzle(number)
+  for peg in board.pegs.filter(peg => board.is_spare(peg)) {
+    for i, hook in board.hooks_to(peg) {
+      plan = Plan(board, :hook(hook))
+      tab.focus("Spare peg {peg.name()}")
+      for _ in 0..=i { tab.press("right") }
+      expect caption(tab) == words.forecast(plan, board)
+      tab.press("enter")
+      expect score(tab)[1] == if plan.is_refused() { "0" } else { "1" }
+      expect caption(tab)
+        == if plan.is_refused() { words.forecast(plan, board) } else { words.report(plan) }
+      tab.press("r")
+    }
   }
 }
