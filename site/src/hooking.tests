@@ -38,6 +38,14 @@ test "the keyboard can find out why a hook is refused" {
     == "Can’t hook the red band over A7: it would overstretch to 19.8, and its limit is 18."
   expect tab.texts(css(".over .reading")) == ["19.8 of 18"]
     and holes_with(tab, "Refused at") == "A7"
+  tab.press("enter")
+  tab.press("enter")
+  expect score(tab)[1] == "0"
+  tab.press("left")
+  expect caption(tab).starts_with("A7 is spare")
+  tab.press("left")
+  tab.focus("Hint")
+  expect tab.texts(css(".reading")) == ["12.0 of 18"]
 }
 
 test "a second press pulls a spare peg" {

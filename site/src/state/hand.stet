@@ -55,10 +55,30 @@ pub fn point_away(move: Move) {
   if @pointed == move { @pointed = none }
 }
 
+pub fn leave(peg: Hole) {
+  if @pointed?.peg() == peg { @pointed = none }
+}
+
+// Steps round the moves at a spare peg. This is how a keyboard sees what each drag would do, even
+// one that would be refused.
+pub fn step_aim(peg: Hole, step: Int) {
+  moves_here = [Move.pull(peg)] + game.board.hooks_to(peg).map(hook => Move.hook(hook))
+  index = moves_here.find_where(move => @pointed == move) else 0
+  @pointed = moves_here[(index + step).floor_mod(moves_here.size)]
+}
+
 // A first press only chooses the peg if it could be hooked instead, or if it's by a finger, which
 // can't hover to see what the pull would do.
 pub fn press(peg: Hole, is_finger: Bool = false) {
   if game.is_solved { return }
+  if @pointed is some(:hook(hook)) and hook.peg == peg {
+    play(:hook(hook))
+
+    // A refused hook stays aimed at, so that another press doesn't pull the peg.
+    if game.last_move is none { point_at(:hook(hook)) }
+    return
+  }
+
   needs_choosing = is_finger or not moves.allowed_hooks(game.board, peg).is_empty()
   if needs_choosing and @chosen != peg { @chosen = peg } else { play(:pull(peg)) }
 }

@@ -19,7 +19,8 @@ pub view Help() {
       </Rule>
       <Rule title="Hook a band">
         "A brass peg is spare. Drag a band onto it, or press the peg and choose a hook. The band "
-        "can’t pass another peg, cross itself or stretch past its limit. A hook moves no beads."
+        "can’t pass another peg, cross itself or stretch past its limit. A hook moves no beads. "
+        "On a brass peg, the left and right keys show each hook, or why it’s refused."
       </Rule>
       <Rule title="Mind the clash">
         "A pull that would leave two beads in one hole is refused, and the hole is marked. A refused "

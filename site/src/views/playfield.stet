@@ -73,17 +73,24 @@ view Peg(peg: Hole) {
     tabindex={if game.is_solved { -1 } else { 0 }}
     aria-label={if @is_spare { "Spare peg {peg.name()}" } else { "Peg {peg.name()}" }}
     on.pointerenter={if not event.touch { hand.hover(peg) }}
-    on.pointerleave={hand.point_away(@move)}
+    on.pointerleave={hand.leave(peg)}
     on.focus={hand.point_at(@move)}
-    on.blur={hand.point_away(@move)}
+    on.blur={hand.leave(peg)}
     on.pointerdown={@is_finger = event.touch}
     on.click={hand.press(peg, is_finger: @is_finger)}
     on.keydown={
-      if event.key is not "Enter" | " " { return }
+      can_step = @is_spare and not (event.alt or event.ctrl or event.meta)
+      match event.key {
+        "ArrowRight" if can_step => hand.step_aim(peg, 1)
+        "ArrowLeft" if can_step => hand.step_aim(peg, -1)
+        "Enter" | " " => if not event.repeat {
+          hand.press(peg)
+          if hand.chosen == peg { Window.focus("first-choice") }
+        }
+        else => return
+      }
+
       event.prevent_default()
-      if event.repeat { return }
-      hand.press(peg)
-      if hand.chosen == peg { Window.focus("first-choice") }
     }
   >
     <circle class="reach" r={peg_reach}/>
