@@ -90,3 +90,11 @@ test "any puzzle can be opened from the list, even in the middle of a snap" {
   tab.click("Play puzzle 19")
   expect tab.is_visible("Puzzle 19 · Endless") and score(tab) == ["0/3", "0", "4"]
 }
+
+test "choosing the puzzle that's open goes back to the game as it was" {
+  tab = open_puzzle(1)
+  pull(tab, ["E1"])
+  tab.click("Puzzles")
+  tab.click(css(".tile .title", text: "1. First Snap"))
+  expect holes_with(tab, "Bead") == "E4 F5" and score(tab)[1] == "1"
+}
