@@ -98,3 +98,44 @@ test "choosing the puzzle that's open goes back to the game as it was" {
   tab.click(css(".tile .title", text: "1. First Snap"))
   expect holes_with(tab, "Bead") == "E4 F5" and score(tab)[1] == "1"
 }
+
+type Errand = play | undo | next | open_first | open_second
+type Errands = List<Errand> where it.size <= 12
+
+// The moves that are made in a puzzle, and how many more Redo could replay.
+data Tally { made: Int = 0, undone: Int = 0 }
+
+test "wherever the player goes, each puzzle keeps its moves until it's won" (errands: Errands) {
+  set_time_limit(120s)
+  var number: catalog.PuzzleNumber = 1, tallies = Map<Int, Tally>()
+  tab = open_puzzle(number)
+  tab.click("Mute")
+  for errand in errands {
+    puzzle = catalog.numbered(number)
+    Tally { made, undone } = tallies.get_or_insert(number, Tally {})
+    match errand {
+      :play => if made < puzzle.par() {
+        tab.press_in("Peg {puzzle.solution[made].peg().name()}", "enter")
+        tallies[number] = Tally { made: made + 1 }
+      }
+      :undo => if made > 0 {
+        tab.press("z")
+        tallies[number] = Tally { made: made - 1, undone: undone + 1 }
+      }
+      :next if number == 4 => continue
+      :next | :open_first | :open_second => {
+        if made == puzzle.par() { tallies[number] = Tally {} }
+        number = if errand == :next { number + 1 } else if errand == :open_first { 1 } else { 2 }
+        tab.press(if errand == :next { "n" } else { "p" })
+        if errand != :next {
+          tab.click(css(".tile .title", text: "{number}. {catalog.numbered(number).title}"))
+        }
+      }
+    }
+
+    expected = tallies.get(number) else Tally {}
+    expect score(tab)[1] == "{expected.made}"
+    expect tab.is_enabled("Undo") == (expected.made > 0)
+    expect tab.is_enabled("Redo") == (expected.undone > 0)
+  }
+}
