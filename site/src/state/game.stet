@@ -13,6 +13,9 @@ pub var puzzle = catalog.numbered(@number)
 pub var line = Line { board: @puzzle.board, moves: [] }
 var history = undo.History<Line>.new()
 
+// The games that were left unfinished, so that looking at another puzzle loses no moves.
+var set_aside = Map<PuzzleNumber, (Line, undo.History<Line>)>()
+
 // The move that was just tried, whether it was made or refused.
 pub var last_try: Plan? = none
 
@@ -35,10 +38,11 @@ task show_number_in_address {
 }
 
 pub fn open(wanted: PuzzleNumber) {
+  if not @is_solved { @set_aside[@number] = (@line, @history) }
   @number = wanted
   @puzzle = catalog.numbered(wanted)
-  @line = Line { board: @puzzle.board, moves: [] }
-  @history.clear()
+  (@line, @history) = @set_aside.swap_remove(wanted)
+    else (Line { board: @puzzle.board, moves: [] }, undo.History<Line>.new())
   @last_try = none
 }
 
