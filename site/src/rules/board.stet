@@ -121,7 +121,11 @@ pub fn Board.plan_pull(self, peg: Hole) -> Pull {
 }
 
 // Where each bead would end up, whether it moves or not.
-pub fn Pull.landings(self) -> List<Hole> { @flicks.map(each => each.to) }
+pub fn Pull.landings(self) -> List<Hole> {
+  claim result.size == @flicks.size and every i, each in @flicks { result[i] == each.to }
+
+  @flicks.map(each => each.to)
+}
 
 // The holes that would end up with more than one bead.
 pub fn Pull.clashes(self) -> List<Hole> {
@@ -181,6 +185,11 @@ pub fn Board.pull(edit self, peg: Hole) -> Pull {
 
 // A spare peg is one that no band leans on.
 pub fn Board.is_spare(self, peg: Hole) -> Bool {
+  claim result
+    == (@pegs.has(peg) and every band in @bands {
+      every wrap in band.wraps { wrap.peg != peg }
+    })
+
   @pegs.has(peg) and not @bands.any(band => band.leans_on(peg))
 }
 

@@ -29,6 +29,9 @@ pub fn Hole.step_to(self, other: Hole) -> Step { Step { x: other.x - @x, y: othe
 
 // Returns none if the step leads off the board.
 pub fn Hole.after(self, step: Step) -> Hole? {
+  claim (result is none) == not (0 <= @x + step.x < columns and 0 <= @y + step.y < rows)
+  claim if result is some(next) { next.x == @x + step.x and next.y == @y + step.y }
+
   Hole { x: try Column.of(@x + step.x), y: try Row.of(@y + step.y) }
 }
 
