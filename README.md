@@ -12,16 +12,33 @@ It's written in Stet, whose pages are experimental. It has only been tried in Ch
     stet release        # writes the site to site/dist
 
 After a change to the rules, the solver or the generator, check that all 9999 numbers still mean the
-same puzzles, by `stet run slow/every_puzzle.stet`. That takes two or three minutes.
+same puzzles, by `stet run slow/every_puzzle.stet`. That takes two or three minutes. If a change
+moves a puzzle's cups, list the old ones in site/src/puzzles/published.stet.
+
+## Open questions for the owner
+
+1. **Should a dragged stretch ever flick a bead backward?** It sends beads the way of the snap that
+   dragged it, even when it's moving another way itself. Pull I2 in puzzle 172: the band crosses C5
+   going left, and the bead goes down to C6, behind the band. About half of the generated puzzles
+   can reach such a flick. The stretch could use its own direction there. But then 369 generated
+   puzzles would get other cups, or if they kept theirs, 24 would change par and 5 couldn't be won.
+2. **Should a band that sweeps out over a hole and back strike a bead there?** It does, and the
+   preview shades that hole. It takes a band that goes round the pulled peg more than once, which
+   is rare: puzzle 2909 can do it to a bead on its twelfth move. The other choice is to strike only
+   the holes that the band has to cross.
+3. **Should a half-played game outlast a reload?** It doesn't. Saving its moves would keep it, but a
+   link would then open that game and not a fresh board.
 
 ## Playing
 
 - **Pull:** point at a peg to see its snap, and click to pull it. With a finger, tap once to see and
   again to pull. With a keyboard, use Tab and Enter.
-- **Hook:** drag a band onto a brass peg, or press that peg and choose a hook.
+- **Hook:** drag a band onto a brass peg, or press that peg and choose a hook. With the focus on
+  that peg, the left and right keys show each hook or why it's refused, and Enter tries it.
 - Undo and hints are free. `?` shows the rules and the keys.
-- Par earns three stars, and up to two moves more earn two. The browser keeps your best results, but
-  not a game that's half played. The address names the puzzle, so you can send it to a friend.
+- Par earns three stars, and up to two moves more earn two. The browser keeps your best results.
+- A half-played game waits while you look at other puzzles, but is lost on a reload.
+- The address names the puzzle, so you can send it to a friend.
 
 ## The rules
 
@@ -38,10 +55,12 @@ The brief is in SPEC.md. Where it's silent, these were decided here.
   or if a peg or the rim is in its way. A cup doesn't protect a bead, and any bead fits any cup.
 - A bead that would land on one that stays put is a clash too.
 - A spare peg is one that no band leans on. A hook takes a move, and moves no beads. It's refused if
-  the band would pass another peg, cross itself or make no corner.
+  the band would pass another peg, cross itself or make no corner. Where strands of a band share a
+  span, a hook takes the one that faces the peg.
 - A hook that would overstretch a band is refused, so a band never breaks. Each span's length is
   rounded up to a millionth of the gap between holes.
 - A number always means the same puzzle, since links and saved results have nothing else to go by.
+  Every generated puzzle has a par of 4, but for 1446, whose par is 5.
 
 ## What's proved
 
@@ -64,8 +83,10 @@ These hold for every board that can be made or reached, whenever the code return
   moves only those that are struck, and moves none by more than one hole.
 - If a band was clear of a hole, a snap can't lay a span over that hole, or change how many times
   the band goes round it, without sweeping it.
-- A corner's direction leads from its tip toward the line between its neighbors. If all that strike
-  a bead go one way, it's sent that way. It takes that step unless a peg or the rim is in the way.
+- The first corner of a snap to sweep any area pushes from its tip toward the line between its
+  neighbors. The rest push as some corner of that snap does, which may not be the way that they move.
+- If all that strike a bead push one way, it's sent that way. It takes that step unless a peg or the
+  rim is in the way.
 - Pulling a standing peg is refused exactly when two beads would end in one hole, and the holes that
   are reported as clashes are exactly those. A refused pull or hook changes nothing.
 
@@ -81,19 +102,22 @@ same laps.
   with a separate model of winding, which wouldn't. That model checks the count of laps too.
 - **That the swept area is no larger than it should be.** In random tangles, each corner sweeps
   just the holes that the model says it has to cross. So does a whole snap, for random bands that
-  don't cross themselves, and in every position of puzzles 6 and 13. In other tangles, a band that
-  goes round a peg twice can sweep out over a hole and back, and a bead there is struck.
+  start as a plain loop, and in every position of puzzles 6 and 13. But a band that goes round
+  the pulled peg twice can sweep out over a hole and back, even if it doesn't cross itself.
 - **The geometry that the proofs share with the code,** which says whether a band presses on a peg,
-  and whether a hole is on a span. The model checks the first, and the second has examples.
+  and whether a hole is on a span or in a corner's triangle. The model checks the first and the
+  last, and the second has examples.
 - **The rest of a flick's direction:** its rounding, which way a dragged stretch goes, and how
   different directions add up. These have examples, and the rounding is compared with angles.
-- **That lawful boards and hooks are accepted,** and that tangled hooks are refused, by examples.
+- **That lawful hooks are accepted, and that none makes a band cross itself.** Random games fold a
+  band up, and each hook is compared with a model that counts crossings. A drag is compared with the
+  button for the same span. That lawful boards are accepted has only examples.
 - **Par and hints.** The solver is compared with a plain search of every position on small random
   boards, and so is the hint for every position of puzzles 1, 2, 7 and 13. Random games check that
   positions which it takes as one do play alike. A plain search confirms par for the set puzzles,
   and for a few generated ones.
-- **What each number means.** The tests pin the set puzzles and 182 generated ones, and the slow
-  check pins them all.
+- **What each number means.** The tests pin the set puzzles, 182 generated ones and the cups of 17
+  more, and the slow check pins them all.
 - **All that the page draws, says and saves.** Page tests play each set puzzle, and try the mouse,
   touch and the keyboard. No test listens to the sounds.
 
@@ -101,7 +125,7 @@ same laps.
 
 | In site/src | What it has |
 |-|-|
-| rules/ | The game, in whole numbers. Read sweep, wrap, band and board, in that order. shape has the words that claims use |
+| rules/ | The game, in whole numbers. Read sweep, wrap, band and board, in that order, and then hook and strands. shape has the words that claims use |
 | rules/proofs/ | The lemmas behind those claims, which never run |
 | puzzles/ | The set puzzles, the generator, the hints, and the record of what each number means |
 | drawing/ | The curves of bands, in floats that never decide a rule |

@@ -15,7 +15,8 @@ pub view Help() {
       </Rule>
       <Rule title="Flick the beads">
         "A bead in the swept area moves one hole, straight or diagonally, square to the line between "
-        "the corner’s two neighbors. A peg or the rim stops it."
+        "the corner’s two neighbors. A stretch that the snap drags off its peg flicks the same way. "
+        "A peg or the rim stops a bead."
       </Rule>
       <Rule title="Hook a band">
         "A brass peg is spare. Drag a band onto it, or press the peg and choose a hook. The band "
