@@ -83,8 +83,8 @@ These hold for every board that can be made or reached, whenever the code return
   moves only those that are struck, and moves none by more than one hole.
 - If a band was clear of a hole, a snap can't lay a span over that hole, or change how many times
   the band goes round it, without sweeping it.
-- The first corner of a snap to sweep any area pushes from its tip toward the line between its
-  neighbors. The rest push as some corner of that snap does, which may not be the way that they move.
+- A corner's direction leads from its tip toward the line between its neighbors. Each swept area
+  pushes in the direction of some corner of its snap, which needn't be its own (question 1).
 - If all that strike a bead push one way, it's sent that way. It takes that step unless a peg or the
   rim is in the way.
 - Pulling a standing peg is refused exactly when two beads would end in one hole, and the holes that
@@ -107,7 +107,7 @@ same laps.
 - **The geometry that the proofs share with the code,** which says whether a band presses on a peg,
   and whether a hole is on a span or in a corner's triangle. The model checks the first and the
   last, and the second has examples.
-- **The rest of a flick's direction:** its rounding, which way a dragged stretch goes, and how
+- **The rest of a flick's direction:** its rounding, which corner's each area takes, and how
   different directions add up. These have examples, and the rounding is compared with angles.
 - **That lawful hooks are accepted, and that none makes a band cross itself.** Random games fold a
   band up, and each hook is compared with a model that counts crossings. A drag is compared with the
