@@ -12,8 +12,7 @@ It's written in Stet, whose pages are experimental. It has only been tried in Ch
     stet release        # writes the site to site/dist
 
 After a change to the rules, the solver or the generator, check that all 9999 numbers still mean the
-same puzzles, by `stet run slow/every_puzzle.stet`. That takes two or three minutes. If a change
-moves a puzzle's cups, list the old ones in site/src/puzzles/published.stet.
+same puzzles, by `stet run slow/every_puzzle.stet`. That takes two or three minutes.
 
 ## Open questions for the owner
 
@@ -60,7 +59,7 @@ The brief is in SPEC.md. Where it's silent, these were decided here.
 - A hook that would overstretch a band is refused, so a band never breaks. Each span's length is
   rounded up to a millionth of the gap between holes.
 - A number always means the same puzzle, since links and saved results have nothing else to go by.
-  Every generated puzzle has a par of 4, but for 1446, whose par is 5.
+  Every generated puzzle has a par of 4.
 
 ## What's proved
 

@@ -9,6 +9,20 @@ fn pull(tab: BrowserTab, pegs: [Str]) {
   for peg in pegs { tab.click("Peg {peg}") }
 }
 
+// Makes the move that the caption suggests, going by nothing but what the page shows.
+fn follow_hint(tab: BrowserTab) {
+  hint = caption(tab)
+  peg = tab.name_of(css(".aimed"))
+  tab.click(peg)
+  button = match hint.cut('.').0.split(' ').list() {
+    ["Hint:", "pull", hole] => "Pull {hole}"
+    ["Hint:", "hook", "the", color, "band", "over", _, "from", span] => "Hook {color} {span}"
+    else => panic("the hint names no move")
+  }
+
+  if tab.is_visible(button) { tab.click(button) }
+}
+
 // The stars that the list of puzzles shows for one in the first chapter.
 fn listed_stars(tab: BrowserTab, number: Int) -> Int {
   tab.click("Puzzles")
@@ -71,6 +85,26 @@ test "two tabs that are played side by side keep each other's results" {
   pull(first, ["A6"])
   second.reload()
   expect [1, 2, 3].map(number => listed_stars(second, number)) == [3, 3, 0]
+}
+
+test "puzzle 1446 has a par of 4, and following its hints wins in four moves" {
+  tab = open_puzzle(1446)
+  expect score(tab) == ["0/3", "0", "4"]
+  for moves_left in ["4 moves", "3 moves", "2 moves", "1 move"] {
+    tab.click("Hint")
+    expect caption(tab).ends_with("You can win in {moves_left}.")
+    follow_hint(tab)
+  }
+
+  expect caption(tab) == "Solved in 4 moves. Nobody can do it in fewer!"
+}
+
+test "a saved result stays as it is, whatever its puzzle's par was then" {
+  (key, saved) = ("pull-the-peg.progress", `{"fewest_moves":[[1,3],[1446,5]]}`)
+  tab = open_puzzle(1)
+  tab.store(:local, key, saved)
+  tab.visit("/?puzzle=1446")
+  expect listed_stars(tab, 1) == 2 and tab.stored(:local, key) == saved
 }
 
 test "a puzzle can still be won if nothing can be saved" {

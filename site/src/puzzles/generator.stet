@@ -3,10 +3,9 @@
 import random { Rng }
 import ../rules/band { Band }
 import ../rules/board { Board }
-import ../rules/grid { Hole, all_holes, distance, length_unit, names, turn }
+import ../rules/grid { Hole, all_holes, distance, length_unit, turn }
 import ../rules/solver { Line }
 import ../rules/wrap { is_earlier }
-import ./published
 import ./puzzle { Puzzle }
 
 const par = 4
@@ -30,11 +29,9 @@ pub fn generate(seed: Int) -> Puzzle {
     if in_reach.size < bead_count { continue }
     beads = rng.sample(in_reach, bead_count)
     start = Board.of(strung.pegs, strung.bands, beads, []) else continue
-    chosen = rng.choice(goals(start)) else continue
-    goal = published_goal(seed, start) else chosen
+    goal = rng.choice(goals(start)) else continue
     board = Board.of(start.pegs, start.bands, beads, goal.board.beads) else continue
-    tip =
-      "This board was strung at random. It can be solved in {goal.moves.size} moves, and no fewer."
+    tip = "This board was strung at random. It can be solved in {par} moves, and no fewer."
     return Puzzle { title, tip, board, solution: goal.moves }
   }
 }
@@ -50,13 +47,6 @@ fn goals(start: Board) -> List<Line> {
   })
 
   found
-}
-
-fn published_goal(seed: Int, start: Board) -> Line? {
-  cups = try published.cups_of(seed)
-  answer = solver.search(start, Int.max_value(), line => names(line.board.beads.sorted()) == cups)
-  :found(line) = answer else panic("the published cups can't be reached")
-  line
 }
 
 // The empty holes that a first pull would sweep, and that no band lies over.

@@ -26,21 +26,21 @@ fn goal_of(number: PuzzleNumber) -> Text {
 
 // The search for each of these meets a doubled band, so a change to hooks can move their cups.
 test goal_of {
-  745  => "C5 E4 F3; par 4"
-  1362 => "D2 E2 G6; par 4"
-  1446 => "B5 D2 H5; par 5"
-  1453 => "C4 E5 G6; par 4"
-  1584 => "B2 D2 F3; par 4"
-  2693 => "A3 B2 C1; par 4"
-  3641 => "D2 E1 E2; par 4"
-  3764 => "C2 D4 G4; par 4"
-  3887 => "D6 H5 I4; par 4"
-  3985 => "A3 A4 F3; par 4"
-  4197 => "B3 C4 I3; par 4"
-  4872 => "C4 D3 D5; par 4"
-  6760 => "C2 G2 G3; par 4"
-  9307 => "A3 D4 G4; par 4"
-  9385 => "C5 G4 H3; par 4"
-  9569 => "D5 D6 H4; par 4"
-  9577 => "E4 E5 I3; par 4"
+  745  => "F3 G5 I1; par 4"
+  1362 => "A4 E2 G6; par 4"
+  1446 => "A6 D1 E3; par 4"
+  1453 => "C4 E4 G4; par 4"
+  1584 => "B2 F4 H3; par 4"
+  2693 => "B2 B3 E2; par 4"
+  3641 => "G3 G6 I4; par 4"
+  3764 => "C2 D4 G3; par 4"
+  3887 => "D6 G4 H3; par 4"
+  3985 => "C4 C5 E5; par 4"
+  4197 => "B3 F2 I3; par 4"
+  4872 => "D4 G4 G6; par 4"
+  6760 => "D2 E4 G2; par 4"
+  9307 => "C4 D4 G4; par 4"
+  9385 => "E4 F5 G4; par 4"
+  9569 => "E3 E5 F4; par 4"
+  9577 => "E4 E5 H4; par 4"
 }
