@@ -1,0 +1,43 @@
+// Snaps that drag a band off another peg, as the page shows them and then plays them.
+import test_tabs { BrowserTab, css }
+import ./reading { caption, holes_with, open_puzzle, score }
+
+with test_tabs
+
+// The preview and the pull both give these flicks, and the beads end up in these holes.
+fn expect_pull(tab: BrowserTab, peg: Str, flicks: Str, beads: Str) {
+  tab.hover("Peg {peg}")
+  expect caption(tab) == "Pull {peg}: {flicks}."
+  tab.click("Peg {peg}")
+  expect caption(tab) == "Pulled {peg}: {flicks}." and holes_with(tab, "Bead") == beads
+}
+
+test "a dragged stretch doesn't flick a bead back behind itself" {
+  tab = open_puzzle(172)
+  tab.hover("Peg I2")
+
+  // The arrow on C5 points up and to the left, at B4.
+  expect tab.count(css(".arrow[transform='translate(290 490) rotate(-135)']")) == 1
+  expect tab.count(css(".landing[transform='translate(190 390)']")) == 1
+  expect_pull(tab, "I2", "C5 → B4, E3 → E4", "G3 B4 E4")
+}
+
+test "a dragged stretch goes its own way if the snap is parallel to its neighbors' line" {
+  expect_pull(open_puzzle(546), "B7", "G5 → H5, G6 → G5", "F3 G5 H5")
+}
+
+test "a dragged stretch hands on the direction that it really took" {
+  expect_pull(open_puzzle(117), "I1", "F6 → F7", "C6 H6 F7")
+}
+
+test "a dragged stretch that goes its own way can cause a clash" {
+  tab = open_puzzle(265)
+  tab.click("Peg A6")
+  expect caption(tab) == "Can’t pull A6: beads would clash in E4."
+  expect holes_with(tab, "Clash") == "E4" and tab.is_visible("Peg A6")
+  expect holes_with(tab, "Bead") == "E4 D5 H6" and score(tab)[1] == "0"
+}
+
+test "a dragged stretch goes the snap's way if that's forward for it" {
+  expect_pull(open_puzzle(14), "A2", "B5 → C5, C5 → D5", "C5 D5 G5")
+}
