@@ -4,7 +4,9 @@ import ./grid { Hole, Step }
 import ./sweep { Sweep }
 
 // A swept area, and the way that it flicks beads.
-pub data Push { sweep: Sweep, heading: Step }
+pub type Push { pub readonly sweep: Sweep, pub readonly heading: Step }
+  // Every stretch of band pushes forward for its own corner, whether it was pulled or dragged.
+  claim @sweep.corner.is_forward(@heading)
 
 // What becomes of one bead. `heading` is none if no band reached it.
 pub data Flick { from: Hole, heading: Step?, to: Hole }

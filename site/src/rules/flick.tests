@@ -1,10 +1,20 @@
 import ./helpers { at }
 import ./sweep { Corner }
 
+fn beside_e4(x: Int, y: Int) -> Hole { Hole { x: 4 + x, y: 3 + y } }
+
+// A corner that snaps this way, and lands on E4.
+fn push_across_e4(heading: Step) -> Push {
+  Step { x, y } = heading
+  corner = Corner { from: beside_e4(y, -x), tip: beside_e4(-x, -y), to: beside_e4(-y, x) }
+  Push { sweep: corner.release([]), heading }
+}
+
 // Where a bead at E4 ends up, if snaps that go these ways all cross it.
 fn landing(headings: [Step]) -> Text {
-  sweep = Corner { from: at("A7"), tip: at("E1"), to: at("I7") }.release([])
-  flick(at("E4"), headings.map(heading => Push { sweep, heading }), []).to.name()
+  flicked = flick(at("E4"), headings.map(heading => push_across_e4(heading)), [])
+  expect flicked.heading is not none
+  flicked.to.name()
 }
 
 test "snaps add up to one step, and opposite ones cancel" {

@@ -3,7 +3,7 @@
 import math { pi, tau }
 import random { Rng }
 import ./band { Band, Slip }
-import ./grid { Hole, all_holes, distance, turn }
+import ./grid { Hole, Step, all_holes, distance, turn }
 import ./wrap { Wrap }
 
 const peg_radius = 0.001
@@ -171,6 +171,16 @@ pub fn with_detour(band: Band, span: Int, peg: Hole) -> Band {
   var wraps = band.wraps
   wraps.insert(span + 1, Wrap(from, peg, to, turn(from, peg, to) > 0))
   Band { ..band, wraps }
+}
+
+// Whether a nudge this way takes the tip nearer to the straight line through the other two holes.
+pub fn nears_line(from: Hole, tip: Hole, to: Hole, step: Step) -> Bool {
+  if from == to { return false }
+  slope = bearing(from, to)
+  (x, y) = (F64(tip.x - from.x), F64(tip.y - from.y))
+  gap = y * slope.cos() - x * slope.sin()
+  nudged = (y + 0.001 * F64(step.y)) * slope.cos() - (x + 0.001 * F64(step.x)) * slope.sin()
+  nudged.abs() < gap.abs() - 0.000000001
 }
 
 // The band is one unbroken loop, presses on a standing peg at each bend, and runs through none.

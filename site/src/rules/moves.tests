@@ -63,6 +63,19 @@ test "however a band is tangled, each corner sweeps just the holes that it has t
   }
 }
 
+test "in any game, each stretch pushes toward the line between its own neighbors" (seed: u32) {
+  var rng = random.new(seed)
+  var board = random_board(edit rng)
+  for _ in 0..8 {
+    for push in board.pegs.flat_map(peg => board.plan_pull(peg).pushes) {
+      corner = push.sweep.corner
+      expect model.nears_line(corner.from, corner.tip, corner.to, push.heading)
+    }
+
+    board = after(board, rng.choice(candidates(board)) else return) else continue
+  }
+}
+
 test "a move's preview is what then happens, and a clash is shown for each refused pull" (
   seed: u32,
 ) {

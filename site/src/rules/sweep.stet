@@ -46,6 +46,14 @@ pub spec fn Corner.is_leg(self, a: Hole, b: Hole) -> Bool {
     and @side_of(a, b, @to) <= 0
 }
 
+// Whether the step heads from the tip toward the line between the ends, at any slant. One that's
+// parallel to that line doesn't.
+pub fn Corner.is_forward(self, step: Step) -> Bool {
+  crossing = (@to.x - @from.x) * step.y - (@to.y - @from.y) * step.x
+  side = turn(@from, @to, @tip)
+  (side > 0 and crossing < 0) or (side < 0 and crossing > 0)
+}
+
 // The way that the corner snaps, which is square to the line between its ends. It's none if the
 // corner is flat, and so has no area to sweep.
 pub fn Corner.heading(self) -> Step? {

@@ -1,5 +1,6 @@
 import ./grid { all_holes, names }
 import ./helpers { at, holes }
+import ./model
 
 fn corner(text: Str) -> Corner {
   [from, tip, to] = holes(text) else panic("a corner has three holes")
@@ -46,6 +47,17 @@ test "a corner snaps square to the line between its ends" {
   expect corner("I5 B4 A5").heading() == Step { y: 1 }
   expect corner("A1 A4 E4").heading() == Step { x: 1, y: -1 }
   expect corner("A1 C3 E5").heading() is none
+}
+
+test "a step is forward just if it takes the tip nearer to the line between the ends" (
+  corner: Corner,
+) {
+  for x in -1..=1 {
+    for y in -1..=1 {
+      step = Step { x, y }
+      expect corner.is_forward(step) == model.nears_line(corner.from, corner.tip, corner.to, step)
+    }
+  }
 }
 
 test "the new path bends only round pegs that hold it out" (corner: Corner, pegs: List<Hole>) {
