@@ -47,7 +47,12 @@ The brief is in SPEC.md. Where it's silent, these were decided here.
   A snap can drag it off a peg that's still standing. On its last peg it hangs, and then drops off.
 - The swept area includes the line where the band lands, but not the line that it left.
 - A corner snaps square to the line between its two neighbors, rounded to the nearest of eight
-  directions. A stretch that it drags along goes the same way.
+  directions.
+- A direction is *forward* for a corner if it heads from the tip toward the line through its two
+  neighbors, at any slant. One that's parallel to that line isn't.
+- A stretch that's dragged off its peg flicks the way of the corner that dragged it, if that's
+  forward for its own corner. Otherwise it takes its own direction, as a pulled corner does. If it
+  drags another, it hands on the direction that it really took.
 - Corners let go one at a time. If a band goes round the pulled peg twice, its shape on the board
   and the way that it runs decide which goes first, and not the moves that led there.
 - If snaps cross a bead in different directions, those are added. The bead stays put if they cancel,

@@ -2,7 +2,7 @@
 // to the rules, the solver or the generator, by `stet run slow/every_puzzle.stet`.
 import /site/src/puzzles/record
 
-const published = "06392f6c8a5604cc"
+const published = "d46e00467350aaec"
 
 fn main() -> u8 {
   digest = record.digest_of(1, 9999)

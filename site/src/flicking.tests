@@ -41,3 +41,12 @@ test "a dragged stretch that goes its own way can cause a clash" {
 test "a dragged stretch goes the snap's way if that's forward for it" {
   expect_pull(open_puzzle(14), "A2", "B5 → C5, C5 → D5", "C5 D5 G5")
 }
+
+test "the help says which way a dragged stretch flicks" {
+  tab = open_puzzle(1)
+  tab.click("How to play")
+  expect tab.has_text(
+    css(".rules"),
+    "flicks the same way if that heads toward the line between its own neighbors, and otherwise",
+  )
+}

@@ -21,7 +21,7 @@ test "a dent flicks beads outward" {
   expect beads_after("C5", board_of(["A2 C5 E2 E7 A7"], beads: "C3")) == "C2"
 }
 
-test "a stretch that's dragged off its peg flicks the same way as the snap that dragged it" {
+test "a stretch that's dragged off its peg flicks the snap's way, if that's forward for it" {
   board = board_of(["A1 D2 I2 I7 A7"], beads: "B3 F3")
   expect beads_after("A1", board) == "C4 G4"
 }

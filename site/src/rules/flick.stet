@@ -14,7 +14,8 @@ pub data Flick { from: Hole, heading: Step?, to: Hole }
 // The bead was struck, but a peg, the rim or an opposite snap kept it in its hole.
 pub fn Flick.is_blocked(self) -> Bool { @heading is not none and @to == @from }
 
-// A corner that's dragged off its peg is part of the snap that dragged it, and pushes the same way.
+// A corner that's dragged off its peg pushes the way that the one which dragged it really did, if
+// that's forward for it. Otherwise it pushes its own way.
 pub fn pushes_of(slips: [Slip]) -> List<Push> {
   claim every push in result {
     any slip in slips { slip.sweep == push.sweep }
@@ -36,7 +37,8 @@ pub fn pushes_of(slips: [Slip]) -> List<Push> {
     corner = slip.sweep.corner
     own_heading = corner.heading() else continue
     cause = pushes.find_last_where(push => push.sweep.corner.ends_at(corner.tip))
-    heading = if cause is some(index) { pushes[index].heading } else { own_heading }
+    handed_on = if cause is some(index) { pushes[index].heading } else { own_heading }
+    heading = if corner.is_forward(handed_on) { handed_on } else { own_heading }
     pushes.push(Push { sweep: slip.sweep, heading })
   }
 

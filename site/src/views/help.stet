@@ -15,7 +15,8 @@ pub view Help() {
       </Rule>
       <Rule title="Flick the beads">
         "A bead in the swept area moves one hole, straight or diagonally, square to the line between "
-        "the corner’s two neighbors. A stretch that the snap drags off its peg flicks the same way. "
+        "the corner’s two neighbors. A stretch that the snap drags off its peg flicks the same way "
+        "if that heads toward the line between its own neighbors, and otherwise square to that line. "
         "A peg or the rim stops a bead."
       </Rule>
       <Rule title="Hook a band">
