@@ -32,6 +32,17 @@ pub fn pushes_of(slips: [Slip]) -> List<Push> {
 
   claim if result.first() is some(push) { push.sweep.corner.heading() == push.heading }
 
+  // What dragged a corner is the latest push before it that had its peg for a neighbor.
+  claim every i, push in result {
+    corner = push.sweep.corner
+    cause = result[..i].find_last_where(other => other.sweep.corner.ends_at(corner.tip))
+    if cause is some(index) and corner.is_forward(result[index].heading) {
+      push.heading == result[index].heading
+    } else {
+      corner.heading() == push.heading
+    }
+  }
+
   var pushes = List<Push>()
   for slip in slips {
     corner = slip.sweep.corner

@@ -1,6 +1,7 @@
 // What happens to one corner of a band when nothing holds it any more.
 import ./grid { Hole, Step, turn }
 import ./proofs/legs
+import ./proofs/lines
 import ./wrap { Wrap }
 
 // A stretch of band that runs from `from` to `tip`, and on to `to`.
@@ -49,8 +50,20 @@ pub spec fn Corner.is_leg(self, a: Hole, b: Hole) -> Bool {
 // Whether the step heads from the tip toward the line between the ends, at any slant. One that's
 // parallel to that line doesn't.
 pub fn Corner.is_forward(self, step: Step) -> Bool {
+  // It has some part along the shortest way from the tip to that line, which is scaled up here to
+  // keep to whole numbers.
+  spec across = @to.x - @from.x
+  spec down = @to.y - @from.y
+  spec square = across * across + down * down
+  spec along = (@tip.x - @from.x) * across + (@tip.y - @from.y) * down
+  spec to_line_x = (@from.x - @tip.x) * square + along * across
+  spec to_line_y = (@from.y - @tip.y) * square + along * down
+  claim result == (to_line_x * step.x + to_line_y * step.y > 0)
+
   crossing = (@to.x - @from.x) * step.y - (@to.y - @from.y) * step.x
   side = turn(@from, @to, @tip)
+  prove to_line_x == side * down and to_line_y == -side * across
+  proof lines.square_to_line(to_line_x, to_line_y, across, down, side, step)
   (side > 0 and crossing < 0) or (side < 0 and crossing > 0)
 }
 

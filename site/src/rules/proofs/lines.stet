@@ -1,6 +1,6 @@
 // Facts about holes and lines. Each does its multiplying once, and gives the other proofs only
 // signs.
-import ../grid { Hole, turn }
+import ../grid { Hole, Step, turn }
 
 pub spec fn sign_of_product(a: Int, b: Int) -> Int {
   if a == 0 or b == 0 { 0 } else if (a > 0) == (b > 0) { 1 } else { -1 }
@@ -92,4 +92,13 @@ pub proof fn in_line(hole: Hole, a: Hole, b: Hole, c: Hole) {
     side_between(hole, a, c, a, b)
     between_on_a_line(hole, a, b)
   }
+}
+
+// The way x, y is square to the line that runs `across` and `down`. So a step has a part along it
+// just when the step crosses that line from the given side.
+pub proof fn square_to_line(x: Int, y: Int, across: Int, down: Int, side: Int, step: Step) {
+  require x == side * down and y == -side * across
+  claim (x * step.x + y * step.y > 0) == (sign_of_product(side, across * step.y - down * step.x) < 0)
+
+  prove x * step.x + y * step.y == -side * (across * step.y - down * step.x)
 }
