@@ -12,7 +12,8 @@ It's written in Stet, whose pages are experimental. It has only been tried in Ch
     stet release        # writes the site to site/dist
 
 After a change to the rules, the solver or the generator, check that all 9999 numbers still mean the
-same puzzles, by `stet run slow/every_puzzle.stet`. That takes two or three minutes.
+same puzzles, by `stet run slow/every_puzzle.stet`, and that each one's par is exact, by
+`stet run slow/every_par.stet`. Each takes up to three minutes.
 
 ## Open questions for the owner
 
@@ -118,8 +119,8 @@ same laps.
   button for the same span. That lawful boards are accepted has only examples.
 - **Par and hints.** The solver is compared with a plain search of every position on small random
   boards, and so is the hint for every position of puzzles 1, 2, 7 and 13. Random games check that
-  positions which it takes as one do play alike. A plain search confirms par for the set puzzles,
-  and for a few generated ones.
+  positions which it takes as one do play alike. A plain search confirms par for the set puzzles
+  and a few generated ones, and slow/every_par.stet runs it on all 9999.
 - **What each number means.** The tests pin the set puzzles, 182 generated ones and the cups of 17
   more, and the slow check pins them all.
 - **All that the page draws, says and saves.** Page tests play each set puzzle, and try the mouse,

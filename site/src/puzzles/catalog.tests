@@ -2,13 +2,13 @@ import ../rules/band { Band }
 import ../rules/grid { Hole }
 import ../rules/model
 import ../rules/positions { reachable }
-import ./checks { expect_exact_par }
+import ./checks { has_exact_par }
 
 test "each puzzle starts with taut bands, and can be solved in par but no sooner" {
   puzzle = numbered(each(1..first_endless))
   for band in puzzle.board.bands { model.expect_taut(band, puzzle.board.pegs) }
   expect puzzle.board.cups.size == puzzle.board.beads.size and not puzzle.board.is_solved()
-  expect_exact_par(puzzle)
+  expect has_exact_par(puzzle)
 }
 
 test "where a puzzle's band crosses itself, no pull sweeps a hole that it needn't cross" {
