@@ -1,6 +1,11 @@
 // What's in sight in a window of 1280 by 800, while a spare peg offers its hooks.
-import test_tabs { BrowserTab, css }
+import test_tabs { BrowserTab, css, open_blank_tab }
+import ./puzzles/catalog
 import ./reading { open_puzzle }
+import ./rules/board { Board }
+import ./rules/grid { Hole }
+import ./rules/moves
+import ./rules/solver
 
 with test_tabs
 
@@ -24,4 +29,50 @@ test "five or seven hooks leave the caption in sight, and the board where it was
   expect tab.count(css(".choices button")) == hooks + 1 and tab.is_visible("Pull F4")
   expect tab.bounding_box(css("#board")) == board
   expect_all_in_sight(tab)
+}
+
+fn peg_offering(board: Board, hooks: Int) -> Hole? {
+  board.pegs.first_where(peg => moves.allowed_hooks(board, peg).size == hooks)
+}
+
+// Pulls pegs until a spare one has this many hooks, and returns its name.
+fn play_until_offered(tab: BrowserTab, start: Board, hooks: Int) -> Text {
+  answer = solver.search(start, 10_000, line => {
+    line.moves.all(move => move is :pull(_)) and peg_offering(line.board, hooks) is not none
+  })
+
+  :found(line) = answer else panic("no pulls lead to that many hooks")
+  for move in line.moves {
+    peg = move.peg().name()
+    tab.click(css("#peg-{peg}"))
+    if tab.is_visible("Pull {peg}") { tab.click("Pull {peg}") }
+  }
+
+  peg_offering(line.board, hooks)?.name() else panic("the search found such a peg")
+}
+
+// A touch screen has taller buttons.
+test "with up to seven hooks, all is in sight whatever the caption says, and the board stays put" {
+  set_time_limit(120s)
+  (hooks, has_touch) = (each(1..=7), each(false, true))
+  tab = open_blank_tab()
+  if has_touch { tab.add_touch_screen() }
+  tab.resize(width, height)
+  tab.set_reduced_motion(true)
+  tab.visit("/?puzzle=29")
+  board = tab.bounding_box(css("#board"))
+  peg = play_until_offered(tab, catalog.numbered(29).board, hooks)
+  tab.click("Spare peg {peg}")
+
+  // The arrow key shows what each span of each band would do, or why it's refused.
+  tab.focus("Spare peg {peg}")
+  for _ in 0..12 {
+    expect tab.count(css(".choices button")) == hooks + 1
+    expect tab.bounding_box(css("#board")) == board
+    expect_all_in_sight(tab)
+    tab.press("right")
+  }
+
+  tab.press("escape")
+  expect tab.count(css(".choices")) == 0 and tab.bounding_box(css("#board")) == board
 }
