@@ -1,8 +1,13 @@
 /* The page round the board. */
 
+/* If many choices make the page scroll, its scrollbar mustn't push the board aside. */
+html { scrollbar-gutter: stable; background: var(--bench) }
+
 .app {
-  /* The board is as large as it can be while its caption still fits in the window. */
-  --board-width: clamp(26rem, (100dvh - 10.5rem) * 980 / 780, 66rem);
+  /* The board is as large as it can be while its caption fits in the window, with two rows of
+     choices. That room is kept when there are none, so the board stays put as they come and go. */
+  --choice-height: 2rem;
+  --board-width: clamp(26rem, (100dvh - 8.5rem - 2 * var(--choice-height)) * 980 / 780, 66rem);
 
   display: grid;
   grid-template-columns: minmax(0, calc(var(--board-width) + 22rem));
@@ -95,7 +100,13 @@
 /* The choices come first, so that they stay put when the words about them change length. */
 .caption:has(.choices) { align-content: start }
 .choices { order: -1; display: flex; flex-basis: 100%; flex-wrap: wrap; justify-content: center; gap: 0.4rem }
-.swatch { width: 0.85rem; height: 0.85rem; border: 3px solid var(--rubber); border-radius: 50% }
+/* In a window of 1280 by 800, four fit in a row, whatever the font. */
+.choices button { height: var(--choice-height); max-width: 10.5rem; padding-inline: 0.6rem; font-size: min(1em, 0.875rem); white-space: nowrap }
+.swatch { flex: none; width: 0.85rem; height: 0.85rem; border: 3px solid var(--rubber); border-radius: 50% }
+
+@media (pointer: coarse) {
+  .app { --choice-height: 2.75rem }
+}
 
 @media (width < 52rem) and (orientation: portrait), (width < 40rem) {
   .app { padding: 0 0.6rem 1.5rem }
