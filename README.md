@@ -15,20 +15,6 @@ After a change to the rules, the solver or the generator, check that all 9999 nu
 same puzzles, by `stet run slow/every_puzzle.stet`, and that each one's par is exact, by
 `stet run slow/every_par.stet`. Each takes up to three minutes.
 
-## Open questions for the owner
-
-1. **Should a dragged stretch ever flick a bead backward?** It sends beads the way of the snap that
-   dragged it, even when it's moving another way itself. Pull I2 in puzzle 172: the band crosses C5
-   going left, and the bead goes down to C6, behind the band. About half of the generated puzzles
-   can reach such a flick. The stretch could use its own direction there. But then 369 generated
-   puzzles would get other cups, or if they kept theirs, 24 would change par and 5 couldn't be won.
-2. **Should a band that sweeps out over a hole and back strike a bead there?** It does, and the
-   preview shades that hole. It takes a band that goes round the pulled peg more than once, which
-   is rare: puzzle 2909 can do it to a bead on its twelfth move. The other choice is to strike only
-   the holes that the band has to cross.
-3. **Should a half-played game outlast a reload?** It doesn't. Saving its moves would keep it, but a
-   link would then open that game and not a fresh board.
-
 ## Playing
 
 - **Pull:** point at a peg to see its snap, and click to pull it. With a finger, tap once to see and
@@ -39,7 +25,7 @@ same puzzles, by `stet run slow/every_puzzle.stet`, and that each one's par is e
   hooks, or a smaller window, may need scrolling. The board stays put as the hooks come and go.
 - Undo and hints are free. `?` shows the rules and the keys.
 - Par earns three stars, and up to two moves more earn two. The browser keeps your best results.
-- A half-played game waits while you look at other puzzles, but is lost on a reload.
+- A half-played game waits while you look at other puzzles.
 - The address names the puzzle, so you can send it to a friend.
 
 ## The rules
@@ -49,6 +35,7 @@ The brief is in SPEC.md. Where it's silent, these were decided here.
 - Pegs are points on a grid of 9 by 7. A band can have dents, and can cross itself or another band.
   A snap can drag it off a peg that's still standing. On its last peg it hangs, and then drops off.
 - The swept area includes the line where the band lands, but not the line that it left.
+- A band that sweeps out over a hole and back does strike a bead there, as the preview shows.
 - A corner snaps square to the line between its two neighbors, rounded to the nearest of eight
   directions.
 - A direction is *forward* for a corner if it heads from the tip toward the line through its two
@@ -66,6 +53,7 @@ The brief is in SPEC.md. Where it's silent, these were decided here.
   span, a hook takes the one that faces the peg.
 - A hook that would overstretch a band is refused, so a band never breaks. Each span's length is
   rounded up to a millionth of the gap between holes.
+- A reload or a link opens a fresh board, so a half-played game isn't saved.
 - A number always means the same puzzle, since links and saved results have nothing else to go by.
   Every generated puzzle has a par of 4.
 
@@ -90,8 +78,10 @@ These hold for every board that can be made or reached, whenever the code return
   moves only those that are struck, and moves none by more than one hole.
 - If a band was clear of a hole, a snap can't lay a span over that hole, or change how many times
   the band goes round it, without sweeping it.
-- A corner's direction leads from its tip toward the line between its neighbors. Each swept area
-  pushes in the direction of some corner of its snap, which needn't be its own (question 1).
+- Every stretch of band pushes forward for its own corner, whether it was pulled or dragged.
+- A stretch pushes the way that the one which dragged it did, if that's forward for it, and otherwise
+  its own way. The one that dragged it is taken to be the last to let go that had its peg for a
+  neighbor, and had any area to sweep.
 - If all that strike a bead push one way, it's sent that way. It takes that step unless a peg or the
   rim is in the way.
 - Pulling a standing peg is refused exactly when two beads would end in one hole, and the holes that
@@ -114,8 +104,8 @@ same laps.
 - **The geometry that the proofs share with the code,** which says whether a band presses on a peg,
   and whether a hole is on a span or in a corner's triangle. The model checks the first and the
   last, and the second has examples.
-- **The rest of a flick's direction:** its rounding, which corner's each area takes, and how
-  different directions add up. These have examples, and the rounding is compared with angles.
+- **The rest of a flick's direction:** that a corner's own direction is the nearest to square, and
+  how different directions add up. These have examples, and the rounding is compared with angles.
 - **That lawful hooks are accepted, and that none makes a band cross itself.** Random games fold a
   band up, and each hook is compared with a model that counts crossings. A drag is compared with the
   button for the same span. That lawful boards are accepted has only examples.
@@ -126,7 +116,8 @@ same laps.
 - **What each number means.** The tests pin the set puzzles, 182 generated ones and the cups of 17
   more, and the slow check pins them all.
 - **All that the page draws, says and saves.** Page tests play each set puzzle, and try the mouse,
-  touch and the keyboard. No test listens to the sounds.
+  touch and the keyboard. They measure the layout with one to seven hooks on offer, in a browser that
+  draws no scrollbars. No test listens to the sounds.
 
 ## The code
 
@@ -134,7 +125,7 @@ same laps.
 |-|-|
 | rules/ | The game, in whole numbers. Read sweep, wrap, band and board, in that order, and then hook and strands. shape has the words that claims use |
 | rules/proofs/ | The lemmas behind those claims, which never run |
-| puzzles/ | The set puzzles, the generator, the hints, and the record of what each number means |
+| puzzles/ | The set puzzles, the generator, the hints, and the checks of par and of what each number means |
 | drawing/ | The curves of bands, in floats that never decide a rule |
 | state/ | The game in play, what the player has in hand, saved results and sound |
 | views/ | The markup and the SVG, which site/styles dresses |

@@ -125,6 +125,14 @@ test "any puzzle can be opened from the list, even in the middle of a snap" {
   expect tab.is_visible("Puzzle 19 · Endless") and score(tab) == ["0/3", "0", "4"]
 }
 
+test "a reload or a link opens a fresh board" {
+  tab = open_puzzle(1)
+  pull(tab, ["E1"])
+  expect score(tab)[1] == "1" and score(open_puzzle(1))[1] == "0"
+  tab.reload()
+  expect holes_with(tab, "Bead") == "E3 F4" and score(tab)[1] == "0"
+}
+
 test "choosing the puzzle that's open goes back to the game as it was" {
   tab = open_puzzle(1)
   pull(tab, ["E1"])

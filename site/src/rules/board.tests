@@ -1,5 +1,6 @@
 import ./grid { names }
 import ./helpers { at, board_of, holes, outline }
+import ./model
 
 fn beads_after(peg: Str, take board: Board) -> Text {
   _ = board.pull(at(peg))
@@ -40,6 +41,13 @@ test "a band that goes round the pulled peg twice always snaps the same way" {
   start = each(0..corners.size)
   board = board_of([names(corners[start..] + corners[..start])], beads: "D3 E3")
   expect beads_after("D5", board) == "E2 F2"
+}
+
+test "a band strikes a bead that it sweeps over, even one that it didn't have to cross" {
+  board = board_of(["F2 B1 I6 D2 I6 D2"], beads: "F3")
+  snapped = board.plan_pull(at("D2")).snaps[0].band
+  expect model.winds_the_same(board.bands[0], snapped, holes("F2 B1 I6 F3"))
+  expect beads_after("D2", board) == "G2"
 }
 
 test "a peg or the rim stops a bead" {
