@@ -35,7 +35,10 @@ pub fn pushes_of(slips: [Slip]) -> List<Push> {
   // What dragged a corner is the latest push before it that had its peg for a neighbor.
   claim every i, push in result {
     corner = push.sweep.corner
-    cause = result[..i].find_last_where(other => other.sweep.corner.ends_at(corner.tip))
+    cause = result[..i].find_last_where(other => {
+      other.sweep.corner.from == corner.tip or other.sweep.corner.to == corner.tip
+    })
+
     if cause is some(index) and corner.is_forward(result[index].heading) {
       push.heading == result[index].heading
     } else {

@@ -98,7 +98,8 @@ pub proof fn in_line(hole: Hole, a: Hole, b: Hole, c: Hole) {
 // just when the step crosses that line from the given side.
 pub proof fn square_to_line(x: Int, y: Int, across: Int, down: Int, side: Int, step: Step) {
   require x == side * down and y == -side * across
-  claim (x * step.x + y * step.y > 0) == (sign_of_product(side, across * step.y - down * step.x) < 0)
+  claim (x * step.x + y * step.y > 0)
+    == (sign_of_product(side, across * step.y - down * step.x) < 0)
 
   prove x * step.x + y * step.y == -side * (across * step.y - down * step.x)
 }
