@@ -7,7 +7,7 @@ import ./puzzle { Puzzle }
 // solver or its idea of which positions are alike.
 pub fn has_exact_par(puzzle: Puzzle) -> Bool {
   var board = puzzle.board
-  for move in puzzle.solution { board = moves.after(board, move) else return false }
+  for move in puzzle.solution { board = moves.after(copy board, move) else return false }
 
   if not board.is_solved() or puzzle.board.is_solved() { return false }
 
