@@ -62,6 +62,8 @@ pub fn Corner.is_forward(self, step: Step) -> Bool {
 
   crossing = (@to.x - @from.x) * step.y - (@to.y - @from.y) * step.x
   side = turn(@from, @to, @tip)
+
+  // The shortest way to a line is square to it.
   prove to_line_x == side * down and to_line_y == -side * across
   proof lines.square_to_line(to_line_x, to_line_y, across, down, side, step)
   (side > 0 and crossing < 0) or (side < 0 and crossing > 0)

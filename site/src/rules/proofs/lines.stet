@@ -100,6 +100,4 @@ pub proof fn square_to_line(x: Int, y: Int, across: Int, down: Int, side: Int, s
   require x == side * down and y == -side * across
   claim (x * step.x + y * step.y > 0)
     == (sign_of_product(side, across * step.y - down * step.x) < 0)
-
-  prove x * step.x + y * step.y == -side * (across * step.y - down * step.x)
 }
