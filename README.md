@@ -57,6 +57,29 @@ The brief is in SPEC.md. Where it's silent, these were decided here.
 - A number always means the same puzzle, since links and saved results have nothing else to go by.
   Every generated puzzle has a par of 4.
 
+**In the Workshop**
+- A draft has at most 16 pegs, 6 beads, 6 cups and 4 bands. A cup may lie under a peg or a bead, but
+  not under another cup.
+- A band goes round two or more different pegs, and runs over no other. Its limit is a whole number,
+  from its length rounded up to 20 more, and starts at one more.
+- A title has up to 40 characters as a reader counts them, so an emoji or a letter with its accents
+  is one. It also has to fit in 2000 bytes, which only a pile of accents could miss.
+- Starting afresh clears the title and the win. Undo brings back the win that a board had. A reload
+  keeps the draft and its win, but not the steps to undo.
+- The maker's win is their shortest on this board. It ends at the first move that leaves every bead
+  in a cup, even if they played on before they put the cups there.
+- A draft with no beads, or with every bead in a cup, can be tried but not won. "Put the cups here"
+  is refused while the beads fill the holes that they started in.
+
+**Made puzzles**
+- A link holds the title, the board and the maker's win, and is checked each time that it's opened.
+  It doesn't hold the par. The search for that stops after a fixed amount of work, and not of time,
+  so a link shows the same score in every browser.
+- Results belong to the board and its limits. The title, the bands' colors, and where and which way
+  each was strung make no difference. A copy of a numbered puzzle has results of its own.
+- "Your puzzles" lists a board once, by the link that was last shared or opened. Choosing one from
+  the list doesn't move it. Removing one keeps its result, in case it's opened again.
+
 ## What's proved
 
 These hold for every board that can be made or reached, whenever the code returns.
