@@ -24,6 +24,13 @@ pub fn allowed_hooks(board: Board, peg: Hole) -> List<Hook> {
 
 // Returns none if the move is refused.
 pub fn after(board: Board, move: Move) -> Board? {
+  claim if result is some(left) { left.cups == board.cups and left.beads.size == board.beads.size }
+  claim if result is some(left) {
+    every i, bead in board.beads { left.beads[i].is_within_a_step_of(bead) }
+  }
+
+  claim if move is :hook(_) and result is some(left) { left.beads == board.beads }
+
   var next = board
   match move {
     :pull(peg) => _ = next.pull(peg) catch _ { return none }
