@@ -26,7 +26,7 @@ pub data Pull { peg: Hole, snaps: List<Snap>, pushes: List<Push>, flicks: List<F
 
 pub type PullRefusal = no_peg | clash
 
-spec fn are_distinct(holes: [Hole]) -> Bool {
+pub spec fn are_distinct(holes: [Hole]) -> Bool {
   every later in 0..holes.size {
     every earlier in 0..later { holes[earlier] != holes[later] }
   }
