@@ -2,6 +2,8 @@ import random { Rng }
 import ../rules/board { Board }
 import ../rules/grid { all_holes }
 import ../rules/helpers { holes }
+import ../rules/moves { Move }
+import ./draft { Draft }
 import ./layout { Layout, Loop }
 
 // The ticket's first board, before it has a cup.
@@ -21,4 +23,27 @@ pub fn random_board(edit rng: Rng, pegs: Int, beads: Int, bands: Int) -> Board {
   }
 
   layout.board()
+}
+
+pub fn pulls(pegs: Str) -> List<Move> { holes(pegs).map(peg => Move.pull(peg)) }
+
+// The ticket's first board, once it's ready to share.
+pub fn won_triangle() -> Draft {
+  var draft = Draft(triangle())
+  draft.put_cups(holes("E4"), pulls("E1"))
+  draft
+}
+
+// Plays at random, and puts the cups where the beads end up. It's none if they haven't moved.
+pub fn won_at_random(edit rng: Rng, start: Board, tries: Int) -> Draft? {
+  var board = start, line = List<Move>()
+  for _ in 0..tries {
+    move = rng.choice(moves.candidates(board)) else break
+    board = moves.after(copy board, move) else continue
+    line.push(move)
+  }
+
+  var draft = Draft(Layout.of(start))
+  draft.put_cups(board.beads, line) catch _ { return none }
+  draft
 }
