@@ -64,6 +64,6 @@ fn parts_left(route: [Wrap], other: [Wrap]) -> Bool {
 }
 
 // The same loop, followed the other way.
-fn turned_back(wraps: [Wrap]) -> List<Wrap> {
+pub fn turned_back(wraps: [Wrap]) -> List<Wrap> {
   wraps.reversed().map(wrap => Wrap { ..wrap, from: wrap.to, to: wrap.from, laps: -wrap.laps })
 }
