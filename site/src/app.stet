@@ -3,7 +3,9 @@ import widgets/shortcuts
 import widgets/tooltips
 import ./state/commands
 import ./state/game
+import ./state/screen
 import ./state/sound
+import ./views/bad_link { BadLink }
 import ./views/caption { Caption }
 import ./views/help { Help }
 import ./views/panel { Brief, Gauges, Legend, Score, Tools }
@@ -15,26 +17,33 @@ view Page() {
 
   <div
     class="app dark"
-    on.keydown={if @listener.press(event, commands.all) is some(command) { commands.run(command) }}
+    on.keydown={if @listener.press(event, commands.available) is some(command) { commands.run(command) }}
   >
     <Masthead/>
-    <main class="game">
-      <Brief/>
-      <div class="stage">
-        <Playfield key={game.number}/>
-        <Caption/>
-      </div>
-      <aside>
-        <Score/>
-        <Tools/>
-        <Gauges/>
-        <Legend/>
-      </aside>
-    </main>
+    match screen.current {
+      :playing => <Game/>
+      :bad_link => <BadLink/>
+    }
     if commands.popup == :puzzles { <Picker/> }
     if commands.popup == :help { <Help/> }
     <tooltips.Tooltips/>
   </div>
+}
+
+view Game() {
+  <main class="game">
+    <Brief/>
+    <div class="stage">
+      <Playfield key={"{game.source.address()}"}/>
+      <Caption/>
+    </div>
+    <aside>
+      <Score/>
+      <Tools/>
+      <Gauges/>
+      <Legend/>
+    </aside>
+  </main>
 }
 
 view Masthead() {

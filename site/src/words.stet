@@ -1,5 +1,6 @@
 // What the page says about moves.
 import ./puzzles/hint { Hint }
+import ./puzzles/puzzle { Puzzle }
 import ./rules/board { Board, Pull }
 import ./rules/flick { Flick }
 import ./rules/grid { length_unit }
@@ -56,12 +57,21 @@ fn instruction(move: Move) -> Text {
   }
 }
 
-pub fn verdict(moves_made: Int, par: Int) -> Text {
-  if moves_made <= par {
-    return "Solved in {moves_made} moves. Nobody can do it in fewer!"
+pub fn par_label(puzzle: Puzzle) -> Str { if puzzle.is_par_exact { "Par" } else { "Maker's best" } }
+
+pub fn verdict(moves_made: Int, puzzle: Puzzle) -> Text {
+  par = puzzle.par()
+  remark: Text = if moves_made > par {
+    "It can be done in {par}."
+  } else if puzzle.is_par_exact {
+    "Nobody can do it in fewer!"
+  } else if moves_made == par {
+    "That matches its maker!"
+  } else {
+    "That beats its maker, who took {par}!"
   }
 
-  "Solved in {moves_made} moves. It can be done in {par}."
+  "Solved in {moves_made.with_noun("move", "moves")}. {remark}"
 }
 
 pub fn span(hook: Hook) -> Text {

@@ -48,6 +48,8 @@ html { scrollbar-gutter: stable; background: var(--bench) }
 
 .eyebrow, .score dt { color: var(--quiet); font: 600 0.75rem/1.5 var(--font-sans); letter-spacing: 0.09em; text-transform: uppercase }
 .brief h2 { margin: 0.15rem 0 0.5rem; font: 700 2.25rem/1.15 var(--font-heading) }
+/* A made puzzle's title may be one long word, or a pile of accents. */
+.brief h2 { overflow: clip; overflow-clip-margin: 0.25rem; overflow-wrap: anywhere }
 .tip { min-height: 4.5em; font-size: 1rem; line-height: 1.5 }
 
 .score { display: grid; grid-template-columns: repeat(3, 1fr); gap: 0; padding: 0.75rem 0; border-radius: 0.75rem; background: var(--panel); text-align: center }
@@ -103,6 +105,11 @@ html { scrollbar-gutter: stable; background: var(--bench) }
 /* In a window of 1280 by 800, four fit in a row, whatever the font. */
 .choices button { height: var(--choice-height); max-width: 10.5rem; padding-inline: 0.6rem; font-size: min(1em, 0.875rem); white-space: nowrap }
 .swatch { flex: none; width: 0.85rem; height: 0.85rem; border: 3px solid var(--rubber); border-radius: 50% }
+
+.bad-link { display: grid; justify-items: center; gap: 1rem; padding: 18dvh 0 2rem; text-align: center }
+.bad-link > svg { width: 3.5rem; height: 3.5rem; color: var(--gold) }
+.bad-link h2 { font: 700 1.9rem/1.2 var(--font-heading) }
+.bad-link p { color: var(--quiet); font-size: 1rem }
 
 @media (pointer: coarse) {
   .app { --choice-height: 2.75rem }

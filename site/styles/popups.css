@@ -11,6 +11,13 @@
 .tile[aria-current] { background: var(--panel); box-shadow: inset 0 0 0 2px var(--gold) }
 .thumbnail { width: 100%; height: auto; border-radius: 0.4rem; background: #f0d9ae }
 .thumbnail path { fill: none; stroke: var(--rubber); stroke-width: 22; stroke-linejoin: round }
+.thumbnail .cup { fill: #fffdf6; stroke: #5f82bd; stroke-width: 14 }
+
+.shelf { outline: none }
+.shelf > p { grid-column: 1 / -1; color: var(--quiet) }
+.made { position: relative; display: grid }
+.made .title { max-width: 100%; overflow: clip; overflow-wrap: anywhere }
+.made .icon { position: absolute; inset: 0 0 auto auto; border-radius: 50% }
 
 .endless { display: flex; flex-wrap: wrap; align-items: center; justify-content: space-between; gap: 0.5rem }
 

@@ -7,7 +7,9 @@ pub data Puzzle { title: Text, tip: Text, board: Board, solution: List<Move>, is
 
 pub fn Puzzle.par(self) -> Int { @solution.size }
 
+pub fn Puzzle.stars_for(self, moves: Int) -> Int { stars(moves, @par()) }
+
 // Par earns three stars, up to two moves more earn two, and any other solution earns one.
-pub fn Puzzle.stars_for(self, moves: Int) -> Int {
-  if moves <= @par() { 3 } else if moves <= @par() + 2 { 2 } else { 1 }
+pub fn stars(moves: Int, par: Int) -> Int {
+  if moves <= par { 3 } else if moves <= par + 2 { 2 } else { 1 }
 }

@@ -1,8 +1,12 @@
 // What the buttons and the keyboard's shortcuts do.
 import widgets/shortcuts
 import ../puzzles/catalog { PuzzleNumber }
-import ./game
+import ../puzzles/puzzle { Puzzle }
+import ../workshop/made
+import ./game { Source }
 import ./hand
+import ./progress
+import ./screen { Screen }
 import ./sound
 
 pub type Command = undo | redo | restart | hint | next | puzzles | help | sound | let_go
@@ -22,6 +26,16 @@ pub const all: List<shortcuts.Command<Command>> = [
   shortcuts.Command { id: Command.let_go, label: "Let go", keys: "escape" },
 ]
 
+// The commands whose keys work on the screen that's showing.
+pub live available: List<shortcuts.Command<Command>> =
+  all.filter(command => applies(command.id, screen.current))
+
+table applies(command: Command, showing: Screen) -> Bool {
+  :puzzles or :help or :sound | _ => true
+  _ | :playing => true
+  _ | :bad_link => false
+}
+
 pub fn run(command: Command) {
   // Whatever is in hand belongs to the position as it was.
   hand.let_go()
@@ -30,7 +44,7 @@ pub fn run(command: Command) {
     :redo => game.redo()
     :restart => game.restart()
     :hint => hand.ask_for_hint()
-    :next => open_puzzle(PuzzleNumber.of(game.number + 1) else 1)
+    :next => open_puzzle(next_number())
     :puzzles => @popup = :puzzles
     :help => @popup = :help
     :sound => sound.toggle()
@@ -38,10 +52,22 @@ pub fn run(command: Command) {
   }
 }
 
-pub fn open_puzzle(number: PuzzleNumber) {
+fn next_number() -> PuzzleNumber {
+  number = game.number else return progress.first_unsolved(1)
+  PuzzleNumber.of(number + 1) else 1
+}
+
+pub fn open_puzzle(number: PuzzleNumber) { open(:numbered(number), catalog.numbered(number)) }
+
+pub fn open_made(code: Str) {
+  open(:made(code), made.open(code) else panic("only a link that opens is listed"))
+}
+
+fn open(source: Source, puzzle: Puzzle) {
   hand.let_go()
   close_popup()
-  game.open(number)
+  game.open(source, puzzle)
+  screen.show(:playing)
 }
 
 pub fn close_popup() { @popup = none }

@@ -2,47 +2,70 @@
 import router
 import extra/undo
 import ../puzzles/catalog { PuzzleNumber }
+import ../puzzles/puzzle { Puzzle }
 import ../rules/board { Board }
 import ../rules/moves { Move }
 import ../rules/plan { Plan }
 import ../rules/solver { Line }
+import ../workshop/made
 import ./progress
+import ./shelf
 
-pub var number: PuzzleNumber = number_in_address() else progress.first_unsolved(1)
-pub var puzzle = catalog.numbered(@number)
+pub type Source = numbered(PuzzleNumber) | made(code: Text)
+
+pub fn Source.address(self) -> Href {
+  match self {
+    :numbered(number) => "?puzzle={number}"
+    :made(code) => "?made={code}"
+  }
+}
+
+// What the page was opened on.
+var arrival: (Source, Puzzle) = made_in_address() else numbered_in_address()
+
+pub var source = @arrival.0
+pub var puzzle = @arrival.1
 pub var line = Line { board: @puzzle.board, moves: [] }
 var history = undo.History<Line>.new()
 
 // The games that were left unfinished, so that looking at another puzzle loses no moves.
-var set_aside = Map<PuzzleNumber, (Line, undo.History<Line>)>()
+var set_aside = Map<(PuzzleNumber?, Board), (Line, undo.History<Line>)>()
 
 // The move that was just tried, whether it was made or refused.
 pub var last_try: Plan? = none
 
+pub live number: PuzzleNumber? = if @source is :numbered(found) { found } else { none }
 pub live last_move: Plan? = if @last_try?.is_refused() == false { @last_try } else { none }
 pub live board: Board = @line.board
 pub live is_solved = @board.is_solved()
 pub live can_undo = @history.can_undo()
 pub live can_redo = @history.can_redo()
 
+fn made_in_address() -> (Source, Puzzle)? {
+  code = try router.query("made")
+  (Source.made(code), try made.open(code))
+}
+
+fn numbered_in_address() -> (Source, Puzzle) {
+  wanted = number_in_address() else progress.first_unsolved(1)
+  (Source.numbered(wanted), catalog.numbered(wanted))
+}
+
 fn number_in_address() -> PuzzleNumber? {
   text = try router.query("puzzle")
   PuzzleNumber.of(try text.to_int())
 }
 
-// The address always names the puzzle, so that it can be reloaded or sent to a friend.
-task show_number_in_address {
-  restart on @number
-
-  router.replace("?puzzle={@number}")
+task list_opened_link {
+  if @arrival.0 is :made(code) { shelf.add(code, @arrival.1) }
 }
 
-pub fn open(wanted: PuzzleNumber) {
-  if not @is_solved { @set_aside[@number] = (@line, @history) }
-  @number = wanted
-  @puzzle = catalog.numbered(wanted)
-  (@line, @history) = @set_aside.swap_remove(wanted)
-    else (Line { board: @puzzle.board, moves: [] }, undo.History<Line>.new())
+pub fn open(wanted: Source, found: Puzzle) {
+  if not @is_solved { @set_aside[(@number, @puzzle.board)] = (@line, @history) }
+  @source = wanted
+  @puzzle = found
+  (@line, @history) = @set_aside.swap_remove((@number, found.board))
+    else (Line { board: found.board, moves: [] }, undo.History<Line>.new())
   @last_try = none
 }
 
@@ -52,7 +75,11 @@ pub fn try_move(move: Move) {
   next = moves.after(@board, move) else return
   @history.record(@line)
   @line = Line { board: next, moves: @line.moves + [move] }
-  if @is_solved { progress.record(@number, @line.moves.size) }
+  if not @is_solved { return }
+  match @source {
+    :numbered(won) => progress.record(won, @line.moves.size)
+    :made(_) => shelf.record(@puzzle.board, @line.moves.size)
+  }
 }
 
 pub fn take_back() {

@@ -54,7 +54,7 @@ view Choice(move: Move, is_first: Bool, children: view()) {
 
 fn message() -> Text {
   if game.is_solved {
-    return words.verdict(game.line.moves.size, game.puzzle.par())
+    return words.verdict(game.line.moves.size, game.puzzle)
   }
 
   if hand.advice is some(hint) and hand.aim == hint.move() { return words.advice(hint) }

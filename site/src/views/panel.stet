@@ -10,8 +10,13 @@ import ./pieces { PegHead }
 
 pub view Brief() {
   <section class="brief">
-    <p class="eyebrow">"Puzzle {game.number} · {catalog.chapter_title(game.number)}"</p>
-    <h2>{game.puzzle.title}</h2>
+    <p class="eyebrow">
+      match game.source {
+        :numbered(number) => "Puzzle {number} · {catalog.chapter_title(number)}"
+        :made(_) => "Your puzzles"
+      }
+    </p>
+    <h2 dir="auto">{game.puzzle.title}</h2>
     <p class="tip">{game.puzzle.tip}</p>
   </section>
 }
@@ -20,7 +25,7 @@ pub view Score() {
   <dl class="score">
     <div><dt>"In cups"</dt><dd>"{game.board.beads_home()}/{game.board.beads.size}"</dd></div>
     <div><dt>"Moves"</dt><dd>"{game.line.moves.size}"</dd></div>
-    <div><dt>"Par"</dt><dd>"{game.puzzle.par()}"</dd></div>
+    <div><dt>{words.par_label(game.puzzle)}</dt><dd>"{game.puzzle.par()}"</dd></div>
   </dl>
 }
 

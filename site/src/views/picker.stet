@@ -1,10 +1,17 @@
 // The dialog in which to choose a puzzle.
+import icons { Icon }
 import ../drawing/point { center, line_through, picture_height, picture_width }
 import ../puzzles/catalog { PuzzleNumber }
+import ../puzzles/puzzle { stars }
 import ../rules/board { Board }
 import ../state/commands
 import ../state/game
 import ../state/progress
+import ../state/screen
+import ../state/shelf { Entry }
+import ../workshop/code
+import ../workshop/made
+import ../workshop/title
 import ./parts { Popup, Stars }
 
 pub view Picker() {
@@ -24,6 +31,13 @@ pub view Picker() {
       </p>
       <button on.click={commands.open_puzzle(@endless)}>"Play puzzle {@endless}"</button>
     </div>
+    <h3 class="eyebrow">"Your puzzles"</h3>
+    <div class="tiles shelf" tabindex="-1">
+      for entry in shelf.entries { <MadeTile entry={entry}/> }
+      if shelf.entries.is_empty() {
+        <p>"A puzzle that you share, or open from a friend’s link, is kept here."</p>
+      }
+    </div>
   </Popup>
 }
 
@@ -32,7 +46,7 @@ view Tile(number: PuzzleNumber) {
 
   <button
     class="plain tile"
-    aria-current={if number == game.number { "true" }}
+    aria-current={if screen.current == :playing and game.number == number { "true" }}
     on.click={commands.open_puzzle(number)}
   >
     <Thumbnail board={@puzzle.board}/>
@@ -41,8 +55,32 @@ view Tile(number: PuzzleNumber) {
   </button>
 }
 
+view MadeTile(entry: Entry) {
+  live draft = code.read(entry.code)
+  live is_open = screen.current == :playing
+    and game.source is :made(_)
+    and made.key_of(game.puzzle.board) == entry.board_key
+
+  found = @draft else return
+  name = title.shown(found.title)
+
+  <div class="made">
+    <button class="plain tile" aria-current={if @is_open { "true" }} on.click={commands.open_made(entry.code)}>
+      <Thumbnail board={found.board}/>
+      <span class="title" dir="auto">{name}</span>
+      <Stars count={shelf.best(entry.board_key).map(moves => stars(moves, entry.par)) else 0}/>
+    </button>
+    <button class="icon small" aria-label="Remove {name}" on.click={shelf.remove(entry.board_key)}>
+      <Icon name={icons.x}/>
+    </button>
+  </div>
+}
+
 view Thumbnail(board: Board) {
   <svg class="thumbnail" viewBox="0 0 {picture_width} {picture_height}" aria-hidden="true">
+    for cup in board.cups key cup.name() {
+      <circle class="cup" cx={center(cup).x} cy={center(cup).y} r="42"/>
+    }
     for index, band in board.bands key index {
       <path class="band-{index}" d="{line_through(band.wraps.map(wrap => wrap.peg))} Z"/>
     }

@@ -1,0 +1,119 @@
+// Opening a made puzzle's link, and finding it again in the list.
+import test_tabs { BrowserTab, css, open_tab, role }
+import ./reading { caption, holes_with, open_puzzle, score }
+import ./rules/helpers { at }
+import ./workshop/code
+import ./workshop/draft { Draft }
+import ./workshop/samples { pulls, won_triangle }
+
+with test_tabs
+
+fn link_to(draft: Draft) -> Text { "/?made={code.write(draft)}" }
+
+fn titled(title: Str) -> Draft {
+  var draft = won_triangle()
+  draft.retitle(title)
+  draft
+}
+
+// The triangle with a spare peg, whose maker took two moves.
+fn with_spare(title: Str) -> Draft {
+  var draft = titled(title)
+  draft.change(:toggle_peg(at("A1")))
+  draft.note_win(pulls("A1 E1"))
+  draft
+}
+
+// The title and the stars of each of "Your puzzles".
+fn listed(tab: BrowserTab) -> List<Text> {
+  tab.click("Puzzles")
+  titles = tab.texts(css(".made .title"))
+  found = List.filled_by(titles.size, i => {
+    "{titles[i]} {tab.count(css(".made:nth-child({i + 1}) .earned"))}"
+  })
+
+  tab.click("Close")
+  found
+}
+
+test "a link opens its board, and a win there earns stars and leads on to the first unsolved number" {
+  tab = open_puzzle(1)
+  for peg in ["E1", "A6"] { tab.click("Peg {peg}") }
+  progress = tab.stored(:local, "pull-the-peg.progress")
+  tab.visit(link_to(won_triangle()))
+  expect tab.texts(css("h2")) == ["Untitled"] and tab.address() == link_to(won_triangle())
+  expect holes_with(tab, "Bead") == "E3" and holes_with(tab, "Cup") == "E4"
+  expect tab.is_visible("Par") and score(tab) == ["0/1", "0", "1"]
+  tab.click("Peg E1")
+  expect caption(tab) == "Solved in 1 move. Nobody can do it in fewer!"
+  expect tab.is_visible(role(:img, "3 of 3 stars")) and listed(tab) == ["Untitled 3"]
+  tab.click("Next puzzle")
+  expect tab.address() == "/?puzzle=2" and tab.stored(:local, "pull-the-peg.progress") == progress
+}
+
+test "a title is shown as plain text, and a link that's opened twice is listed once" {
+  title = `<b>Näh & 輪ゴム?</b> #1+%`
+  tab = open_tab(link_to(titled(title)))
+  expect tab.texts(css("h2")) == [title] and tab.count(css("h2 b")) == 0
+  tab.visit(link_to(titled(title)))
+  tab.visit("/")
+  tab.reload()
+  expect listed(tab) == ["{title} 0"]
+}
+
+test "the list is newest first, and a result stays with its board whatever the title" {
+  tab = open_tab(link_to(titled("One")))
+  tab.click("Peg E1")
+  tab.visit(link_to(with_spare("Two")))
+  expect listed(tab) == ["Two 0", "One 3"]
+  tab.visit(link_to(titled("Three")))
+  expect listed(tab) == ["Three 3", "Two 0"]
+  tab.click("Puzzles")
+  tab.click("Remove Three")
+  tab.click("Close")
+  expect listed(tab) == ["Two 0"]
+  tab.visit(link_to(titled("One")))
+  expect listed(tab) == ["One 3", "Two 0"]
+}
+
+test "two tabs that open links side by side keep each other's puzzles and results" {
+  (first, second) = (open_tab(link_to(titled("One"))), open_tab(link_to(with_spare("Two"))))
+  first.click("Peg E1")
+  second.click("Peg E1")
+  expect listed(first) == ["Two 3", "One 3"]
+}
+
+test "a made puzzle has hints, and waits half-played" {
+  tab = open_tab(link_to(with_spare("Two")))
+  tab.click("Hint")
+  expect caption(tab) == "Hint: pull E1. You can win in 1 move."
+  tab.click("Peg I6")
+  tab.press("n")
+  expect tab.is_visible("First Snap")
+  tab.click("Puzzles")
+  tab.click(css(".made .tile"))
+  expect holes_with(tab, "Peg") == "E1 A6" and score(tab)[1] == "1"
+  expect tab.address() == link_to(with_spare("Two"))
+  tab.click("Hint")
+  expect caption(tab) == "There’s no way to win from here. Undo a move, and ask again."
+}
+
+test "a link that's cut short, or has no win, says so and saves nothing" {
+  whole = link_to(won_triangle())
+  var unwon = won_triangle()
+  unwon.change(:toggle_peg(at("A1")))
+  links: List<Text> = [whole.first_bytes(whole.size - 1), "/?made=", "/?made=%FF", link_to(unwon)]
+  tab = open_tab(links[each(0..4)])
+  expect tab.is_visible("This link isn't a puzzle that can be played.")
+  for key in ["h", "n", "z"] { tab.press(key) }
+  expect tab.count(css("#board")) == 0 and listed(tab) == [] and tab.stored_keys(:local) == []
+  tab.click("Play puzzle 1")
+  expect tab.is_visible("First Snap") and tab.address() == "/?puzzle=1"
+}
+
+test "every thumbnail shows its cups" {
+  tab = open_tab(link_to(won_triangle()))
+  tab.click("Puzzles")
+  expect tab.count(css(".made .thumbnail .cup[cx='490'][cy='390']")) == 1
+  expect tab.count(css(".thumbnail:has(.cup)")) == 19
+}

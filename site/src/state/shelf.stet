@@ -1,0 +1,39 @@
+// The made puzzles that were shared or opened here, and the player's best results on them.
+import json { Json }
+import storage
+import ../puzzles/puzzle { Puzzle }
+import ../rules/board { Board }
+import ../workshop/made { key_of }
+
+// The par is kept so that the list can show stars without a search.
+pub data Entry { key board_key: Text, code: Text, par: Int }
+Entry is Json
+
+data Shelf { entries: List<Entry> = [], fewest_moves: Map<Text, Int> = Map() }
+Shelf is Json
+
+live saved = storage.slot("pull-the-peg.made", Shelf {})
+
+// The newest comes first.
+pub live entries: List<Entry> = @saved.value.entries
+
+pub fn add(code: Str, puzzle: Puzzle) {
+  entry = Entry { board_key: key_of(puzzle.board), code, par: puzzle.par() }
+  @saved.change(it => {
+    it.entries.retain(other => other.board_key != entry.board_key)
+    it.entries.insert(0, entry)
+  })
+}
+
+pub fn remove(board_key: Str) {
+  @saved.change(it => it.entries.retain(entry => entry.board_key != board_key))
+}
+
+pub fn best(board_key: Str) -> Int? { @saved.value.fewest_moves.get(board_key) }
+
+pub fn record(board: Board, moves: Int) {
+  board_key = key_of(board)
+  @saved.change(it => {
+    it.fewest_moves[board_key] = min(moves, it.fewest_moves.get(board_key) else moves)
+  })
+}
