@@ -16,6 +16,10 @@ test "the start of a puzzle needs no search" {
   expect hint_for(puzzle, start, max_positions: 0) == :play(:pull(at("D1")), 6)
 }
 
+test "no numbered puzzle is so full that its hints search less far" {
+  expect positions_to_search(catalog.numbered(each(1..=30))) == 25_000
+}
+
 // The fewest moves that win, by a search that shares nothing with the solver.
 fn moves_to_win(start: Board) -> Int? {
   for board, depth in reachable(start) {

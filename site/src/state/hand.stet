@@ -1,7 +1,7 @@
 // What the player is pointing at or has chosen, which isn't yet a move.
 import ../drawing/grip { Grip }
 import ../drawing/point { Point }
-import ../puzzles/hint { Hint, hint_for }
+import ../puzzles/hint { Hint, hint_for, positions_to_search }
 import ../rules/grid { Hole }
 import ../rules/moves { Move }
 import ../rules/plan { Plan }
@@ -110,7 +110,8 @@ task drop_on_leaving {
 }
 
 pub fn ask_for_hint() {
-  if not game.is_solved { @advice = hint_for(game.puzzle, game.line) }
+  if game.is_solved { return }
+  @advice = hint_for(game.puzzle, game.line, max_positions: positions_to_search(game.puzzle))
 }
 
 pub fn play(move: Move) {

@@ -10,8 +10,8 @@ import ./code
 import ./layout { is_buildable }
 import ./title
 
-// How long to look for a shorter win. It's under a second's work on the fullest board, which leaves
-// room for a slower device.
+// How long to look for a shorter win. It's about half a second's work on the fullest board, which
+// leaves room for a slower device.
 const effort = 600_000
 
 // Returns none if the link isn't a puzzle that can be played.
