@@ -4,6 +4,7 @@
 @import "./styles/pieces.css";
 @import "./styles/marks.css";
 @import "./styles/motion.css";
+@import "./styles/workshop.css";
 
 @palette { color: #f0b429 }
 

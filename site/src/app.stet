@@ -11,6 +11,7 @@ import ./views/help { Help }
 import ./views/panel { Brief, Gauges, Legend, Score, Tools }
 import ./views/picker { Picker }
 import ./views/playfield { Playfield }
+import ./views/workshop { Workshop }
 
 view Page() {
   var listener = shortcuts.Listener()
@@ -22,6 +23,7 @@ view Page() {
     <Masthead/>
     match screen.current {
       :playing => <Game/>
+      :building => <Workshop/>
       :bad_link => <BadLink/>
     }
     if commands.popup == :puzzles { <Picker/> }

@@ -19,7 +19,7 @@ fn titled(title: Str) -> Draft {
 // The triangle with a spare peg, whose maker took two moves.
 fn with_spare(title: Str) -> Draft {
   var draft = titled(title)
-  draft.change(:toggle_peg(at("A1")))
+  draft.change(:toggle(:peg, at("A1")))
   draft.note_win(pulls("A1 E1"))
   draft
 }
@@ -101,7 +101,7 @@ test "a made puzzle has hints, and waits half-played" {
 test "a link that's cut short, or has no win, says so and saves nothing" {
   whole = link_to(won_triangle())
   var unwon = won_triangle()
-  unwon.change(:toggle_peg(at("A1")))
+  unwon.change(:toggle(:peg, at("A1")))
   links: List<Text> = [whole.first_bytes(whole.size - 1), "/?made=", "/?made=%FF", link_to(unwon)]
   tab = open_tab(links[each(0..4)])
   expect tab.is_visible("This link isn't a puzzle that can be played.")

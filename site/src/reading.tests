@@ -16,6 +16,24 @@ pub fn caption(tab: BrowserTab) -> Text { tab.texts(css(".caption [role=status]"
 // The beads in cups, the moves and the par.
 pub fn score(tab: BrowserTab) -> List<Text> { tab.texts(css(".score dd")) }
 
+// Chooses one of the Workshop's tools, such as "peg", and presses each of these holes.
+pub fn press_with(tab: BrowserTab, tool: Str, names: Str) {
+  tab.click(css("#tool-{tool}"))
+  for name in names.split(' ') { tab.click(css("#hole-{name}")) }
+}
+
+// The ticket's first draft, before it has a cup.
+pub fn build_triangle() -> BrowserTab {
+  tab = open_tab("/?workshop")
+  press_with(tab, "peg", "A6 E1 I6")
+  press_with(tab, "band", "A6 E1 I6 A6")
+  press_with(tab, "bead", "E3")
+  tab
+}
+
+// Each band's length and limit.
+pub fn readings(tab: BrowserTab) -> List<Text> { tab.texts(css(".reading")) }
+
 pub fn place(name: Str) -> (F64, F64) { (F64(90 + 100 * at(name).x), F64(90 + 100 * at(name).y)) }
 
 fn point_at(tab: BrowserTab, name: Str) {

@@ -2,14 +2,16 @@
 import widgets/shortcuts
 import ../puzzles/catalog { PuzzleNumber }
 import ../puzzles/puzzle { Puzzle }
+import ../workshop/layout { Layout, Piece }
 import ../workshop/made
+import ./bench
 import ./game { Source }
 import ./hand
 import ./progress
 import ./screen { Screen }
 import ./sound
 
-pub type Command = undo | redo | restart | hint | next | puzzles | help | sound | let_go
+pub type Command = undo | redo | restart | hint | next | puzzles | help | sound | let_go | workshop | start_empty | start_copy | choose(Piece)
 pub type Popup = puzzles | help
 
 pub var popup: Popup? = none
@@ -24,22 +26,32 @@ pub const all: List<shortcuts.Command<Command>> = [
   shortcuts.Command { id: Command.help, label: "How to play", keys: "?" },
   shortcuts.Command { id: Command.sound, label: "Sound on or off", keys: "m" },
   shortcuts.Command { id: Command.let_go, label: "Let go", keys: "escape" },
+  shortcuts.Command { id: Command.choose(:peg), label: "Workshop: pegs", keys: "1" },
+  shortcuts.Command { id: Command.choose(:bead), label: "Workshop: beads", keys: "2" },
+  shortcuts.Command { id: Command.choose(:cup), label: "Workshop: cups", keys: "3" },
+  shortcuts.Command { id: Command.choose(:band), label: "Workshop: bands", keys: "4" },
 ]
 
 // The commands whose keys work on the screen that's showing.
 pub live available: List<shortcuts.Command<Command>> =
   all.filter(command => applies(command.id, screen.current))
 
-table applies(command: Command, showing: Screen) -> Bool {
-  :puzzles or :help or :sound | _ => true
-  _ | :playing => true
-  _ | :bad_link => false
+fn applies(command: Command, showing: Screen) -> Bool {
+  match command {
+    :undo | :redo | :let_go => showing != :bad_link
+    :restart | :hint | :next => showing == :playing
+    :choose(_) => showing == :building
+    else => true
+  }
 }
 
 pub fn run(command: Command) {
   // Whatever is in hand belongs to the position as it was.
   hand.let_go()
+  bench.let_go()
   match command {
+    :undo if screen.current == :building => bench.take_back()
+    :redo if screen.current == :building => bench.redo()
     :undo => game.take_back()
     :redo => game.redo()
     :restart => game.restart()
@@ -49,7 +61,21 @@ pub fn run(command: Command) {
     :help => @popup = :help
     :sound => sound.toggle()
     :let_go => {}
+    :workshop => open_workshop()
+    :start_empty => start_from(Layout {})
+    :start_copy => start_from(Layout.of(game.puzzle.board))
+    :choose(tool) => bench.choose(tool)
   }
+}
+
+fn start_from(layout: Layout) {
+  bench.start_from(layout)
+  open_workshop()
+}
+
+fn open_workshop() {
+  close_popup()
+  screen.show(:building)
 }
 
 fn next_number() -> PuzzleNumber {

@@ -2,11 +2,12 @@
 import router
 import ./game
 
-pub type Screen = playing | bad_link
+pub type Screen = playing | building | bad_link
 
 pub var current: Screen = first_screen()
 
 fn first_screen() -> Screen {
+  if router.query("workshop") is not none { return :building }
   if router.query("made") is not none and game.source is not :made(_) { :bad_link } else { :playing }
 }
 
@@ -18,6 +19,7 @@ task show_in_address {
 
   match @current {
     :playing => router.replace(game.source.address())
+    :building => router.replace("?workshop")
     :bad_link => {}
   }
 }

@@ -5,6 +5,7 @@ import ../rules/band { Band }
 import ../rules/board { Pull }
 import ../rules/flick { Flick }
 import ../rules/hook { Hook, HookRefusal }
+import ../rules/grid { Hole }
 
 // These go under the pieces.
 pub view SweptAreas(pull: Pull) {
@@ -47,7 +48,11 @@ pub view RefusedHook(hook: Hook, refusal: HookRefusal) {
   culprit = if refusal is :blocked(peg) { peg } else { hook.peg }
 
   <path class="hook-line refused" d={line_through([hook.from, hook.peg, hook.to])}/>
-  <g transform={placed_at(culprit)} role="img" aria-label="Refused at {culprit.name()}"><Cross/></g>
+  <Refusal at={culprit}/>
+}
+
+pub view Refusal(at: Hole) {
+  <g transform={placed_at(at)} role="img" aria-label="Refused at {at.name()}"><Cross/></g>
 }
 
 view Cross() {

@@ -13,6 +13,7 @@ import ../workshop/code
 import ../workshop/made
 import ../workshop/title
 import ./parts { Popup, Stars }
+import ./workshop { FreshStarts }
 
 pub view Picker() {
   live endless = progress.first_unsolved(catalog.first_endless)
@@ -30,6 +31,14 @@ pub view Picker() {
         "Each number from {catalog.first_endless} on strings a new board, which is the same for everyone."
       </p>
       <button on.click={commands.open_puzzle(@endless)}>"Play puzzle {@endless}"</button>
+    </div>
+    <h3 class="eyebrow">"Workshop"</h3>
+    <div class="endless">
+      <p>"Make a puzzle of your own, and send it by link."</p>
+      <div class="row">
+        <FreshStarts/>
+        <button class="primary" on.click={commands.run(:workshop)}>"Open the Workshop"</button>
+      </div>
     </div>
     <h3 class="eyebrow">"Your puzzles"</h3>
     <div class="tiles shelf" tabindex="-1">

@@ -37,13 +37,13 @@ test "any edit but the title's needs a new win" {
   draft.retitle("Drop")
   draft.change(:set_limit(0, 22))
   expect draft.lacks() == []
-  draft.change(each(Change.toggle_peg(at("A1")), Change.set_limit(0, 23)))
+  draft.change(each(Change.toggle(:peg, at("A1")), Change.set_limit(0, 23)))
   expect draft.lacks() == [:win]
 }
 
 test "the maker's shortest win is the one that's kept" {
   var draft = won_triangle()
-  draft.change(:toggle_peg(at("A1")))
+  draft.change(:toggle(:peg, at("A1")))
   for (played, kept) in [("A1 E1", "A1 E1"), ("E1", "E1"), ("A1 E1", "E1"), ("A1", "E1")] {
     draft.note_win(pulls(played))
     expect draft.win == pulls(kept)

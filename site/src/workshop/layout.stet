@@ -110,6 +110,7 @@ fn Loop.band(self, index: Int, standing: [Hole]) -> Band {
 pub fn check_route(route: [Hole], band: Int, standing: [Hole]) {
   claim if succeeds { are_distinct(route) }
 
+  if band >= Piece.band.most { fail Fault.too_many(:band) }
   if first_repeat(route) is some(peg) { fail Fault.repeated_peg(peg) }
   for i, peg in route {
     if not standing.has(peg) { fail Fault.missing_peg(band, peg) }
@@ -135,11 +136,20 @@ fn first_repeat(holes: [Hole]) -> Hole? {
   none
 }
 
-// A maker's edit to the board. Where a piece is toggled, it's placed, or removed if it's there.
+// What can be put in a hole.
+pub type Part = peg | bead | cup
+
+pub fn Part.is_at(self, hole: Hole, board: Board) -> Bool {
+  match self {
+    :peg => board.pegs.has(hole)
+    :bead => board.beads.has(hole)
+    :cup => board.cups.has(hole)
+  }
+}
+
+// A maker's edit to the board. A part that's toggled is placed, or removed if it's there.
 pub type Change =
-  | toggle_peg(Hole)
-  | toggle_bead(Hole)
-  | toggle_cup(Hole)
+  | toggle(Part, Hole)
   | string(List<Hole>)
   | unstring(band: Int)
   | set_limit(band: Int, limit: Int)
@@ -147,9 +157,9 @@ pub type Change =
 pub fn Layout.after(self, change: Change) -> Layout {
   var next = self
   match change {
-    :toggle_peg(hole) => next.pegs = toggled(@pegs, hole)
-    :toggle_bead(hole) => next.beads = toggled(@beads, hole)
-    :toggle_cup(hole) => next.cups = toggled(@cups, hole)
+    :toggle(:peg, hole) => next.pegs = toggled(@pegs, hole)
+    :toggle(:bead, hole) => next.beads = toggled(@beads, hole)
+    :toggle(:cup, hole) => next.cups = toggled(@cups, hole)
     :string(pegs) => next.loops.push(Loop(pegs))
     :unstring(band) => _ = next.loops.remove(band)
     :set_limit(band, limit) => next.loops[band].limit = limit

@@ -7,10 +7,10 @@ import ../rules/moves
 import ./samples { random_board, triangle }
 
 test "an edit that would make an unlawful board is refused, with the hole that's at fault" {
-  expect triangle().after(:toggle_peg(at("E6"))).board() fails Fault.over_peg(0, at("E6"))
-  expect triangle().after(:toggle_bead(at("E1"))).board() fails Fault.shared_hole(at("E1"))
-  expect triangle().after(:toggle_peg(at("E3"))).board() fails Fault.shared_hole(at("E3"))
-  expect triangle().after(:toggle_peg(at("I6"))).board() fails Fault.missing_peg(0, at("I6"))
+  expect triangle().after(:toggle(:peg, at("E6"))).board() fails Fault.over_peg(0, at("E6"))
+  expect triangle().after(:toggle(:bead, at("E1"))).board() fails Fault.shared_hole(at("E1"))
+  expect triangle().after(:toggle(:peg, at("E3"))).board() fails Fault.shared_hole(at("E3"))
+  expect triangle().after(:toggle(:peg, at("I6"))).board() fails Fault.missing_peg(0, at("I6"))
   expect Layout { cups: holes("A1 A1") }.board() fails Fault.shared_hole(at("A1"))
 }
 
@@ -52,9 +52,9 @@ test "there can be 16 pegs, 6 beads, 6 cups and 4 bands, and no more" {
   }
 
   expect Layout.of(full.board()) == full
-  expect full.after(:toggle_peg(at("I7"))).board() fails Fault.too_many(:peg)
-  expect full.after(:toggle_bead(at("I7"))).board() fails Fault.too_many(:bead)
-  expect full.after(:toggle_cup(at("I7"))).board() fails Fault.too_many(:cup)
+  expect full.after(:toggle(:peg, at("I7"))).board() fails Fault.too_many(:peg)
+  expect full.after(:toggle(:bead, at("I7"))).board() fails Fault.too_many(:bead)
+  expect full.after(:toggle(:cup, at("I7"))).board() fails Fault.too_many(:cup)
   expect full.after(:string(holes("A1 B1"))).board() fails Fault.too_many(:band)
 }
 

@@ -9,7 +9,7 @@ import ./samples { pulls, random_board, triangle, won_at_random, won_triangle }
 
 test "a link opens with a shorter win than its maker's, if there is one" {
   var draft = won_triangle()
-  draft.change(:toggle_peg(at("A1")))
+  draft.change(:toggle(:peg, at("A1")))
   expect open(code.write(draft)) is none
   draft.note_win(pulls("A1 E1"))
   puzzle = open(code.write(draft)) else panic("it's ready to share")

@@ -1,0 +1,141 @@
+// The screen on which a puzzle is built.
+import icons { Icon }
+import ../rules/band { Band }
+import ../rules/grid { Hole, length_unit }
+import ../state/bench
+import ../state/commands
+import ../state/game
+import ../words
+import ../workshop/layout { Piece, least_limit, most_slack }
+import ../workshop/remarks
+import ./drafting { DraftBoard }
+import ./pieces { PegHead }
+
+pub view Workshop() {
+  <main class="game workshop">
+    <section class="brief">
+      <h2 class="eyebrow">"Workshop"</h2>
+      <input
+        aria-label="Title"
+        placeholder="Untitled"
+        dir="auto"
+        autocomplete="off"
+        value={bench.draft.title}
+        on.input={bench.retitle(value)}
+        on.change={bench.end_run()}
+      />
+      <div class="tools" role="group" aria-label="Pieces">
+        for piece in Piece.all { <Tool piece={piece}/> }
+      </div>
+    </section>
+    <div class="stage">
+      <DraftBoard/>
+      <DraftCaption/>
+    </div>
+    <aside>
+      <div class="pair">
+        <button disabled={not bench.can_undo} on.click={commands.run(:undo)}>
+          <Icon name={icons.undo_2}/>"Undo"
+        </button>
+        <button disabled={not bench.can_redo} on.click={commands.run(:redo)}>
+          <Icon name={icons.redo_2}/>"Redo"
+        </button>
+      </div>
+      <Limits/>
+      <div class="pair afresh"><FreshStarts/></div>
+    </aside>
+  </main>
+}
+
+pub view FreshStarts() {
+  <button on.click={commands.run(:start_empty)}><Icon name={icons.eraser}/>"Empty board"</button>
+  <button on.click={commands.run(:start_copy)}>
+    <Icon name={icons.copy_plus}/>
+    if game.number is some(number) { "Copy puzzle {number}" } else { "Copy open puzzle" }
+  </button>
+}
+
+view Tool(piece: Piece) {
+  board = bench.draft.board
+  (label, count) = match piece {
+    :peg => ("Pegs", board.pegs.size)
+    :bead => ("Beads", board.beads.size)
+    :cup => ("Cups", board.cups.size)
+    :band => ("Bands", board.bands.size)
+  }
+
+  <button
+    id="tool-{piece.name}"
+    aria-pressed={bench.tool == piece}
+    on.click={commands.run(:choose(piece))}
+  >
+    <svg class="sample" viewBox="-30 -34 60 60" aria-hidden="true">
+      match piece {
+        :peg => <PegHead is_spare={false}/>
+        :bead => <circle fill="url(#glass)" cy="-5" r="21"/>
+        :cup => <g class="cup"><circle class="rim" cy="-5" r="27"/><circle class="well" cy="-5" r="20"/></g>
+        :band => <path class="band-0 band-body" d="M0 -26 L24 16 H-24 Z"/>
+      }
+    </svg>
+    {label}
+    <small>"{count}/{piece.most}"</small>
+  </button>
+}
+
+view DraftCaption() {
+  <div class="caption" class.refusal={bench.remark?.is_refusal == true}>
+    <p role="status">{message()}</p>
+    if bench.route.last() is some(last) {
+      <div class="choices">
+        <button disabled={bench.route.size < 2} on.click={bench.close_loop(); go_back_to(last)}>
+          "Close the loop"
+        </button>
+        <button on.click={bench.let_go(); go_back_to(last)}>"Let go"</button>
+      </div>
+    }
+  </div>
+}
+
+fn go_back_to(hole: Hole) { Window.focus("hole-{hole.name()}") }
+
+fn message() -> Text {
+  if bench.remark is some(remark) { return remark.text }
+  if bench.route.is_empty() { remarks.instruction(bench.tool) } else { remarks.stringing(bench.route) }
+}
+
+view Limits() {
+  <section class="limits" tabindex="-1">
+    <h3 class="eyebrow">"Stretch limits"</h3>
+    for index, band in bench.draft.board.bands key index { <Limit index={index} band={band}/> }
+    if bench.draft.board.bands.is_empty() {
+      <p>"Place some pegs, and then choose Bands to string one round them."</p>
+    }
+  </section>
+}
+
+view Limit(index: Int, band: Band) {
+  name = words.band_names[index]
+  least = least_limit(band)
+
+  <div class="limit band-{index}">
+    <span class="name"><span class="swatch"></span>{name}</span>
+    <span class="reading">"{words.length_text(band.length())} of {band.limit / length_unit}"</span>
+    <button class="ghost icon small" aria-label="Remove the {name} band" on.click={bench.change(:unstring(index))}>
+      <Icon name={icons.trash_2}/>
+    </button>
+    <div class="slider">
+      <small>"{least}"</small>
+      <input
+        type="range"
+        key={least}
+        aria-label="Limit of the {name} band"
+        min={least}
+        max={least + most_slack}
+        value={band.limit / length_unit}
+        on.input={bench.change(:set_limit(index, value))}
+        on.change={bench.end_run()}
+      />
+      <small>"{least + most_slack}"</small>
+    </div>
+  </div>
+}

@@ -1,0 +1,67 @@
+// What the Workshop says about edits.
+import ../rules/board { Board }
+import ../rules/grid { Hole }
+import ../words { band_names }
+import ./layout { Change, Fault, Piece }
+
+// What the caption says, and the hole to mark if it's a refusal.
+pub data Remark { text: Text, is_refusal: Bool = false, at: Hole? = none }
+
+pub table instruction(tool: Piece) -> Str {
+  :peg => "Press a hole to place a peg, or a peg to remove it."
+  :bead => "Press a hole to place a bead, or a bead to remove it."
+  :cup => "Press a hole to place a cup, or a cup to remove it. A cup may lie under a peg or a bead."
+  :band => "Press pegs in order to string a band round them, and the first again to close the loop."
+}
+
+pub fn stringing(route: [Hole]) -> Text {
+  so_far = "Stringing {listed(route)}."
+  if route.size == 1 { return "{so_far} Press the next peg." }
+  "{so_far} Press the next peg, or {route[0].name()} to close the loop."
+}
+
+// Says what a change has done, given the board as it was.
+pub fn done(change: Change, board: Board) -> Remark {
+  text: Text = match change {
+    :string(pegs) => "Strung the {band_names[board.bands.size]} band round {listed(pegs)}."
+    :unstring(band) => "Removed the {band_names[band]} band."
+    :set_limit(band, limit) => "The {band_names[band]} band can stretch to {limit}."
+    :toggle(piece, hole) if piece.is_at(hole, board) => "Removed the {piece.name} at {hole.name()}."
+    :toggle(piece, hole) => "Placed a {piece.name} at {hole.name()}."
+  }
+
+  Remark { text }
+}
+
+pub fn refused(change: Change, fault: Fault, board: Board) -> Remark {
+  (attempt, place): (Text, Hole?) = match change {
+    :string(pegs) => ("string that band", pegs.last())
+    :unstring(_) | :set_limit(_, _) => ("change that band", none)
+    :toggle(piece, hole) if piece.is_at(hole, board) => ("remove the {piece.name} at {hole.name()}", hole)
+    :toggle(piece, hole) => ("place a {piece.name} at {hole.name()}", hole)
+  }
+
+  at = match fault {
+    :shared_hole(hole) | :repeated_peg(hole) | :missing_peg(_, hole) | :over_peg(_, hole) => some(hole)
+    else => place
+  }
+
+  Remark { text: "Can’t {attempt}: {reason(fault, board)}.", is_refusal: true, at }
+}
+
+fn reason(fault: Fault, board: Board) -> Text {
+  is_strung = fault is :missing_peg(band, _) | :over_peg(band, _) and band < board.bands.size
+  match fault {
+    :too_many(piece) => "a board can have at most {piece.most} {piece.name}s"
+    :shared_hole(hole) => "a {if board.pegs.has(hole) { "peg" } else { "bead" }} is there"
+    :too_few_pegs => "it needs two or more pegs"
+    :repeated_peg(peg) => "it already goes round {peg.name()}"
+    :missing_peg(band, _) if is_strung => "it holds the {band_names[band]} band"
+    :missing_peg(_, hole) => "there’s no peg at {hole.name()}"
+    :over_peg(band, _) if is_strung => "the {band_names[band]} band runs over it"
+    :over_peg(_, peg) => "it would run over the peg at {peg.name()}"
+    :bad_limit(_) => "its limit has to be from its length to {layout.most_slack} above that"
+  }
+}
+
+fn listed(pegs: [Hole]) -> Text { pegs.map(peg => peg.name()).join(", ") }
