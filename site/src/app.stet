@@ -11,7 +11,9 @@ import ./views/help { Help }
 import ./views/panel { Brief, Gauges, Legend, Score, Tools }
 import ./views/picker { Picker }
 import ./views/playfield { Playfield }
+import ./views/trial { Trial }
 import ./views/workshop { Workshop }
+import ./words
 
 view Page() {
   var listener = shortcuts.Listener()
@@ -24,6 +26,7 @@ view Page() {
     match screen.current {
       :playing => <Game/>
       :building => <Workshop/>
+      :trying => <Trial/>
       :bad_link => <BadLink/>
     }
     if commands.popup == :puzzles { <Picker/> }
@@ -40,7 +43,7 @@ view Game() {
       <Caption/>
     </div>
     <aside>
-      <Score/>
+      <Score label={words.par_label(game.puzzle)} target={game.puzzle.par()}/>
       <Tools/>
       <Gauges/>
       <Legend/>

@@ -15,6 +15,8 @@
 
 .pair { display: grid; grid-template-columns: 1fr 1fr; gap: 0.5rem }
 .pair button { padding-inline: 0.4rem; white-space: nowrap }
+.launch button { height: 2.75rem; font-size: 1rem }
+.launch .whole { grid-column: 1 / -1 }
 .afresh { padding-top: 0.75rem; border-top: 1px solid var(--line) }
 
 .limits { display: grid; gap: 0.3rem; outline: none }

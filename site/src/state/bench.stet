@@ -2,6 +2,8 @@
 import storage
 import extra/undo
 import ../rules/grid { Hole }
+import ../rules/moves { Move }
+import ../rules/solver { Line }
 import ../workshop/code
 import ../workshop/draft { Draft }
 import ../workshop/layout { Change, Fault, Layout, Piece, check_route }
@@ -95,6 +97,26 @@ pub fn start_from(layout: Layout) {
   @tool = :peg
 }
 
+// A win isn't an edit, so it's no step to undo.
+pub fn note_win(moves: [Move]) {
+  var next = copy @draft
+  next.note_win(moves)
+  save(next)
+}
+
+// Returns false if that's refused.
+pub fn put_cups(played: Line) -> Bool {
+  var next = copy @draft
+  next.put_cups(played.board.beads, played.moves) catch _ {
+    @remark = remarks.unmoved(played.board)
+    return false
+  }
+
+  step_to(next, none)
+  @remark = remarks.cups_put(next)
+  true
+}
+
 fn step_to(next: Draft, part_of: Run?) {
   @route = []
   @remark = none
@@ -108,10 +130,16 @@ fn save(next: Draft) { @saved.set(code.write(next)) }
 
 pub fn take_back() {
   var earlier = copy @draft
-  if @history.undo(edit earlier) { save(earlier) }
+  if @history.undo(edit earlier) { restore(earlier) }
 }
 
 pub fn redo() {
   var later = copy @draft
-  if @history.redo(edit later) { save(later) }
+  if @history.redo(edit later) { restore(later) }
+}
+
+// A step that only changed the title doesn't take a later win with it.
+fn restore(take other: Draft) {
+  if other.board == @draft.board and @draft.win is some(win) { other.note_win(win) }
+  save(other)
 }

@@ -12,6 +12,8 @@ import ./screen { Screen }
 import ./sound
 
 pub type Command = undo | redo | restart | hint | next | puzzles | help | sound | let_go | workshop | start_empty | start_copy | choose(Piece)
+  | try_draft
+  | put_cups
 pub type Popup = puzzles | help
 
 pub var popup: Popup? = none
@@ -30,6 +32,8 @@ pub const all: List<shortcuts.Command<Command>> = [
   shortcuts.Command { id: Command.choose(:bead), label: "Workshop: beads", keys: "2" },
   shortcuts.Command { id: Command.choose(:cup), label: "Workshop: cups", keys: "3" },
   shortcuts.Command { id: Command.choose(:band), label: "Workshop: bands", keys: "4" },
+  shortcuts.Command { id: Command.try_draft, label: "Workshop: try it", keys: "t" },
+  shortcuts.Command { id: Command.workshop, label: "Workshop: open, or go back", keys: "w" },
 ]
 
 // The commands whose keys work on the screen that's showing.
@@ -39,8 +43,9 @@ pub live available: List<shortcuts.Command<Command>> =
 fn applies(command: Command, showing: Screen) -> Bool {
   match command {
     :undo | :redo | :let_go => showing != :bad_link
-    :restart | :hint | :next => showing == :playing
-    :choose(_) => showing == :building
+    :restart => showing is :playing | :trying
+    :hint | :next => showing == :playing
+    :choose(_) | :try_draft => showing == :building
     else => true
   }
 }
@@ -65,7 +70,16 @@ pub fn run(command: Command) {
     :start_empty => start_from(Layout {})
     :start_copy => start_from(Layout.of(game.puzzle.board))
     :choose(tool) => bench.choose(tool)
+    :try_draft => try_draft()
+    :put_cups => if bench.put_cups(game.line) { open_workshop() }
   }
+}
+
+fn try_draft() {
+  close_popup()
+  game.begin_trial(bench.draft.board)
+  screen.show(:trying)
+  Window.focus("board")
 }
 
 fn start_from(layout: Layout) {
@@ -76,6 +90,7 @@ fn start_from(layout: Layout) {
 fn open_workshop() {
   close_popup()
   screen.show(:building)
+  Window.focus("tool-{bench.tool.name}")
 }
 
 fn next_number() -> PuzzleNumber {

@@ -8,6 +8,7 @@ import ../rules/moves { Move }
 import ../rules/plan { Plan }
 import ../rules/solver { Line }
 import ../workshop/made
+import ./bench
 import ./progress
 import ./shelf
 
@@ -28,6 +29,9 @@ pub var puzzle = @arrival.1
 pub var line = Line { board: @puzzle.board, moves: [] }
 var history = undo.History<Line>.new()
 
+// The draft's board, while it's being tried in the puzzle's place.
+pub var trial: Board? = none
+
 // The games that were left unfinished, so that looking at another puzzle loses no moves.
 var set_aside = Map<(PuzzleNumber?, Board), (Line, undo.History<Line>)>()
 
@@ -37,7 +41,9 @@ pub var last_try: Plan? = none
 pub live number: PuzzleNumber? = if @source is :numbered(found) { found } else { none }
 pub live last_move: Plan? = if @last_try?.is_refused() == false { @last_try } else { none }
 pub live board: Board = @line.board
-pub live is_solved = @board.is_solved()
+
+// A draft that starts with nothing to solve can be played, but never won.
+pub live is_solved = @board.is_solved() and @trial?.is_solved() != true
 pub live can_undo = @history.can_undo()
 pub live can_redo = @history.can_redo()
 
@@ -61,12 +67,24 @@ task list_opened_link {
 }
 
 pub fn open(wanted: Source, found: Puzzle) {
-  if not @is_solved { @set_aside[(@number, @puzzle.board)] = (@line, @history) }
+  put_aside()
+  @trial = none
   @source = wanted
   @puzzle = found
   (@line, @history) = @set_aside.swap_remove((@number, found.board))
     else (Line { board: found.board, moves: [] }, undo.History<Line>.new())
   @last_try = none
+}
+
+pub fn begin_trial(start: Board) {
+  put_aside()
+  @trial = start
+  (@line, @history) = (Line { board: start, moves: [] }, undo.History<Line>.new())
+  @last_try = none
+}
+
+fn put_aside() {
+  if @trial is none and not @is_solved { @set_aside[(@number, @puzzle.board)] = (@line, @history) }
 }
 
 pub fn try_move(move: Move) {
@@ -76,6 +94,7 @@ pub fn try_move(move: Move) {
   @history.record(@line)
   @line = Line { board: next, moves: @line.moves + [move] }
   if not @is_solved { return }
+  if @trial is not none { return bench.note_win(@line.moves) }
   match @source {
     :numbered(won) => progress.record(won, @line.moves.size)
     :made(_) => shelf.record(@puzzle.board, @line.moves.size)

@@ -5,6 +5,7 @@ import ../puzzles/hint { Hint, hint_for, positions_to_search }
 import ../rules/grid { Hole }
 import ../rules/moves { Move }
 import ../rules/plan { Plan }
+import ./bench
 import ./game
 import ./motion
 import ./sound
@@ -116,9 +117,10 @@ pub fn ask_for_hint() {
 
 pub fn play(move: Move) {
   let_go()
+  bench.let_go()
   game.try_move(move)
   motion.start()
-  if game.last_try is some(plan) { sound.accompany(plan, game.board) }
+  if game.last_try is some(plan) { sound.accompany(plan, game.board, game.is_solved) }
 }
 
 pub fn let_go() {

@@ -14,16 +14,16 @@ var audio: AudioContext? = none
 pub fn toggle() { @setting.set(not @is_on) }
 
 // Sounds a move that has just been tried, given the board that it left.
-pub fn accompany(plan: Plan, board: Board) {
+pub fn accompany(plan: Plan, board: Board, is_won: Bool) {
   if not @is_on { return }
   match plan {
-    :pull(pull) if not plan.is_refused() => accompany_pull(pull, board)
+    :pull(pull) if not plan.is_refused() => accompany_pull(pull, board, is_won)
     :hook(_, band) => note(pitch_of(band), slide: 0.7)
     else => note(110.0, seconds: 0.2, slide: 1.3)
   }
 }
 
-fn accompany_pull(pull: Pull, board: Board) {
+fn accompany_pull(pull: Pull, board: Board, is_won: Bool) {
   note(700.0, seconds: 0.07, slide: 0.4)
   for snap in pull.snaps {
     if not snap.slips.is_empty() {
@@ -31,7 +31,7 @@ fn accompany_pull(pull: Pull, board: Board) {
     }
   }
 
-  if board.is_solved() {
+  if is_won {
     for i, pitch in [523.25, 659.25, 783.99, 1046.5] { note(pitch, delay: 0.45 + 0.13 * F64(i)) }
   } else if pull.flicks.any(flick => flick.to != flick.from and board.cups.has(flick.to)) {
     note(1046.5, delay: 0.45)

@@ -1,6 +1,7 @@
 // The strip under the board, which says what's about to happen, or what just did.
 import ../rules/grid { Hole }
 import ../rules/moves { Move }
+import ../state/bench
 import ../state/game
 import ../state/hand
 import ../words
@@ -8,16 +9,18 @@ import ./parts { Stars }
 import ../state/commands
 
 pub view Caption() {
+  live has_stars = game.is_solved and game.trial is none
+
   <div
     class="caption"
-    class.victory={game.is_solved}
-    class.refusal={hand.preview?.is_refused() == true}
+    class.victory={game.is_solved and remark() is none}
+    class.refusal={hand.preview?.is_refused() == true or remark() is not none}
   >
-    if game.is_solved {
+    if @has_stars {
       <Stars count={game.puzzle.stars_for(game.line.moves.size)}/>
     }
     <p role="status">{message()}</p>
-    if game.is_solved {
+    if @has_stars {
       <button class="primary" autofocus on.click={commands.run(:next)}>"Next puzzle"</button>
     }
     if hand.chosen is some(peg) { <Choices peg={peg}/> }
@@ -52,7 +55,17 @@ view Choice(move: Move, is_first: Bool, children: view()) {
   </button>
 }
 
+// Why the Workshop refused something during a try, until the maker aims at a move.
+fn remark() -> Text? {
+  if hand.aim is none and hand.grip is none { bench.remark?.text } else { none }
+}
+
 fn message() -> Text {
+  if remark() is some(text) { return text }
+  if game.is_solved and game.trial is not none {
+    return "You won your draft in {game.line.moves.size.with_noun("move", "moves")}."
+  }
+
   if game.is_solved {
     return words.verdict(game.line.moves.size, game.puzzle)
   }
@@ -63,7 +76,9 @@ fn message() -> Text {
 
   // It takes three pegs to make a corner that has any area to sweep.
   if game.board.bands.all(band => band.wraps.is_empty()) or game.board.pegs.size < 3 {
-    return "Nothing is left that could move a bead. Undo, or restart."
+    if game.trial is none { return "Nothing is left that could move a bead. Undo, or restart." }
+    report = game.last_try.map(plan => "{words.report(plan)} ") else ""
+    return "{report}Nothing is left that could move a bead."
   }
 
   if game.last_try is some(plan) { return words.report(plan) }

@@ -21,11 +21,12 @@ pub view Brief() {
   </section>
 }
 
-pub view Score() {
+// `target` is the number of moves to aim for, if there is one.
+pub view Score(label: Str, target: Int?) {
   <dl class="score">
     <div><dt>"In cups"</dt><dd>"{game.board.beads_home()}/{game.board.beads.size}"</dd></div>
     <div><dt>"Moves"</dt><dd>"{game.line.moves.size}"</dd></div>
-    <div><dt>{words.par_label(game.puzzle)}</dt><dd>"{game.puzzle.par()}"</dd></div>
+    <div><dt>{label}</dt><dd>if target is some(moves) { "{moves}" } else { "–" }</dd></div>
   </dl>
 }
 
@@ -80,8 +81,10 @@ pub view Tools() {
     <button disabled={not game.can_undo} on.click={commands.run(:restart)}>
       <Icon name={icons.rotate_ccw}/>"Restart"
     </button>
-    <button disabled={game.is_solved} on.click={commands.run(:hint)}>
-      <Icon name={icons.lightbulb}/>"Hint"
-    </button>
+    if game.trial is none {
+      <button disabled={game.is_solved} on.click={commands.run(:hint)}>
+        <Icon name={icons.lightbulb}/>"Hint"
+      </button>
+    }
   </div>
 }

@@ -41,6 +41,9 @@ pub view Workshop() {
           <Icon name={icons.redo_2}/>"Redo"
         </button>
       </div>
+      <div class="pair launch">
+        <button on.click={commands.run(:try_draft)}><Icon name={icons.play}/>"Try it"</button>
+      </div>
       <Limits/>
       <div class="pair afresh"><FreshStarts/></div>
     </aside>

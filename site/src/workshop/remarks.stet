@@ -1,7 +1,8 @@
-// What the Workshop says about edits.
+// What the Workshop says about edits and tries.
 import ../rules/board { Board }
 import ../rules/grid { Hole }
 import ../words { band_names }
+import ./draft { Draft }
 import ./layout { Change, Fault, Piece }
 
 // What the caption says, and the hole to mark if it's a refusal.
@@ -62,6 +63,32 @@ fn reason(fault: Fault, board: Board) -> Text {
     :over_peg(_, peg) => "it would run over the peg at {peg.name()}"
     :bad_limit(_) => "its limit has to be from its length to {layout.most_slack} above that"
   }
+}
+
+pub fn unmoved(board: Board) -> Remark {
+  text = if board.beads.is_empty() {
+    "Can’t put the cups here: there are no beads. Go back, and place one."
+  } else {
+    "Can’t put the cups here: the beads have to move first."
+  }
+
+  Remark { text, is_refusal: true }
+}
+
+pub fn cups_put(draft: Draft) -> Remark {
+  moves = draft.win?.size else panic("the moves sent the beads to those cups")
+  cups = if draft.board.cups.size == 1 { "a cup" } else { "cups" }
+  Remark { text: "Put {cups} at {listed(draft.board.cups)}. You’ve won in {moves.with_noun("move", "moves")}." }
+}
+
+// What stands under the title during a try.
+pub fn trial_tip(start: Board) -> Str {
+  if start.beads.is_empty() { return "With no beads, this draft can’t be won." }
+  if start.is_solved() {
+    return "Every bead starts in a cup, so this draft can’t be won. Move them, and put the cups there."
+  }
+
+  "Land every bead in a cup. Or play until you like where they are, and put the cups there."
 }
 
 fn listed(pegs: [Hole]) -> Text { pegs.map(peg => peg.name()).join(", ") }

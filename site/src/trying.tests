@@ -1,0 +1,104 @@
+// Trying a draft.
+import test_tabs { BrowserTab, css, open_tab }
+import ./reading { build_triangle, caption, holes_with, press_with, readings, score }
+
+with test_tabs
+
+// The moves in the maker's win, as a try shows them.
+fn best(tab: BrowserTab) -> Text {
+  tab.click("Try it")
+  shown = score(tab)[2]
+  tab.click("Go back")
+  shown
+}
+
+test "a try has previews and undo, and going back finds the draft as it was" {
+  tab = build_triangle()
+  tab.click("Try it")
+  tab.hover("Peg E1")
+  expect caption(tab) == "Pull E1: E3 → E4." and tab.count(css(".swept")) == 1
+  tab.click("Peg E1")
+  expect caption(tab) == "Pulled E1: E3 → E4. Nothing is left that could move a bead."
+  tab.press("z")
+  expect holes_with(tab, "Bead") == "E3" and score(tab) == ["0/1", "0", "–"]
+  tab.click("Redo")
+  tab.click("Go back")
+  expect holes_with(tab, "Bead") == "E3" and holes_with(tab, "Peg") == "E1 A6 I6"
+  expect best(tab) == "–"
+}
+
+test "putting the cups here replaces them and counts as a win, and can be undone" {
+  tab = build_triangle()
+  press_with(tab, "cup", "A1 B1")
+  tab.click("Try it")
+  tab.click("Peg E1")
+  tab.click("Put the cups here")
+  expect caption(tab) == "Put a cup at E4. You’ve won in 1 move."
+  expect holes_with(tab, "Cup") == "E4" and holes_with(tab, "Bead") == "E3" and best(tab) == "1"
+  tab.click("Undo")
+  expect holes_with(tab, "Cup") == "A1 B1" and best(tab) == "–"
+  tab.click("Redo")
+  tab.reload()
+  expect best(tab) == "1"
+}
+
+test "the cups can't be put under beads that haven't moved" {
+  tab = build_triangle()
+  tab.click("Try it")
+  tab.click("Put the cups here")
+  expect caption(tab) == "Can’t put the cups here: the beads have to move first."
+  tab.click("Peg A6")
+  tab.hover(css("h1"))
+  expect caption(tab).starts_with("Pulled A6")
+  tab.click("Go back")
+  expect holes_with(tab, "Cup") == "" and best(tab) == "–"
+}
+
+test "a draft with no beads, or with its bead in a cup, can be played but not won" {
+  tab = build_triangle()
+  press_with(tab, each("bead", "cup"), "E3")
+  tab.click("Try it")
+  expect tab.has_text(css(".tip"), "can’t be won") and tab.count(css(".victory")) == 0
+  tab.click("Peg E1")
+  expect tab.count(css(".victory")) == 0 and score(tab)[1..] == ["1", "–"]
+}
+
+test "a win outlasts any change to the title, and no change to the board" {
+  tab = build_triangle()
+  press_with(tab, "cup", "E4")
+  tab.type("Title", "Drop")
+  tab.click("Try it")
+  tab.click("Peg E1")
+  expect caption(tab) == "You won your draft in 1 move." and tab.count(css(".victory")) == 1
+  tab.click("Go back")
+  tab.click("Undo")
+  expect tab.value("Title") == "" and best(tab) == "1"
+  tab.type("Limit of the red band", "23")
+  expect best(tab) == "–"
+  tab.click("Undo")
+  expect best(tab) == "1"
+}
+
+test "a try leaves the open puzzle's game and its results alone" {
+  tab = open_tab("/?puzzle=1")
+  tab.click("Peg I6")
+  tab.press("w")
+  tab.click("Copy puzzle 1")
+  for _ in 0..2 {
+    tab.press("t")
+    for peg in ["E1", "A6"] { tab.click("Peg {peg}") }
+    tab.press("w")
+  }
+
+  tab.press("p")
+  expect tab.count(css(".earned")) == 0
+  tab.click(css(".tile .title", text: "1. First Snap"))
+  expect score(tab)[1] == "1" and not tab.is_visible("Peg I6")
+}
+
+test "a try ends if another tab changes the draft" {
+  first = build_triangle()
+  first.click("Try it")
+  press_with(open_tab("/?workshop"), "peg", "A1")
+  expect first.is_visible("Try it") and holes_with(first, "Spare peg") == "A1"
+}
