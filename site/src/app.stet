@@ -11,6 +11,7 @@ import ./views/help { Help }
 import ./views/panel { Brief, Gauges, Legend, Score, Tools }
 import ./views/picker { Picker }
 import ./views/playfield { Playfield }
+import ./views/share { Share }
 import ./views/trial { Trial }
 import ./views/workshop { Workshop }
 import ./words
@@ -31,6 +32,7 @@ view Page() {
     }
     if commands.popup == :puzzles { <Picker/> }
     if commands.popup == :help { <Help/> }
+    if commands.popup == :share { <Share/> }
     <tooltips.Tooltips/>
   </div>
 }

@@ -1,26 +1,12 @@
 import test_tabs { BrowserTab, css, open_tab, role }
 import ./puzzles/catalog
-import ./reading { caption, holes_with, open_puzzle, score }
+import ./reading { caption, follow_hint, holes_with, open_puzzle, score }
 import ./words
 
 with test_tabs
 
 fn pull(tab: BrowserTab, pegs: [Str]) {
   for peg in pegs { tab.click("Peg {peg}") }
-}
-
-// Makes the move that the caption suggests, going by nothing but what the page shows.
-fn follow_hint(tab: BrowserTab) {
-  hint = caption(tab)
-  peg = tab.name_of(css(".aimed"))
-  tab.click(peg)
-  button = match hint.cut('.').0.split(' ').list() {
-    ["Hint:", "pull", hole] => "Pull {hole}"
-    ["Hint:", "hook", "the", color, "band", "over", _, "from", span] => "Hook {color} {span}"
-    else => panic("the hint names no move")
-  }
-
-  if tab.is_visible(button) { tab.click(button) }
 }
 
 // The stars that the list of puzzles shows for one in the first chapter.

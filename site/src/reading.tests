@@ -46,3 +46,17 @@ pub fn begin_drag(tab: BrowserTab, from: Str, to: Str) {
   tab.pointer_down()
   point_at(tab, to)
 }
+
+// Makes the move that the caption suggests, going by nothing but what the page shows.
+pub fn follow_hint(tab: BrowserTab) {
+  hint = caption(tab)
+  peg = tab.name_of(css(".aimed"))
+  tab.click(peg)
+  button = match hint.cut('.').0.split(' ').list() {
+    ["Hint:", "pull", hole] => "Pull {hole}"
+    ["Hint:", "hook", "the", color, "band", "over", _, "from", span] => "Hook {color} {span}"
+    else => panic("the hint names no move")
+  }
+
+  if tab.is_visible(button) { tab.click(button) }
+}

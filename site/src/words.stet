@@ -57,7 +57,9 @@ fn instruction(move: Move) -> Text {
   }
 }
 
-pub fn par_label(puzzle: Puzzle) -> Str { if puzzle.is_par_exact { "Par" } else { "Maker's best" } }
+pub fn par_label(puzzle: Puzzle) -> Str {
+  if puzzle.is_par_exact { "Par" } else { "Maker's best" }
+}
 
 pub fn verdict(moves_made: Int, puzzle: Puzzle) -> Text {
   par = puzzle.par()

@@ -17,6 +17,8 @@
 .pair button { padding-inline: 0.4rem; white-space: nowrap }
 .launch button { height: 2.75rem; font-size: 1rem }
 .launch .whole { grid-column: 1 / -1 }
+.launch p { grid-column: 1 / -1; min-height: 3em; color: var(--quiet); line-height: 1.5 }
+.launch .ready { color: #7ce8a8 }
 .afresh { padding-top: 0.75rem; border-top: 1px solid var(--line) }
 
 .limits { display: grid; gap: 0.3rem; outline: none }
@@ -26,6 +28,17 @@
 .limit .reading { color: var(--cream) }
 .slider { grid-column: 1 / -1; display: flex; align-items: center; gap: 0.5rem }
 .slider input { flex: 1; min-width: 0; margin: 0; accent-color: var(--rubber) }
+
+.popup:has(.share) { width: min(36rem, 100vw - 1.2rem) }
+.share { display: grid; gap: 1rem; font-size: 1rem }
+.share figure { display: grid; grid-template-columns: 9rem minmax(0, 1fr); align-items: center; gap: 1rem; margin: 0 }
+.share figcaption { margin: 0; color: var(--quiet); font-size: inherit }
+.share h3 { overflow: clip; overflow-wrap: anywhere; color: var(--cream); font: 700 1.4rem/1.3 var(--font-heading) }
+.share .address { display: flex; gap: 0.5rem }
+.share input { flex: 1; min-width: 0; border-color: var(--line); background: #0c1f21b0; color: var(--cream) }
+.share footer { display: flex; align-items: center; justify-content: space-between; gap: 1rem; margin: 0 }
+.share footer p { color: var(--quiet); font-size: 0.875rem }
+.share button { flex: none }
 
 .spot { cursor: pointer; outline: none }
 .spot .halo { fill: #fff3 }

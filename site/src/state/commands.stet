@@ -9,12 +9,14 @@ import ./game { Source }
 import ./hand
 import ./progress
 import ./screen { Screen }
+import ./sharing
 import ./sound
 
 pub type Command = undo | redo | restart | hint | next | puzzles | help | sound | let_go | workshop | start_empty | start_copy | choose(Piece)
   | try_draft
   | put_cups
-pub type Popup = puzzles | help
+  | share
+pub type Popup = puzzles | help | share
 
 pub var popup: Popup? = none
 
@@ -33,6 +35,7 @@ pub const all: List<shortcuts.Command<Command>> = [
   shortcuts.Command { id: Command.choose(:cup), label: "Workshop: cups", keys: "3" },
   shortcuts.Command { id: Command.choose(:band), label: "Workshop: bands", keys: "4" },
   shortcuts.Command { id: Command.try_draft, label: "Workshop: try it", keys: "t" },
+  shortcuts.Command { id: Command.share, label: "Workshop: share", keys: "s" },
   shortcuts.Command { id: Command.workshop, label: "Workshop: open, or go back", keys: "w" },
 ]
 
@@ -45,6 +48,7 @@ fn applies(command: Command, showing: Screen) -> Bool {
     :undo | :redo | :let_go => showing != :bad_link
     :restart => showing is :playing | :trying
     :hint | :next => showing == :playing
+    :share => showing is :building | :trying
     :choose(_) | :try_draft => showing == :building
     else => true
   }
@@ -72,6 +76,10 @@ pub fn run(command: Command) {
     :choose(tool) => bench.choose(tool)
     :try_draft => try_draft()
     :put_cups => if bench.put_cups(game.line) { open_workshop() }
+    :share => {
+      sharing.share()
+      @popup = :share
+    }
   }
 }
 

@@ -85,7 +85,7 @@ view MadeTile(entry: Entry) {
   </div>
 }
 
-view Thumbnail(board: Board) {
+pub view Thumbnail(board: Board) {
   <svg class="thumbnail" viewBox="0 0 {picture_width} {picture_height}" aria-hidden="true">
     for cup in board.cups key cup.name() {
       <circle class="cup" cx={center(cup).x} cy={center(cup).y} r="42"/>

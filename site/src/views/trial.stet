@@ -7,6 +7,7 @@ import ../workshop/title
 import ./caption { Caption }
 import ./panel { Gauges, Score, Tools }
 import ./playfield { Playfield }
+import ./share { ShareButton }
 
 pub view Trial() {
   <main class="game">
@@ -27,6 +28,7 @@ pub view Trial() {
           <Icon name={icons.circle_dot}/>"Put the cups here"
         </button>
         <button on.click={commands.run(:workshop)}><Icon name={icons.arrow_left}/>"Go back"</button>
+        <ShareButton/>
       </div>
       <Gauges/>
     </aside>

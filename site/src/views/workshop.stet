@@ -10,6 +10,7 @@ import ../workshop/layout { Piece, least_limit, most_slack }
 import ../workshop/remarks
 import ./drafting { DraftBoard }
 import ./pieces { PegHead }
+import ./share { ShareButton }
 
 pub view Workshop() {
   <main class="game workshop">
@@ -43,6 +44,7 @@ pub view Workshop() {
       </div>
       <div class="pair launch">
         <button on.click={commands.run(:try_draft)}><Icon name={icons.play}/>"Try it"</button>
+        <ShareButton/>
       </div>
       <Limits/>
       <div class="pair afresh"><FreshStarts/></div>

@@ -2,7 +2,7 @@
 import ../rules/board { Board }
 import ../rules/grid { Hole }
 import ../words { band_names }
-import ./draft { Draft }
+import ./draft { Draft, Lack }
 import ./layout { Change, Fault, Piece }
 
 // What the caption says, and the hole to mark if it's a refusal.
@@ -89,6 +89,21 @@ pub fn trial_tip(start: Board) -> Str {
   }
 
   "Land every bead in a cup. Or play until you like where they are, and put the cups there."
+}
+
+pub fn readiness(lacks: [Lack]) -> Text {
+  if lacks.is_empty() { return "Ready to share." }
+  "Not ready to share. It needs {lacks.map(lack => need(lack)).join(", and ")}."
+}
+
+fn need(lack: Lack) -> Text {
+  match lack {
+    :beads => "a bead"
+    :bead_to_move => "a bead that starts outside the cups"
+    :cups(count) => count.with_noun("more cup", "more cups")
+    :fewer_cups(count) => count.with_noun("cup fewer", "cups fewer")
+    :win => "a win on this board"
+  }
 }
 
 fn listed(pegs: [Hole]) -> Text { pegs.map(peg => peg.name()).join(", ") }
