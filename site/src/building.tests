@@ -53,6 +53,18 @@ test "a band that would run over a peg is refused, and can be taken round it" {
   expect readings(tab) == ["20.9 of 22"] and holes_with(tab, "Peg") == "E1 A6 E6 I6"
 }
 
+test "a band that's half strung loses one peg to Undo or a second press, and all to Escape" {
+  tab = open_tab("/?workshop")
+  press_with(tab, "peg", "A1 B3 C1")
+  press_with(tab, "band", "A1 B3 C1 C1")
+  tab.click("Mute")
+  expect caption(tab) == "Stringing A1, B3. Press the next peg, or A1 to close the loop."
+  tab.click("Undo")
+  expect caption(tab) == "Stringing A1. Press the next peg." and tab.is_disabled("Close the loop")
+  tab.press("escape")
+  expect tab.count(css(".route")) == 0 and holes_with(tab, "Spare peg") == "A1 C1 B3"
+}
+
 test "a fifth band, or a seventh cup, is refused" {
   tab = open_tab("/?workshop")
   press_with(tab, "peg", "A1 B1")

@@ -15,7 +15,7 @@ live saved = storage.slot("pull-the-peg.draft", "", on.outside_change: follow_ot
 pub live draft: Draft = code.read(@saved.value) else Draft.blank()
 var history = undo.History<Draft>.new(max_steps: Size.largest())
 
-pub live can_undo = @history.can_undo()
+pub live can_undo = @history.can_undo() or not @route.is_empty()
 pub live can_redo = @history.can_redo()
 
 // Typing the title, or sliding a limit, is one step to undo however many values it goes through.
@@ -38,6 +38,10 @@ fn follow_other_tab() {
 
 pub fn let_go() {
   @route = []
+  move_on()
+}
+
+pub fn move_on() {
   @remark = none
   @run = none
 }
@@ -128,7 +132,9 @@ fn step_to(next: Draft, part_of: Run?) {
 
 fn save(next: Draft) { @saved.set(code.write(next)) }
 
+// While a band is being strung, this takes back its last peg.
 pub fn take_back() {
+  if @route.pop() is not none { return }
   var earlier = copy @draft
   if @history.undo(edit earlier) { restore(earlier) }
 }
@@ -141,5 +147,6 @@ pub fn redo() {
 // A step that only changed the title doesn't take a later win with it.
 fn restore(take other: Draft) {
   if other.board == @draft.board and @draft.win is some(win) { other.note_win(win) }
+  @route = []
   save(other)
 }

@@ -57,7 +57,7 @@ fn applies(command: Command, showing: Screen) -> Bool {
 pub fn run(command: Command) {
   // Whatever is in hand belongs to the position as it was.
   hand.let_go()
-  bench.let_go()
+  bench.move_on()
   match command {
     :undo if screen.current == :building => bench.take_back()
     :redo if screen.current == :building => bench.redo()
@@ -69,7 +69,7 @@ pub fn run(command: Command) {
     :puzzles => @popup = :puzzles
     :help => @popup = :help
     :sound => sound.toggle()
-    :let_go => {}
+    :let_go => bench.let_go()
     :workshop => open_workshop()
     :start_empty => start_from(Layout {})
     :start_copy => start_from(Layout.of(game.puzzle.board))

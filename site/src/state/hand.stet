@@ -117,7 +117,7 @@ pub fn ask_for_hint() {
 
 pub fn play(move: Move) {
   let_go()
-  bench.let_go()
+  bench.move_on()
   game.try_move(move)
   motion.start()
   if game.last_try is some(plan) { sound.accompany(plan, game.board, game.is_solved) }
