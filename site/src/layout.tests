@@ -76,3 +76,30 @@ test "with up to seven hooks, all is in sight whatever the caption says, and the
   tab.press("escape")
   expect tab.count(css(".choices")) == 0 and tab.bounding_box(css("#board")) == board
 }
+
+test "the Workshop is in sight in the list, and so are all of its controls with four bands" {
+  set_time_limit(120s)
+  tab = open_puzzle(15)
+  tab.resize(width, height)
+  tab.set_reduced_motion(true)
+  tab.click("Puzzles")
+  (list, button) = (tab.bounding_box(css(".popup")), tab.bounding_box("Copy puzzle 15"))
+  expect button.y + button.height <= list.y + list.height
+  tab.click("Copy puzzle 15")
+  expect_all_in_sight(tab)
+  tab.click("Try it")
+  expect_all_in_sight(tab)
+}
+
+test "the Workshop and the widest title fit a phone, either way up" {
+  set_time_limit(120s)
+  (across, down) = each((360, 740), (844, 390))
+  tab = open_puzzle(15)
+  tab.resize(across, down)
+  tab.press("w")
+  tab.click("Copy puzzle 15")
+  tab.type("Title", "W".repeat(40))
+  expect not tab.overflows_horizontally(css("html"))
+  tab.click("Try it")
+  expect not tab.overflows_horizontally(css("html"))
+}

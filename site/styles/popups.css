@@ -19,7 +19,11 @@
 .made .title { max-width: 100%; overflow: clip; overflow-wrap: anywhere }
 .made .icon { position: absolute; inset: 0 0 auto auto; border-radius: 50% }
 
-.endless { display: flex; flex-wrap: wrap; align-items: center; justify-content: space-between; gap: 0.5rem }
+.beyond { display: flex; flex-wrap: wrap; gap: 0.9rem 1.5rem; margin-top: 0.6rem }
+.beyond section { flex: 1 1 auto; display: grid; justify-items: start; align-content: start; gap: 0.3rem }
+.beyond section:first-child { flex: 1 1 20rem }
+.beyond h3 { margin: 0 }
+.beyond .row { --gap: 0.4rem }
 
 .goal { font-size: 1.1rem }
 .rules, .popup .shortcuts { display: grid; grid-template-columns: repeat(auto-fit, minmax(15rem, 1fr)); gap: 0.3rem 2rem }

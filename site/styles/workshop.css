@@ -27,7 +27,7 @@
 .limit .name { display: flex; align-items: center; gap: 0.5rem; text-transform: capitalize }
 .limit .reading { color: var(--cream) }
 .slider { grid-column: 1 / -1; display: flex; align-items: center; gap: 0.5rem }
-.slider input { flex: 1; min-width: 0; margin: 0; accent-color: var(--rubber) }
+.slider input { flex: 1; min-width: 0; margin: 0 }
 
 .popup:has(.share) { width: min(36rem, 100vw - 1.2rem) }
 .share { display: grid; gap: 1rem; font-size: 1rem }

@@ -25,20 +25,22 @@ pub view Picker() {
         for number in chapter.first..=chapter.last { <Tile number={number}/> }
       </div>
     }
-    <h3 class="eyebrow">"Endless"</h3>
-    <div class="endless">
-      <p>
-        "Each number from {catalog.first_endless} on strings a new board, which is the same for everyone."
-      </p>
-      <button on.click={commands.open_puzzle(@endless)}>"Play puzzle {@endless}"</button>
-    </div>
-    <h3 class="eyebrow">"Workshop"</h3>
-    <div class="endless">
-      <p>"Make a puzzle of your own, and send it by link."</p>
-      <div class="row">
-        <FreshStarts/>
-        <button class="primary" on.click={commands.run(:workshop)}>"Open the Workshop"</button>
-      </div>
+    <div class="beyond">
+      <section>
+        <h3 class="eyebrow">"Endless"</h3>
+        <p>
+          "Each number from {catalog.first_endless} on is a new board, the same for everyone."
+        </p>
+        <button on.click={commands.open_puzzle(@endless)}>"Play puzzle {@endless}"</button>
+      </section>
+      <section>
+        <h3 class="eyebrow">"Workshop"</h3>
+        <p>"Make a puzzle of your own, and send it by link."</p>
+        <div class="row">
+          <button class="primary" on.click={commands.run(:workshop)}>"Open the Workshop"</button>
+          <FreshStarts/>
+        </div>
+      </section>
     </div>
     <h3 class="eyebrow">"Your puzzles"</h3>
     <div class="tiles shelf" tabindex="-1">

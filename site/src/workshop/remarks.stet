@@ -25,6 +25,8 @@ pub fn stringing(route: [Hole]) -> Text {
 pub fn done(change: Change, board: Board) -> Remark {
   text: Text = match change {
     :string(pegs) => "Strung the {band_names[board.bands.size]} band round {listed(pegs)}."
+    :unstring(band) if band < board.bands.size - 1 =>
+      "Removed the {band_names[band]} band. The {band_names[band + 1]} band is now {band_names[band]}."
     :unstring(band) => "Removed the {band_names[band]} band."
     :set_limit(band, limit) => "The {band_names[band]} band can stretch to {limit}."
     :toggle(piece, hole) if piece.is_at(hole, board) => "Removed the {piece.name} at {hole.name()}."
