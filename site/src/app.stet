@@ -21,7 +21,9 @@ view Page() {
 
   <div
     class="app dark"
-    on.keydown={if @listener.press(event, commands.available) is some(command) { commands.run(command) }}
+    on.keydown={
+      if @listener.press(event, commands.available) is some(command) { commands.run(command) }
+    }
   >
     <Masthead/>
     match screen.current {

@@ -145,7 +145,7 @@ test "the help opens and closes, and keys don't reach the game behind it" {
   tab.click("Peg E1")
   tab.click("How to play")
   tab.press("z")
-  expect tab.is_visible("Mind the clash")
+  expect tab.is_visible("Mind the clash") and tab.is_visible("String a band")
   tab.press("escape")
   expect not tab.is_visible("Mind the clash") and score(tab)[1] == "1"
 }

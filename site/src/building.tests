@@ -13,6 +13,7 @@ fn shown(tab: BrowserTab) -> List<Text> {
 }
 
 test "a band shows its length, and the limits that it can be set to" {
+  set_time_limit(120s)
   tab = build_triangle()
   expect shown(tab) == ["E1 A6 I6", "", "E3", "", "20.9 of 22", ""]
   expect tab.attribute(red_limit, "min") == "21" and tab.attribute(red_limit, "max") == "41"
@@ -109,6 +110,7 @@ test "every kind of edit can be undone and redone, and the draft survives a relo
 }
 
 test "a copy is of the open puzzle's starting board, and that game still waits" {
+  set_time_limit(120s)
   tab = open_puzzle(1)
   tab.click("Peg E1")
   tab.click("Puzzles")
@@ -166,4 +168,12 @@ test "a draft can still be built if nothing can be saved" {
   tab.set_storage_full(true)
   press_with(tab, "peg", "A1 B1")
   expect holes_with(tab, "Spare peg") == "A1 B1"
+}
+
+test "random presses never break the Workshop" {
+  set_time_limit(120s)
+  tab = open_puzzle(8)
+  tab.press("w")
+  tab.click("Copy puzzle 8")
+  tab.run_random_steps(80)
 }

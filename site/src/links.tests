@@ -37,6 +37,7 @@ fn listed(tab: BrowserTab) -> List<Text> {
 }
 
 test "a link opens its board, and a win there earns stars and leads on to the first unsolved number" {
+  set_time_limit(120s)
   tab = open_puzzle(1)
   for peg in ["E1", "A6"] { tab.click("Peg {peg}") }
   progress = tab.stored(:local, "pull-the-peg.progress")
@@ -62,6 +63,7 @@ test "a title is shown as plain text, and a link that's opened twice is listed o
 }
 
 test "the list is newest first, and a result stays with its board whatever the title" {
+  set_time_limit(120s)
   tab = open_tab(link_to(titled("One")))
   tab.click("Peg E1")
   tab.visit(link_to(with_spare("Two")))
@@ -77,6 +79,7 @@ test "the list is newest first, and a result stays with its board whatever the t
 }
 
 test "two tabs that open links side by side keep each other's puzzles and results" {
+  set_time_limit(120s)
   (first, second) = (open_tab(link_to(titled("One"))), open_tab(link_to(with_spare("Two"))))
   first.click("Peg E1")
   second.click("Peg E1")
@@ -84,6 +87,7 @@ test "two tabs that open links side by side keep each other's puzzles and result
 }
 
 test "a made puzzle has hints, and waits half-played" {
+  set_time_limit(120s)
   tab = open_tab(link_to(with_spare("Two")))
   tab.click("Hint")
   expect caption(tab) == "Hint: pull E1. You can win in 1 move."

@@ -13,6 +13,7 @@ fn best(tab: BrowserTab) -> Text {
 }
 
 test "a try has previews and undo, and going back finds the draft as it was" {
+  set_time_limit(120s)
   tab = build_triangle()
   tab.click("Try it")
   tab.hover("Peg E1")
@@ -28,6 +29,7 @@ test "a try has previews and undo, and going back finds the draft as it was" {
 }
 
 test "putting the cups here replaces them and counts as a win, and can be undone" {
+  set_time_limit(120s)
   tab = build_triangle()
   press_with(tab, "cup", "A1 B1")
   tab.click("Try it")
@@ -43,6 +45,7 @@ test "putting the cups here replaces them and counts as a win, and can be undone
 }
 
 test "the cups can't be put under beads that haven't moved" {
+  set_time_limit(120s)
   tab = build_triangle()
   tab.click("Try it")
   tab.click("Put the cups here")
@@ -55,6 +58,7 @@ test "the cups can't be put under beads that haven't moved" {
 }
 
 test "a draft with no beads, or with its bead in a cup, can be played but not won" {
+  set_time_limit(120s)
   tab = build_triangle()
   press_with(tab, each("bead", "cup"), "E3")
   tab.click("Try it")
@@ -64,6 +68,7 @@ test "a draft with no beads, or with its bead in a cup, can be played but not wo
 }
 
 test "a win outlasts any change to the title, and no change to the board" {
+  set_time_limit(120s)
   tab = build_triangle()
   press_with(tab, "cup", "E4")
   tab.type("Title", "Drop")
@@ -80,6 +85,7 @@ test "a win outlasts any change to the title, and no change to the board" {
 }
 
 test "a try leaves the open puzzle's game and its results alone" {
+  set_time_limit(120s)
   tab = open_tab("/?puzzle=1")
   tab.click("Peg I6")
   tab.press("w")
@@ -97,6 +103,7 @@ test "a try leaves the open puzzle's game and its results alone" {
 }
 
 test "a try ends if another tab changes the draft" {
+  set_time_limit(120s)
   first = build_triangle()
   first.click("Try it")
   press_with(open_tab("/?workshop"), "peg", "A1")

@@ -1,9 +1,15 @@
 import ../rules/board { Board }
 import ../rules/moves { Move }
 
-// A board to solve, and one of its shortest solutions. If that couldn't be settled for a made puzzle,
-// the solution is its maker's best, which then stands in for par.
-pub data Puzzle { title: Text, tip: Text, board: Board, solution: List<Move>, is_par_exact: Bool = true }
+// A board to solve, and one of its shortest solutions. If that couldn't be settled for a made
+// puzzle, the solution is its maker's best, which then stands in for par.
+pub data Puzzle {
+  title: Text,
+  tip: Text,
+  board: Board,
+  solution: List<Move>,
+  is_par_exact: Bool = true,
+}
 
 pub fn Puzzle.par(self) -> Int { @solution.size }
 

@@ -24,7 +24,10 @@ pub fn allowed_hooks(board: Board, peg: Hole) -> List<Hook> {
 
 // Returns none if the move is refused.
 pub fn after(board: Board, move: Move) -> Board? {
-  claim if result is some(left) { left.cups == board.cups and left.beads.size == board.beads.size }
+  claim if result is some(left) {
+    left.cups == board.cups and left.beads.size == board.beads.size
+  }
+
   claim if result is some(left) {
     every i, bead in board.beads { left.beads[i].is_within_a_step_of(bead) }
   }

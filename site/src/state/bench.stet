@@ -90,7 +90,10 @@ pub fn retitle(typed: Str) {
   next.retitle(typed)
   step_to(next, Run.typing)
   if next.title != typed {
-    @remark = Remark { text: "A title can have up to {title.most_characters} characters.", is_refusal: true }
+    @remark = Remark {
+      text: "A title can have up to {title.most_characters} characters.",
+      is_refusal: true,
+    }
   }
 }
 

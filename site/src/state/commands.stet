@@ -12,10 +12,24 @@ import ./screen { Screen }
 import ./sharing
 import ./sound
 
-pub type Command = undo | redo | restart | hint | next | puzzles | help | sound | let_go | workshop | start_empty | start_copy | choose(Piece)
+pub type Command =
+  | undo
+  | redo
+  | restart
+  | hint
+  | next
+  | puzzles
+  | help
+  | sound
+  | let_go
+  | workshop
+  | start_empty
+  | start_copy
+  | choose(Piece)
   | try_draft
   | put_cups
   | share
+
 pub type Popup = puzzles | help | share
 
 pub var popup: Popup? = none

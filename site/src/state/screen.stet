@@ -9,7 +9,11 @@ pub var current: Screen = first_screen()
 
 fn first_screen() -> Screen {
   if router.query("workshop") is not none { return :building }
-  if router.query("made") is not none and game.source is not :made(_) { :bad_link } else { :playing }
+  if router.query("made") is not none and game.source is not :made(_) {
+    :bad_link
+  } else {
+    :playing
+  }
 }
 
 pub fn show(wanted: Screen) { @current = wanted }

@@ -11,7 +11,9 @@ pub view BadLink() {
     <h2 role="alert">"This link isn't a puzzle that can be played."</h2>
     <p>"It may have been cut short on its way. Ask its maker to send it again."</p>
     <div class="row">
-      <button class="primary" on.click={commands.open_puzzle(@number)}>"Play puzzle {@number}"</button>
+      <button class="primary" on.click={commands.open_puzzle(@number)}>
+        "Play puzzle {@number}"
+      </button>
       <button on.click={commands.run(:puzzles)}>"Choose a puzzle"</button>
     </div>
   </main>

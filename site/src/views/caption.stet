@@ -66,9 +66,7 @@ fn message() -> Text {
     return "You won your draft in {game.line.moves.size.with_noun("move", "moves")}."
   }
 
-  if game.is_solved {
-    return words.verdict(game.line.moves.size, game.puzzle)
-  }
+  if game.is_solved { return words.verdict(game.line.moves.size, game.puzzle) }
 
   if hand.advice is some(hint) and hand.aim == hint.move() { return words.advice(hint) }
   if hand.preview is some(plan) { return words.forecast(plan, game.board) }
@@ -76,7 +74,10 @@ fn message() -> Text {
 
   // It takes three pegs to make a corner that has any area to sweep.
   if game.board.bands.all(band => band.wraps.is_empty()) or game.board.pegs.size < 3 {
-    if game.trial is none { return "Nothing is left that could move a bead. Undo, or restart." }
+    if game.trial is none {
+      return "Nothing is left that could move a bead. Undo, or restart."
+    }
+
     report = game.last_try.map(plan => "{words.report(plan)} ") else ""
     return "{report}Nothing is left that could move a bead."
   }

@@ -78,7 +78,11 @@ view Pieces(board: Board) {
   }
   for peg in board.pegs key peg.name() {
     is_spare = board.is_spare(peg)
-    <g transform={placed_at(peg)} role="img" aria-label="{if is_spare { "Spare peg" } else { "Peg" }} {peg.name()}">
+    <g
+      transform={placed_at(peg)}
+      role="img"
+      aria-label="{if is_spare { "Spare peg" } else { "Peg" }} {peg.name()}"
+    >
       <PegHead is_spare={is_spare}/>
     </g>
   }

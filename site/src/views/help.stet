@@ -37,6 +37,24 @@ pub view Help() {
         "one hole. Opposite snaps cancel."
       </Rule>
     </div>
+    <h3 class="eyebrow">"The Workshop"</h3>
+    <div class="rules">
+      <Rule title="Build a board">
+        "Open the Workshop from the list of puzzles. Choose pegs, beads or cups, and press a hole to "
+        "place one, or again to remove it. From the keyboard, use the arrows and Enter. Every edit "
+        "can be undone, and the draft is kept."
+      </Rule>
+      <Rule title="String a band">
+        "Choose Bands, press two or more pegs in order, and then the first again. It goes round the "
+        "outside of each bend, and keeps a peg that it runs straight past on its right. Its slider "
+        "sets how far it can stretch."
+      </Rule>
+      <Rule title="Try it, and share it">
+        "Win your own board, or play a few moves and put the cups where the beads are. With a win "
+        "and a cup for each bead, Share gives you a link. If the page can’t settle the par, stars "
+        "go by the maker’s best, which you may be able to beat."
+      </Rule>
+    </div>
     <h3 class="eyebrow">"Keys"</h3>
     <shortcuts.Sheet commands={commands.all}/>
   </Popup>

@@ -26,7 +26,12 @@ pub view Score(label: Str, target: Int?) {
   <dl class="score">
     <div><dt>"In cups"</dt><dd>"{game.board.beads_home()}/{game.board.beads.size}"</dd></div>
     <div><dt>"Moves"</dt><dd>"{game.line.moves.size}"</dd></div>
-    <div><dt>{label}</dt><dd>if target is some(moves) { "{moves}" } else { "–" }</dd></div>
+    <div>
+      <dt>{label}</dt>
+      <dd>
+        if target is some(moves) { "{moves}" } else { "–" }
+      </dd>
+    </div>
   </dl>
 }
 

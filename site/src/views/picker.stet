@@ -28,9 +28,7 @@ pub view Picker() {
     <div class="beyond">
       <section>
         <h3 class="eyebrow">"Endless"</h3>
-        <p>
-          "Each number from {catalog.first_endless} on is a new board, the same for everyone."
-        </p>
+        <p>"Each number from {catalog.first_endless} on is a new board, the same for everyone."</p>
         <button on.click={commands.open_puzzle(@endless)}>"Play puzzle {@endless}"</button>
       </section>
       <section>
@@ -76,7 +74,11 @@ view MadeTile(entry: Entry) {
   name = title.shown(found.title)
 
   <div class="made">
-    <button class="plain tile" aria-current={if @is_open { "true" }} on.click={commands.open_made(entry.code)}>
+    <button
+      class="plain tile"
+      aria-current={if @is_open { "true" }}
+      on.click={commands.open_made(entry.code)}
+    >
       <Thumbnail board={found.board}/>
       <span class="title" dir="auto">{name}</span>
       <Stars count={shelf.best(entry.board_key).map(moves => stars(moves, entry.par)) else 0}/>

@@ -11,7 +11,11 @@ import ./picker { Thumbnail }
 pub view ShareButton() {
   live lacks = bench.draft.lacks()
 
-  <button class.primary={@lacks.is_empty()} aria-describedby="readiness" on.click={commands.run(:share)}>
+  <button
+    class.primary={@lacks.is_empty()}
+    aria-describedby="readiness"
+    on.click={commands.run(:share)}
+  >
     <Icon name={icons.link}/>"Share"
   </button>
   <p id="readiness" class.ready={@lacks.is_empty()}>{remarks.readiness(@lacks)}</p>
@@ -50,7 +54,11 @@ view Link(shared: Shared) {
       autofocus
       on.click={
         is_copied = await Clipboard.write(shared.link)
-        @note = if is_copied { "Copied." } else { "This browser wouldn’t copy it. Copy it from the field." }
+        @note = if is_copied {
+          "Copied."
+        } else {
+          "This browser wouldn’t copy it. Copy it from the field."
+        }
       }
     >
       "Copy link"

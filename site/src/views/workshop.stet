@@ -78,7 +78,9 @@ view Tool(piece: Piece) {
       match piece {
         :peg => <PegHead is_spare={false}/>
         :bead => <circle fill="url(#glass)" cy="-5" r="21"/>
-        :cup => <g class="cup"><circle class="rim" cy="-5" r="27"/><circle class="well" cy="-5" r="20"/></g>
+        :cup => <g class="cup">
+          <circle class="rim" cy="-5" r="27"/><circle class="well" cy="-5" r="20"/>
+        </g>
         :band => <path class="band-0 band-body" d="M0 -26 L24 16 H-24 Z"/>
       }
     </svg>
@@ -92,10 +94,23 @@ view DraftCaption() {
     <p role="status">{message()}</p>
     if bench.route.last() is some(last) {
       <div class="choices">
-        <button disabled={bench.route.size < 2} on.click={bench.close_loop(); go_back_to(last)}>
+        <button
+          disabled={bench.route.size < 2}
+          on.click={
+            bench.close_loop()
+            go_back_to(last)
+          }
+        >
           "Close the loop"
         </button>
-        <button on.click={bench.let_go(); go_back_to(last)}>"Let go"</button>
+        <button
+          on.click={
+            bench.let_go()
+            go_back_to(last)
+          }
+        >
+          "Let go"
+        </button>
       </div>
     }
   </div>
@@ -105,7 +120,11 @@ fn go_back_to(hole: Hole) { Window.focus("hole-{hole.name()}") }
 
 fn message() -> Text {
   if bench.remark is some(remark) { return remark.text }
-  if bench.route.is_empty() { remarks.instruction(bench.tool) } else { remarks.stringing(bench.route) }
+  if bench.route.is_empty() {
+    remarks.instruction(bench.tool)
+  } else {
+    remarks.stringing(bench.route)
+  }
 }
 
 view Limits() {
@@ -125,7 +144,11 @@ view Limit(index: Int, band: Band) {
   <div class="limit band-{index}">
     <span class="name"><span class="swatch"></span>{name}</span>
     <span class="reading">"{words.length_text(band.length())} of {band.limit / length_unit}"</span>
-    <button class="ghost icon small" aria-label="Remove the {name} band" on.click={bench.change(:unstring(index))}>
+    <button
+      class="ghost icon small"
+      aria-label="Remove the {name} band"
+      on.click={bench.change(:unstring(index))}
+    >
       <Icon name={icons.trash_2}/>
     </button>
     <div class="slider">

@@ -1,5 +1,4 @@
 import random
-import ../rules/helpers { at, holes }
 import ./samples { random_board, triangle, won_at_random, won_triangle }
 
 // Links and saved drafts are out of our hands, so these bytes have to go on meaning this.

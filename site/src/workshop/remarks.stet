@@ -9,9 +9,9 @@ import ./layout { Change, Fault, Piece }
 pub data Remark { text: Text, is_refusal: Bool = false, at: Hole? = none }
 
 pub table instruction(tool: Piece) -> Str {
-  :peg => "Press a hole to place a peg, or a peg to remove it."
+  :peg  => "Press a hole to place a peg, or a peg to remove it."
   :bead => "Press a hole to place a bead, or a bead to remove it."
-  :cup => "Press a hole to place a cup, or a cup to remove it. A cup may lie under a peg or a bead."
+  :cup  => "Press a hole to place a cup, or a cup to remove it. A cup may lie under a peg or a bead."
   :band => "Press pegs in order to string a band round them, and the first again to close the loop."
 }
 
@@ -25,8 +25,7 @@ pub fn stringing(route: [Hole]) -> Text {
 pub fn done(change: Change, board: Board) -> Remark {
   text: Text = match change {
     :string(pegs) => "Strung the {band_names[board.bands.size]} band round {listed(pegs)}."
-    :unstring(band) if band < board.bands.size - 1 =>
-      "Removed the {band_names[band]} band. The {band_names[band + 1]} band is now {band_names[band]}."
+    :unstring(band) if band < board.bands.size - 1 => "Removed the {band_names[band]} band. The {band_names[band + 1]} band is now {band_names[band]}."
     :unstring(band) => "Removed the {band_names[band]} band."
     :set_limit(band, limit) => "The {band_names[band]} band can stretch to {limit}."
     :toggle(piece, hole) if piece.is_at(hole, board) => "Removed the {piece.name} at {hole.name()}."
@@ -40,12 +39,14 @@ pub fn refused(change: Change, fault: Fault, board: Board) -> Remark {
   (attempt, place): (Text, Hole?) = match change {
     :string(pegs) => ("string that band", pegs.last())
     :unstring(_) | :set_limit(_, _) => ("change that band", none)
-    :toggle(piece, hole) if piece.is_at(hole, board) => ("remove the {piece.name} at {hole.name()}", hole)
+    :toggle(piece, hole) if piece.is_at(hole, board) =>
+      ("remove the {piece.name} at {hole.name()}", hole)
     :toggle(piece, hole) => ("place a {piece.name} at {hole.name()}", hole)
   }
 
   at = match fault {
-    :shared_hole(hole) | :repeated_peg(hole) | :missing_peg(_, hole) | :over_peg(_, hole) => some(hole)
+    :shared_hole(hole) | :repeated_peg(hole) | :missing_peg(_, hole) | :over_peg(_, hole) =>
+      some(hole)
     else => place
   }
 
@@ -80,7 +81,9 @@ pub fn unmoved(board: Board) -> Remark {
 pub fn cups_put(draft: Draft) -> Remark {
   moves = draft.win?.size else panic("the moves sent the beads to those cups")
   cups = if draft.board.cups.size == 1 { "a cup" } else { "cups" }
-  Remark { text: "Put {cups} at {listed(draft.board.cups)}. You’ve won in {moves.with_noun("move", "moves")}." }
+  Remark {
+    text: "Put {cups} at {listed(draft.board.cups)}. You’ve won in {moves.with_noun("move", "moves")}.",
+  }
 }
 
 // What stands under the title during a try.
