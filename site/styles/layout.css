@@ -55,6 +55,7 @@ html { scrollbar-gutter: stable; background: var(--bench) }
 .score { display: grid; grid-template-columns: repeat(3, 1fr); gap: 0; padding: 0.75rem 0; border-radius: 0.75rem; background: var(--panel); text-align: center }
 .score div { display: block }
 .score div + div { border-inline-start: 1px solid var(--line) }
+.score dt { padding-inline: 0.4rem; white-space: nowrap }
 .score dd { margin: 0; font-size: 1.75rem; font-weight: 700; line-height: 1.2; font-variant-numeric: tabular-nums }
 
 .tools { display: grid; grid-auto-columns: 1fr; grid-auto-flow: column; gap: 0.5rem }
@@ -63,7 +64,7 @@ html { scrollbar-gutter: stable; background: var(--bench) }
 .app button:not(.primary, :disabled):hover { background: var(--line) }
 
 .gauges ul { display: grid; gap: 0.4rem; margin: 0.4rem 0 0; padding: 0 }
-.gauges li { display: grid; grid-template-columns: 3.2rem 1fr 4.6rem; align-items: center; gap: 0.6rem; margin: 0 }
+.gauges li { display: grid; grid-template-columns: 3.2rem 1fr minmax(4.6rem, auto); align-items: center; gap: 0.6rem; margin: 0 }
 .gauges .name { text-transform: capitalize }
 .track { height: 0.55rem; border-radius: 1rem; background: #0a1a1c }
 .track span { display: block; height: 100%; border-radius: inherit; background: var(--rubber); transition: width 0.2s }

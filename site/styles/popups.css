@@ -20,7 +20,7 @@
 .made .icon { position: absolute; inset: 0 0 auto auto; border-radius: 50% }
 
 .beyond { display: flex; flex-wrap: wrap; gap: 0.9rem 1.5rem; margin-top: 0.6rem }
-.beyond section { flex: 1 1 auto; display: grid; justify-items: start; align-content: start; gap: 0.3rem }
+.beyond section { flex: 1 1 auto; display: grid; grid-template-rows: auto 1fr auto; justify-items: start; gap: 0.3rem }
 .beyond section:first-child { flex: 1 1 20rem }
 .beyond h3 { margin: 0 }
 .beyond .row { --gap: 0.4rem }

@@ -71,7 +71,7 @@ pub fn open(wanted: Source, found: Puzzle) {
   @trial = none
   @source = wanted
   @puzzle = found
-  (@line, @history) = @set_aside.swap_remove((@number, found.board))
+  (@line, @history) = @set_aside.swap_remove((@number, copy found.board))
     else (Line { board: found.board, moves: [] }, undo.History<Line>.new())
   @last_try = none
 }

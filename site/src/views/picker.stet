@@ -28,7 +28,9 @@ pub view Picker() {
     <div class="beyond">
       <section>
         <h3 class="eyebrow">"Endless"</h3>
-        <p>"Each number from {catalog.first_endless} on is a new board, the same for everyone."</p>
+        <p>
+          "Each number from {catalog.first_endless} on strings a new board, which is the same for everyone."
+        </p>
         <button on.click={commands.open_puzzle(@endless)}>"Play puzzle {@endless}"</button>
       </section>
       <section>
