@@ -2,7 +2,8 @@
 
 A geometric puzzle on a pegboard. Pull a peg, and each rubber band that leaned on it snaps tight,
 flicking the beads that it sweeps one hole along. Land every bead in a cup, in as few moves as you
-can. There are eighteen set puzzles, and each number from 19 to 9999 generates another.
+can. There are eighteen set puzzles, and each number from 19 to 9999 generates another. In the
+Workshop you can make your own, and send it by link.
 
 It's written in Stet, whose pages are experimental. It has only been tried in Chromium.
 
@@ -27,6 +28,21 @@ same puzzles, by `stet run slow/every_puzzle.stet`, and that each one's par is e
 - Par earns three stars, and up to two moves more earn two. The browser keeps your best results.
 - A half-played game waits while you look at other puzzles.
 - The address names the puzzle, so you can send it to a friend.
+
+## The Workshop
+
+Open it from the list of puzzles, or by `w`. It has your last draft, and can start afresh from an
+empty board or from a copy of the open puzzle.
+
+- **Build:** choose pegs, beads or cups (`1` to `3`), and press a hole to place one, or again to
+  remove it. With a keyboard, Tab to the board, and use the arrow keys and Enter.
+- **String a band** (`4`): press its pegs in order, and then the first again. Undo takes back a peg,
+  and Escape lets go. Beside the board, each band has a slider for its limit and a button to remove it.
+- **Try it** (`t`) plays the draft, without hints. Win it, or press "Put the cups here" once you like
+  where the beads are.
+- **Share** (`s`) gives the link, or says what the draft still needs. The link shows Par if the page
+  can settle the fewest moves, and otherwise Maker's best.
+- A puzzle that you share or open is kept at the end of the list, under "Your puzzles".
 
 ## The rules
 
@@ -61,11 +77,14 @@ The brief is in SPEC.md. Where it's silent, these were decided here.
 - A draft has at most 16 pegs, 6 beads, 6 cups and 4 bands. A cup may lie under a peg or a bead, but
   not under another cup.
 - A band goes round two or more different pegs, and runs over no other. Its limit is a whole number,
-  from its length rounded up to 20 more, and starts at one more.
+  from its length rounded up to 20 more, and starts at one more. It presses on the outside of each
+  bend, and keeps a peg that it runs straight past on its right. Colors go by the bands' order, so
+  removing one changes the colors of those after it.
 - A title has up to 40 characters as a reader counts them, so an emoji or a letter with its accents
   is one. It also has to fit in 2000 bytes, which only a pile of accents could miss.
 - Starting afresh clears the title and the win. Undo brings back the win that a board had. A reload
-  keeps the draft and its win, but not the steps to undo.
+  keeps the draft and its win, but not the steps to undo. Tabs share one draft, and an edit in one
+  ends the others' tries and clears their steps.
 - The maker's win is their shortest on this board. It ends at the first move that leaves every bead
   in a cup, even if they played on before they put the cups there.
 - A draft with no beads, or with every bead in a cup, can be tried but not won. "Put the cups here"
@@ -76,7 +95,8 @@ The brief is in SPEC.md. Where it's silent, these were decided here.
   It doesn't hold the par. The search for that stops after a fixed amount of work, and not of time,
   so a link shows the same score in every browser.
 - Results belong to the board and its limits. The title, the bands' colors, and where and which way
-  each was strung make no difference. A copy of a numbered puzzle has results of its own.
+  each was strung make no difference. A copy of a numbered puzzle has results of its own, and
+  the maker's win in a try earns no stars.
 - "Your puzzles" lists a board once, by the link that was last shared or opened. Choosing one from
   the list doesn't move it. Removing one keeps its result, in case it's opened again.
 
@@ -110,6 +130,17 @@ These hold for every board that can be made or reached, whenever the code return
 - Pulling a standing peg is refused exactly when two beads would end in one hole, and the holes that
   are reported as clashes are exactly those. A refused pull or hook changes nothing.
 
+**Drafts and links**
+- A draft is always a lawful board, so all that's above holds on it. It has no more pieces than are
+  allowed, and no two cups in a hole. Each band goes round two or more different pegs, and has a
+  whole limit that's at most 20 above its rounded length.
+- A refused edit changes nothing. One that changes the board drops the maker's win, and a new title
+  doesn't. A win that's kept always wins on the draft as it stands.
+- Any link that opens, whoever wrote it, is such a board, with as many cups as beads and a bead that
+  isn't in one. It can be won in the number of moves that it's given, and that's only marked as par
+  if no shorter win exists. A move here is a pull, or one of the hooks that a spare peg offers.
+- A link opens if it reads as a draft that has a win and as many cups as beads.
+
 **The solver** tells positions apart by a fingerprint. Two only share one if they have the same
 pegs, beads in the same holes, and bands that go round the same pegs in the same order and with the
 same laps.
@@ -132,26 +163,36 @@ same laps.
 - **That lawful hooks are accepted, and that none makes a band cross itself.** Random games fold a
   band up, and each hook is compared with a model that counts crossings. A drag is compared with the
   button for the same span. That lawful boards are accepted has only examples.
-- **Par and hints.** The solver is compared with a plain search of every position on small random
+- **Hints, and a numbered puzzle's par.** The solver is compared with a plain search of every position on small random
   boards, and so is the hint for every position of puzzles 1, 2, 7 and 13. Random games check that
   positions which it takes as one do play alike. A plain search confirms par for the set puzzles
   and a few generated ones, and slow/every_par.stet runs it on all 9999.
+- **That a link holds the draft that was shared.** Random drafts are written and read back, and are
+  refused if they're cut short at any point. One link's bytes are pinned.
+- **That an edit does what was asked, and is only refused for the reason given.** These have
+  examples, and random bands are compared with the model. The title's limit, and which boards share
+  a result, have examples too.
+- **That the search settles a made puzzle's par.** It does for each set puzzle's own solution, and for
+  small random boards if it's given enough effort. Its time was measured by hand, in Chromium: the
+  slowest of 24 of the fullest boards took under 0.7 seconds to open.
 - **What each number means.** The tests pin the set puzzles, 182 generated ones and the cups of 17
   more, and the slow check pins them all.
 - **All that the page draws, says and saves.** Page tests play each set puzzle, and try the mouse,
-  touch and the keyboard. They measure the layout with one to seven hooks on offer, in a browser that
-  draws no scrollbars. No test listens to the sounds.
+  touch and the keyboard, in the Workshop too. They measure the layout with one to seven hooks on
+  offer, in a browser that draws no scrollbars. No test listens to the sounds.
 
 ## The code
 
 | In site/src | What it has |
 |-|-|
-| rules/ | The game, in whole numbers. Read sweep, wrap, band and board, in that order, and then hook and strands. shape has the words that claims use |
+| rules/ | The game, in whole numbers. Read sweep, wrap, band and board, in that order, and then hook and strands. shape has the words that claims use, and wins settles a made puzzle's par |
 | rules/proofs/ | The lemmas behind those claims, which never run |
 | puzzles/ | The set puzzles, the generator, the hints, and the checks of par and of what each number means |
+| workshop/ | Made puzzles. Read layout, draft, code and made, in that order |
 | drawing/ | The curves of bands, in floats that never decide a rule |
-| state/ | The game in play, what the player has in hand, saved results and sound |
+| state/ | The game in play, what the player has in hand, the draft on the bench, saved results and sound |
 | views/ | The markup and the SVG, which site/styles dresses |
 
 The page uses Stet's look, icons, dialog, tooltips, shortcuts and undo. It leaves out toasts, since a
-refusal has to stay beside the board for as long as its clash is marked.
+refusal has to stay beside the board for as long as its clash is marked. It leaves out tabs for
+the Workshop's tools, which have no panels, and list_keys for its holes, which aren't in one line.
