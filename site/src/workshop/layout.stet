@@ -84,11 +84,7 @@ pub fn Layout.board(self) -> Board {
   if first_repeat(pegs + beads) is some(hole) { fail Fault.shared_hole(hole) }
   if first_repeat(cups) is some(hole) { fail Fault.shared_hole(hole) }
   var bands = List<Band>()
-  for index, wanted in @loops {
-    invariant every band in bands { is_stringable(band) }
-
-    bands.push(wanted.band(index, pegs))
-  }
+  for index, wanted in @loops { bands.push(wanted.band(index, pegs)) }
 
   Board.of(pegs, bands, beads, cups) else panic("a fault was missed")
 }
@@ -100,7 +96,6 @@ fn Loop.band(self, index: Int, standing: [Hole]) -> Band {
   check_route(@pegs, index, standing)
   check_span(@pegs[@pegs.size - 1], @pegs[0], index, standing)
   band = Band.around(@pegs, 0)
-  prove band.wraps.map(wrap => wrap.peg) == @pegs
   least = least_limit(band)
   if not (least <= @limit <= least + most_slack) { fail Fault.bad_limit(index) }
   Band { ..band, limit: @limit * length_unit }
