@@ -49,7 +49,11 @@ test "a draft can't be shared until it has its cups and a win" {
   tab.click("Share")
   missing = "Not ready to share. It needs 1 more cup, and a win on this board."
   expect tab.texts(css(".share > p")) == [missing] and not tab.is_visible("Copy link")
-  tab.click("Try it now")
+
+  // That button would throw away the moves of a try that's under way.
+  expect not tab.is_visible("Try it now")
+  for button in ["Close", "Go back", "Share", "Try it now"] { tab.click(button) }
+  expect tab.is_visible("Put the cups here")
   expect readiness(tab) == missing and tab.stored(:local, "pull-the-peg.made") is none
 }
 

@@ -2,6 +2,7 @@
 import icons { Icon }
 import ../state/bench
 import ../state/commands
+import ../state/screen
 import ../state/sharing { Shared }
 import ../words
 import ../workshop/remarks
@@ -33,7 +34,9 @@ view NotReady() {
   <p>{remarks.readiness(bench.draft.lacks())}</p>
   <footer>
     <p>"In a try, “Put the cups here” gives each bead a cup, and counts as your win."</p>
-    <button class="primary" autofocus on.click={commands.run(:try_draft)}>"Try it now"</button>
+    if screen.current == :building {
+      <button class="primary" autofocus on.click={commands.run(:try_draft)}>"Try it now"</button>
+    }
   </footer>
 }
 
