@@ -32,8 +32,11 @@ same puzzles, by `stet run slow/every_puzzle.stet`, and that each one's par is e
 ## The Workshop
 
 Open it from the list of puzzles, or by `w`. It has your last draft, and can start afresh from an
-empty board or from a copy of the open puzzle.
+empty board or from a copy of the open puzzle's starting board.
 
+- **Edit from here** (`e`) is beside the board in any puzzle or try, and works once a move has been
+  made. It makes the position on screen the draft, even a solved one. The puzzle waits as you left
+  it, and one Undo brings back the earlier draft, with its title and its win.
 - **Build:** choose pegs, beads or cups (`1` to `3`), and press a hole to place one, or again to
   remove it. With a keyboard, Tab to the board, and use the arrow keys and Enter.
 - **String a band** (`4`): press its pegs in order, and then the first again. Undo takes back a peg,
@@ -42,7 +45,7 @@ empty board or from a copy of the open puzzle.
   where the beads are.
 - **Share** (`s`) gives the link, or says what the draft still needs. The link shows Par if the page
   can settle the fewest moves, and otherwise Maker's best.
-- A puzzle that you share or open is kept at the end of the list, under "Your puzzles".
+- A puzzle that you share or open is kept at the top of the list, under "Your puzzles".
 
 ## The rules
 
@@ -85,6 +88,16 @@ The brief is in SPEC.md. Where it's silent, these were decided here.
 - Starting afresh clears the title and the win. Undo brings back the win that a board had. A reload
   keeps the draft and its win, but not the steps to undo. Tabs share one draft, and an edit in one
   ends the others' tries and clears their steps.
+- "Edit from here" copies the standing pegs, the beads, the cups, and each band with its limit, but
+  for any that has dropped off the board. The new draft has no win. It keeps its title in a try, and
+  has none if it came from a puzzle.
+- Play can leave a band as no draft may have it. The rules for a draft then come first, the rest of
+  the position is still copied, and the caption says what's different:
+  - A band that hangs on one peg, or goes round a peg twice, is left out.
+  - A limit that's more than 20 above its band's rounded length is lowered to that.
+  - A band that's looped right round a peg, or that runs straight past pegs on both of its sides, is
+    strung afresh round the same pegs. One that only has such pegs on its left is strung the other
+    way round, which is the same band.
 - The maker's win is their shortest on this board. It ends at the first move that leaves every bead
   in a cup, even if they played on before they put the cups there.
 - A draft with no beads, or with every bead in a cup, can be tried but not won. "Put the cups here"
