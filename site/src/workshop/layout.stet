@@ -121,7 +121,7 @@ fn check_span(from: Hole, to: Hole, band: Int, standing: [Hole]) {
 
 fn in_reading_order(holes: [Hole]) -> List<Hole> { holes.sorted_by(hole => (hole.y, hole.x)) }
 
-fn first_repeat(holes: [Hole]) -> Hole? {
+pub fn first_repeat(holes: [Hole]) -> Hole? {
   claim (result is none) == are_distinct(holes)
 
   for later, hole in holes {
