@@ -1,16 +1,12 @@
 // Building a draft in the Workshop.
-import test_tabs { BrowserTab, css, open_blank_tab, open_tab }
-import ./reading { build_triangle, caption, holes_with, open_puzzle, press_with, readings, score }
+import test_tabs { css, open_blank_tab, open_tab }
+import ./reading {
+  build_triangle, caption, holes_with, open_puzzle, press_with, readings, score, shown,
+}
 
 with test_tabs
 
 const red_limit = "Limit of the red band"
-
-// All that the draft shows.
-fn shown(tab: BrowserTab) -> List<Text> {
-  labels = ["Peg", "Spare peg", "Bead", "Cup"].map(thing => holes_with(tab, thing))
-  labels + readings(tab) + [tab.value("Title")]
-}
 
 test "a band shows its length, and the limits that it can be set to" {
   set_time_limit(120s)

@@ -60,3 +60,32 @@ pub fn follow_hint(tab: BrowserTab) {
 
   if tab.is_visible(button) { tab.click(button) }
 }
+
+// All that the draft shows.
+pub fn shown(tab: BrowserTab) -> List<Text> {
+  labels = ["Peg", "Spare peg", "Bead", "Cup"].map(thing => holes_with(tab, thing))
+  labels + readings(tab) + [tab.value("Title")]
+}
+
+pub fn readiness(tab: BrowserTab) -> Text { tab.texts(css("#readiness")).join("") }
+
+// Each move is a peg to pull, or a spare peg and its button, as in "E5 Hook red A1–I1".
+pub fn play(tab: BrowserTab, moves: [Str]) {
+  for move in moves {
+    (peg, button) = move.cut(' ')
+    tab.click(css("#peg-{peg}"))
+    choice: Text = button else "Pull {peg}"
+    if tab.is_visible(choice) { tab.click(choice) }
+  }
+}
+
+// Shares the draft, and opens the link that's copied in a browser that has never seen the page.
+pub fn send(tab: BrowserTab) -> BrowserTab {
+  tab.click("Share")
+  tab.click("Copy link")
+  link = tab.copied() else panic("nothing was copied")
+  expect link == tab.value("Link") and link.starts_with("http") and tab.is_visible("Copied.")
+  tab.click("Close")
+  (_, some(query)) = link.cut_text("/?") else panic("the link isn't to this page")
+  open_tab("/?{query}", browser: "friend")
+}

@@ -3,35 +3,13 @@ import json
 import random
 import test_tabs { BrowserTab, css, open_tab, role }
 import ./reading {
-  build_triangle, caption, follow_hint, holes_with, open_puzzle, press_with, readings, score,
+  build_triangle, caption, follow_hint, holes_with, open_puzzle, play, press_with, readiness,
+  readings, score, send,
 }
 import ./workshop/code
 import ./workshop/samples { random_board, won_at_random }
 
 with test_tabs
-
-fn readiness(tab: BrowserTab) -> Text { tab.texts(css("#readiness")).join("") }
-
-// Each move is a peg to pull, or a spare peg and its button, as in "E5 Hook red A1–I1".
-fn play(tab: BrowserTab, moves: [Str]) {
-  for move in moves {
-    (peg, button) = move.cut(' ')
-    tab.click(css("#peg-{peg}"))
-    choice: Text = button else "Pull {peg}"
-    if tab.is_visible(choice) { tab.click(choice) }
-  }
-}
-
-// Shares the draft, and opens the link that's copied in a browser that has never seen the page.
-fn send(tab: BrowserTab) -> BrowserTab {
-  tab.click("Share")
-  tab.click("Copy link")
-  link = tab.copied() else panic("nothing was copied")
-  expect link == tab.value("Link") and link.starts_with("http") and tab.is_visible("Copied.")
-  tab.click("Close")
-  (_, some(query)) = link.cut_text("/?") else panic("the link isn't to this page")
-  open_tab("/?{query}", browser: "friend")
-}
 
 fn won_triangle() -> BrowserTab {
   tab = build_triangle()

@@ -1,12 +1,14 @@
 // The Workshop's draft, its history, and what the maker has in hand.
 import storage
 import extra/undo
+import ../rules/board { Board }
 import ../rules/grid { Hole }
 import ../rules/moves { Move }
 import ../rules/solver { Line }
 import ../workshop/code
 import ../workshop/draft { Draft }
 import ../workshop/layout { Change, Fault, Layout, Piece, check_route }
+import ../workshop/position
 import ../workshop/remarks { Remark }
 import ../workshop/title
 
@@ -102,6 +104,14 @@ pub fn end_run() { @run = none }
 pub fn start_from(layout: Layout) {
   step_to(Draft(layout) catch _ { panic("every puzzle's board can be built") }, none)
   @tool = :peg
+}
+
+pub fn start_from_position(board: Board, titled: Str) {
+  var copied = position.as_draft(board)
+  copied.draft.retitle(titled)
+  step_to(copied.draft, none)
+  @tool = :peg
+  @remark = remarks.copied(copied.differences)
 }
 
 // A win isn't an edit, so it's no step to undo.

@@ -25,6 +25,7 @@ pub type Command =
   | workshop
   | start_empty
   | start_copy
+  | edit_from_here
   | choose(Piece)
   | try_draft
   | put_cups
@@ -39,6 +40,7 @@ pub const all: List<shortcuts.Command<Command>> = [
   shortcuts.Command { id: Command.redo, label: "Redo", keys: "y" },
   shortcuts.Command { id: Command.restart, label: "Restart", keys: "r" },
   shortcuts.Command { id: Command.hint, label: "Hint", keys: "h" },
+  shortcuts.Command { id: Command.edit_from_here, label: "Edit from here", keys: "e" },
   shortcuts.Command { id: Command.next, label: "Next puzzle", keys: "n" },
   shortcuts.Command { id: Command.puzzles, label: "All puzzles", keys: "p" },
   shortcuts.Command { id: Command.help, label: "How to play", keys: "?" },
@@ -61,6 +63,7 @@ fn applies(command: Command, showing: Screen) -> Bool {
   match command {
     :undo | :redo | :let_go => showing != :bad_link
     :restart => showing is :playing | :trying
+    :edit_from_here => showing is :playing | :trying and game.has_moved
     :hint | :next => showing == :playing
     :share => showing is :building | :trying
     :choose(_) | :try_draft => showing == :building
@@ -87,6 +90,7 @@ pub fn run(command: Command) {
     :workshop => open_workshop()
     :start_empty => start_from(Layout {})
     :start_copy => start_from(Layout.of(game.puzzle.board))
+    :edit_from_here => edit_from_here()
     :choose(tool) => bench.choose(tool)
     :try_draft => try_draft()
     :put_cups => if bench.put_cups(game.line) { open_workshop() }
@@ -106,6 +110,14 @@ fn try_draft() {
 
 fn start_from(layout: Layout) {
   bench.start_from(layout)
+  open_workshop()
+}
+
+fn edit_from_here() {
+  bench.start_from_position(
+    game.board,
+    if screen.current == :trying { bench.draft.title } else { "" },
+  )
   open_workshop()
 }
 

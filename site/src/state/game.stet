@@ -41,6 +41,7 @@ pub var last_try: Plan? = none
 pub live number: PuzzleNumber? = if @source is :numbered(found) { found } else { none }
 pub live last_move: Plan? = if @last_try?.is_refused() == false { @last_try } else { none }
 pub live board: Board = @line.board
+pub live has_moved = not @line.moves.is_empty()
 
 // A draft that starts with nothing to solve can be played, but never won.
 pub live is_solved = @board.is_solved() and @trial?.is_solved() != true

@@ -92,4 +92,7 @@ pub view Tools() {
       </button>
     }
   </div>
+  <button disabled={not game.has_moved} on.click={commands.run(:edit_from_here)}>
+    <Icon name={icons.pencil}/>"Edit from here"
+  </button>
 }

@@ -4,6 +4,7 @@ import ../rules/grid { Hole }
 import ../words { band_names }
 import ./draft { Draft, Lack }
 import ./layout { Change, Fault, Piece }
+import ./position { Difference }
 
 // What the caption says, and the hole to mark if it's a refusal.
 pub data Remark { text: Text, is_refusal: Bool = false, at: Hole? = none }
@@ -86,6 +87,38 @@ pub fn cups_put(draft: Draft) -> Remark {
   }
 }
 
+// Says how a draft differs from the position that it was copied from.
+pub fn copied(differences: [Difference]) -> Remark {
+  if differences.is_empty() { return Remark { text: "Copied the position." } }
+  var text = "A draft can’t hold this position exactly."
+  hanging = differences.count(it => it == :hanging)
+  doubled = differences.count(it => it == :doubled)
+  restrung = differences.filter_map(it => if it is :restrung(band) { band } else { none })
+  lowered = differences.filter_map(it => if it is :lowered_limit(band) { band } else { none })
+  if hanging > 0 {
+    text.add(" Left out {hanging.with_noun("band", "bands")} that hung on one peg.")
+  }
+
+  if doubled > 0 {
+    text.add(" Left out {doubled.with_noun("band", "bands")} that went round a peg twice.")
+  }
+
+  if not restrung.is_empty() {
+    text.add(" Restrung the {colors(restrung, "band", "bands")}, which may now snap differently.")
+  }
+
+  if not lowered.is_empty() {
+    text.add(" Lowered the {colors(lowered, "band’s limit", "bands’ limits")} to the most allowed.")
+  }
+
+  Remark { text, is_refusal: true }
+}
+
+// As in "red band", or "red and green bands".
+fn colors(bands: [Int], one: Str, several: Str) -> Text {
+  "{bands.map(band => band_names[band]).join(" and ")} {if bands.size == 1 { one } else { several }}"
+}
+
 // What stands under the title during a try.
 pub fn trial_tip(start: Board) -> Str {
   if start.beads.is_empty() { return "With no beads, this draft can’t be won." }
@@ -112,3 +145,8 @@ fn need(lack: Lack) -> Text {
 }
 
 fn listed(pegs: [Hole]) -> Text { pegs.map(peg => peg.name()).join(", ") }
+
+expect copied([:hanging, :restrung(0), :restrung(2), :lowered_limit(1), :lowered_limit(2)]).text
+  == "A draft can’t hold this position exactly. Left out 1 band that hung on one peg. "
+    + "Restrung the red and violet bands, which may now snap differently. "
+    + "Lowered the green and violet bands’ limits to the most allowed."
