@@ -1,7 +1,7 @@
 // What's in sight in a window of 1280 by 800, while a spare peg offers its hooks.
 import test_tabs { BrowserTab, css, open_blank_tab }
 import ./puzzles/catalog
-import ./reading { open_puzzle }
+import ./reading { open_puzzle, play }
 import ./rules/board { Board }
 import ./rules/grid { Hole }
 import ./rules/moves
@@ -89,6 +89,28 @@ test "the Workshop is in sight in the list, and so are all of its controls with 
   expect_all_in_sight(tab)
   tab.click("Try it")
   expect_all_in_sight(tab)
+}
+
+test "Your puzzles comes first, and in sight, for as long as it has any" {
+  set_time_limit(120s)
+  tab = open_puzzle(1)
+  tab.resize(width, height)
+  tab.set_reduced_motion(true)
+  play(tab, ["E1"])
+  for key in ["e", "t"] { tab.press(key) }
+  play(tab, ["A6"])
+  for button in ["Share", "Close", "Puzzles"] { tab.click(button) }
+  others: List<Text> = ["Pulling", "Hooking", "Tangles", "Endless", "Workshop"]
+  expect tab.texts(css(".popup h3")) == ["Your puzzles"] + others
+  (list, tile) = (tab.bounding_box(css(".popup")), tab.bounding_box(css(".made")))
+  expect list.y <= tile.y and tile.y + tile.height <= list.y + list.height
+
+  // The focus has to stay in the list, though the part that had it has moved.
+  tab.press_in("Remove Untitled", "enter")
+  expect tab.texts(css(".popup h3")) == others + ["Your puzzles"]
+  expect tab.count(css(".popup:focus-within")) == 1
+  tab.press("escape")
+  expect tab.count(css(".popup")) == 0
 }
 
 test "the Workshop and the widest title fit a phone, either way up" {

@@ -13,7 +13,7 @@
 .thumbnail path { fill: none; stroke: var(--rubber); stroke-width: 22; stroke-linejoin: round }
 .thumbnail .cup { fill: #fffdf6; stroke: #5f82bd; stroke-width: 14 }
 
-.shelf { outline: none }
+.picker, .shelf { outline: none }
 .shelf > p { grid-column: 1 / -1; color: var(--quiet) }
 .made { position: relative; display: grid }
 .made .title { max-width: 100%; overflow: clip; overflow-wrap: anywhere }

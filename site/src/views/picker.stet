@@ -19,37 +19,45 @@ pub view Picker() {
   live endless = progress.first_unsolved(catalog.first_endless)
 
   <Popup title="Puzzles">
-    for chapter in catalog.chapters {
-      <h3 class="eyebrow">{chapter.title}</h3>
-      <div class="tiles">
-        for number in chapter.first..=chapter.last { <Tile number={number}/> }
-      </div>
-    }
-    <div class="beyond">
-      <section>
-        <h3 class="eyebrow">"Endless"</h3>
-        <p>
-          "Each number from {catalog.first_endless} on strings a new board, which is the same for everyone."
-        </p>
-        <button on.click={commands.open_puzzle(@endless)}>"Play puzzle {@endless}"</button>
-      </section>
-      <section>
-        <h3 class="eyebrow">"Workshop"</h3>
-        <p>"Make a puzzle of your own, and send it by link."</p>
-        <div class="row">
-          <button class="primary" on.click={commands.run(:workshop)}>"Open the Workshop"</button>
-          <FreshStarts/>
+    // This takes the focus when the last of "Your puzzles" is removed.
+    <div class="picker" tabindex="-1">
+      if not shelf.entries.is_empty() { <Shelf/> }
+      for chapter in catalog.chapters {
+        <h3 class="eyebrow">{chapter.title}</h3>
+        <div class="tiles">
+          for number in chapter.first..=chapter.last { <Tile number={number}/> }
         </div>
-      </section>
-    </div>
-    <h3 class="eyebrow">"Your puzzles"</h3>
-    <div class="tiles shelf" tabindex="-1">
-      for entry in shelf.entries { <MadeTile entry={entry}/> }
-      if shelf.entries.is_empty() {
-        <p>"A puzzle that you share, or open from a friend’s link, is kept here."</p>
       }
+      <div class="beyond">
+        <section>
+          <h3 class="eyebrow">"Endless"</h3>
+          <p>
+            "Each number from {catalog.first_endless} on strings a new board, which is the same for everyone."
+          </p>
+          <button on.click={commands.open_puzzle(@endless)}>"Play puzzle {@endless}"</button>
+        </section>
+        <section>
+          <h3 class="eyebrow">"Workshop"</h3>
+          <p>"Make a puzzle of your own, and send it by link."</p>
+          <div class="row">
+            <button class="primary" on.click={commands.run(:workshop)}>"Open the Workshop"</button>
+            <FreshStarts/>
+          </div>
+        </section>
+      </div>
+      if shelf.entries.is_empty() { <Shelf/> }
     </div>
   </Popup>
+}
+
+view Shelf() {
+  <h3 class="eyebrow">"Your puzzles"</h3>
+  <div class="tiles shelf" tabindex="-1">
+    for entry in shelf.entries { <MadeTile entry={entry}/> }
+    if shelf.entries.is_empty() {
+      <p>"A puzzle that you share, or open from a friend’s link, is kept here."</p>
+    }
+  </div>
 }
 
 view Tile(number: PuzzleNumber) {
