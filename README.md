@@ -24,6 +24,7 @@ same puzzles, by `stet run slow/every_puzzle.stet`, and that each one's par is e
   that peg, the left and right keys show each hook or why it's refused, and Enter tries it.
 - In a window of 1280 by 800, the board, up to seven hooks and the caption are all in sight. More
   hooks, or a smaller window, may need scrolling. The board stays put as the hooks come and go.
+- While a dialog is open, the page behind it is dimmed, and doesn't scroll.
 - Undo and hints are free. `?` shows the rules and the keys.
 - Par earns three stars, and up to two moves more earn two. The browser keeps your best results.
 - A half-played game waits while you look at other puzzles.

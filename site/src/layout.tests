@@ -113,6 +113,14 @@ test "Your puzzles comes first, and in sight, for as long as it has any" {
   expect tab.count(css(".popup")) == 0
 }
 
+test "the board stays put behind a dialog" {
+  tab = open_puzzle(1)
+  tab.resize(width, height)
+  board = tab.bounding_box(css("#board"))
+  tab.click(each("Puzzles", "How to play"))
+  expect tab.count(css(".popup")) == 1 and tab.bounding_box(css("#board")) == board
+}
+
 test "the Workshop and the widest title fit a phone, either way up" {
   set_time_limit(120s)
   (across, down) = each((360, 740), (844, 390))

@@ -1,5 +1,13 @@
 /* The dialogs. */
 
+/* A backdrop doesn't reach the scrollbar's gutter. So that's emptied, and dimmed to match. */
+:root { --dimming: 56% }
+.popup::backdrop { background: rgb(0 0 0 / var(--dimming)) }
+
+@media screen {
+  :root:has(.popup) { overflow: hidden; background: color-mix(in srgb, black var(--dimming), var(--bench)) }
+}
+
 .popup { width: min(58rem, 100vw - 1.2rem); max-width: none; border: 1px solid var(--line); background: var(--bench); color: var(--cream) }
 .popup header { display: flex; flex-direction: row; align-items: center; justify-content: space-between; margin: 0 0 0.6rem }
 .popup h2 { font: 700 1.6rem/1.2 var(--font-heading) }
