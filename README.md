@@ -96,9 +96,9 @@ The brief is in SPEC.md. Where it's silent, these were decided here.
   the position is still copied, and the caption says what's different:
   - A band that hangs on one peg, or goes round a peg twice, is left out.
   - A limit that's more than 20 above its band's rounded length is lowered to that.
-  - A band that's looped right round a peg, or that runs straight past pegs on both of its sides, is
-    strung afresh round the same pegs. One that only has such pegs on its left is strung the other
-    way round, which is the same band.
+  - A band is strung afresh round the same pegs if it's looped right round a peg, makes a figure of
+    eight on two, or runs straight past pegs on both of its sides. One that only has such pegs on its
+    left is strung the other way round, which counts as the same band.
 - The maker's win is their shortest on this board. It ends at the first move that leaves every bead
   in a cup, even if they played on before they put the cups there.
 - A draft with no beads, or with every bead in a cup, can be tried but not won. "Put the cups here"
@@ -150,6 +150,9 @@ These hold for every board that can be made or reached, whenever the code return
   whole limit that's at most 20 above its rounded length.
 - A refused edit changes nothing. One that changes the board drops the maker's win, and a new title
   doesn't. A win that's kept always wins on the draft as it stands.
+- A draft that's made from a position has its pegs, beads and cups, and no win. Unless a difference
+  is reported, it also has just the bands that haven't dropped off, each with its limit, and wound
+  round the same pegs in the same way, forward or backward.
 - Any link that opens, whoever wrote it, is such a board, with as many cups as beads and a bead that
   isn't in one. It can be won in the number of moves that it's given, and that's only marked as par
   if no shorter win exists. A move here is a pull, or one of the hooks that a spare peg offers.
@@ -186,6 +189,10 @@ same laps.
 - **That an edit does what was asked, and is only refused for the reason given.** These have
   examples, and random bands are compared with the model. The title's limit, and which boards share
   a result, have examples too.
+- **That any position can be made a draft, and that a band is only changed where it has to be.** Each
+  kind of difference has an example, and so does what the caption says of it. In random games, each
+  position's draft is saved and read back. If no difference is reported, each pull has to send the
+  beads to the same holes as in the game, and each peg has to offer as many hooks.
 - **That the search settles a made puzzle's par.** It does for each set puzzle's own solution, and for
   small random boards if it's given enough effort. Its time was measured by hand, in Chromium: the
   slowest of 24 of the fullest boards took under 0.7 seconds to open.
@@ -193,7 +200,8 @@ same laps.
   more, and the slow check pins them all.
 - **All that the page draws, says and saves.** Page tests play each set puzzle, and try the mouse,
   touch and the keyboard, in the Workshop too. They measure the layout with one to seven hooks on
-  offer, in a browser that draws no scrollbars. No test listens to the sounds.
+  offer, in a browser that draws no scrollbars. No test listens to the sounds, and the dimming behind
+  a dialog was checked by hand.
 
 ## The code
 
@@ -202,7 +210,7 @@ same laps.
 | rules/ | The game, in whole numbers. Read sweep, wrap, band and board, in that order, and then hook and strands. shape has the words that claims use, and wins settles a made puzzle's par |
 | rules/proofs/ | The lemmas behind those claims, which never run |
 | puzzles/ | The set puzzles, the generator, the hints, and the checks of par and of what each number means |
-| workshop/ | Made puzzles. Read layout, draft, code and made, in that order |
+| workshop/ | Made puzzles. Read layout, draft, code and made, in that order. position makes a draft from the middle of a game |
 | drawing/ | The curves of bands, in floats that never decide a rule |
 | state/ | The game in play, what the player has in hand, the draft on the bench, saved results and sound |
 | views/ | The markup and the SVG, which site/styles dresses |

@@ -173,6 +173,13 @@ test "the caption says what a draft couldn't hold, and the rest outlasts a reloa
   expect shown(tab) == draft
 }
 
+test "the help explains the button, and lists its key" {
+  tab = open_puzzle(1)
+  tab.press("?")
+  expect tab.has_text(css(".popup"), "“{edit_here}” makes the position your draft")
+  expect tab.has_text(css(".shortcuts"), edit_here)
+}
+
 test "a copy in one tab ends another's try" {
   set_time_limit(120s)
   (first, second) = (won_copy(), open_puzzle(1))

@@ -54,6 +54,11 @@ pub view Help() {
         "and a cup for each bead, Share gives you a link. If the page can’t settle the par, stars "
         "go by the maker’s best, which you may be able to beat."
       </Rule>
+      <Rule title="Start from a position">
+        "A move or more into any puzzle or try, “Edit from here” makes the position your draft. If "
+        "a draft can’t hold a band as it is, the caption says what was changed or left out. The "
+        "puzzle waits, and Undo brings back your earlier draft."
+      </Rule>
     </div>
     <h3 class="eyebrow">"Keys"</h3>
     <shortcuts.Sheet commands={commands.all}/>

@@ -61,6 +61,11 @@ test "a band that's looped right round a peg, or passes pegs on both sides, is s
   expect weaving.differences == [:restrung(1)] and bands(weaving)[1] == "B6 C4 D2 G6 E6 25"
 }
 
+test "a figure of eight on two pegs is strung afresh" {
+  copied = copy_of(6, "A2 I2 C4 G4")
+  expect copied.differences == [:restrung(0)] and bands(copied)[0] == "A6 I6 28"
+}
+
 // Where the beads would go if each peg were pulled, and which pegs could be hooked.
 fn prospects(board: Board) -> List<(List<Hole>, Int)> {
   board.pegs.map(peg => {
