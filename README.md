@@ -116,18 +116,19 @@ The brief is in SPEC.md. Where it's silent, these were decided here.
 
 ## What's proved
 
-These hold for every board that can be made or reached, whenever the code returns.
+These hold for every board that can be made or reached, whenever the code returns. They're about the
+rules, and not about what the page draws, says or saves.
 
 **Bands**
 - Each band is one unbroken loop. It presses on a standing peg at each bend, and runs through none.
-- No pull changes how many times a band goes round any peg that's left standing, as getting through
-  that peg would. Nor does a hook, but for the peg that's hooked. No corner passes a standing peg in
-  its triangle as it lets go.
+- No move changes how many times a band goes round a standing peg, as getting through that peg would.
+  The one exception is the peg that's hooked.
+- As a corner snaps, it passes no standing peg in the triangle between it and its two neighbors.
 - No band is ever over its limit. A snap never lengthens a band, no move changes a limit, and a span
   is never measured as shorter than it is.
 - A pull leaves a band as it was, unless that band leaned on the peg.
-- A hook that's accepted is over a spare peg, has no other peg in its triangle, and changes nothing
-  but that band.
+- A hook is only accepted over a spare peg, with no other peg in the way. It changes nothing but
+  that band.
 
 **Beads**
 - No hole ever holds two beads, two pegs, or a bead and a peg.
@@ -136,9 +137,8 @@ These hold for every board that can be made or reached, whenever the code return
 - If a band was clear of a hole, a snap can't lay a span over that hole, or change how many times
   the band goes round it, without sweeping it.
 - Every stretch of band pushes forward for its own corner, whether it was pulled or dragged.
-- A stretch pushes the way that the one which dragged it did, if that's forward for it, and otherwise
-  its own way. The one that dragged it is taken to be the last to let go that had its peg for a
-  neighbor, and had any area to sweep.
+- A dragged stretch pushes the same way as the last neighboring corner that swept any area, if that's
+  forward for it. Otherwise it pushes its own way.
 - If all that strike a bead push one way, it's sent that way. It takes that step unless a peg or the
   rim is in the way.
 - Pulling a standing peg is refused exactly when two beads would end in one hole, and the holes that
@@ -148,19 +148,23 @@ These hold for every board that can be made or reached, whenever the code return
 - A draft is always a lawful board, so all that's above holds on it. It has no more pieces than are
   allowed, and no two cups in a hole. Each band goes round two or more different pegs, and has a
   whole limit that's at most 20 above its rounded length.
-- A refused edit changes nothing. One that changes the board drops the maker's win, and a new title
+- A refused edit changes nothing. Changing a piece or a limit drops the maker's win, and a new title
   doesn't. A win that's kept always wins on the draft as it stands.
-- A draft that's made from a position has its pegs, beads and cups, and no win. Unless a difference
-  is reported, it also has just the bands that haven't dropped off, each with its limit, and wound
-  round the same pegs in the same way, forward or backward.
-- Any link that opens, whoever wrote it, is such a board, with as many cups as beads and a bead that
-  isn't in one. It can be won in the number of moves that it's given, and that's only marked as par
-  if no shorter win exists. A move here is a pull, or one of the hooks that a spare peg offers.
-- A link opens if it reads as a draft that has a win and as many cups as beads.
+- "Edit from here" gives a draft with the position's pegs, beads and cups, and no win. Unless it
+  reports a difference, the bands still on the board keep their shapes and limits too. But one may
+  be strung the other way round, so the draft may not play the same.
+- Any link that opens, whoever wrote it, is a lawful draft, with as many cups as beads and a bead that
+  isn't in one. It can be won in the number of moves that it's given.
+- That number is only marked as par if no shorter win can be made from the moves on offer. That every
+  lawful move is on offer is only tested.
+- Once a link has been read as a draft with a win and as many cups as beads, it opens.
 
-**The solver** tells positions apart by a fingerprint. Two only share one if they have the same
-pegs, beads in the same holes, and bands that go round the same pegs in the same order and with the
-same laps.
+**The solver,** which finds hints, only takes two positions as one if they have the same pegs, beads
+in the same holes, and bands that are wound the same way.
+
+**Not proved, and not always true:** that boards which look the same play the same. No proof says
+which corner of a snap lets go first. That can depend on which way round the band was strung, and on
+rare boards it changes where a bead goes, and so the par. REVIEWS.md has examples.
 
 ## What's only tested
 
@@ -192,7 +196,8 @@ same laps.
 - **That any position can be made a draft, and that a band is only changed where it has to be.** Each
   kind of difference has an example, and so does what the caption says of it. In random games, each
   position's draft is saved and read back. If no difference is reported, each pull has to send the
-  beads to the same holes as in the game, and each peg has to offer as many hooks.
+  beads to the same holes as in the game, and each peg has to offer as many hooks. Those games miss
+  the rare boards, noted above, where a pull does differ.
 - **That the search settles a made puzzle's par.** It does for each set puzzle's own solution, and for
   small random boards if it's given enough effort. Its time was measured by hand, in Chromium: the
   slowest of 24 of the fullest boards took under 0.7 seconds to open.
