@@ -75,3 +75,73 @@ These are gaps that README.md names, or choices that may be deliberate.
   `e` and `z` did nothing behind a dialog. A drag made a hook that could be copied and won, and a
   draft was built and tried by touch at a phone's size.
 - Not tried: other browsers, sound, and the two slow checks.
+
+## 2027-01-09, a second review, of commit 85ba695
+
+This one looked where the first didn't: at dragging, drawing, hints, sound and small screens. The code
+is the same, so the bugs above are still open. Each case was seen in the built page, in Chromium.
+
+### Bugs, worst first
+
+**4. Dragging one band hooks another.**
+- Input: open `?puzzle=82`, and pull E4 and I5. The hint is "hook the red band over H2, from F1–G5".
+  Press on the red band halfway between F1 and G5, and drag it onto H2.
+- Right: red is hooked, and reads 15.4 of 18, as it does after the button "Hook red F1–G5". README.md
+  and the help say to drag a band onto a brass peg, and offer that button as another way to do it.
+- Seen: green is hooked, and goes from 17.5 to 18.8 of 20. Red stays at 14.1, and the move counts.
+  It's the same a quarter of the way from either end, and with a finger on a phone's screen.
+- It can refuse a lawful hook too. In puzzle 247, pull A1, and drag red's span F6–H2 onto F2, as the
+  hint says. Red is drawn well apart from green there, on the side nearer F2. But the caption says
+  "Can’t hook the green band over F2: it would overstretch to 18.3, and its limit is 18."
+- In 11 of the first 1000 puzzles, the hints call for such a hook, from a span that two bands share.
+  They needn't share one, though. On the starting board of puzzle 23, dragging red's span B6–C4
+  picks up green.
+
+**5. A band that's looped right round a peg is drawn with no loop,** so a hook is refused for a reason
+that can't be seen. This one is rare.
+- Input: copy puzzle 13, add a peg at A7, and try it. Pull A3, C7 and I3. Then drag the span E4–G7
+  onto A7.
+- Right: the picture shows that the band goes all the way round E4, since that decides the move. A
+  player has only the picture to plan by.
+- Seen: a plain triangle round E1, G7 and E4, and "Can’t hook the red band over A7: it would cross
+  itself." Press "Edit from here" and "Try it". The band's SVG path is exactly the same, and the same
+  drag is now accepted.
+- Puzzle 13 itself shows that triangle after the same three pulls. There, "Edit from here" says that
+  it restrung a band which looks no different.
+
+**6. On a screen 320 pixels wide, the "Puzzles" button is drawn over the page's name.** This one is small.
+- Input: open any puzzle at 320 by 568, with a touch screen.
+- Right: both can be read, as they can from a width of 340.
+- Seen: the button's icon covers the end of "Pull the Peg".
+
+### For the owner to decide
+
+- **Should a hint give up one move from the start of a set puzzle?** In puzzle 17, pull A4, and ask for
+  a hint. It says "No win turned up in a quick search. Undo a move, and ask again." But the puzzle's
+  own six moves still win from there, for two stars. It gives up after 30 of the 52 first moves of
+  puzzles 14, 16, 17 and 18, and at least 16 of those can be won. README.md doesn't say that a hint
+  may give up.
+- **Should typing in a full title drop its end?** With 40 characters, each one that's typed at the
+  front removes the last. The caption gives the limit, but doesn't say that anything was lost.
+
+### What else was tried, and held
+
+- Both slow checks pass.
+- 150 random games were played in the page by the keyboard. After each of their 894 moves, the beads and
+  the drawn bands were as in a native build.
+- In a native build, random games on 20,000 tangled drafts made 284,000 moves, with no panic or hang.
+  Each position could be copied, saved and read back, and "Put the cups here" gave a win
+  whenever it was accepted.
+- About 17,000 drawings of a band at rest were compared with how it winds round each peg. They
+  differed at 29 pegs, as in bug 5. Those were in tangled drafts and in puzzle 13.
+- The hints of nine set puzzles with hooks, and of puzzles 19 to 69, were followed by dragging the
+  middle of each span. All won but two: in 14 the middle is on a peg, and in 61 it's under the green band.
+- Of 573 tangled made puzzles, the six slowest in a native build took at most 0.5 seconds to open in
+  the page, and 1.3 seconds for a hint.
+- A double click, a double tap or a held Enter on Remove took one entry from "Your puzzles". A double
+  click on a puzzle's tile, or on "Edit from here", did no more than one click.
+- The browser's Back button came back to the newest draft, with no stale Undo. A limit over 100, and a
+  title typed through an input method, were shown as they should be.
+- Pulls and wins started their notes, and none while muted, even after a reload. Nothing scrolled
+  sideways at ten sizes from 320 to 2560 pixels wide.
+- Not tried: other browsers, a screen reader, and listening to the sounds.
