@@ -32,6 +32,14 @@ fn reopen_first(tab: BrowserTab) {
   tab.click(css(".tile .title", text: "1. First Snap"))
 }
 
+// The flicks are sorted, since a draft lists its beads in another order.
+fn flicks_of_pulling(tab: BrowserTab, peg: Str) -> Text {
+  play(tab, [peg])
+  said = caption(tab)
+  flicks = said.strip_prefix("Pulled {peg}: ") else return said
+  flicks.cut('.').0.split_text(", ").list().sorted().join(", ")
+}
+
 test "a position becomes a draft that can be won and shared, while its puzzle waits" {
   set_time_limit(120s)
   tab = open_puzzle(1)
@@ -171,6 +179,23 @@ test "the caption says what a draft couldn't hold, and the rest outlasts a reloa
   draft = shown(tab)
   tab.reload()
   expect shown(tab) == draft
+}
+
+test "a copy whose band is strung the other way round plays as its puzzle does" {
+  set_time_limit(120s)
+  (number, pulled, hooked, peg, flicks) = each(
+    (2116, "B5", "D5 Hook red A7–I5", "A7", "F4 → G3, F5 → G6, G3 → H2"),
+    (2202, "H1", "D4 Hook green A2–F6", "A2", "F4 → G3"),
+  )
+
+  tab = open_puzzle(number)
+  play(tab, [pulled, hooked])
+  expect flicks_of_pulling(tab, peg) == flicks
+  tab.click("Undo")
+  tab.click(edit_here)
+  expect caption(tab) == "Copied the position."
+  tab.click("Try it")
+  expect flicks_of_pulling(tab, peg) == flicks
 }
 
 test "the help explains the button, and lists its key" {

@@ -1,6 +1,8 @@
 // Snaps that drag a band off another peg, as the page shows them and then plays them.
-import test_tabs { BrowserTab, css }
-import ./reading { caption, holes_with, open_puzzle, score }
+import test_tabs { BrowserTab, css, open_tab }
+import ./reading { caption, holes_with, open_puzzle, play, press_with, score, send }
+import ./rules/grid { names }
+import ./rules/helpers { holes }
 
 with test_tabs
 
@@ -49,4 +51,23 @@ test "the help says which way a dragged stretch flicks" {
     css(".rules"),
     "flicks the same way if that heads toward the line between its own neighbors, and otherwise",
   )
+}
+
+test "a band flicks a bead one way, from whichever peg and whichever way round it was strung" {
+  set_time_limit(120s)
+  corners = holes(each("F5 H7 F6 B5 C1", "F5 C1 B5 F6 H7"))
+  start = each(0..5)
+  tab = open_tab("/?workshop")
+  press_with(tab, "peg", "C1 B5 F5 F6 H7")
+  press_with(tab, "bead", "D4")
+  press_with(tab, "cup", "D3")
+  press_with(tab, "band", names(corners[start..] + corners[..=start]))
+  tab.click("Try it")
+  play(tab, ["H7"])
+  expect caption(tab) == "Pulled H7: D4 → C4."
+  tab.click("Restart")
+  play(tab, ["F6", "H7"])
+  expect caption(tab) == "You won your draft in 2 moves."
+  friend = send(tab)
+  expect friend.is_visible("Par") and score(friend)[2] == "2"
 }
