@@ -1,9 +1,13 @@
 import random { Rng }
+import ../words
 import ./band { Band, starting_at }
+import ./flick { Flick, flick }
 import ./grid { all_holes }
 import ./model
 import ./plan { Plan }
 import ./positions { look }
+import ./strands { turned_back }
+import ./wrap { Wrap }
 
 fn random_board(edit rng: Rng) -> Board {
   chosen = rng.sample(all_holes[..rng.between(27, 63)], 14)
@@ -115,6 +119,54 @@ test "a move does the same, whichever peg each band is listed from" (seed: u32) 
     for move in candidates(board) {
       expect after(relisted, move).map(next => (next.beads, look(next)))
         == after(board, move).map(next => (next.beads, look(next)))
+    }
+
+    board = after(board, rng.choice(candidates(board)) else return) else continue
+  }
+}
+
+// How a band lies, whichever way it runs and wherever its list starts.
+fn lie(band: Band) -> List<Wrap> {
+  both_ways: List<List<Wrap>> = [band.wraps, turned_back(band.wraps)]
+  both_ways.flat_map(way => List.filled_by(way.size, i => starting_at(way, i))).min() else []
+}
+
+// Where a bead would be sent from each hole, and how the bands would be left.
+fn pull_outcome(board: Board, peg: Hole) -> (List<Flick>, List<List<Wrap>>) {
+  pull = board.plan_pull(peg)
+  (all_holes.map(hole => flick(hole, pull.pushes, [])), pull.snaps.map(snap => lie(snap.band)))
+}
+
+// For each span, how its band would be left, or why the hook is refused.
+fn hook_outcomes(board: Board, peg: Hole) -> List<(Int, Hole, Hole, List<Wrap>, Text)> {
+  outcomes = board.hooks_to(peg).map(hook => {
+    (left, reason): (List<Wrap>, Text) = match Plan(board, :hook(hook)) {
+      :hook(_, band) => (lie(band), "")
+      refused => ([], words.forecast(refused, board))
+    }
+
+    (hook.band, min(hook.from, hook.to), max(hook.from, hook.to), left, reason)
+  })
+
+  outcomes.sorted()
+}
+
+test "bands that lie the same way play the same, wherever and whichever way they were strung" (
+  seed: u32,
+) {
+  set_time_limit(120s)
+  var rng = random.new(seed)
+  var board = random_board(edit rng)
+  for _ in 0..8 {
+    bands = board.bands.map(band => {
+      back = turned_back(band.wraps)
+      Band { ..band, wraps: starting_at(back, rng.below(back.size + 1)) }
+    })
+
+    restrung = Board.of(board.pegs, bands, board.beads, []) else panic("that isn't a lawful board")
+    for peg in board.pegs {
+      expect pull_outcome(restrung, peg) == pull_outcome(board, peg)
+      expect hook_outcomes(restrung, peg) == hook_outcomes(board, peg)
     }
 
     board = after(board, rng.choice(candidates(board)) else return) else continue
