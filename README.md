@@ -63,8 +63,13 @@ The brief is in SPEC.md. Where it's silent, these were decided here.
 - A stretch that's dragged off its peg flicks the way of the corner that dragged it, if that's
   forward for its own corner. Otherwise it takes its own direction, as a pulled corner does. If it
   drags another, it hands on the direction that it really took.
-- Corners let go one at a time. If a band goes round the pulled peg twice, its shape on the board
-  and the way that it runs decide which goes first, and not the moves that led there.
+- Corners let go one at a time, those on the pulled peg first. **When several are loose, the first one
+  clockwise goes next,** counting from the peg before the corner that has just gone. Where and which
+  way round the band was strung make no difference, and nor do the moves that led there.
+  - Clockwise is the way in which the band bends more to the right than to the left.
+  - The count begins just after the band's rightmost peg, which settles it for a band that goes
+    round the pulled peg twice. A band that has no clockwise, such as a figure of eight, is followed
+    from that peg toward its neighbor that's further right. Of two in one column, the lower counts.
 - If snaps cross a bead in different directions, those are added. The bead stays put if they cancel,
   or if a peg or the rim is in its way. A cup doesn't protect a bead, and any bead fits any cup.
 - A bead that would land on one that stays put is a clash too.
@@ -139,6 +144,7 @@ rules, and not about what the page draws, says or saves.
 - Every stretch of band pushes forward for its own corner, whether it was pulled or dragged.
 - A dragged stretch pushes the same way as the last neighboring corner that swept any area, if that's
   forward for it. Otherwise it pushes its own way.
+- A band flicks a bead in any hole just as it would if it ran the other way round.
 - If all that strike a bead push one way, it's sent that way. It takes that step unless a peg or the
   rim is in the way.
 - Pulling a standing peg is refused exactly when two beads would end in one hole, and the holes that
@@ -151,8 +157,8 @@ rules, and not about what the page draws, says or saves.
 - A refused edit changes nothing. Changing a piece or a limit drops the maker's win, and a new title
   doesn't. A win that's kept always wins on the draft as it stands.
 - "Edit from here" gives a draft with the position's pegs, beads and cups, and no win. Unless it
-  reports a difference, the bands still on the board keep their shapes and limits too. But one may
-  be strung the other way round, so the draft may not play the same.
+  reports a difference, the bands still on the board keep their shapes and limits too. One may
+  be strung the other way round.
 - Any link that opens, whoever wrote it, is a lawful draft, with as many cups as beads and a bead that
   isn't in one. It can be won in the number of moves that it's given.
 - That number is only marked as par if no shorter win can be made from the moves on offer. That every
@@ -161,10 +167,6 @@ rules, and not about what the page draws, says or saves.
 
 **The solver,** which finds hints, only takes two positions as one if they have the same pegs, beads
 in the same holes, and bands that are wound the same way.
-
-**Not proved, and not always true:** that boards which look the same play the same. No proof says
-which corner of a snap lets go first. That can depend on which way round the band was strung, and on
-rare boards it changes where a bead goes, and so the par. REVIEWS.md has examples.
 
 ## What's only tested
 
@@ -181,6 +183,10 @@ rare boards it changes where a bead goes, and so the par. REVIEWS.md has example
   last, and the second has examples.
 - **The rest of a flick's direction:** that a corner's own direction is the nearest to square, and
   how different directions add up. These have examples, and the rounding is compared with angles.
+- **The rest of "bands that lie the same way play the same".** In random games, each band is reversed
+  and listed from another peg. Every pull has to flick every hole as before, and every pull and hook
+  has to leave the bands lying alike, or be refused for the same reason. That it's the clockwise
+  corner which goes first has examples.
 - **That lawful hooks are accepted, and that none makes a band cross itself.** Random games fold a
   band up, and each hook is compared with a model that counts crossings. A drag is compared with the
   button for the same span. That lawful boards are accepted has only examples.
@@ -196,8 +202,7 @@ rare boards it changes where a bead goes, and so the par. REVIEWS.md has example
 - **That any position can be made a draft, and that a band is only changed where it has to be.** Each
   kind of difference has an example, and so does what the caption says of it. In random games, each
   position's draft is saved and read back. If no difference is reported, each pull has to send the
-  beads to the same holes as in the game, and each peg has to offer as many hooks. Those games miss
-  the rare boards, noted above, where a pull does differ.
+  beads to the same holes as in the game, and each peg has to offer as many hooks.
 - **That the search settles a made puzzle's par.** It does for each set puzzle's own solution, and for
   small random boards if it's given enough effort. Its time was measured by hand, in Chromium: the
   slowest of 24 of the fullest boards took under 0.7 seconds to open.

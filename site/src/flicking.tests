@@ -58,6 +58,7 @@ test "a band flicks a bead one way, from whichever peg and whichever way round i
   corners = holes(each("F5 H7 F6 B5 C1", "F5 C1 B5 F6 H7"))
   start = each(0..5)
   tab = open_tab("/?workshop")
+  tab.set_reduced_motion(true)
   press_with(tab, "peg", "C1 B5 F5 F6 H7")
   press_with(tab, "bead", "D4")
   press_with(tab, "cup", "D3")

@@ -1,7 +1,10 @@
 // A rubber band, as the pegs that it goes round, and how it draws tight.
 import ./grid { Hole, distance, turn }
 import ./proofs/splices { stays_put }
-import ./shape { is_loop, is_relisting, is_strung, laps_round, length_of, misses, stays_aside }
+import ./proofs/ways
+import ./shape {
+  is_loop, is_relisting, is_reversal, is_strung, laps_round, length_of, misses, stays_aside,
+}
 import ./sweep { Corner, Sweep }
 import ./wrap { Wrap }
 
@@ -12,13 +15,15 @@ pub data Band { wraps: List<Wrap>, limit: Int }
 // One step in drawing tight: the band as it was, whose second wrap then let go.
 pub data Slip { before: List<Wrap>, sweep: Sweep }
 
-// A band that has drawn tight, and the steps by which it did.
-pub data Snap { band: Band, slips: List<Slip> }
+// A band that has drawn tight, and the steps by which it did. If `is_backward`, those run the other
+// way round from the band's own list.
+pub data Snap { band: Band, slips: List<Slip>, is_backward: Bool = false }
 
 // Whether the span that leaves this wrap is one that the snap laid down.
 pub fn Snap.has_moved(self, wrap: Wrap) -> Bool {
   first = @slips.first() else return false
-  not first.before.any(other => other.peg == wrap.peg and other.to == wrap.to)
+  span = if @is_backward { (wrap.to, wrap.peg) } else { (wrap.peg, wrap.to) }
+  not first.before.any(other => (other.peg, other.to) == span)
 }
 
 pub spec fn Snap.covers(self, hole: Hole) -> Bool { @slips.any(slip => slip.sweep.covers(hole)) }
@@ -59,6 +64,18 @@ pub fn Band.in_order(self) -> List<Wrap> {
   starting_at(@wraps, start)
 }
 
+pub fn Band.turned_back(self) -> Band { Band { wraps: turned_back(@wraps), limit: @limit } }
+
+// The wraps in the order that a snap follows them, and whether that's backward. It's clockwise, so
+// that it makes no difference which way the band was strung. If the band bends as far one way as
+// the other, as a figure of eight does, its pegs' places decide.
+pub fn Band.as_followed(self) -> (List<Wrap>, Bool) {
+  turning = @wraps.sum(wrap => wrap.half_turns())
+  if turning > 0 { return (@in_order(), false) }
+  (ahead, back) = (@in_order(), @turned_back().in_order())
+  if turning < 0 or back > ahead { (back, true) } else { (ahead, false) }
+}
+
 // Every bend in the band presses on one of these pegs.
 pub fn Band.is_tight_on(self, pegs: [Hole]) -> Bool { @wraps.all(wrap => is_held(wrap, pegs)) }
 
@@ -71,7 +88,9 @@ pub spec fn keeps_laps(before: Band, after: Band, pegs: [Hole]) -> Bool {
 }
 
 // No part of the band is over the hole.
-pub spec fn Band.is_off(self, hole: Hole) -> Bool { misses(@wraps, hole) and not @leans_on(hole) }
+spec fn is_off(wraps: [Wrap], hole: Hole) -> Bool {
+  misses(wraps, hole) and not wraps.any(wrap => wrap.peg == hole)
+}
 
 pub fn Band.is_strung_on(self, pegs: [Hole]) -> Bool {
   claim result == is_strung(@wraps, pegs)
@@ -85,8 +104,7 @@ pub fn Band.is_strung_on(self, pegs: [Hole]) -> Bool {
   true
 }
 
-// Draws the band tight against the standing pegs, one corner at a time. Letting one corner go can
-// drag the band off the next peg, and then that corner goes too.
+// Draws the band tight against the standing pegs.
 pub fn Band.snap(self, pegs: [Hole]) -> Snap {
   proved require is_strung(@wraps, pegs)
   claim is_strung(result.band.wraps, pegs)
@@ -98,20 +116,61 @@ pub fn Band.snap(self, pegs: [Hole]) -> Snap {
 
   // The band can't get across a hole, or come to lie over it, without sweeping it.
   claim every hole: Hole {
-    if @is_off(hole) and not result.covers(hole) { stays_aside(@wraps, result.band.wraps, hole) }
+    if is_off(@wraps, hole) and not result.covers(hole) {
+      stays_aside(@wraps, result.band.wraps, hole)
+    }
   }
 
+  // The steps depend on nothing but the band as it's followed.
+  claim @is_tight_on(pegs) or result.slips == drawn_tight(@as_followed().0, pegs).1
+
   if @is_tight_on(pegs) { return Snap { band: self, slips: [] } }
-  var wraps = @in_order(), slips = List<Slip>()
+  proof ways.lies_the_same(turned_back(@wraps), @wraps)
+  (start, is_backward) = @as_followed()
+  prove every hole: Hole {
+    if is_off(@wraps, hole) { is_off(start, hole) }
+  }
+
+  prove every hole: Hole {
+    laps_round(start, hole)
+      == if is_backward { -laps_round(@wraps, hole) } else { laps_round(@wraps, hole) }
+  }
+
+  (tight, slips) = drawn_tight(start, pegs)
+  proof ways.lies_the_same(turned_back(tight), tight)
+
+  // The band goes on running its own way, since a link's hooks name their spans by that.
+  wraps = if is_backward { turned_back(tight) } else { tight }
+  Snap { band: Band { wraps, limit: @limit }, slips, is_backward }
+}
+
+// Lets one corner go at a time. That can drag the band off the next peg, and then that corner goes
+// too.
+fn drawn_tight(start: [Wrap], pegs: [Hole]) -> (List<Wrap>, List<Slip>) {
+  proved require is_strung(start, pegs)
+  claim is_strung(result.0, pegs) and length_of(result.0) <= length_of(start)
+  claim every wrap in result.0 { is_held(wrap, pegs) }
+  claim every slip in result.1 { slip.sweep.is_clear_of(pegs) }
+  claim every peg in pegs { laps_round(result.0, peg) == laps_round(start, peg) }
+  claim every hole: Hole {
+    if is_off(start, hole) and not result.1.any(slip => slip.sweep.covers(hole)) {
+      stays_aside(start, result.0, hole)
+    }
+  }
+
+  var wraps: List<Wrap> = start, slips = List<Slip>()
   while next_to_slip(wraps, pegs) is some(index) {
-    invariant is_strung(wraps, pegs) and length_of(wraps) <= length_of(@wraps)
+    invariant is_strung(wraps, pegs) and length_of(wraps) <= length_of(start)
 
     // No slip takes the band through a standing peg, or past a hole that it doesn't sweep.
-    invariant every peg in pegs { laps_round(wraps, peg) == laps_round(@wraps, peg) }
-    invariant every wrap in wraps { pegs.has(wrap.peg) or @leans_on(wrap.peg) }
+    invariant every peg in pegs { laps_round(wraps, peg) == laps_round(start, peg) }
+    invariant every wrap in wraps {
+      pegs.has(wrap.peg) or start.any(other => other.peg == wrap.peg)
+    }
+
     invariant every hole: Hole {
-      if @is_off(hole) and not slips.any(slip => slip.sweep.covers(hole)) {
-        stays_aside(@wraps, wraps, hole)
+      if is_off(start, hole) and not slips.any(slip => slip.sweep.covers(hole)) {
+        stays_aside(start, wraps, hole)
       }
     }
 
@@ -123,13 +182,15 @@ pub fn Band.snap(self, pegs: [Hole]) -> Snap {
     prove every peg in pegs { stays_put(before, sweep, peg) }
     prove every peg in pegs { sweep.misses(peg) }
     proof splices.unswept_holes_stay_put(before, sweep)
-    prove every wrap in before { pegs.has(wrap.peg) or @leans_on(wrap.peg) }
+    prove every wrap in before {
+      pegs.has(wrap.peg) or start.any(other => other.peg == wrap.peg)
+    }
 
     wraps = rerouted(before, sweep)
     slips.push(Slip { before, sweep })
   }
 
-  Snap { band: Band { wraps, limit: @limit }, slips }
+  (wraps, slips)
 }
 
 pub fn corner_of(wrap: Wrap) -> Corner { Corner { from: wrap.from, tip: wrap.peg, to: wrap.to } }
@@ -144,6 +205,13 @@ pub fn starting_at(wraps: [Wrap], index: Int) -> List<Wrap> {
   claim is_relisting(result, wraps)
 
   wraps[index..] + wraps[..index]
+}
+
+// The same loop, followed the other way.
+pub fn turned_back(wraps: [Wrap]) -> List<Wrap> {
+  claim is_reversal(result, wraps)
+
+  wraps.reversed().map(wrap => wrap.turned_back())
 }
 
 // Replaces the second wrap with the sweep's path.

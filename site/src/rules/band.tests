@@ -1,5 +1,5 @@
 import random
-import ./grid { all_holes }
+import ./grid { all_holes, names }
 import ./helpers { at, holes, outline }
 import ./model
 
@@ -26,6 +26,37 @@ test "a snap can drag the band off a peg that's still standing" {
   dragged = after_pulling("A1", "A1 C2 E1 E5 A5")
   expect outline(dragged.band) == "A5 E1 E5"
   expect dragged.slips.map(slip => slip.sweep.corner.tip) == holes("A1 C2")
+}
+
+fn tips_after_pulling(pulled: Str, corners: Str) -> List<Hole> {
+  route = holes(corners)
+  strung = names(if each(false, true) { route.reversed() } else { route })
+  after_pulling(pulled, strung).slips.map(slip => slip.sweep.corner.tip)
+}
+
+test "of two corners that come loose together, the first clockwise goes first" {
+  expect tips_after_pulling("H7", "F5 H7 F6 B5 C1") == holes("H7 F5 F6")
+
+  // This is its mirror image.
+  expect tips_after_pulling("B7", "D5 B7 D6 H5 G1") == holes("B7 D6 D5")
+}
+
+test "a figure of eight is followed from its rightmost peg, toward the neighbor further right" {
+  corners = holes(each("A1 A5 I1 H5", "H5 I1 A5 A1"))
+  expect Band.around(corners, 0).as_followed().0.map(wrap => wrap.peg) == holes("H5 A1 A5 I1")
+}
+
+test "a band turns once round for each loop that it makes" (seed: u32) {
+  var rng = random.new(seed)
+  band = model.tangle(edit rng, rng.sample(all_holes, 8))
+  expect band.wraps.sum(wrap => wrap.half_turns()) == model.half_turns(band)
+}
+
+test "a snap leaves a band running its own way, and knows which of its spans are new" {
+  corners = each("A1 E1 E5 A5", "A5 E5 E1 A1")
+  snap = after_pulling("E1", corners)
+  expect outline(snap.band) == if corners.starts_with("A1") { "A1 E5 A5" } else { "A1 A5 E5" }
+  expect snap.band.wraps.all(wrap => snap.has_moved(wrap) == wrap.joins(at("A1"), at("E5")))
 }
 
 test "a peg that only touches a straight band holds it on that side alone" {

@@ -62,6 +62,16 @@ fn angle_round(wrap: Wrap) -> F64 {
   bearing(wrap.peg, wrap.to) - bearing(wrap.peg, wrap.from) + tau * F64(wrap.laps)
 }
 
+// How far the band bends to the right in all, less how far it bends to the left.
+pub fn half_turns(band: Band) -> Int {
+  var total = 0.0
+  for wrap in band.wraps {
+    total += angle_round(wrap) - if angle_round(wrap) > 0.0 { pi } else { -pi }
+  }
+
+  (total / pi).round().to_int() else panic("it's a small number")
+}
+
 fn curve(band: Band) -> List<(F64, F64)> {
   band.wraps.flat_map(wrap => {
     steps = 4 * (wrap.laps.abs() + 1)

@@ -1,12 +1,11 @@
 import random { Rng }
 import ../words
-import ./band { Band, starting_at }
+import ./band { Band, Snap, starting_at, turned_back }
 import ./flick { Flick, flick }
 import ./grid { all_holes }
 import ./model
 import ./plan { Plan }
 import ./positions { look }
-import ./strands { turned_back }
 import ./wrap { Wrap }
 
 fn random_board(edit rng: Rng) -> Board {
@@ -46,6 +45,10 @@ test "a band that doesn't cross itself sweeps just the holes that it has to cros
   }
 }
 
+fn as_followed(band: Band, snap: Snap) -> List<Wrap> {
+  if snap.is_backward { turned_back(band.wraps) } else { band.wraps }
+}
+
 test "however a band is tangled, each corner sweeps just the holes that it has to cross" (
   seed: u32,
 ) {
@@ -55,8 +58,8 @@ test "however a band is tangled, each corner sweeps just the holes that it has t
   while pegs.pop() is not none {
     snap = band.snap(pegs)
     for i, slip in snap.slips {
-      before = if i == 0 { band.wraps } else { slip.before }
-      after = snap.slips.get(i + 1)?.before else snap.band.wraps
+      before = if i == 0 { as_followed(band, snap) } else { slip.before }
+      after = snap.slips.get(i + 1)?.before else as_followed(snap.band, snap)
       model.expect_swept(Band { ..band, wraps: before }, Band { ..band, wraps: after }, pegs, [
         slip,
       ])

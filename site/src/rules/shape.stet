@@ -42,3 +42,8 @@ pub spec fn is_relisting(listed: [Wrap], wraps: [Wrap]) -> Bool {
       if misses(wraps, hole) { misses(listed, hole) }
     }
 }
+
+pub spec fn is_reversal(back: [Wrap], wraps: [Wrap]) -> Bool {
+  back.size == wraps.size
+    and every i, wrap in back { wrap == wraps[wraps.size - 1 - i].turned_back() }
+}

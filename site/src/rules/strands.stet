@@ -1,5 +1,5 @@
 // Which strand lies on which side, where a band runs between the same two pegs more than once.
-import ./band { starting_at }
+import ./band { starting_at, turned_back }
 import ./grid { Hole, turn }
 import ./wrap { Wrap, is_earlier }
 
@@ -61,9 +61,4 @@ fn parts_left(route: [Wrap], other: [Wrap]) -> Bool {
   }
 
   false
-}
-
-// The same loop, followed the other way.
-pub fn turned_back(wraps: [Wrap]) -> List<Wrap> {
-  wraps.reversed().map(wrap => Wrap { ..wrap, from: wrap.to, to: wrap.from, laps: -wrap.laps })
 }

@@ -45,6 +45,18 @@ pub fn Wrap.crosses_itself(self) -> Bool {
   }
 }
 
+// The same wrap, followed the other way.
+pub fn Wrap.turned_back(self) -> Wrap { Wrap { from: @to, peg: @peg, to: @from, laps: -@laps } }
+
+// How far the band bends to the right here, in half turns, with the direction of each arm rounded
+// down to east or west. A span is rounded alike at both ends, so the total for a loop is exact.
+pub fn Wrap.half_turns(self) -> Int {
+  round_peg = 2 * @laps + Int(is_in_first_half(@peg, @from)) - Int(is_in_first_half(@peg, @to))
+
+  // A band that runs straight past a peg is already half way round it.
+  round_peg - Int(@is_clockwise()) + Int(@turned_back().is_clockwise())
+}
+
 // The same wrap, after the arm that arrives has swung round to come from another peg.
 pub fn Wrap.coming_from(self, from: Hole) -> Wrap {
   Wrap { ..self, from, laps: @laps + laps_the_short_way(@peg, from, @from) }

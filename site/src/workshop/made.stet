@@ -1,9 +1,8 @@
 // A made puzzle, as it's played.
 import ../puzzles/puzzle { Puzzle }
-import ../rules/band { Band, starting_at }
+import ../rules/band { Band, starting_at, turned_back }
 import ../rules/board { Board }
 import ../rules/grid { length_unit, names }
-import ../rules/strands { turned_back }
 import ../rules/wins { can_win_in, improve, wins }
 import ../rules/wrap { Wrap }
 import ./code

@@ -2,10 +2,9 @@
 //
 // Play can leave a band as no draft may have it. So this makes the nearest draft that's allowed,
 // and reports each way in which that isn't the position.
-import ../rules/band { Band }
+import ../rules/band { Band, turned_back }
 import ../rules/board { Board }
 import ../rules/grid { length_unit }
-import ../rules/strands { turned_back }
 import ./draft { Draft }
 import ./layout { Layout, Loop, first_repeat, least_limit, most_slack }
 
