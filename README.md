@@ -113,6 +113,8 @@ The brief is in SPEC.md. Where it's silent, these were decided here.
 - A link holds the title, the board and the maker's win, and is checked each time that it's opened.
   It doesn't hold the par. The search for that stops after a fixed amount of work, and not of time,
   so a link shows the same score in every browser.
+- A link whose win no longer works is refused, and is left out of "Your puzzles". A saved draft whose
+  win no longer works keeps its board and its title, and wants a new win. Saved results are kept.
 - Results belong to the board and its limits. The title, the bands' colors, and where and which way
   each was strung make no difference. A copy of a numbered puzzle has results of its own, and
   the maker's win in a try earns no stars.

@@ -1,9 +1,12 @@
 // Opening a made puzzle's link, and finding it again in the list.
-import test_tabs { BrowserTab, css, open_tab, role }
-import ./reading { caption, holes_with, open_puzzle, score }
+import json
+import test_tabs { BrowserTab, css, open_blank_tab, open_tab, role }
+import ./reading { caption, holes_with, open_puzzle, play, readiness, score, shown }
 import ./rules/helpers { at }
+import ./state/shelf { Entry }
 import ./workshop/code
 import ./workshop/draft { Draft }
+import ./workshop/made { key_of }
 import ./workshop/samples { pulls, won_triangle }
 
 with test_tabs
@@ -120,4 +123,66 @@ test "every thumbnail shows its cups" {
   tab.click("Puzzles")
   expect tab.count(css(".made .thumbnail .cup[cx='490'][cy='390']")) == 1
   expect tab.count(css(".thumbnail:has(.cup)")) == 19
+}
+
+// These were shared when the way round that a band was strung could change a flick. They have the
+// same board. One's win was to pull H7 alone, and Two's is to pull F6 first.
+const one = "AQUCJSkyPQEeARUBBSkCJTI9FANPbmU9gA"
+const two = "AQUCJSkyPQEeARUBBSk9MiUCFANUd28yPYA"
+
+// The same band as One's, with Two's win. Its par was 1.
+const three = "AQUCJSkyPQEeARUBBSkCJTI9FAVUaHJlZTI9gA"
+
+test "an old link opens if its win still works, and is refused if it doesn't" {
+  tab = open_tab("/?made={two}")
+  expect tab.texts(css("h2")) == ["Two"] and tab.is_visible("Par") and score(tab)[2] == "2"
+  tab.visit("/?made={one}")
+  expect tab.is_visible("This link isn't a puzzle that can be played.")
+}
+
+test "a saved draft whose win has stopped working keeps its board and title, and wants a new win" {
+  set_time_limit(120s)
+  tab = open_blank_tab()
+  tab.store(:local, "pull-the-peg.draft", json.encode(one))
+  tab.visit("/?workshop")
+  expect shown(tab) == ["C1 B5 F5 F6 H7", "", "D4", "D3", "18.4 of 20", "One"]
+  tab.click("Share")
+  expect tab.has_text(css(".share"), "It needs a win on this board.")
+  tab.click("Try it now")
+  play(tab, ["F6", "H7"])
+  expect readiness(tab) == "Ready to share."
+}
+
+// A browser that has these links in "Your puzzles", each with a par of 1.
+fn with_saved_links(links: [Str]) -> BrowserTab {
+  entries = links.map(link => {
+    draft = code.read(link) else code.read(two) else panic("Two can be read")
+    Entry { board_key: key_of(draft.board), code: link, par: 1 }
+  })
+
+  tab = open_blank_tab()
+  tab.store(:local, "pull-the-peg.made", "\{\"entries\":{json.encode(entries)}}")
+  tab.visit("/")
+  tab
+}
+
+test "Your puzzles leaves out a link whose win has stopped working, and the others still open" {
+  tab = with_saved_links([one, code.write(titled("Other"))])
+  expect listed(tab) == ["Other 0"]
+  tab.click("Puzzles")
+  tab.click(css(".made .tile"))
+  expect tab.texts(css("h2")) == ["Other"]
+
+  tab.click("Puzzles")
+  tab.click("Remove Other")
+  expect tab.has_text(css(".shelf"), "A puzzle that you share")
+}
+
+test "a listed puzzle's stars go by the par that it opens with" {
+  set_time_limit(120s)
+  tab = with_saved_links([three])
+  tab.click("Puzzles")
+  tab.click(css(".made .tile"))
+  play(tab, ["F6", "H7"])
+  expect tab.is_visible(role(:img, "3 of 3 stars")) and listed(tab) == ["Three 3"]
 }

@@ -14,7 +14,7 @@ import ../workshop/title
 
 live saved = storage.slot("pull-the-peg.draft", "", on.outside_change: follow_other_tab())
 
-pub live draft: Draft = code.read(@saved.value) else Draft.blank()
+pub live draft: Draft = code.read_saved(@saved.value) else Draft.blank()
 var history = undo.History<Draft>.new(max_steps: Size.largest())
 
 pub live can_undo = @history.can_undo() or not @route.is_empty()

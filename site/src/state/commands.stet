@@ -10,6 +10,7 @@ import ./hand
 import ./progress
 import ./screen { Screen }
 import ./sharing
+import ./shelf
 import ./sound
 
 pub type Command =
@@ -135,7 +136,9 @@ fn next_number() -> PuzzleNumber {
 pub fn open_puzzle(number: PuzzleNumber) { open(:numbered(number), catalog.numbered(number)) }
 
 pub fn open_made(code: Str) {
-  open(:made(code), made.open(code) else panic("only a link that opens is listed"))
+  puzzle = made.open(code) else panic("only a link that opens is listed")
+  shelf.correct_par(code, puzzle.par())
+  open(:made(code), puzzle)
 }
 
 fn open(source: Source, puzzle: Puzzle) {

@@ -3,6 +3,7 @@ import json { Json }
 import storage
 import ../puzzles/puzzle { Puzzle }
 import ../rules/board { Board }
+import ../workshop/code { read }
 import ../workshop/made { key_of }
 
 // The par is kept so that the list can show stars without a search.
@@ -14,14 +15,24 @@ Shelf is Json
 
 live saved = storage.slot("pull-the-peg.made", Shelf {})
 
-// The newest comes first.
-pub live entries: List<Entry> = @saved.value.entries
+// The newest comes first. A link whose win has stopped working is left out.
+pub live entries: List<Entry> = @saved.value.entries.filter(entry => read(entry.code) is not none)
 
 pub fn add(code: Str, puzzle: Puzzle) {
   entry = Entry { board_key: key_of(puzzle.board), code, par: puzzle.par() }
   @saved.change(it => {
     it.entries.retain(other => other.board_key != entry.board_key)
     it.entries.insert(0, entry)
+  })
+}
+
+// An entry may have been saved when its puzzle had another par.
+pub fn correct_par(code: Str, par: Int) {
+  if not @saved.value.entries.any(entry => entry.code == code and entry.par != par) { return }
+  @saved.change(it => {
+    for edit entry in it.entries {
+      if entry.code == code { entry.par = par }
+    }
   })
 }
 

@@ -61,11 +61,19 @@ fn bytes_of(move: Move) -> List<u8> {
 
 // Anyone may have written the text. It's none unless the Workshop could have made this draft.
 pub fn read(text: Str) -> Draft? {
-  bytes = try codec.from_base64_exact(text, codec.base64_url_safe)
-  draft_in(bytes) catch _ { return none }
+  (draft, moves) = decoded(text) catch _ { return none }
+  if (draft.win?.size else 0) == moves { draft } else { none }
 }
 
-fn draft_in(bytes: [u8]) -> Draft {
+// A maker's own draft outlasts a win that has stopped working.
+pub fn read_saved(text: Str) -> Draft? {
+  (draft, _) = decoded(text) catch _ { return none }
+  draft
+}
+
+// The draft, and the number of moves that were written as its win, whether or not they do win.
+fn decoded(text: Str) -> (Draft, Int) {
+  bytes = codec.from_base64_exact(text, codec.base64_url_safe) else fail Garbled {}
   var input = cursor.new(bytes)
   if input.u8() != version { fail Garbled {} }
   var layout = Layout {}
@@ -84,8 +92,8 @@ fn draft_in(bytes: [u8]) -> Draft {
   var draft = Draft(layout)
   draft.retitle(title)
   draft.note_win(line)
-  if draft.title != title or (draft.win?.size else 0) != line.size { fail Garbled {} }
-  draft
+  if draft.title != title { fail Garbled {} }
+  (draft, line.size)
 }
 
 fn next_move(edit input: Cursor) -> Move {
