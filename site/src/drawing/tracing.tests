@@ -1,0 +1,73 @@
+// Reads a band's SVG path back, as a browser would. It knows nothing of how the path was made.
+import math { tau }
+import ./point { Point }
+
+// Points along the path, each within a few units of the last unless the way between is straight.
+pub fn traced(path: Str) -> List<Point> {
+  var words = path.split(' ').list().reversed(), points = List<Point>()
+  while words.pop() is some(command) {
+    var numbers = List<F64>()
+    while words.last()?.to_float() is some(number) {
+      numbers.push(number)
+      _ = words.pop()
+    }
+
+    from = points.last() else Point {}
+    origin = if command is "a" | "c" { from } else { Point {} }
+    match (command, numbers) {
+      ("M" | "L", [x, y]) => points.push(Point { x, y })
+      ("Q", [a, b, x, y]) => points.append(curve([from, Point { x: a, y: b }, Point { x, y }]))
+      ("c", [a, b, c, d, x, y]) => points.append(curve([
+        from, origin + Point { x: a, y: b }, origin + Point { x: c, y: d }, origin + Point { x, y },
+      ]))
+      ("A" | "a", [radius, _, _, large, clockwise, x, y]) =>
+        points.append(arc(from, origin + Point { x, y }, radius, large == 1.0, clockwise == 1.0))
+      ("Z", []) => points.push(points[0])
+      ("", []) => {}
+      else => panic("that isn't a band's path")
+    }
+  }
+
+  points
+}
+
+const steps = 32
+
+fn curve(controls: [Point]) -> List<Point> {
+  List.filled_by(steps, step => {
+    var left: List<Point> = controls
+    while left.size > 1 {
+      left = List.filled_by(left.size - 1, i => left[i].toward(left[i + 1], F64(step + 1) / F64(steps)))
+    }
+
+    left[0]
+  })
+}
+
+fn arc(from: Point, to: Point, radius: F64, is_large: Bool, is_clockwise: Bool) -> List<Point> {
+  chord = to - from
+  if chord.length() == 0.0 { return [] }
+  rise = max(radius * radius / chord.dot(chord) - 0.25, 0.0).sqrt()
+  rightward = Point { x: -chord.y, y: chord.x }
+  middle = from.toward(to, 0.5) + rightward * if is_large == is_clockwise { -rise } else { rise }
+  start = (from - middle).angle()
+  change = (to - middle).angle() - start
+  swept = change - tau * (change / tau).floor() - if is_clockwise { 0.0 } else { tau }
+  List.filled_by(steps, step => {
+    angle = start + swept * F64(step + 1) / F64(steps)
+    middle + Point { x: angle.cos(), y: angle.sin() } * radius
+  })
+}
+
+// The point of a traced path that's nearest to this one.
+pub fn nearest_on(points: [Point], point: Point) -> Point {
+  var nearest = points[0]
+  for i in 1..points.size {
+    (from, along) = (points[i - 1], points[i] - points[i - 1])
+    share = ((point - from).dot(along) / max(along.dot(along), 0.000001)).clamp(0.0, 1.0)
+    foot = from + along * share
+    if (foot - point).length() < (nearest - point).length() { nearest = foot }
+  }
+
+  nearest
+}
