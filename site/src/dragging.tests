@@ -1,9 +1,16 @@
 // Which band a drag takes.
+import json
+import random
 import test_tabs { BrowserTab, css, open_blank_tab }
 import ./drawing/point { Point, center }
-import ./drawing/tracing { nearest_on, traced }
+import ./drawing/tracing { drawn_nearest, nearest_on, traced }
 import ./reading { caption, place, play, readings, score }
-import ./rules/helpers { at }
+import ./rules/board { Board }
+import ./rules/helpers { at, board_of }
+import ./workshop/code
+import ./workshop/draft { Draft }
+import ./workshop/layout { Layout }
+import ./workshop/samples { random_board }
 
 with test_tabs
 
@@ -67,4 +74,62 @@ test "a drag isn't refused for what would happen to the band beside it" {
   expect caption(tab)
     == "Can’t hook the green band over F2: it would overstretch to 18.3, and its limit is 18."
   expect score(tab)[1] == "1"
+}
+
+// Presses here, and lists the bands that were taken up, going by which of them changed shape.
+fn taken_at(tab: BrowserTab, point: Point, at_rest: [Text]) -> List<Int> {
+  tab.point_at(css("#board"), point.x, point.y)
+  tab.pointer_down()
+  taken = List.filled_by(at_rest.size, i => i).filter(band => path_of(tab, band) != at_rest[band])
+  tab.press("escape")
+  tab.pointer_up()
+  taken
+}
+
+fn try_board(board: Board) -> BrowserTab {
+  tab = open_for("/?workshop", false)
+  tab.store(:local, "pull-the-peg.draft", json.encode(code.write(Draft(Layout.of(board)))))
+  tab.click("Try it")
+  tab
+}
+
+test "wherever a press is on or beside a band, it takes the one that's drawn nearest" {
+  set_time_limit(120s)
+  var rng = random.new(each(0..4))
+
+  // With so few pegs, the bands share spans and cross.
+  board = random_board(edit rng, rng.between(3, 6), 0, 4)
+  tab = try_board(board)
+  paths = List.filled_by(4, band => path_of(tab, band))
+  lines = paths.map(path => traced(path))
+  var presses = 0
+  while presses < 16 {
+    anywhere = Point { x: 90.0 + 800.0 * rng.float(), y: 90.0 + 600.0 * rng.float() }
+    aside = Point { x: rng.float() - 0.5, y: rng.float() - 0.5 } * 20.0
+    point = nearest_on(lines[presses % 4], anywhere) + aside
+    if board.pegs.any(peg => (center(peg) - point).length() < 50.0) { continue }
+
+    // The browser may move a press by a pixel, which mustn't change the answer.
+    wanted = drawn_nearest(lines, point)
+    nudges = [Point { x: 1.5 }, Point { x: -1.5 }, Point { y: 1.5 }, Point { y: -1.5 }]
+    if nudges.any(nudge => drawn_nearest(lines, point + nudge) != wanted) { continue }
+    expect taken_at(tab, point, paths) == [wanted]
+    presses += 1
+  }
+}
+
+test "each of four bands on one span can be taken, even the outermost" {
+  tab = try_board(board_of(["B4 H4", "B4 H4", "B4 H4", "B4 H4"], limit: 20))
+  paths = List.filled_by(4, band => path_of(tab, band))
+  for band, path in paths {
+    expect taken_at(tab, nearest_on(traced(path), center(at("E1"))), paths) == [band]
+  }
+}
+
+test "a band that's alone can be taken from a third of a gap to either side of its span" {
+  tab = try_board(board_of(["A6 E1 I6"], limit: 30))
+  paths: List<Text> = [path_of(tab, red)]
+  for (aside, is_taken) in [(-40.0, false), (-33.0, true), (33.0, true), (40.0, false)] {
+    expect taken_at(tab, center(at("E6")) + Point { y: aside }, paths).has(red) == is_taken
+  }
 }

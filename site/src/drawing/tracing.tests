@@ -71,3 +71,10 @@ pub fn nearest_on(points: [Point], point: Point) -> Point {
 
   nearest
 }
+
+// The band whose paint is nearest, or the top one of those that are as near. In styles/pieces.css,
+// a band is 9.5 wide.
+pub fn drawn_nearest(lines: [List<Point>], point: Point) -> Int {
+  gaps = lines.map(line => max((nearest_on(line, point) - point).length() - 4.75, 0.0))
+  gaps.find_last_where(gap => gaps.all(other => gap < other + 0.01)) else panic("there's no band")
+}
