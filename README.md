@@ -22,6 +22,8 @@ same puzzles, by `stet run slow/every_puzzle.stet`, and that each one's par is e
   again to pull. With a keyboard, use Tab and Enter.
 - **Hook:** drag a band onto a brass peg, or press that peg and choose a hook. With the focus on
   that peg, the left and right keys show each hook or why it's refused, and Enter tries it.
+- A drag takes the band that's drawn nearest to where it began, and on a tie the one on top. The hook
+  buttons reach a band that's hidden under another.
 - In a window of 1280 by 800, the board, up to seven hooks and the caption are all in sight. More
   hooks, or a smaller window, may need scrolling. The board stays put as the hooks come and go.
 - While a dialog is open, the page behind it is dimmed, and doesn't scroll.
@@ -210,6 +212,8 @@ in the same holes, and bands that are wound the same way.
   slowest of 24 of the fullest boards took under 0.7 seconds to open.
 - **What each number means.** The tests pin the set puzzles, 182 generated ones and the cups of 17
   more, and the slow check pins them all.
+- **Which band a drag takes.** In random games, and in the page, each press is compared with the
+  bands' SVG paths, read back by separate code.
 - **All that the page draws, says and saves.** Page tests play each set puzzle, and try the mouse,
   touch and the keyboard, in the Workshop too. They measure the layout with one to seven hooks on
   offer, in a browser that draws no scrollbars. No test listens to the sounds, and the dimming behind
@@ -223,7 +227,7 @@ in the same holes, and bands that are wound the same way.
 | rules/proofs/ | The lemmas behind those claims, which never run |
 | puzzles/ | The set puzzles, the generator, the hints, and the checks of par and of what each number means |
 | workshop/ | Made puzzles. Read layout, draft, code and made, in that order. position makes a draft from the middle of a game |
-| drawing/ | The curves of bands, in floats that never decide a rule |
+| drawing/ | The curves of bands, and which one a press takes, in floats that never decide a rule |
 | state/ | The game in play, what the player has in hand, the draft on the bench, saved results and sound |
 | views/ | The markup and the SVG, which site/styles dresses |
 

@@ -1,7 +1,7 @@
 // Which band a drag takes.
 import json
 import random
-import test_tabs { BrowserTab, css, open_blank_tab }
+import test_tabs { BrowserTab, css, open_blank_tab, wait }
 import ./drawing/point { Point, center }
 import ./drawing/tracing { drawn_nearest, nearest_on, traced }
 import ./reading { caption, place, play, readings, score }
@@ -132,4 +132,17 @@ test "a band that's alone can be taken from a third of a gap to either side of i
   for (aside, is_taken) in [(-40.0, false), (-33.0, true), (33.0, true), (40.0, false)] {
     expect taken_at(tab, center(at("E6")) + Point { y: aside }, paths).has(red) == is_taken
   }
+}
+
+test "in the middle of a snap, a press takes the band that's drawn there then" {
+  tab = try_board(board_of(["A6 E1 I6", "A4 I4"], limit: 30))
+  tab.set_reduced_motion(false)
+  play(tab, ["E1"])
+  wait(100ms)
+  paths = [red, green].map(band => path_of(tab, band))
+
+  // Red is on its way to row 6, so green would be nearer if both were at rest.
+  press = nearest_on(traced(paths[red]), center(at("D3")))
+  expect press.y < 350.0
+  expect taken_at(tab, press, paths) == [red]
 }

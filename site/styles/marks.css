@@ -3,6 +3,7 @@
 .scene, .solved .peg, .solved .handle { pointer-events: none }
 
 .handle { fill: none; stroke: transparent; stroke-width: 70; stroke-linecap: round; cursor: grab }
+.handle.outline { stroke-width: 36; stroke-linejoin: round }
 .dragging .handle { cursor: grabbing }
 
 .peg { cursor: pointer; outline: none }

@@ -1,17 +1,38 @@
-// A span of band that's being dragged. Nothing here decides a hook: it only keeps the picture
-// honest.
+// A span of band that's being dragged. Nothing here decides whether a hook is allowed.
 import ../rules/board { Board }
 import ../rules/grid { Hole, distance, length_unit }
 import ../rules/hook { Hook }
 import ../rules/strands
+import ./outline { Surroundings }
 import ./point { Point, center, hole_gap }
+import ./stroke { Stroke }
 
 // How near to a peg the pointer has to be to count as on it.
 pub const peg_reach = 48.0
 
+// Half the width of a band's edge in styles/pieces.css.
+const half_width = 4.75
+
+// No screen shows a difference this small, and curves that coincide are measured to within it.
+const tie = 0.3
+
 // `span` is the position of the wrap that the span leaves, and `pointer` is none until it has
 // moved.
 pub data Grip { band: Int, span: Int, pointer: Point? = none }
+
+// Takes the band that's drawn nearest to a press, and on a tie the one on top. `drawn` has each
+// band's strokes. It's none if that band is just dropping off the board.
+pub fn Grip.at(press: Point, board: Board, drawn: [List<Stroke>]) -> Grip? {
+  gaps = drawn.map(strokes => {
+    strokes.map(stroke => max(stroke.distance_to(press) - half_width, 0.0)).min()
+  })
+
+  least = try gaps.filter_map(gap => gap).min()
+  band = try gaps.find_last_where(gap => gap is some(found) and found < least + tie)
+  around = Surroundings { pegs: board.pegs, inner_bands: board.bands[..band] }
+  distances = around.distances_to_spans(board.bands[band].wraps, press)
+  Grip { band, span: try distances.find(try distances.min()) }
+}
 
 // Where a band is doubled, the grip changes to whichever strand faces the pointer.
 pub fn Grip.moved_to(self, pointer: Point, board: Board) -> Grip {

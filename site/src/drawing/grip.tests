@@ -5,6 +5,9 @@ import ../rules/model
 import ../rules/moves
 import ../rules/positions { foldings }
 import ../words
+import ../workshop/samples { random_board }
+import ./stroke { closed_path }
+import ./tracing { drawn_nearest, gaps_to, nearest_on, traced }
 
 fn tip_when_dragged_to(hole: Str, board: Board) -> Point {
   Grip { band: 0, span: 0 }.moved_to(center(at(hole)), board).tip(board)
@@ -52,4 +55,59 @@ test "a span has at most one button for a peg, and dragging it there does what t
       }
     }
   }
+}
+
+fn at_rest(board: Board) -> List<List<Stroke>> {
+  List.filled_by(board.bands.size, i => {
+    around = Surroundings { pegs: board.pegs, inner_bands: board.bands[..i] }
+    around.strokes(around.posts(board.bands[i].wraps))
+  })
+}
+
+test "in any game, a press takes the band that the SVG paths show is nearest" (seed: u32) {
+  set_time_limit(120s)
+  var rng = random.new(seed)
+  var board = random_board(edit rng, rng.between(3, 8), 0, 4)
+  while board.bands.all(band => not band.wraps.is_empty()) {
+    drawn = at_rest(board)
+    lines = drawn.map(strokes => traced(closed_path(strokes)))
+    for line in lines {
+      aside = Point { x: rng.float() - 0.5, y: rng.float() - 0.5 } * 60.0
+      press = nearest_on(line, center(all_holes[rng.below(all_holes.size)])) + aside
+      grip = Grip.at(press, board, drawn) else panic("it took no band")
+      gaps = gaps_to(lines, press)
+
+      // A path is only written to a tenth of a unit, so half of one counts as a tie.
+      expect gaps.all(gap => gaps[grip.band] < gap + 0.5)
+      expect grip.band >= drawn_nearest(lines, press)
+    }
+
+    move = rng.choice(moves.candidates(board)) else return
+    board = moves.after(copy board, move) else continue
+  }
+}
+
+test "where bands cross, a press on both takes the top one" {
+  board = board_of(["A4 I4", "E1 E7"])
+  on_red = center(at("E4")) - Point { y: 17.0 }
+  expect Grip.at(on_red + Point { x: 13.0 }, board, at_rest(board))?.band == 1
+  expect Grip.at(on_red + Point { x: 11.0 }, board, at_rest(board))?.band == 0
+}
+
+test "of a band's spans that run close, a press takes the one that's drawn nearest" {
+  board = board_of(["A1 I1 I2"])
+  for (y, from) in [(73.0, "A1"), (125.0, "I2")] {
+    grip = Grip.at(Point { x: 240.0, y }, board, at_rest(board)) else panic("it took no band")
+    expect board.bands[0].wraps[grip.span].peg == at(from)
+  }
+}
+
+test "a band that's seen dropping off isn't taken, and nor is another in its place" {
+  var board = board_of(["A1 C1", "A3 C3"])
+  _ = board.pull(at("A1"))
+  hanging = at_rest(board)
+  _ = board.pull(at("C1"))
+  press = center(at("C1")) + Point { y: 50.0 }
+  expect Grip.at(press, board, hanging) is none
+  expect Grip.at(press, board, at_rest(board))?.band == 1
 }

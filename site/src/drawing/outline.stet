@@ -4,6 +4,7 @@ import ../rules/band { Band }
 import ../rules/grid { Hole }
 import ../rules/wrap { Wrap }
 import ./point { Point, center }
+import ./stroke { Stroke, closed_path }
 
 // How far from a peg's center the first band on it runs, and how much further out each next one is.
 const first_lane = 17.0
@@ -38,18 +39,31 @@ fn share_a_span(a: Wrap, b: Wrap) -> Bool {
 }
 
 // An SVG path for a band that goes round these posts.
-pub fn Surroundings.path(self, corners: [Post]) -> Text {
-  if corners.is_empty() { return "" }
+pub fn Surroundings.path(self, corners: [Post]) -> Text { closed_path(@strokes(corners)) }
+
+pub fn Surroundings.strokes(self, corners: [Post]) -> List<Stroke> {
   if corners is [only] { return hanging_loop(only) }
   posts = @with_grazes(corners)
   runs = runs_between(posts)
-  var path = "M {runs[0].from.svg()}"
+  var strokes = List<Stroke>()
   for i, run in runs {
     next = (i + 1) % runs.size
-    path.add(" {line(run, posts[i].sway)} {bend(run, posts[next], runs[next])}")
+    strokes.push(line(run, posts[i].sway))
+    strokes.push(bend(run, posts[next], runs[next]))
   }
 
-  path + " Z"
+  strokes
+}
+
+// How far the point is from each of the band's spans, as it's drawn at rest.
+pub fn Surroundings.distances_to_spans(self, wraps: [Wrap], point: Point) -> List<F64> {
+  corners = @posts(wraps)
+  List.filled_by(corners.size, i => {
+    (start, end) = (corners[i], corners[(i + 1) % corners.size])
+    posts = [start] + @grazes(start, end) + [end]
+    runs = List.filled_by(posts.size - 1, at => run_between(posts[at], posts[at + 1]))
+    runs.map(run => point.distance_to_line(run.from, run.to)).min() else panic("it has two ends")
+  })
 }
 
 fn Surroundings.with_grazes(self, corners: [Post]) -> List<Post> {
@@ -95,32 +109,29 @@ fn run_between(start: Post, end: Post) -> Run {
 
 fn leftward(angle: F64) -> Point { Point { x: angle.sin(), y: -angle.cos() } }
 
-fn line(run: Run, sway: F64) -> Text {
-  if sway == 0.0 { return "L {run.to.svg()}" }
+fn line(run: Run, sway: F64) -> Stroke {
+  if sway == 0.0 { return Stroke.line(run.from, run.to) }
   bow = leftward(run.angle) * (-sway * (run.to - run.from).length())
-  "Q {(run.from.toward(run.to, 0.5) + bow).svg()} {run.to.svg()}"
+  Stroke.bow(run.from, run.from.toward(run.to, 0.5) + bow, run.to)
 }
 
-fn bend(arriving: Run, post: Post, leaving: Run) -> Text {
-  is_clockwise = post.radius > 0.0
-  change = if is_clockwise {
-    leaving.angle - arriving.angle
-  } else {
-    arriving.angle - leaving.angle
-  }
-
+fn bend(arriving: Run, post: Post, leaving: Run) -> Stroke {
+  way = if post.radius > 0.0 { 1.0 } else { -1.0 }
+  change = way * (leaving.angle - arriving.angle)
   turned = change - tau * (change / tau).floor()
 
   // A band that's barely touching a peg, or leaving it, turns backward. That isn't most of a lap.
   most = if post.is_looped { tau } else { 0.65 * tau }
-  if turned > most { return "L {leaving.from.svg()}" }
-  radius = post.radius.abs()
-  "A {radius} {radius} 0 {Int(turned > pi)} {Int(is_clockwise)} {leaving.from.svg()}"
+  if turned > most { return Stroke.line(arriving.to, leaving.from) }
+  Stroke.arc(arriving.to, post.at, way * turned)
 }
 
 // A band that has only one peg left droops from it.
-fn hanging_loop(post: Post) -> Text {
-  radius = post.radius.abs()
-  start = post.at - Point { x: radius }
-  "M {start.svg()} a {radius} {radius} 0 0 1 {2.0 * radius} 0 c 8 66 {-2.0 * radius - 8.0} 66 {-2.0 * radius} 0 Z"
+fn hanging_loop(post: Post) -> List<Stroke> {
+  across = Point { x: post.radius.abs() }
+  (left, right) = (post.at - across, post.at + across)
+  [
+    Stroke.arc(left, post.at, pi),
+    Stroke.droop(right, right + Point { x: 8.0, y: 66.0 }, left + Point { x: -8.0, y: 66.0 }, left),
+  ]
 }

@@ -22,6 +22,19 @@ pub fn Point.cross(self, other: Point) -> F64 { @x * other.y - @y * other.x }
 
 pub fn Point.toward(self, other: Point, share: F64) -> Point { self + (other - self) * share }
 
+// Turned clockwise about the origin.
+pub fn Point.turned(self, angle: F64) -> Point {
+  self * angle.cos() + Point { x: -@y, y: @x } * angle.sin()
+}
+
+// The distance to the nearest place between the line's two ends.
+pub fn Point.distance_to_line(self, from: Point, to: Point) -> F64 {
+  line = to - from
+  if (self - from).dot(line) <= 0.0 { return (self - from).length() }
+  if (self - to).dot(line) >= 0.0 { return (self - to).length() }
+  line.cross(self - from).abs() / line.length()
+}
+
 // The point as SVG's paths and transforms write it.
 pub fn Point.svg(self) -> Text { "{tenths(@x)} {tenths(@y)}" }
 

@@ -13,15 +13,13 @@ pub fn traced(path: Str) -> List<Point> {
     }
 
     from = points.last() else Point {}
-    origin = if command is "a" | "c" { from } else { Point {} }
     match (command, numbers) {
       ("M" | "L", [x, y]) => points.push(Point { x, y })
       ("Q", [a, b, x, y]) => points.append(curve([from, Point { x: a, y: b }, Point { x, y }]))
-      ("c", [a, b, c, d, x, y]) => points.append(curve([
-        from, origin + Point { x: a, y: b }, origin + Point { x: c, y: d }, origin + Point { x, y },
-      ]))
-      ("A" | "a", [radius, _, _, large, clockwise, x, y]) =>
-        points.append(arc(from, origin + Point { x, y }, radius, large == 1.0, clockwise == 1.0))
+      ("C", [a, b, c, d, x, y]) =>
+        points.append(curve([from, Point { x: a, y: b }, Point { x: c, y: d }, Point { x, y }]))
+      ("A", [radius, _, _, large, clockwise, x, y]) =>
+        points.append(arc(from, Point { x, y }, radius, large == 1.0, clockwise == 1.0))
       ("Z", []) => points.push(points[0])
       ("", []) => {}
       else => panic("that isn't a band's path")
@@ -37,7 +35,8 @@ fn curve(controls: [Point]) -> List<Point> {
   List.filled_by(steps, step => {
     var left: List<Point> = controls
     while left.size > 1 {
-      left = List.filled_by(left.size - 1, i => left[i].toward(left[i + 1], F64(step + 1) / F64(steps)))
+      left =
+        List.filled_by(left.size - 1, i => left[i].toward(left[i + 1], F64(step + 1) / F64(steps)))
     }
 
     left[0]
@@ -72,9 +71,13 @@ pub fn nearest_on(points: [Point], point: Point) -> Point {
   nearest
 }
 
-// The band whose paint is nearest, or the top one of those that are as near. In styles/pieces.css,
-// a band is 9.5 wide.
+// How far the point is from each band's paint. In styles/pieces.css, a band is 9.5 wide.
+pub fn gaps_to(lines: [List<Point>], point: Point) -> List<F64> {
+  lines.map(line => max((nearest_on(line, point) - point).length() - 4.75, 0.0))
+}
+
+// The band whose paint is nearest, or the top one of those that are as near.
 pub fn drawn_nearest(lines: [List<Point>], point: Point) -> Int {
-  gaps = lines.map(line => max((nearest_on(line, point) - point).length() - 4.75, 0.0))
+  gaps = gaps_to(lines, point)
   gaps.find_last_where(gap => gaps.all(other => gap < other + 0.01)) else panic("there's no band")
 }

@@ -84,10 +84,10 @@ pub fn press(peg: Hole, is_finger: Bool = false) {
   if needs_choosing and @chosen != peg { @chosen = peg } else { play(:pull(peg)) }
 }
 
-pub fn pick_up(band: Int, span: Int, id: Int) {
+pub fn pick_up(taken: Grip, id: Int) {
   if game.is_solved { return }
   let_go()
-  @grip = Grip { band, span }
+  @grip = taken
   @pointer_id = id
 }
 
