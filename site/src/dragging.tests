@@ -3,8 +3,8 @@ import json
 import random
 import test_tabs { BrowserTab, css, open_blank_tab, wait }
 import ./drawing/point { Point, center }
-import ./drawing/tracing { drawn_nearest, nearest_on, traced }
-import ./reading { caption, place, play, readings, score }
+import ./drawing/tracing { drawn_nearest, nearest_on, shows_loop, times_round, traced }
+import ./reading { caption, place, play, press_with, readings, score }
 import ./rules/board { Board }
 import ./rules/helpers { at, board_of }
 import ./workshop/code
@@ -145,4 +145,26 @@ test "in the middle of a snap, a press takes the band that's drawn there then" {
   press = nearest_on(traced(paths[red]), center(at("D3")))
   expect press.y < 350.0
   expect taken_at(tab, press, paths) == [red]
+}
+
+test "a band that's looped right round a peg shows its loop, which is why a hook is refused" {
+  set_time_limit(120s)
+  tab = open_for("/?puzzle=13", false)
+  tab.press("w")
+  tab.click("Copy puzzle 13")
+  press_with(tab, "peg", "A7")
+  tab.click("Try it")
+  play(tab, ["A3", "C7", "I3"])
+  (looped, peg) = (traced(path_of(tab, red)), center(at("E4")))
+  expect times_round(looped, peg).abs() == 2 and shows_loop(looped, peg)
+  drag(tab, red, "E4", "G7", "A7", false)
+  expect caption(tab) == "Can’t hook the red band over A7: it would cross itself."
+
+  tab.click("Edit from here")
+  expect caption(tab).contains("Restrung the red band")
+  tab.click("Try it")
+  plain = traced(path_of(tab, red))
+  expect times_round(plain, peg).abs() == 1 and not shows_loop(plain, peg)
+  drag(tab, red, "E4", "G7", "A7", false)
+  expect readings(tab)[red] == "19.6 of 33" and score(tab)[1] == "1"
 }
