@@ -1,6 +1,10 @@
+import random
 import ../puzzles/catalog
+import ../rules/grid { all_holes }
 import ../rules/helpers { at, holes }
+import ../rules/model
 import ../rules/moves
+import ./tracing { shows_loop, times_round, traced }
 
 fn path_of(corners: Str, others: Str = "", inner_bands: List<Band> = []) -> Text {
   around = Surroundings { pegs: holes("{corners} {others}"), inner_bands }
@@ -49,4 +53,41 @@ test "no band is drawn through a peg, one move either side of each puzzle's solu
 
     board = moves.after(board, move) else panic("a move was refused")
   }
+}
+
+// The band's path goes round each peg as often as the band does, and each loop can be seen.
+fn expect_true_to(band: Band, around: Surroundings) {
+  line = traced(around.path(around.posts(band.wraps)))
+  for peg in around.pegs {
+    (drawn, wound) = (times_round(line, center(peg)), model.times_round(band, peg))
+
+    // Nothing shows which way a band runs, and one that hangs is always drawn clockwise.
+    expect drawn == if band.wraps.size == 1 { wound.abs() } else { wound }
+  }
+
+  for wrap in band.wraps.filter(wrap => model.is_looped(wrap)) {
+    expect shows_loop(line, center(wrap.peg))
+  }
+}
+
+test "in any game, each band is drawn winding round the pegs as it really does" (seed: u32) {
+  set_time_limit(120s)
+  var rng = random.new(seed)
+  var pegs = rng.sample(all_holes[..rng.between(18, 63)], rng.between(4, 12))
+  var bands = List.filled_by(4, _ => model.tangle(edit rng, pegs))
+  while pegs.pop() is not none {
+    bands = bands.map(band => band.snap(pegs).band)
+    for i, band in bands {
+      expect_true_to(band, Surroundings { pegs, inner_bands: bands[..i] })
+    }
+  }
+}
+
+test "a loop is drawn for each lap, either way round, and on a band that hangs" {
+  (corners, laps) = (holes(each("E4", "E4 F4", "E4 H4 E7", "E4 E7 H4")), each(1, 2, 3))
+  var band = Band.around(corners, 0)
+  if corners.size == 1 { band.wraps[0].laps = 1 }
+  band.wraps[0].laps += if band.wraps[0].is_clockwise() { laps } else { -laps }
+  expect model.is_looped(band.wraps[0])
+  expect_true_to(band, Surroundings { pegs: corners, inner_bands: [] })
 }

@@ -82,26 +82,29 @@ pub fn drawn_nearest(lines: [List<Point>], point: Point) -> Int {
   gaps.find_last_where(gap => gaps.all(other => gap < other + 0.01)) else panic("there's no band")
 }
 
-// The angle that the path goes clockwise round the point, counting the steps that are kept.
-fn angle_round(points: [Point], middle: Point, is_kept: fn(F64) -> Bool) -> F64 {
-  var total = 0.0
-  for i in 1..points.size {
-    (from, to) = (points[i - 1] - middle, points[i] - middle)
-    if is_kept(from.length()) and is_kept(to.length()) {
-      total += from.cross(to).atan2(from.dot(to))
-    }
-  }
-
-  total
+// The angle that each step of the path goes clockwise round the point, and how far away it ends.
+fn steps_round(points: [Point], middle: Point) -> List<(F64, F64)> {
+  List.filled_by(max(points.size - 1, 0), i => {
+    (from, to) = (points[i] - middle, points[i + 1] - middle)
+    (from.cross(to).atan2(from.dot(to)), to.length())
+  })
 }
 
 // How many times the path goes clockwise round the point, less how many times the other way.
 pub fn times_round(points: [Point], middle: Point) -> Int {
-  (angle_round(points, middle, _ => true) / tau).round().to_int() else panic("it's a small number")
+  var total = 0.0
+  for (angle, _) in steps_round(points, middle) { total += angle }
+  (total / tau).round().to_int() else panic("it's a small number")
 }
 
 // Whether the path curves a third of a lap round the peg, clear of its head. That reaches 32 from
 // the peg's center, and on a phone a gap of 3 is about a pixel.
 pub fn shows_loop(points: [Point], peg: Point) -> Bool {
-  angle_round(points, peg, away => 32.0 + 3.0 + 4.75 <= away <= 75.0).abs() >= tau / 3.0
+  var curved = 0.0
+  for (angle, away) in steps_round(points, peg) {
+    curved = if 32.0 + 3.0 + 4.75 <= away <= 75.0 and angle.abs() < 0.5 { curved + angle } else { 0.0 }
+    if curved.abs() >= tau / 3.0 { return true }
+  }
+
+  false
 }

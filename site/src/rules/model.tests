@@ -62,6 +62,9 @@ fn angle_round(wrap: Wrap) -> F64 {
   bearing(wrap.peg, wrap.to) - bearing(wrap.peg, wrap.from) + tau * F64(wrap.laps)
 }
 
+// The band goes more than a whole lap round the peg.
+pub fn is_looped(wrap: Wrap) -> Bool { angle_round(wrap).abs() > tau + 0.000001 }
+
 // How far the band bends to the right in all, less how far it bends to the left.
 pub fn half_turns(band: Band) -> Int {
   var total = 0.0
