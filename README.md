@@ -24,6 +24,8 @@ same puzzles, by `stet run slow/every_puzzle.stet`, and that each one's par is e
   that peg, the left and right keys show each hook or why it's refused, and Enter tries it.
 - A drag takes the band that's drawn nearest to where it began, and on a tie the one on top. The hook
   buttons reach a band that's hidden under another.
+- Where a band is looped right round a peg, so that it crosses itself there, it's drawn as a wide loop
+  that stands clear of the peg.
 - In a window of 1280 by 800, the board, up to seven hooks and the caption are all in sight. More
   hooks, or a smaller window, may need scrolling. The board stays put as the hooks come and go.
 - While a dialog is open, the page behind it is dimmed, and doesn't scroll.
@@ -214,6 +216,8 @@ in the same holes, and bands that are wound the same way.
   more, and the slow check pins them all.
 - **Which band a drag takes.** In random games, and in the page, each press is compared with the
   bands' SVG paths, read back by separate code.
+- **That a band is drawn as it's wound.** In random tangles, its path has to go round each peg as often
+  as the model says, and show each loop clear of the peg's head.
 - **All that the page draws, says and saves.** Page tests play each set puzzle, and try the mouse,
   touch and the keyboard, in the Workshop too. They measure the layout with one to seven hooks on
   offer, in a browser that draws no scrollbars. No test listens to the sounds, and the dimming behind

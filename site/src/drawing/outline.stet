@@ -10,9 +10,14 @@ import ./stroke { Stroke, closed_path }
 const first_lane = 17.0
 const lane_width = 8.0
 
-// A circle that the band goes round, clockwise if the radius is positive. If it's looped, the band
-// goes so far round that it crosses itself. `sway` bows the span that leaves it.
-pub data Post { at: Point, radius: F64, is_looped: Bool = false, sway: F64 = 0.0 }
+// How much further out a band runs where it's looped right round a peg, so that the peg's head
+// doesn't hide it.
+const loop_room = 24.0
+
+// A circle that the band goes round, clockwise if the radius is positive. `bend` is roughly the
+// angle that it turns through there, which settles the number of laps. `sway` bows the span that
+// leaves it.
+pub data Post { at: Point, radius: F64, bend: F64 = 0.15 * tau, sway: F64 = 0.0 }
 
 // The straight part of a band between two posts.
 data Run { from: Point, to: Point, angle: F64 }
@@ -20,8 +25,8 @@ data Run { from: Point, to: Point, angle: F64 }
 // What a band has to be drawn round: the standing pegs, and the bands that are nearer to them.
 pub data Surroundings { pegs: List<Hole>, inner_bands: List<Band> }
 
-pub fn Post.round(peg: Hole, is_clockwise: Bool, lane: Int = 0) -> Post {
-  radius = first_lane + lane_width * F64(lane)
+pub fn Post.round(peg: Hole, is_clockwise: Bool, room: F64 = 0.0) -> Post {
+  radius = first_lane + room
   Post { at: center(peg), radius: if is_clockwise { radius } else { -radius } }
 }
 
@@ -29,9 +34,20 @@ pub fn Post.round(peg: Hole, is_clockwise: Bool, lane: Int = 0) -> Post {
 pub fn Surroundings.posts(self, wraps: [Wrap]) -> List<Post> {
   wraps.map(wrap => {
     lane = @inner_bands.count(band => band.wraps.any(other => share_a_span(wrap, other)))
-    post = Post.round(wrap.peg, wrap.is_clockwise(), lane: lane)
-    Post { ..post, is_looped: wrap.crosses_itself() }
+    room = lane_width * F64(lane) + if wrap.crosses_itself() { loop_room } else { 0.0 }
+    Post { ..Post.round(wrap.peg, wrap.is_clockwise(), room: room), bend: bend_of(wrap) }
   })
+}
+
+// The angle that the band would turn through if the peg had no width.
+fn bend_of(wrap: Wrap) -> F64 {
+  (bearing(wrap.peg, wrap.to) - bearing(wrap.peg, wrap.from) + tau * F64(wrap.laps)).abs() - pi
+}
+
+// Clockwise from east, as a wrap counts its laps.
+fn bearing(from: Hole, to: Hole) -> F64 {
+  angle = (center(to) - center(from)).angle()
+  if angle < 0.0 { angle + tau } else { angle }
 }
 
 fn share_a_span(a: Wrap, b: Wrap) -> Bool {
@@ -118,20 +134,20 @@ fn line(run: Run, sway: F64) -> Stroke {
 fn bend(arriving: Run, post: Post, leaving: Run) -> Stroke {
   way = if post.radius > 0.0 { 1.0 } else { -1.0 }
   change = way * (leaving.angle - arriving.angle)
-  turned = change - tau * (change / tau).floor()
+  turned = change + tau * ((post.bend - change) / tau).round()
 
-  // A band that's barely touching a peg, or leaving it, turns backward. That isn't most of a lap.
-  most = if post.is_looped { tau } else { 0.65 * tau }
-  if turned > most { return Stroke.line(arriving.to, leaving.from) }
+  // A band that's barely touching a peg, or leaving it, turns backward.
+  if turned < 0.0 { return Stroke.line(arriving.to, leaving.from) }
   Stroke.arc(arriving.to, post.at, way * turned)
 }
 
 // A band that has only one peg left droops from it.
 fn hanging_loop(post: Post) -> List<Stroke> {
-  across = Point { x: post.radius.abs() }
-  (left, right) = (post.at - across, post.at + across)
+  radius = post.radius.abs()
+  (left, right) = (post.at - Point { x: radius }, post.at + Point { x: radius })
+  sag = radius + 49.0
   [
-    Stroke.arc(left, post.at, pi),
-    Stroke.droop(right, right + Point { x: 8.0, y: 66.0 }, left + Point { x: -8.0, y: 66.0 }, left),
+    Stroke.arc(left, post.at, post.bend),
+    Stroke.droop(right, right + Point { x: 8.0, y: sag }, left + Point { x: -8.0, y: sag }, left),
   ]
 }

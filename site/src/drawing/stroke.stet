@@ -1,5 +1,5 @@
 // The lines and curves that a band is drawn with.
-import math { pi }
+import math { pi, tau }
 import ./point { Point }
 
 // How SVG draws it, from where the last stroke ended, and points along it from end to end.
@@ -7,6 +7,9 @@ pub type Stroke { svg: Text, points: List<Point> }
 
 // A curve is measured in this many straight steps.
 const steps = 32
+
+// How far out a coil swings, which is just over a band's width.
+const coil_swing = 10.0
 
 fn along(place: fn(F64) -> Point) -> List<Point> {
   List.filled_by(steps + 1, step => place(F64(step) / F64(steps)))
@@ -37,20 +40,29 @@ pub fn Stroke.droop(from: Point, first: Point, second: Point, to: Point) -> Stro
   Stroke { svg: "C {first.svg()} {second.svg()} {to.svg()}", points }
 }
 
-// Less than a lap round the center, clockwise if the angle is positive.
+// Round the center, clockwise if the angle is positive.
 pub fn Stroke.arc(from: Point, center: Point, angle: F64) -> Stroke {
+  if angle.abs() > tau { return coil(from, center, angle) }
   points = along(share => center + (from - center).turned(angle * share))
   radius = (from - center).length().to_fixed(0)
 
   // SVG finds an arc's center from its ends, and near half a lap their rounding would shift it.
-  ends: List<Point> = if angle.abs() < 0.75 * pi {
-    [points[steps]]
-  } else {
-    [points[steps / 2], points[steps]]
-  }
-
+  parts = if angle.abs() < 0.75 * pi { 1 } else { 4 }
+  ends = List.filled_by(parts, part => points[(part + 1) * steps / parts])
   arcs = ends.map(end => "A {radius} {radius} 0 0 {Int(angle > 0.0)} {end.svg()}")
   Stroke { svg: arcs.join(" "), points }
+}
+
+// More than a lap, which swings out and back in so that one lap doesn't hide another.
+fn coil(from: Point, center: Point, angle: F64) -> Stroke {
+  count = (angle.abs() / tau * 48.0).to_int() else panic("a band has only a few laps")
+  outward = (from - center) * (coil_swing / (from - center).length())
+  points = List.filled_by(count + 1, step => {
+    share = F64(step) / F64(count)
+    center + (from - center + outward * (pi * share).sin()).turned(angle * share)
+  })
+
+  Stroke { svg: points[1..].map(point => "L {point.svg()}").join(" "), points }
 }
 
 pub fn Stroke.distance_to(self, point: Point) -> F64 {

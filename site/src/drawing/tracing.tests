@@ -102,7 +102,12 @@ pub fn times_round(points: [Point], middle: Point) -> Int {
 pub fn shows_loop(points: [Point], peg: Point) -> Bool {
   var curved = 0.0
   for (angle, away) in steps_round(points, peg) {
-    curved = if 32.0 + 3.0 + 4.75 <= away <= 75.0 and angle.abs() < 0.5 { curved + angle } else { 0.0 }
+    curved = if 32.0 + 3.0 + 4.75 <= away <= 75.0 and angle.abs() < 0.5 {
+      curved + angle
+    } else {
+      0.0
+    }
+
     if curved.abs() >= tau / 3.0 { return true }
   }
 
