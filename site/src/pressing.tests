@@ -1,6 +1,11 @@
 // Double clicks and double taps, on buttons that leave something else in their place.
-import test_tabs { BrowserTab, css, wait }
+import json
+import test_tabs { BoundingBox, BrowserTab, css, open_blank_tab, wait }
+import ./puzzles/catalog
 import ./reading { build_triangle, holes_with, play, press_with, readiness, readings }
+import ./workshop/code
+import ./workshop/draft { Draft }
+import ./workshop/layout { Layout }
 
 with test_tabs
 
@@ -28,4 +33,74 @@ test "a double click on Put the cups here, or on Go back, changes no limit" {
   tab.pointer_down()
   tab.pointer_up()
   expect readings(tab) == ["20.9 of 22", "16.0 of 20"]
+}
+
+// Opens a copy of puzzle 15, which has four bands, and then presses these keys and pegs.
+fn reach(tab: BrowserTab, steps: Str) {
+  draft = Draft(Layout.of(catalog.numbered(15).board))
+  tab.store(:local, "pull-the-peg.draft", json.encode(code.write(draft)))
+  tab.visit("/?workshop")
+  for step in steps.words() {
+    if step.size == 1 { tab.press(step) } else { tab.press_in(css("#peg-{step}"), "enter") }
+  }
+}
+
+fn press_at(tab: BrowserTab, x: F64, y: F64, is_finger: Bool, is_double: Bool) {
+  if is_finger {
+    for _ in 0..=Int(is_double) {
+      tab.finger_down(css("html"), x, y)
+      tab.finger_up()
+    }
+  } else {
+    tab.point_at(css("html"), x, y)
+    if is_double { return tab.double_click(css("html")) }
+    tab.pointer_down()
+    tab.pointer_up()
+  }
+}
+
+// All that the page shows, what it has saved, and whether keys would go to a field.
+fn outcome(tab: BrowserTab) -> (Text, Text?, Int) {
+  (tab.screen(), tab.stored(:local, "pull-the-peg.draft"), tab.count(css("input:focus")))
+}
+
+fn middle_of_both(a: BoundingBox, b: BoundingBox) -> (F64, F64) {
+  (
+    (max(a.x, b.x) + min(a.x + a.width, b.x + b.width)) / 2.0,
+    (max(a.y, b.y) + min(a.y + a.height, b.y + b.height)) / 2.0,
+  )
+}
+
+test "a double press on a button does what one does, whatever control appears in its place" {
+  set_time_limit(240s)
+  (steps, buttons) = each(
+    ("", ".limit button, .afresh button"),
+    ("t C1", "aside button:enabled"),
+    ("p", "dialog header button, .beyond button"),
+  )
+
+  is_finger = each(false, true)
+  tab = open_blank_tab()
+  if is_finger { tab.add_touch_screen() }
+  tab.set_reduced_motion(true)
+  reach(tab, steps)
+  for button in tab.bounding_boxes(css(buttons)) {
+    reach(tab, steps)
+    (x, y) = middle_of_both(button, button)
+    press_at(tab, x, y, is_finger, false)
+    after_one = outcome(tab)
+
+    // A field acts on the press, and the other controls on the click.
+    in_its_place = ["input", "button, [role=button]"].filter_map(kind => {
+      if not tab.is_visible(css(kind)) { return none }
+      tab.bounding_boxes(css(kind)).first_where(box => box.overlaps(button))
+    })
+
+    for control in in_its_place {
+      reach(tab, steps)
+      (over_x, over_y) = middle_of_both(button, control)
+      press_at(tab, over_x, over_y, is_finger, true)
+      expect outcome(tab) == after_one
+    }
+  }
 }
