@@ -28,6 +28,8 @@ same puzzles, by `stet run slow/every_puzzle.stet`, and that each one's par is e
   that stands clear of the peg.
 - In a window of 1280 by 800, the board, up to seven hooks and the caption are all in sight. More
   hooks, or a smaller window, may need scrolling. The board stays put as the hooks come and go.
+- The second half of a double click or tap on a button never works a control that has appeared in its
+  place. Half a second later, that control works as usual.
 - While a dialog is open, the page behind it is dimmed, and doesn't scroll.
 - Undo and hints are free. `?` shows the rules and the keys.
 - Par earns three stars, and up to two moves more earn two. The browser keeps your best results.
@@ -219,7 +221,8 @@ in the same holes, and bands that are wound the same way.
 - **That a band is drawn as it's wound.** In random tangles, its path has to go round each peg as often
   as the model says, and show each loop clear of the peg's head.
 - **All that the page draws, says and saves.** Page tests play each set puzzle, and try the mouse,
-  touch and the keyboard, in the Workshop too. They measure the layout with one to seven hooks on
+  touch and the keyboard, in the Workshop too. They double-click and double-tap buttons that leave
+  another control in their place. They measure the layout with one to seven hooks on
   offer, in a browser that draws no scrollbars. No test listens to the sounds, and the dimming behind
   a dialog was checked by hand.
 

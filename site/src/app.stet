@@ -2,6 +2,7 @@ import icons { Icon }
 import widgets/shortcuts
 import widgets/tooltips
 import ./state/commands
+import ./state/double_press
 import ./state/game
 import ./state/screen
 import ./state/sound
@@ -21,6 +22,7 @@ view Page() {
 
   <div
     class="app dark"
+    on.mount={double_press.guard()}
     on.keydown={
       if @listener.press(event, commands.available) is some(command) { commands.run(command) }
     }

@@ -2,7 +2,7 @@
 import json
 import test_tabs { BoundingBox, BrowserTab, css, open_blank_tab, wait }
 import ./puzzles/catalog
-import ./reading { build_triangle, holes_with, play, press_with, readiness, readings }
+import ./reading { build_triangle, caption, holes_with, play, press_with, readiness, readings }
 import ./workshop/code
 import ./workshop/draft { Draft }
 import ./workshop/layout { Layout }
@@ -45,17 +45,20 @@ fn reach(tab: BrowserTab, steps: Str) {
   }
 }
 
+// The point is in the window, so it's whatever is there at the time that's pressed.
 fn press_at(tab: BrowserTab, x: F64, y: F64, is_finger: Bool, is_double: Bool) {
-  if is_finger {
-    for _ in 0..=Int(is_double) {
-      tab.finger_down(css("html"), x, y)
+  for _ in 0..=Int(is_double and is_finger) {
+    top = css(if tab.is_visible(css("dialog")) { "dialog" } else { "html" })
+    box = tab.bounding_box(top)
+    if is_finger {
+      tab.finger_down(top, x - box.x, y - box.y)
       tab.finger_up()
+    } else {
+      tab.point_at(top, x - box.x, y - box.y)
+      if is_double { return tab.double_click(top) }
+      tab.pointer_down()
+      tab.pointer_up()
     }
-  } else {
-    tab.point_at(css("html"), x, y)
-    if is_double { return tab.double_click(css("html")) }
-    tab.pointer_down()
-    tab.pointer_up()
   }
 }
 
@@ -103,4 +106,15 @@ test "a double press on a button does what one does, whatever control appears in
       expect outcome(tab) == after_one
     }
   }
+}
+
+test "a slider beside a button, or a key, can be used straight after that button" {
+  set_time_limit(120s)
+  tab = open_blank_tab()
+  reach(tab, "t")
+  tab.click("Go back")
+  tab.click("Limit of the orange band")
+  expect caption(tab).starts_with("The orange band can stretch to")
+  tab.press_in("Remove the red band", "enter")
+  expect readings(tab).size == 3 and tab.is_focused("Remove the red band")
 }

@@ -130,8 +130,11 @@ fn message() -> Text {
 view Limits() {
   <section class="limits" tabindex="-1">
     <h3 class="eyebrow">"Stretch limits"</h3>
-    for index, band in bench.draft.board.bands key index { <Limit index={index} band={band}/> }
-    if bench.draft.board.bands.is_empty() {
+    bands = bench.draft.board.bands
+
+    // The rows are made afresh when one goes, or a double click would take the next for the same.
+    for index, band in bands key "{index} of {bands.size}" { <Limit index={index} band={band}/> }
+    if bands.is_empty() {
       <p>"Place some pegs, and then choose Bands to string one round them."</p>
     }
   </section>
@@ -145,9 +148,13 @@ view Limit(index: Int, band: Band) {
     <span class="name"><span class="swatch"></span>{name}</span>
     <span class="reading">"{words.length_text(band.length())} of {band.limit / length_unit}"</span>
     <button
+      id="remove-{name}"
       class="ghost icon small"
       aria-label="Remove the {name} band"
-      on.click={bench.change(:unstring(index))}
+      on.click={
+        bench.change(:unstring(index))
+        if index < bench.draft.board.bands.size { Window.focus("remove-{name}") }
+      }
     >
       <Icon name={icons.trash_2}/>
     </button>
