@@ -31,9 +31,10 @@ same puzzles, by `stet run slow/every_puzzle.stet`, and that each one's par is e
 - The second half of a double click or tap on a button never works a control that has appeared in its
   place. Half a second later, that control works as usual.
 - While a dialog is open, the page behind it is dimmed, and doesn't scroll.
-- Undo and hints are free. `?` shows the rules and the keys.
+- Undo and hints are free. A hint's search is limited, so it may give up though a win is left.
+- `?` shows the rules and the keys.
 - Par earns three stars, and up to two moves more earn two. The browser keeps your best results.
-- A half-played game waits while you look at other puzzles.
+- A half-played game waits while you look at other puzzles. A solved puzzle opens afresh.
 - The address names the puzzle, so you can send it to a friend.
 
 ## The Workshop
@@ -42,8 +43,8 @@ Open it from the list of puzzles, or by `w`. It has your last draft, and can sta
 empty board or from a copy of the open puzzle's starting board.
 
 - **Edit from here** (`e`) is beside the board in any puzzle or try, and works once a move has been
-  made. It makes the position on screen the draft, even a solved one. The puzzle waits as you left
-  it, and one Undo brings back the earlier draft, with its title and its win.
+  made. It makes the position on screen the draft, even a solved one. A half-played puzzle waits as
+  you left it, and one Undo brings back the earlier draft, with its title and its win.
 - **Build:** choose pegs, beads or cups (`1` to `3`), and press a hole to place one, or again to
   remove it. With a keyboard, Tab to the board, and use the arrow keys and Enter.
 - **String a band** (`4`): press its pegs in order, and then the first again. Undo takes back a peg,
@@ -99,7 +100,8 @@ The brief is in SPEC.md. Where it's silent, these were decided here.
   is one. It also has to fit in 2000 bytes, which only a pile of accents could miss.
 - Starting afresh clears the title and the win. Undo brings back the win that a board had. A reload
   keeps the draft and its win, but not the steps to undo. Tabs share one draft, and an edit in one
-  ends the others' tries and clears their steps.
+  ends the others' tries and clears their steps. A win in one tab's try clears the other tabs' steps
+  to undo too.
 - "Edit from here" copies the standing pegs, the beads, the cups, and each band with its limit, but
   for any that has dropped off the board. The new draft has no win. It keeps its title in a try, and
   has none if it came from a puzzle.
@@ -222,9 +224,9 @@ in the same holes, and bands that are wound the same way.
   as the model says, and show each loop clear of the peg's head.
 - **All that the page draws, says and saves.** Page tests play each set puzzle, and try the mouse,
   touch and the keyboard, in the Workshop too. They double-click and double-tap buttons that leave
-  another control in their place. They measure the layout with one to seven hooks on
-  offer, in a browser that draws no scrollbars. No test listens to the sounds, and the dimming behind
-  a dialog was checked by hand.
+  another control in their place. They measure the layout with one to seven hooks on offer, in a
+  browser that draws no scrollbars. No test listens to the sounds, and the dimming behind a dialog
+  was checked by hand.
 
 ## The code
 
@@ -235,7 +237,7 @@ in the same holes, and bands that are wound the same way.
 | puzzles/ | The set puzzles, the generator, the hints, and the checks of par and of what each number means |
 | workshop/ | Made puzzles. Read layout, draft, code and made, in that order. position makes a draft from the middle of a game |
 | drawing/ | The curves of bands, and which one a press takes, in floats that never decide a rule |
-| state/ | The game in play, what the player has in hand, the draft on the bench, saved results and sound |
+| state/ | The game in play, what the player has in hand, the draft on the bench, saved results, sound, and the guard against double presses |
 | views/ | The markup and the SVG, which site/styles dresses |
 
 The page uses Stet's look, icons, dialog, tooltips, shortcuts and undo. It leaves out toasts, since a
