@@ -131,11 +131,6 @@ pub fn Band.snap(self, pegs: [Hole]) -> Snap {
     if is_off(@wraps, hole) { is_off(start, hole) }
   }
 
-  prove every hole: Hole {
-    laps_round(start, hole)
-      == if is_backward { -laps_round(@wraps, hole) } else { laps_round(@wraps, hole) }
-  }
-
   (tight, slips) = drawn_tight(start, pegs)
   proof ways.lies_the_same(turned_back(tight), tight)
 

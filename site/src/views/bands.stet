@@ -62,7 +62,8 @@ pub view Handles() {
 
 fn pick_up_nearest(event: PointerEvent) {
   box = page.rect("#board") else panic("the handles are on the board")
-  press = Point { x: event.client_x - box.x, y: event.client_y - box.y } * (picture_width / box.width)
+  press =
+    Point { x: event.client_x - box.x, y: event.client_y - box.y } * (picture_width / box.width)
   drawn = List.filled_by(game.board.bands.size, index => strokes_of(index))
   if Grip.at(press, game.board, drawn) is some(grip) { hand.pick_up(grip, event.id) }
 }

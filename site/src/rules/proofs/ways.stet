@@ -25,6 +25,7 @@ proof fn snaps_alike(strung: Band, back: Band, pegs: [Hole]) {
 
   prove is_reversal(strung.wraps, back.wraps)
 
+  // Either both are tight already, or both let go from the same list.
   is_as_tight(back, strung, pegs)
   is_as_tight(strung, back, pegs)
   is_followed_alike(strung, back)
@@ -46,12 +47,7 @@ proof fn is_followed_alike(strung: Band, back: Band) {
   if strung.as_followed() returns _ and back.as_followed() returns _ {
     prove back.turned_back() == strung
     bends_back(back.wraps, strung.wraps)
-    prove back.in_order() == strung.turned_back().in_order()
-    prove strung.in_order() == back.turned_back().in_order()
     prove not (back.in_order() > strung.in_order() and strung.in_order() > back.in_order())
-    prove back.in_order() > strung.in_order()
-      or strung.in_order() > back.in_order()
-      or strung.in_order() == back.in_order()
   }
 }
 
@@ -71,9 +67,7 @@ pub proof fn lies_the_same(back: [Wrap], wraps: [Wrap]) {
     if misses(wraps, hole) { misses(back, hole) }
   } by {
     if misses(wraps, hole) {
-      prove every i in 0..wraps.size { not hole.is_between(wraps[i].peg, wraps[i].from) } by {
-        prove wraps[if i == 0 { wraps.size - 1 } else { i - 1 }].leads_to(wraps[i])
-      }
+      prove every i in 0..wraps.size { not hole.is_between(wraps[i].peg, wraps[i].from) }
     }
   }
 
@@ -94,7 +88,6 @@ proof fn stretch_is_as_long(back: [Wrap], wraps: [Wrap]) {
   claim length_of(back) - distance(wraps[0].from, wraps[0].peg)
     == length_of(wraps) - distance(wraps[last].peg, wraps[last].to)
 
-  prove back == back[..last] + [wraps[0].turned_back()] and wraps == [wraps[0]] + wraps[1..]
   prove distance(wraps[0].from, wraps[0].peg) == distance(wraps[0].peg, wraps[0].from)
   if last > 0 { stretch_is_as_long(back[..last], wraps[1..]) }
 }
@@ -121,9 +114,6 @@ proof fn bends_back(back: [Wrap], wraps: [Wrap]) {
   claim back.sum(wrap => wrap.half_turns()) == -wraps.sum(wrap => wrap.half_turns())
 
   if wraps.size > 0 {
-    prove back == back[..back.size - 1] + [wraps[0].turned_back()]
-      and wraps == [wraps[0]] + wraps[1..]
-    prove wraps[0].half_turns() returns _ and back[back.size - 1].half_turns() returns _
     prove back[back.size - 1].half_turns() == -wraps[0].half_turns()
     bends_back(back[..back.size - 1], wraps[1..])
   }
