@@ -1,13 +1,11 @@
 // From an empty board to a link that opens in a friend's browser.
 import json
-import random
 import test_tabs { BrowserTab, css, open_tab, role }
 import ./reading {
   build_triangle, caption, follow_hint, holes_with, open_puzzle, play, press_with, readiness,
   readings, score, send,
 }
 import ./workshop/code
-import ./workshop/samples { random_board, won_at_random }
 
 with test_tabs
 
@@ -111,10 +109,12 @@ test "a copy of puzzle 17 that's won in seven moves never shows Par 7, and has r
   expect friend.count(css(".made .earned")) == 3 and friend.count(css(".tile .earned")) == 3
 }
 
+// A random draft with every piece that's allowed, and a win of twelve moves that has hooks in it.
+const fullest = "ARAGCQ0SExQdKSosLS4vMT0-BgMIDyMkMgYDCA8jJDwEBAkGMRImBCouKRMoBC8qHQ0kBSwUCRMuKQAuEi9DCRMtDRRDKSo9Qz0sPgkxPhOA"
+
 test "on a board that's too full to settle, the maker's best stands in for par" {
   set_time_limit(120s)
-  var rng = random.new(2)
-  draft = won_at_random(edit rng, random_board(edit rng, 16, 6, 4), 40) else panic("no bead moved")
+  draft = code.read(fullest) else panic("its win works")
   moves = draft.win?.size else panic("it has been won")
   tab = open_tab("/?workshop")
   tab.store(:local, "pull-the-peg.draft", json.encode(code.write(draft)))
