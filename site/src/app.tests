@@ -1,5 +1,5 @@
 import test_tabs { css, open_blank_tab, open_tab, wait }
-import ./reading { caption, holes_with, open_puzzle, score }
+import ./reading { caption, holes_with, open_puzzle, play, score }
 
 with test_tabs
 
@@ -131,6 +131,15 @@ test "a hint starts from where the player is, and says when that's a dead end" {
   expect tab.count(css(".aimed")) == 0
   tab.click("Hint")
   expect caption(tab) == "There’s no way to win from here. Undo a move, and ask again."
+}
+
+test "a hint whose search runs out says so, and makes no move" {
+  set_time_limit(120s)
+  tab = open_puzzle(17)
+  play(tab, ["A4"])
+  tab.click("Hint")
+  expect caption(tab) == "No win turned up in a quick search. Undo a move, and ask again."
+  expect score(tab)[1] == "1"
 }
 
 test "a hint can be a hook" {

@@ -1,5 +1,5 @@
-import test_tabs { BrowserTab, css, open_blank_tab }
-import ./reading { begin_drag, caption, holes_with, open_puzzle, place, score }
+import test_tabs { BrowserTab, css, open_blank_tab, open_tab }
+import ./reading { begin_drag, caption, holes_with, open_puzzle, place, press_with, score }
 
 with test_tabs
 
@@ -46,6 +46,18 @@ test "the keyboard can find out why a hook is refused" {
   tab.press("left")
   tab.focus("Hint")
   expect tab.texts(css(".reading")) == ["12.0 of 18"]
+}
+
+test "a spare peg that's in line with a band can't be hooked, and the caption says why" {
+  set_time_limit(120s)
+  tab = open_tab("/?workshop")
+  press_with(tab, "peg", "A5 E5 I5")
+  press_with(tab, "band", "A5 E5 A5")
+  tab.click("Try it")
+  tab.hover("Spare peg I5")
+  expect caption(tab) == "I5 is spare, but no band can be hooked over it. You can pull it out."
+  tab.press_in("Spare peg I5", "right")
+  expect caption(tab) == "Can’t hook the red band over I5: it wouldn’t make a corner there."
 }
 
 test "a second press pulls a spare peg" {

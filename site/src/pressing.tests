@@ -2,7 +2,9 @@
 import json
 import test_tabs { BoundingBox, BrowserTab, css, open_blank_tab, wait }
 import ./puzzles/catalog
-import ./reading { build_triangle, caption, holes_with, play, press_with, readiness, readings }
+import ./reading {
+  build_triangle, caption, holes_with, open_puzzle, play, press_with, readiness, readings,
+}
 import ./workshop/code
 import ./workshop/draft { Draft }
 import ./workshop/layout { Layout }
@@ -117,4 +119,24 @@ test "a slider beside a button, or a key, can be used straight after that button
   expect caption(tab).starts_with("The orange band can stretch to")
   tab.press_in("Remove the red band", "enter")
   expect readings(tab).size == 3 and tab.is_focused("Remove the red band")
+}
+
+test "a second press on a puzzle's tile doesn't pick up the band that appears in its place" {
+  set_time_limit(120s)
+  tab = open_puzzle(1)
+  tab.resize(1280, 800)
+  tab.click("Puzzles")
+  tab.point_at(css(".tile", text: "2. Arrowhead"), 70.0, 100.0)
+  tab.pointer_down()
+  tab.pointer_up()
+  wait(100ms)
+  tab.pointer_down()
+  expect tab.address() == "/?puzzle=2" and tab.count(css(".handle:hover")) == 1
+  expect tab.count(css(".dragging")) == 0 and caption(tab).starts_with("Point at a peg")
+  tab.pointer_up()
+
+  // The pointer hasn't moved.
+  wait(1s)
+  tab.pointer_down()
+  expect caption(tab) == "Let go on a brass peg to hook the band over it."
 }

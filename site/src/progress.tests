@@ -167,3 +167,9 @@ test "wherever the player goes, each puzzle keeps its moves until it's won" (err
     expect tab.is_enabled("Redo") == (expected.undone > 0)
   }
 }
+
+test "the puzzle after the last is the first" {
+  tab = open_puzzle(9999)
+  tab.press("n")
+  expect tab.texts(css("h2")) == ["First Snap"] and tab.address() == "/?puzzle=1"
+}

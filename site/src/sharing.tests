@@ -138,3 +138,16 @@ test "Play it opens the shared puzzle in the maker's own tab" {
   tab.click("Play it")
   expect link.ends_with(tab.address()) and score(tab) == ["0/1", "0", "1"]
 }
+
+test "a win that's three moves over a made puzzle's par earns one star" {
+  set_time_limit(120s)
+  tab = build_triangle()
+  press_with(tab, "peg", "A1 B1 C1")
+  press_with(tab, "cup", "E4")
+  tab.click("Try it")
+  play(tab, ["E1"])
+  for button in ["Share", "Play it"] { tab.click(button) }
+  play(tab, ["A1", "B1", "C1", "E1"])
+  expect caption(tab) == "Solved in 4 moves. It can be done in 1."
+  expect tab.is_visible(role(:img, "1 of 3 stars"))
+}

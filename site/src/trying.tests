@@ -1,6 +1,8 @@
 // Trying a draft.
 import test_tabs { BrowserTab, css, open_tab }
-import ./reading { build_triangle, caption, holes_with, press_with, readings, score }
+import ./reading {
+  build_triangle, caption, holes_with, play, press_with, readiness, readings, score,
+}
 
 with test_tabs
 
@@ -108,4 +110,31 @@ test "a try ends if another tab changes the draft" {
   first.click("Try it")
   press_with(open_tab("/?workshop"), "peg", "A1")
   expect first.is_visible("Try it") and holes_with(first, "Spare peg") == "A1"
+}
+
+test "removing a band recolors the next, and with no beads the cups can't be put anywhere" {
+  set_time_limit(120s)
+  tab = open_tab("/?workshop")
+  press_with(tab, "peg", "A6 E1 I6")
+  press_with(tab, "band", "A6 E1 I6 A6 A6 I6 A6")
+  tab.click("Remove the red band")
+  expect caption(tab) == "Removed the red band. The green band is now red."
+  expect readings(tab) == ["16.0 of 17"]
+  tab.click("Try it")
+  tab.click("Put the cups here")
+  expect caption(tab) == "Can’t put the cups here: there are no beads. Go back, and place one."
+}
+
+test "a win in one tab's try clears another tab's steps to undo, and the try alone doesn't" {
+  set_time_limit(120s)
+  first = build_triangle()
+  press_with(first, "cup", "E4 A1")
+  second = open_tab("/?workshop")
+  second.click("Try it")
+  expect first.is_enabled("Undo")
+  play(second, ["E1"])
+  expect caption(second) == "You won your draft in 1 move." and first.is_disabled("Undo")
+  for tab in [first, second] {
+    expect readiness(tab) == "Not ready to share. It needs 1 cup fewer."
+  }
 }
