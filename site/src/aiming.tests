@@ -1,6 +1,8 @@
 import test_tabs { BrowserTab, css }
+import ./page_helpers/acting { begin_drag }
+import ./page_helpers/opening { open_puzzle }
+import ./page_helpers/reading { caption, score }
 import ./puzzles/catalog
-import ./reading { begin_drag, caption, open_puzzle, score }
 import ./rules/plan { Plan }
 import ./words
 

@@ -1,5 +1,7 @@
-import test_tabs { css, open_blank_tab, open_tab, wait }
-import ./reading { caption, holes_with, open_puzzle, play, score }
+import test_tabs { css, open_tab, wait }
+import ./page_helpers/acting { play }
+import ./page_helpers/opening { open_device, open_puzzle }
+import ./page_helpers/reading { caption, holes_with, score }
 
 with test_tabs
 
@@ -82,9 +84,7 @@ test "moves can be undone and redone, even after a restart" {
 }
 
 test "a finger's first tap shows the snap, and its second pulls" {
-  tab = open_blank_tab()
-  tab.add_touch_screen()
-  tab.visit("/")
+  tab = open_device("/", has_touch: true)
   tab.tap("Peg A6")
   tab.tap("Peg E1")
   expect caption(tab) == "Pull E1: E3 → E4, F4 → F5." and score(tab)[1] == "0"

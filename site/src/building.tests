@@ -1,8 +1,8 @@
 // Building a draft in the Workshop.
-import test_tabs { css, open_blank_tab, open_tab }
-import ./reading {
-  build_triangle, caption, holes_with, open_puzzle, press_with, readings, score, shown,
-}
+import test_tabs { css, open_tab }
+import ./page_helpers/acting { build_triangle, press_with }
+import ./page_helpers/opening { open_device, open_puzzle }
+import ./page_helpers/reading { caption, draft_shown, holes_with, readings, score }
 
 with test_tabs
 
@@ -11,7 +11,7 @@ const red_limit = "Limit of the red band"
 test "a band shows its length, and the limits that it can be set to" {
   set_time_limit(120s)
   tab = build_triangle()
-  expect shown(tab) == ["E1 A6 I6", "", "E3", "", "20.9 of 22", ""]
+  expect draft_shown(tab) == ["E1 A6 I6", "", "E3", "", "20.9 of 22", ""]
   expect tab.attribute(red_limit, "min") == "21" and tab.attribute(red_limit, "max") == "41"
   tab.type(red_limit, "41")
   expect readings(tab) == ["20.9 of 41"]
@@ -20,7 +20,7 @@ test "a band shows its length, and the limits that it can be set to" {
 test "a refused edit says why, marks where, and changes nothing" {
   set_time_limit(120s)
   tab = build_triangle()
-  before = shown(tab)
+  before = draft_shown(tab)
   for (tool, hole, reason) in [
     ("peg", "E6", "Can’t place a peg at E6: the red band runs over it."),
     ("bead", "E1", "Can’t place a bead at E1: a peg is there."),
@@ -29,7 +29,9 @@ test "a refused edit says why, marks where, and changes nothing" {
     ("band", "B2", "Can’t string that band: there’s no peg at B2."),
   ] {
     press_with(tab, tool, hole)
-    expect caption(tab) == reason and holes_with(tab, "Refused at") == hole and shown(tab) == before
+    expect caption(tab) == reason
+      and holes_with(tab, "Refused at") == hole
+      and draft_shown(tab) == before
   }
 
   tab.click("Undo")
@@ -75,7 +77,7 @@ test "a fifth band, or a seventh cup, is refused" {
 test "every kind of edit can be undone and redone, and the draft survives a reload" {
   set_time_limit(120s)
   tab = build_triangle()
-  var states: List<List<Text>> = [shown(tab)]
+  var states: List<List<Text>> = [draft_shown(tab)]
   for step in 0..7 {
     match step {
       0 => press_with(tab, "cup", "E1")
@@ -87,22 +89,22 @@ test "every kind of edit can be undone and redone, and the draft survives a relo
       else => tab.click("Copy puzzle 1")
     }
 
-    expect not states.has(shown(tab))
-    states.push(shown(tab))
+    expect not states.has(draft_shown(tab))
+    states.push(draft_shown(tab))
   }
 
   for state in states.reversed()[1..] {
     tab.click("Undo")
-    expect shown(tab) == state
+    expect draft_shown(tab) == state
   }
 
   for state in states[1..4] {
     tab.click("Redo")
-    expect shown(tab) == state
+    expect draft_shown(tab) == state
   }
 
   tab.reload()
-  expect shown(tab) == ["E1 A6 I6", "", "E3", "E1", "20.9 of 30", "Drop"]
+  expect draft_shown(tab) == ["E1 A6 I6", "", "E3", "E1", "20.9 of 30", "Drop"]
 }
 
 test "a copy is of the open puzzle's starting board, and that game still waits" {
@@ -111,7 +113,7 @@ test "a copy is of the open puzzle's starting board, and that game still waits" 
   tab.click("Peg E1")
   tab.click("Puzzles")
   tab.click("Copy puzzle 1")
-  expect shown(tab) == ["E1 A6 I6", "D3 G5", "E3 F4", "F3 G4", "20.9 of 22", ""]
+  expect draft_shown(tab) == ["E1 A6 I6", "D3 G5", "E3 F4", "F3 G4", "20.9 of 22", ""]
   for key in ["r", "n", "h", "p"] { tab.press(key) }
   tab.click(css(".tile .title", text: "1. First Snap"))
   expect score(tab)[1] == "1"
@@ -138,15 +140,14 @@ test "a draft can be built with the keyboard alone" {
     tab.press(key)
   }
 
-  expect shown(tab) == ["E4 G4", "", "G3", "", "4.0 of 5", ""] and tab.is_focused("Hole G3, bead")
+  expect draft_shown(tab) == ["E4 G4", "", "G3", "", "4.0 of 5", ""]
+    and tab.is_focused("Hole G3, bead")
   tab.press("z")
   expect holes_with(tab, "Bead") == ""
 }
 
 test "a draft can be built with a finger" {
-  tab = open_blank_tab()
-  tab.add_touch_screen()
-  tab.visit("/?workshop")
+  tab = open_device("/?workshop", has_touch: true)
   for id in ["hole-B2", "hole-H2", "tool-band", "hole-B2", "hole-H2"] { tab.tap(css("#{id}")) }
   tab.tap("Close the loop")
   expect readings(tab) == ["12.0 of 13"]

@@ -1,6 +1,8 @@
 // Starting a draft from the middle of a game.
 import test_tabs { BrowserTab, css }
-import ./reading { caption, holes_with, open_puzzle, play, readiness, readings, score, send, shown }
+import ./page_helpers/acting { play, send }
+import ./page_helpers/opening { open_puzzle }
+import ./page_helpers/reading { caption, draft_shown, holes_with, readiness, readings, score }
 
 with test_tabs
 
@@ -46,7 +48,7 @@ test "a position becomes a draft that can be won and shared, while its puzzle wa
   expect tab.is_disabled(edit_here)
   play(tab, ["E1"])
   tab.click(edit_here)
-  expect shown(tab) == after_e1("") and readiness(tab) == wants_win
+  expect draft_shown(tab) == after_e1("") and readiness(tab) == wants_win
   expect caption(tab) == "Copied the position." and tab.count(css(".refusal")) == 0
   tab.click("Try it")
   play(tab, ["A6"])
@@ -89,7 +91,7 @@ test "a band that has dropped off is left out, and the next takes its color" {
   tab = open_puzzle(9)
   play(tab, ["C3", "C5", "E4"])
   tab.click(edit_here)
-  expect shown(tab) == ["H2 H6", "E1 A4 F7", "G3 G4", "I3 I4", "8.0 of 13", ""]
+  expect draft_shown(tab) == ["H2 H6", "E1 A4 F7", "G3 G4", "I3 I4", "8.0 of 13", ""]
   expect tab.texts(css(".limit .name")) == ["red"] and caption(tab) == "Copied the position."
 }
 
@@ -99,13 +101,13 @@ test "from a try the draft keeps its title, and one Undo brings back the earlier
   tab.click("Try it")
   play(tab, ["E1"])
   tab.click(edit_here)
-  expect shown(tab) == after_e1("Mine") and readiness(tab) == wants_win
+  expect draft_shown(tab) == after_e1("Mine") and readiness(tab) == wants_win
   tab.click("Undo")
-  expect shown(tab) == at_start("Mine") and readiness(tab) == "Ready to share."
+  expect draft_shown(tab) == at_start("Mine") and readiness(tab) == "Ready to share."
   tab.click("Redo")
-  expect shown(tab) == after_e1("Mine") and readiness(tab) == wants_win
+  expect draft_shown(tab) == after_e1("Mine") and readiness(tab) == wants_win
   tab.reload()
-  expect shown(tab) == after_e1("Mine") and readiness(tab) == wants_win
+  expect draft_shown(tab) == after_e1("Mine") and readiness(tab) == wants_win
 }
 
 test "from a made puzzle the title is blank, and Undo brings back the earlier title and win" {
@@ -116,9 +118,9 @@ test "from a made puzzle the title is blank, and Undo brings back the earlier ti
   expect tab.is_disabled(edit_here)
   play(tab, ["E1"])
   tab.click(edit_here)
-  expect shown(tab) == after_e1("") and readiness(tab) == wants_win
+  expect draft_shown(tab) == after_e1("") and readiness(tab) == wants_win
   tab.click("Undo")
-  expect shown(tab) == at_start("Mine") and readiness(tab) == "Ready to share."
+  expect draft_shown(tab) == at_start("Mine") and readiness(tab) == "Ready to share."
   tab.click("Puzzles")
   tab.click(css(".made .tile"))
   expect score(tab)[1] == "1" and tab.stored(:local, "pull-the-peg.made") == results
@@ -132,9 +134,9 @@ test "a draft that already has this board loses its win too, until Undo" {
   play(tab, ["A6"])
   reopen_first(tab)
   tab.click(edit_here)
-  expect shown(tab) == after_e1("") and readiness(tab) == wants_win
+  expect draft_shown(tab) == after_e1("") and readiness(tab) == wants_win
   tab.click("Undo")
-  expect shown(tab) == after_e1("") and readiness(tab) == "Ready to share."
+  expect draft_shown(tab) == after_e1("") and readiness(tab) == "Ready to share."
 }
 
 test "a move that was undone isn't copied but can be redone, and Copy puzzle copies the start" {
@@ -143,9 +145,9 @@ test "a move that was undone isn't copied but can be redone, and Copy puzzle cop
   play(tab, ["E1", "D3"])
   tab.click("Undo")
   tab.click(edit_here)
-  expect shown(tab) == after_e1("")
+  expect draft_shown(tab) == after_e1("")
   tab.click("Copy puzzle 1")
-  expect shown(tab) == at_start("")
+  expect draft_shown(tab) == at_start("")
   reopen_first(tab)
   tab.click("Redo")
   expect score(tab)[1] == "2" and holes_with(tab, "Peg") == "G5 A6 I6"
@@ -156,7 +158,7 @@ test "a solved position is copied, and its puzzle keeps its stars" {
   tab = open_puzzle(1)
   play(tab, ["E1", "A6"])
   tab.click(edit_here)
-  expect shown(tab)[..4] == ["D3 G5 I6", "", "F3 G4", "F3 G4"]
+  expect draft_shown(tab)[..4] == ["D3 G5 I6", "", "F3 G4", "F3 G4"]
   expect readiness(tab)
     == "Not ready to share. It needs a bead that starts outside the cups, and a win on this board."
   tab.click("Puzzles")
@@ -176,9 +178,9 @@ test "the caption says what a draft couldn't hold, and the rest outlasts a reloa
   play(tab, pulled.split(' ').list())
   tab.click(edit_here)
   expect caption(tab) == "{not_exact} {said}" and readings(tab).size == bands
-  draft = shown(tab)
+  draft = draft_shown(tab)
   tab.reload()
-  expect shown(tab) == draft
+  expect draft_shown(tab) == draft
 }
 
 test "a copy whose band is strung the other way round plays as its puzzle does" {
@@ -211,5 +213,5 @@ test "a copy in one tab ends another's try" {
   first.click("Try it")
   play(second, ["E1"])
   second.press("e")
-  expect shown(first) == after_e1("") and first.is_disabled("Undo")
+  expect draft_shown(first) == after_e1("") and first.is_disabled("Undo")
 }

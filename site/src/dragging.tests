@@ -1,15 +1,13 @@
 // Which band a drag takes.
-import json
 import random
 import test_tabs { BrowserTab, css, open_blank_tab, wait }
 import ./drawing/point { Point, center }
 import ./drawing/tracing { drawn_nearest, nearest_on, shows_loop, times_round, traced }
-import ./reading { caption, place, play, press_with, readings, score }
+import ./page_helpers/acting { place, play, press_with }
+import ./page_helpers/opening { code_of, load_draft, open_device }
+import ./page_helpers/reading { caption, readings, score }
 import ./rules/board { Board }
 import ./rules/helpers { at, board_of }
-import ./workshop/code
-import ./workshop/draft { Draft }
-import ./workshop/layout { Layout }
 import ./workshop/samples { random_board }
 
 with test_tabs
@@ -19,14 +17,9 @@ const green = 1
 
 // A finger is on a phone's screen.
 fn open_for(address: Str, is_finger: Bool) -> BrowserTab {
-  tab = open_blank_tab()
-  if is_finger {
-    tab.add_touch_screen()
-    tab.resize(390, 800)
-  }
-
+  tab = open_device(address, has_touch: is_finger)
+  if is_finger { tab.resize(390, 800) }
   tab.set_reduced_motion(true)
-  tab.visit(address)
   tab
 }
 
@@ -87,8 +80,9 @@ fn taken_at(tab: BrowserTab, point: Point, at_rest: [Text]) -> List<Int> {
 }
 
 fn try_board(board: Board) -> BrowserTab {
-  tab = open_for("/?workshop", false)
-  tab.store(:local, "pull-the-peg.draft", json.encode(code.write(Draft(Layout.of(board)))))
+  tab = open_blank_tab()
+  tab.set_reduced_motion(true)
+  load_draft(tab, code_of(board))
   tab.click("Try it")
   tab
 }

@@ -1,6 +1,8 @@
 // Snaps that drag a band off another peg, as the page shows them and then plays them.
 import test_tabs { BrowserTab, css, open_tab }
-import ./reading { caption, holes_with, open_puzzle, play, press_with, score, send }
+import ./page_helpers/acting { play, press_with, send }
+import ./page_helpers/opening { open_puzzle }
+import ./page_helpers/reading { caption, holes_with, score }
 import ./rules/grid { names }
 import ./rules/helpers { holes }
 

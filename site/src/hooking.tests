@@ -1,5 +1,7 @@
-import test_tabs { BrowserTab, css, open_blank_tab, open_tab }
-import ./reading { begin_drag, caption, holes_with, open_puzzle, place, press_with, score }
+import test_tabs { BrowserTab, css, open_tab }
+import ./page_helpers/acting { begin_drag, place, press_with }
+import ./page_helpers/opening { open_device, open_puzzle }
+import ./page_helpers/reading { caption, holes_with, score }
 
 with test_tabs
 
@@ -125,9 +127,7 @@ test "a drag that ends on no peg, or is interrupted, changes nothing" {
 }
 
 test "a finger can drag a band, unless its touch is canceled" {
-  tab = open_blank_tab()
-  tab.add_touch_screen()
-  tab.visit("/?puzzle=8")
+  tab = open_device("/?puzzle=8", has_touch: true)
   (start, end) = (place("D2"), place("F7"))
   for is_canceled in [true, false] {
     tab.finger_down(css("#board"), start.0, start.1)

@@ -1,7 +1,8 @@
 // What's in sight in a window of 1280 by 800, while a spare peg offers its hooks.
-import test_tabs { BrowserTab, css, open_blank_tab }
+import test_tabs { BrowserTab, css }
+import ./page_helpers/acting { play }
+import ./page_helpers/opening { open_device, open_puzzle }
 import ./puzzles/catalog
-import ./reading { open_puzzle, play }
 import ./rules/board { Board }
 import ./rules/grid { Hole }
 import ./rules/moves
@@ -55,11 +56,9 @@ fn play_until_offered(tab: BrowserTab, start: Board, hooks: Int) -> Text {
 test "with up to seven hooks, all is in sight whatever the caption says, and the board stays put" {
   set_time_limit(120s)
   (hooks, has_touch) = (each(1..=7), each(false, true))
-  tab = open_blank_tab()
-  if has_touch { tab.add_touch_screen() }
+  tab = open_device("/?puzzle=29", has_touch: has_touch)
   tab.resize(width, height)
   tab.set_reduced_motion(true)
-  tab.visit("/?puzzle=29")
   board = tab.bounding_box(css("#board"))
   peg = play_until_offered(tab, catalog.numbered(29).board, hooks)
   tab.click("Spare peg {peg}")

@@ -1,7 +1,9 @@
 // Opening a made puzzle's link, and finding it again in the list.
 import json
 import test_tabs { BrowserTab, css, open_blank_tab, open_tab, role }
-import ./reading { caption, holes_with, open_puzzle, play, readiness, score, shown }
+import ./page_helpers/acting { play }
+import ./page_helpers/opening { load_draft, open_puzzle }
+import ./page_helpers/reading { caption, draft_shown, holes_with, readiness, score }
 import ./rules/helpers { at }
 import ./state/shelf { Entry }
 import ./workshop/code
@@ -143,9 +145,8 @@ test "an old link opens if its win still works, and is refused if it doesn't" {
 test "a saved draft whose win has stopped working keeps its board and title, and wants a new win" {
   set_time_limit(120s)
   tab = open_blank_tab()
-  tab.store(:local, "pull-the-peg.draft", json.encode(one))
-  tab.visit("/?workshop")
-  expect shown(tab) == ["C1 B5 F5 F6 H7", "", "D4", "D3", "18.4 of 20", "One"]
+  load_draft(tab, one)
+  expect draft_shown(tab) == ["C1 B5 F5 F6 H7", "", "D4", "D3", "18.4 of 20", "One"]
   tab.click("Share")
   expect tab.has_text(css(".share"), "It needs a win on this board.")
   tab.click("Try it now")

@@ -1,13 +1,9 @@
 // Double clicks and double taps, on buttons that leave something else in their place.
-import json
 import test_tabs { BoundingBox, BrowserTab, css, open_blank_tab, wait }
+import ./page_helpers/acting { build_triangle, play, press_with }
+import ./page_helpers/opening { code_of, draft_key, load_draft, open_device, open_puzzle }
+import ./page_helpers/reading { caption, holes_with, readiness, readings }
 import ./puzzles/catalog
-import ./reading {
-  build_triangle, caption, holes_with, open_puzzle, play, press_with, readiness, readings,
-}
-import ./workshop/code
-import ./workshop/draft { Draft }
-import ./workshop/layout { Layout }
 
 with test_tabs
 
@@ -39,9 +35,7 @@ test "a double click on Put the cups here, or on Go back, changes no limit" {
 
 // Opens a copy of puzzle 15, which has four bands, and then presses these keys and pegs.
 fn reach(tab: BrowserTab, steps: Str) {
-  draft = Draft(Layout.of(catalog.numbered(15).board))
-  tab.store(:local, "pull-the-peg.draft", json.encode(code.write(draft)))
-  tab.visit("/?workshop")
+  load_draft(tab, code_of(catalog.numbered(15).board))
   for step in steps.words() {
     if step.size == 1 { tab.press(step) } else { tab.press_in(css("#peg-{step}"), "enter") }
   }
@@ -66,7 +60,7 @@ fn press_at(tab: BrowserTab, x: F64, y: F64, is_finger: Bool, is_double: Bool) {
 
 // All that the page shows, what it has saved, and whether keys would go to a field.
 fn outcome(tab: BrowserTab) -> (Text, Text?, Int) {
-  (tab.screen(), tab.stored(:local, "pull-the-peg.draft"), tab.count(css("input:focus")))
+  (tab.screen(), tab.stored(:local, draft_key), tab.count(css("input:focus")))
 }
 
 fn middle_of_both(a: BoundingBox, b: BoundingBox) -> (F64, F64) {
@@ -85,8 +79,7 @@ test "a double press on a button does what one does, whatever control appears in
   )
 
   is_finger = each(false, true)
-  tab = open_blank_tab()
-  if is_finger { tab.add_touch_screen() }
+  tab = open_device("/?workshop", has_touch: is_finger)
   tab.set_reduced_motion(true)
   reach(tab, steps)
   for button in tab.bounding_boxes(css(buttons)) {

@@ -1,6 +1,8 @@
 import test_tabs { BrowserTab, css, open_tab, role }
+import ./page_helpers/acting { follow_hint }
+import ./page_helpers/opening { open_puzzle }
+import ./page_helpers/reading { caption, holes_with, score }
 import ./puzzles/catalog
-import ./reading { caption, follow_hint, holes_with, open_puzzle, score }
 import ./words
 
 with test_tabs

@@ -1,10 +1,8 @@
 // From an empty board to a link that opens in a friend's browser.
-import json
-import test_tabs { BrowserTab, css, open_tab, role }
-import ./reading {
-  build_triangle, caption, follow_hint, holes_with, open_puzzle, play, press_with, readiness,
-  readings, score, send,
-}
+import test_tabs { BrowserTab, css, open_blank_tab, open_tab, role }
+import ./page_helpers/acting { build_triangle, follow_hint, play, press_with, send }
+import ./page_helpers/opening { load_draft, open_puzzle }
+import ./page_helpers/reading { caption, holes_with, readiness, readings, score }
 import ./workshop/code
 
 with test_tabs
@@ -116,8 +114,8 @@ test "on a board that's too full to settle, the maker's best stands in for par" 
   set_time_limit(120s)
   draft = code.read(fullest) else panic("its win works")
   moves = draft.win?.size else panic("it has been won")
-  tab = open_tab("/?workshop")
-  tab.store(:local, "pull-the-peg.draft", json.encode(code.write(draft)))
+  tab = open_blank_tab()
+  load_draft(tab, code.write(draft))
   friend = send(tab)
   expect friend.texts(css(".score dt"))[2] == "Maker's best" and score(friend)[2] == "{moves}"
   for _ in 0..moves {

@@ -1,8 +1,7 @@
 // Trying a draft.
 import test_tabs { BrowserTab, css, open_tab }
-import ./reading {
-  build_triangle, caption, holes_with, play, press_with, readiness, readings, score,
-}
+import ./page_helpers/acting { build_triangle, play, press_with }
+import ./page_helpers/reading { caption, holes_with, readiness, readings, score }
 
 with test_tabs
 

@@ -1,20 +1,7 @@
-// Ways for page tests to handle the board, and read it back.
+// Ways for page tests to do what a player or a maker does.
 import test_tabs { BrowserTab, css, open_tab }
-import ./rules/grid { all_holes }
-import ./rules/helpers { at }
-
-pub fn open_puzzle(number: Int) -> BrowserTab { open_tab("/?puzzle={number}") }
-
-// The holes that have this kind of thing, such as "Bead", in reading order.
-pub fn holes_with(tab: BrowserTab, thing: Str) -> Text {
-  names = all_holes.map(hole => hole.name())
-  names.filter(name => tab.count(css("[aria-label='{thing} {name}']")) > 0).join(" ")
-}
-
-pub fn caption(tab: BrowserTab) -> Text { tab.texts(css(".caption [role=status]")).join("") }
-
-// The beads in cups, the moves and the par.
-pub fn score(tab: BrowserTab) -> List<Text> { tab.texts(css(".score dd")) }
+import ../rules/helpers { at }
+import ./reading { caption }
 
 // Chooses one of the Workshop's tools, such as "peg", and presses each of these holes.
 pub fn press_with(tab: BrowserTab, tool: Str, names: Str) {
@@ -22,7 +9,7 @@ pub fn press_with(tab: BrowserTab, tool: Str, names: Str) {
   for name in names.split(' ') { tab.click(css("#hole-{name}")) }
 }
 
-// The ticket's first draft, before it has a cup.
+// Builds a draft that has a band round three pegs, and a bead inside it, but no cup.
 pub fn build_triangle() -> BrowserTab {
   tab = open_tab("/?workshop")
   press_with(tab, "peg", "A6 E1 I6")
@@ -30,9 +17,6 @@ pub fn build_triangle() -> BrowserTab {
   press_with(tab, "bead", "E3")
   tab
 }
-
-// Each band's length and limit.
-pub fn readings(tab: BrowserTab) -> List<Text> { tab.texts(css(".reading")) }
 
 pub fn place(name: Str) -> (F64, F64) { (F64(90 + 100 * at(name).x), F64(90 + 100 * at(name).y)) }
 
@@ -60,14 +44,6 @@ pub fn follow_hint(tab: BrowserTab) {
 
   if tab.is_visible(button) { tab.click(button) }
 }
-
-// All that the draft shows.
-pub fn shown(tab: BrowserTab) -> List<Text> {
-  labels = ["Peg", "Spare peg", "Bead", "Cup"].map(thing => holes_with(tab, thing))
-  labels + readings(tab) + [tab.value("Title")]
-}
-
-pub fn readiness(tab: BrowserTab) -> Text { tab.texts(css("#readiness")).join("") }
 
 // Each move is a peg to pull, or a spare peg and its button, as in "E5 Hook red A1–I1".
 pub fn play(tab: BrowserTab, moves: [Str]) {
