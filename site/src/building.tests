@@ -1,6 +1,6 @@
 // Building a draft in the Workshop.
 import test_tabs { css, open_tab }
-import ./page_helpers/acting { build_triangle, press_with }
+import ./page_helpers/acting { build_triangle, choose_tile, press_with }
 import ./page_helpers/opening { open_device, open_puzzle }
 import ./page_helpers/reading { caption, draft_shown, holes_with, readings, score }
 
@@ -115,7 +115,7 @@ test "a copy is of the open puzzle's starting board, and that game still waits" 
   tab.click("Copy puzzle 1")
   expect draft_shown(tab) == ["E1 A6 I6", "D3 G5", "E3 F4", "F3 G4", "20.9 of 22", ""]
   for key in ["r", "n", "h", "p"] { tab.press(key) }
-  tab.click(css(".tile .title", text: "1. First Snap"))
+  choose_tile(tab, 1)
   expect score(tab)[1] == "1"
 }
 

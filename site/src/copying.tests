@@ -1,6 +1,6 @@
 // Starting a draft from the middle of a game.
 import test_tabs { BrowserTab, css }
-import ./page_helpers/acting { play, send }
+import ./page_helpers/acting { choose_tile, play, send }
 import ./page_helpers/opening { open_puzzle }
 import ./page_helpers/reading { caption, draft_shown, holes_with, readiness, readings, score }
 
@@ -31,7 +31,7 @@ fn won_copy() -> BrowserTab {
 
 fn reopen_first(tab: BrowserTab) {
   tab.click("Puzzles")
-  tab.click(css(".tile .title", text: "1. First Snap"))
+  choose_tile(tab, 1)
 }
 
 // The flicks are sorted, since a draft lists its beads in another order.

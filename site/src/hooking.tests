@@ -1,5 +1,5 @@
 import test_tabs { BrowserTab, css, open_tab }
-import ./page_helpers/acting { begin_drag, place, press_with }
+import ./page_helpers/acting { begin_drag, place, play, press_with }
 import ./page_helpers/opening { open_device, open_puzzle }
 import ./page_helpers/reading { caption, holes_with, score }
 
@@ -141,17 +141,8 @@ test "a finger can drag a band, unless its touch is canceled" {
 fn open_folded_puzzle() -> BrowserTab {
   tab = open_puzzle(7705)
   tab.set_reduced_motion(true)
-  steps: List<Text> = [
-    "Peg G1",
-    "Spare peg G4", "Hook green E3–I7",
-    "Spare peg G6", "Hook green E3–G4",
-    "Peg I7",
-    "Spare peg I1", "Hook green B4–E3",
-    "Spare peg E3", "Hook green B4–G6",
-    "Peg B4",
-  ]
-
-  for step in steps { tab.click(step) }
+  play(tab, ["G1", "G4 Hook green E3–I7", "G6 Hook green E3–G4", "I7"])
+  play(tab, ["I1 Hook green B4–E3", "E3 Hook green B4–G6", "B4"])
   tab
 }
 

@@ -1,6 +1,6 @@
 // What's in sight in a window of 1280 by 800, while a spare peg offers its hooks.
 import test_tabs { BrowserTab, css }
-import ./page_helpers/acting { play }
+import ./page_helpers/acting { play, spelled }
 import ./page_helpers/opening { open_device, open_puzzle }
 import ./puzzles/catalog
 import ./rules/board { Board }
@@ -43,12 +43,7 @@ fn play_until_offered(tab: BrowserTab, start: Board, hooks: Int) -> Text {
   })
 
   :found(line) = answer else panic("no pulls lead to that many hooks")
-  for move in line.moves {
-    peg = move.peg().name()
-    tab.click(css("#peg-{peg}"))
-    if tab.is_visible("Pull {peg}") { tab.click("Pull {peg}") }
-  }
-
+  for move in line.moves { play(tab, [spelled(move)]) }
   peg_offering(line.board, hooks)?.name() else panic("the search found such a peg")
 }
 

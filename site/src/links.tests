@@ -44,7 +44,7 @@ fn listed(tab: BrowserTab) -> List<Text> {
 test "a link opens its board, and a win there earns stars and leads on to the first unsolved number" {
   set_time_limit(120s)
   tab = open_puzzle(1)
-  for peg in ["E1", "A6"] { tab.click("Peg {peg}") }
+  play(tab, ["E1", "A6"])
   progress = tab.stored(:local, "pull-the-peg.progress")
   tab.visit(link_to(won_triangle()))
   expect tab.texts(css("h2")) == ["Untitled"] and tab.address() == link_to(won_triangle())

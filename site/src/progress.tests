@@ -1,15 +1,11 @@
+// Going from puzzle to puzzle, and the results and games that are kept.
 import test_tabs { BrowserTab, css, open_tab, role }
-import ./page_helpers/acting { follow_hint }
+import ./page_helpers/acting { choose_tile, follow_hint, play, spelled }
 import ./page_helpers/opening { open_puzzle }
 import ./page_helpers/reading { caption, holes_with, score }
 import ./puzzles/catalog
-import ./words
 
 with test_tabs
-
-fn pull(tab: BrowserTab, pegs: [Str]) {
-  for peg in pegs { tab.click("Peg {peg}") }
-}
 
 // The stars that the list of puzzles shows for one in the first chapter.
 fn listed_stars(tab: BrowserTab, number: Int) -> Int {
@@ -24,22 +20,14 @@ test "every puzzle can be played to par with the page's own controls" {
   number = each(1..=19)
   tab = open_puzzle(number)
   tab.set_reduced_motion(true)
-  for move in catalog.numbered(number).solution {
-    peg = move.peg().name()
-    tab.click(if tab.is_visible("Peg {peg}") { "Peg {peg}" } else { "Spare peg {peg}" })
-    match move {
-      :hook(hook) => tab.click("Hook {words.band_names[hook.band]} {words.span(hook)}")
-      :pull(_) => if tab.is_visible("Pull {peg}") { tab.click("Pull {peg}") }
-    }
-  }
-
+  for move in catalog.numbered(number).solution { play(tab, [spelled(move)]) }
   expect tab.is_visible(role(:img, "3 of 3 stars"))
     and caption(tab).ends_with("Nobody can do it in fewer!")
 }
 
 test "the next puzzle starts afresh, and has an address of its own" {
   tab = open_tab("/")
-  pull(tab, ["E1", "A6"])
+  play(tab, ["E1", "A6"])
   tab.click("Next puzzle")
   expect tab.is_visible("Arrowhead") and score(tab) == ["0/2", "0", "2"]
   expect holes_with(tab, "Bead") == "C3 D4" and tab.is_disabled("Undo")
@@ -48,19 +36,17 @@ test "the next puzzle starts afresh, and has an address of its own" {
 
 test "only the best result is kept, and a new visit goes to the first puzzle that's unsolved" {
   tab = open_puzzle(2)
-  pull(tab, ["E4", "I4"])
+  play(tab, ["E4", "I4"])
   expect open_tab("/").is_visible("First Snap")
 
   tab.visit("/?puzzle=1")
   for (pegs, earned, listed) in [(["E1", "I6"], 0, 0), (["E1", "A6"], 3, 3)] {
-    pull(tab, pegs)
+    play(tab, pegs)
     expect tab.count(css(".caption .earned")) == earned and listed_stars(tab, 1) == listed
     tab.click("Restart")
   }
 
-  tab.click("Spare peg G5")
-  tab.click("Pull G5")
-  pull(tab, ["E1", "A6"])
+  play(tab, ["G5", "E1", "A6"])
   expect caption(tab) == "Solved in 3 moves. It can be done in 2."
     and tab.is_visible(role(:img, "2 of 3 stars"))
   expect listed_stars(tab, 1) == 3 and open_tab("/").is_visible("Crossfire")
@@ -68,9 +54,9 @@ test "only the best result is kept, and a new visit goes to the first puzzle tha
 
 test "two tabs that are played side by side keep each other's results" {
   (first, second) = (open_puzzle(1), open_puzzle(2))
-  pull(first, ["E1"])
-  pull(second, ["E4", "I4"])
-  pull(first, ["A6"])
+  play(first, ["E1"])
+  play(second, ["E4", "I4"])
+  play(first, ["A6"])
   second.reload()
   expect [1, 2, 3].map(number => listed_stars(second, number)) == [3, 3, 0]
 }
@@ -98,15 +84,15 @@ test "a saved result stays as it is, whatever its puzzle's par was then" {
 test "a puzzle can still be won if nothing can be saved" {
   tab = open_puzzle(1)
   tab.set_storage_full(true)
-  pull(tab, ["E1", "A6"])
+  play(tab, ["E1", "A6"])
   expect tab.is_visible("Next puzzle")
 }
 
 test "any puzzle can be opened from the list, even in the middle of a snap" {
   tab = open_puzzle(15)
-  pull(tab, ["B2"])
+  play(tab, ["B2"])
   tab.press("p")
-  tab.click(css(".tile .title", text: "7. Slingshot"))
+  choose_tile(tab, 7)
   expect tab.is_visible("Puzzle 7 · Hooking") and tab.count(css(".band")) == 1
   tab.click("Puzzles")
   tab.click("Play puzzle 19")
@@ -115,7 +101,7 @@ test "any puzzle can be opened from the list, even in the middle of a snap" {
 
 test "a reload or a link opens a fresh board" {
   tab = open_puzzle(1)
-  pull(tab, ["E1"])
+  play(tab, ["E1"])
   expect score(tab)[1] == "1" and score(open_puzzle(1))[1] == "0"
   tab.reload()
   expect holes_with(tab, "Bead") == "E3 F4" and score(tab)[1] == "0"
@@ -123,9 +109,9 @@ test "a reload or a link opens a fresh board" {
 
 test "choosing the puzzle that's open goes back to the game as it was" {
   tab = open_puzzle(1)
-  pull(tab, ["E1"])
+  play(tab, ["E1"])
   tab.click("Puzzles")
-  tab.click(css(".tile .title", text: "1. First Snap"))
+  choose_tile(tab, 1)
   expect holes_with(tab, "Bead") == "E4 F5" and score(tab)[1] == "1"
 }
 
@@ -157,9 +143,7 @@ test "wherever the player goes, each puzzle keeps its moves until it's won" (err
         if made == puzzle.par() { tallies[number] = Tally {} }
         number = if errand == :next { number + 1 } else if errand == :open_first { 1 } else { 2 }
         tab.press(if errand == :next { "n" } else { "p" })
-        if errand != :next {
-          tab.click(css(".tile .title", text: "{number}. {catalog.numbered(number).title}"))
-        }
+        if errand != :next { choose_tile(tab, number) }
       }
     }
 

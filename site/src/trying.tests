@@ -1,6 +1,6 @@
 // Trying a draft.
 import test_tabs { BrowserTab, css, open_tab }
-import ./page_helpers/acting { build_triangle, play, press_with }
+import ./page_helpers/acting { build_triangle, choose_tile, play, press_with }
 import ./page_helpers/reading { caption, holes_with, readiness, readings, score }
 
 with test_tabs
@@ -93,13 +93,13 @@ test "a try leaves the open puzzle's game and its results alone" {
   tab.click("Copy puzzle 1")
   for _ in 0..2 {
     tab.press("t")
-    for peg in ["E1", "A6"] { tab.click("Peg {peg}") }
+    play(tab, ["E1", "A6"])
     tab.press("w")
   }
 
   tab.press("p")
   expect tab.count(css(".earned")) == 0
-  tab.click(css(".tile .title", text: "1. First Snap"))
+  choose_tile(tab, 1)
   expect score(tab)[1] == "1" and not tab.is_visible("Peg I6")
 }
 

@@ -1,6 +1,9 @@
 // Ways for page tests to do what a player or a maker does.
 import test_tabs { BrowserTab, css, open_tab }
+import ../puzzles/catalog { PuzzleNumber }
 import ../rules/helpers { at }
+import ../rules/moves { Move }
+import ../words
 import ./reading { caption }
 
 // Chooses one of the Workshop's tools, such as "peg", and presses each of these holes.
@@ -31,28 +34,46 @@ pub fn begin_drag(tab: BrowserTab, from: Str, to: Str) {
   point_at(tab, to)
 }
 
+// Each move is a peg to pull, or a spare peg and its button, as in "E5 Hook red A1–I1". A peg that
+// holds a band has to go at the first press.
+pub fn play(tab: BrowserTab, line: [Str]) {
+  for move in line {
+    (peg, hook) = move.cut(' ')
+    is_spare = tab.is_visible("Spare peg {peg}")
+    tab.click(if is_spare { "Spare peg {peg}" } else { "Peg {peg}" })
+    if hook is some(button) {
+      tab.click(button)
+    } else if is_spare and tab.is_visible("Pull {peg}") {
+      tab.click("Pull {peg}")
+    }
+  }
+}
+
+// A move, written as `play` takes it.
+pub fn spelled(move: Move) -> Text {
+  match move {
+    :pull(peg) => peg.name()
+    :hook(hook) => "{hook.peg.name()} Hook {words.band_names[hook.band]} {words.span(hook)}"
+  }
+}
+
 // Makes the move that the caption suggests, going by nothing but what the page shows.
 pub fn follow_hint(tab: BrowserTab) {
-  hint = caption(tab)
-  peg = tab.name_of(css(".aimed"))
-  tab.click(peg)
-  button = match hint.cut('.').0.split(' ').list() {
-    ["Hint:", "pull", hole] => "Pull {hole}"
-    ["Hint:", "hook", "the", color, "band", "over", _, "from", span] => "Hook {color} {span}"
+  advice = caption(tab).cut('.').0.replace(",", "")
+  (peg, move): (Text, Text) = match advice.split(' ').list() {
+    ["Hint:", "pull", hole] => (hole, hole)
+    ["Hint:", "hook", "the", color, "band", "over", hole, "from", span] =>
+      (hole, "{hole} Hook {color} {span}")
     else => panic("the hint names no move")
   }
 
-  if tab.is_visible(button) { tab.click(button) }
+  expect tab.name_of(css(".aimed")).ends_with(peg)
+  play(tab, [move])
 }
 
-// Each move is a peg to pull, or a spare peg and its button, as in "E5 Hook red A1–I1".
-pub fn play(tab: BrowserTab, moves: [Str]) {
-  for move in moves {
-    (peg, button) = move.cut(' ')
-    tab.click(css("#peg-{peg}"))
-    choice: Text = button else "Pull {peg}"
-    if tab.is_visible(choice) { tab.click(choice) }
-  }
+// Clicks a puzzle's tile, in a list that's already open.
+pub fn choose_tile(tab: BrowserTab, number: PuzzleNumber) {
+  tab.click(css(".tile .title", text: "{number}. {catalog.numbered(number).title}"))
 }
 
 // Shares the draft, and opens the link that's copied in a browser that has never seen the page.
