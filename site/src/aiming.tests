@@ -1,7 +1,8 @@
+// What the page shows for a move that's only being aimed at.
 import test_tabs { BrowserTab, css }
-import ./page_helpers/acting { begin_drag }
+import ./page_helpers/acting { begin_drag, drag }
 import ./page_helpers/opening { open_puzzle }
-import ./page_helpers/reading { caption, score }
+import ./page_helpers/reading { caption, score, spot }
 import ./puzzles/catalog
 import ./rules/plan { Plan }
 import ./words
@@ -16,11 +17,8 @@ fn perform(tab: BrowserTab, gesture: Gesture) {
     :hover => tab.hover("Peg B6")
     :focus => tab.focus("Peg B6")
     :hint => tab.press("h")
-    :hold_band => begin_drag(tab, "E7", "E5")
-    :drop_on_peg => {
-      begin_drag(tab, "E7", "B6")
-      tab.pointer_up()
-    }
+    :hold_band => begin_drag(tab, spot("E7"), spot("E5"))
+    :drop_on_peg => drag(tab, spot("E7"), spot("B6"))
     :clash => tab.click("Peg A2")
   }
 }

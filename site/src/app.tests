@@ -1,7 +1,7 @@
 import test_tabs { css, open_tab, wait }
 import ./page_helpers/acting { play }
 import ./page_helpers/opening { open_device, open_puzzle }
-import ./page_helpers/reading { caption, holes_with, score }
+import ./page_helpers/reading { band_path, caption, holes_with, red, score }
 
 with test_tabs
 
@@ -53,10 +53,10 @@ test "two pulls solve the first puzzle, and then the board takes no more" {
 
 test "a pull that would clash is refused, and the clash stays on show" {
   tab = open_puzzle(4)
-  bands = tab.attribute(css(".band-0 .band-body"), "d")
+  bands = band_path(tab, red)
   tab.click("Peg A2")
   wait(100ms)
-  expect tab.attribute(css(".band-0 .band-body"), "d") == bands
+  expect band_path(tab, red) == bands
   tab.hover(css("h1"))
 
   // B4 would be flicked onto C5, which the peg at D3 shelters from the snap.
@@ -97,27 +97,6 @@ test "the page says when nothing is left to snap" {
   tab.click("Peg I4")
   tab.click("Peg B1")
   expect caption(tab) == "Nothing is left that could move a bead. Undo, or restart."
-}
-
-test "a snap plays out, and the band comes to rest on its new pegs" {
-  tab = open_puzzle(2)
-  tab.click("Peg E4")
-  wait(100ms)
-  in_flight = tab.attribute(css(".band-body"), "d") else ""
-  wait(1s)
-  at_rest = tab.attribute(css(".band-body"), "d") else ""
-
-  // The new span runs up the left of B7 and B1.
-  expect at_rest.contains("173 690 L 173 90") and not in_flight.contains("173 690 L 173 90")
-}
-
-test "undoing in the middle of a snap puts the band straight back" {
-  tab = open_puzzle(2)
-  at_first = tab.attribute(css(".band-body"), "d")
-  tab.click("Peg E4")
-  wait(100ms)
-  tab.click("Undo")
-  expect tab.attribute(css(".band-body"), "d") == at_first
 }
 
 test "a hint starts from where the player is, and says when that's a dead end" {

@@ -1,9 +1,10 @@
 // Ways for page tests to do what a player or a maker does.
 import test_tabs { BrowserTab, css, open_tab }
+import ../drawing/point { Point }
 import ../puzzles/catalog { PuzzleNumber }
-import ../rules/helpers { at }
 import ../rules/moves { Move }
 import ../words
+import ./opening { open_puzzle }
 import ./reading { caption }
 
 // Chooses one of the Workshop's tools, such as "peg", and presses each of these holes.
@@ -21,17 +22,21 @@ pub fn build_triangle() -> BrowserTab {
   tab
 }
 
-pub fn place(name: Str) -> (F64, F64) { (F64(90 + 100 * at(name).x), F64(90 + 100 * at(name).y)) }
-
-fn point_at(tab: BrowserTab, name: Str) {
-  (x, y) = place(name)
-  tab.point_at(css("#board"), x, y)
+// Presses at one place on the board and moves to another, but doesn't let go.
+pub fn begin_drag(tab: BrowserTab, from: Point, to: Point, is_finger: Bool = false) {
+  if is_finger {
+    tab.finger_down(css("#board"), from.x, from.y)
+    tab.finger_move(css("#board"), to.x, to.y)
+  } else {
+    tab.point_at(css("#board"), from.x, from.y)
+    tab.pointer_down()
+    tab.point_at(css("#board"), to.x, to.y)
+  }
 }
 
-pub fn begin_drag(tab: BrowserTab, from: Str, to: Str) {
-  point_at(tab, from)
-  tab.pointer_down()
-  point_at(tab, to)
+pub fn drag(tab: BrowserTab, from: Point, to: Point, is_finger: Bool = false) {
+  begin_drag(tab, from, to, is_finger: is_finger)
+  if is_finger { tab.finger_up() } else { tab.pointer_up() }
 }
 
 // Each move is a peg to pull, or a spare peg and its button, as in "E5 Hook red A1–I1". A peg that
@@ -85,4 +90,14 @@ pub fn send(tab: BrowserTab) -> BrowserTab {
   tab.click("Close")
   (_, some(query)) = link.cut_text("/?") else panic("the link isn't to this page")
   open_tab("/?{query}", browser: "friend")
+}
+
+// Plays puzzle 7705 until three strands of the green band lie between G4 and G6. Two of them run
+// the same way.
+pub fn fold_green_band() -> BrowserTab {
+  tab = open_puzzle(7705)
+  tab.set_reduced_motion(true)
+  play(tab, ["G1", "G4 Hook green E3–I7", "G6 Hook green E3–G4", "I7"])
+  play(tab, ["I1 Hook green B4–E3", "E3 Hook green B4–G6", "B4"])
+  tab
 }

@@ -1,6 +1,13 @@
 // Ways for page tests to read the page back. None of them changes it.
 import test_tabs { BrowserTab, css }
+import ../drawing/point { Point }
+import ../drawing/tracing { nearest_on, traced }
 import ../rules/grid { all_holes }
+import ../rules/helpers { at }
+
+// The first two bands, by their places on the board.
+pub const red = 0
+pub const green = 1
 
 // The holes that have this kind of thing, such as "Bead", in reading order.
 pub fn holes_with(tab: BrowserTab, thing: Str) -> Text {
@@ -23,3 +30,17 @@ pub fn draft_shown(tab: BrowserTab) -> List<Text> {
 }
 
 pub fn readiness(tab: BrowserTab) -> Text { tab.texts(css("#readiness")).join("") }
+
+// Where a hole such as "E4" is in the board's picture.
+pub fn spot(name: Str) -> Point {
+  Point { x: F64(90 + 100 * at(name).x), y: F64(90 + 100 * at(name).y) }
+}
+
+pub fn band_path(tab: BrowserTab, band: Int) -> Text {
+  tab.attribute(css("#board .band-{band} .band-body"), "d") else panic("a band has a path")
+}
+
+// The point of the band, as it's drawn, that's halfway between two pegs.
+pub fn mid_span(tab: BrowserTab, band: Int, from: Str, to: Str) -> Point {
+  nearest_on(traced(band_path(tab, band)), spot(from).toward(spot(to), 0.5))
+}

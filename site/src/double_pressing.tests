@@ -34,7 +34,7 @@ test "a double click on Put the cups here, or on Go back, changes no limit" {
 }
 
 // Opens a copy of puzzle 15, which has four bands, and then presses these keys and pegs.
-fn reach(tab: BrowserTab, steps: Str) {
+fn start_afresh(tab: BrowserTab, steps: Str) {
   load_draft(tab, code_of(catalog.numbered(15).board))
   for step in steps.words() {
     if step.size == 1 { tab.press(step) } else { tab.press_in(css("#peg-{step}"), "enter") }
@@ -81,9 +81,9 @@ test "a double press on a button does what one does, whatever control appears in
   is_finger = each(false, true)
   tab = open_device("/?workshop", has_touch: is_finger)
   tab.set_reduced_motion(true)
-  reach(tab, steps)
+  start_afresh(tab, steps)
   for button in tab.bounding_boxes(css(buttons)) {
-    reach(tab, steps)
+    start_afresh(tab, steps)
     (x, y) = middle_of_both(button, button)
     press_at(tab, x, y, is_finger, false)
     after_one = outcome(tab)
@@ -95,7 +95,7 @@ test "a double press on a button does what one does, whatever control appears in
     })
 
     for control in in_its_place {
-      reach(tab, steps)
+      start_afresh(tab, steps)
       (over_x, over_y) = middle_of_both(button, control)
       press_at(tab, over_x, over_y, is_finger, true)
       expect outcome(tab) == after_one
@@ -106,7 +106,7 @@ test "a double press on a button does what one does, whatever control appears in
 test "a slider beside a button, or a key, can be used straight after that button" {
   set_time_limit(120s)
   tab = open_blank_tab()
-  reach(tab, "t")
+  start_afresh(tab, "t")
   tab.click("Go back")
   tab.click("Limit of the orange band")
   expect caption(tab).starts_with("The orange band can stretch to")
