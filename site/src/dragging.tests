@@ -9,7 +9,7 @@ import ./page_helpers/reading {
   band_path, caption, green, holes_with, mid_span, readings, red, score, spot,
 }
 import ./rules/board { Board }
-import ./rules/helpers { board_of }
+import ./rules/notation { board_of }
 import ./workshop/samples { random_board }
 
 with test_tabs

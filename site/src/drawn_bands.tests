@@ -1,6 +1,6 @@
 // How the page draws a band, in a snap and at rest.
 import test_tabs { wait }
-import ./drawing/tracing { shows_loop, times_round, traced }
+import ./drawing/tracing { shows_loop, times_drawn_round, traced }
 import ./page_helpers/acting { drag, play, press_with }
 import ./page_helpers/opening { open_puzzle }
 import ./page_helpers/reading { band_path, caption, mid_span, readings, red, score, spot }
@@ -38,7 +38,7 @@ test "a band that's looped right round a peg shows its loop, which is why a hook
   tab.click("Try it")
   play(tab, ["A3", "C7", "I3"])
   (looped, peg) = (traced(band_path(tab, red)), spot("E4"))
-  expect times_round(looped, peg).abs() == 2 and shows_loop(looped, peg)
+  expect times_drawn_round(looped, peg).abs() == 2 and shows_loop(looped, peg)
   drag(tab, mid_span(tab, red, "E4", "G7"), spot("A7"))
   expect caption(tab) == "Can’t hook the red band over A7: it would cross itself."
 
@@ -46,7 +46,7 @@ test "a band that's looped right round a peg shows its loop, which is why a hook
   expect caption(tab).contains("Restrung the red band")
   tab.click("Try it")
   plain = traced(band_path(tab, red))
-  expect times_round(plain, peg).abs() == 1 and not shows_loop(plain, peg)
+  expect times_drawn_round(plain, peg).abs() == 1 and not shows_loop(plain, peg)
   drag(tab, mid_span(tab, red, "E4", "G7"), spot("A7"))
   expect readings(tab)[red] == "19.6 of 33" and score(tab)[1] == "1"
 }

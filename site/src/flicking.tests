@@ -4,7 +4,7 @@ import ./page_helpers/acting { play, press_with, send }
 import ./page_helpers/opening { open_puzzle }
 import ./page_helpers/reading { caption, holes_with, score }
 import ./rules/grid { names }
-import ./rules/helpers { holes }
+import ./rules/notation { holes }
 
 with test_tabs
 

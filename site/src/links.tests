@@ -4,12 +4,12 @@ import test_tabs { BrowserTab, css, open_blank_tab, open_tab, role }
 import ./page_helpers/acting { play }
 import ./page_helpers/opening { load_draft, open_puzzle }
 import ./page_helpers/reading { caption, draft_shown, holes_with, readiness, score }
-import ./rules/helpers { at }
+import ./rules/notation { at, pulls }
 import ./state/shelf { Entry }
 import ./workshop/code
 import ./workshop/draft { Draft }
 import ./workshop/made { key_of }
-import ./workshop/samples { pulls, won_triangle }
+import ./workshop/samples { won_triangle }
 
 with test_tabs
 
@@ -30,7 +30,7 @@ fn with_spare(title: Str) -> Draft {
 }
 
 // The title and the stars of each of "Your puzzles".
-fn listed(tab: BrowserTab) -> List<Text> {
+fn your_puzzles(tab: BrowserTab) -> List<Text> {
   tab.click("Puzzles")
   titles = tab.texts(css(".made .title"))
   found = List.filled_by(titles.size, i => {
@@ -52,7 +52,7 @@ test "a link opens its board, and a win there earns stars and leads on to the fi
   expect tab.is_visible("Par") and score(tab) == ["0/1", "0", "1"]
   tab.click("Peg E1")
   expect caption(tab) == "Solved in 1 move. Nobody can do it in fewer!"
-  expect tab.is_visible(role(:img, "3 of 3 stars")) and listed(tab) == ["Untitled 3"]
+  expect tab.is_visible(role(:img, "3 of 3 stars")) and your_puzzles(tab) == ["Untitled 3"]
   tab.click("Next puzzle")
   expect tab.address() == "/?puzzle=2" and tab.stored(:local, "pull-the-peg.progress") == progress
 }
@@ -64,7 +64,7 @@ test "a title is shown as plain text, and a link that's opened twice is listed o
   tab.visit(link_to(titled(title)))
   tab.visit("/")
   tab.reload()
-  expect listed(tab) == ["{title} 0"]
+  expect your_puzzles(tab) == ["{title} 0"]
 }
 
 test "the list is newest first, and a result stays with its board whatever the title" {
@@ -72,15 +72,15 @@ test "the list is newest first, and a result stays with its board whatever the t
   tab = open_tab(link_to(titled("One")))
   tab.click("Peg E1")
   tab.visit(link_to(with_spare("Two")))
-  expect listed(tab) == ["Two 0", "One 3"]
+  expect your_puzzles(tab) == ["Two 0", "One 3"]
   tab.visit(link_to(titled("Three")))
-  expect listed(tab) == ["Three 3", "Two 0"]
+  expect your_puzzles(tab) == ["Three 3", "Two 0"]
   tab.click("Puzzles")
   tab.click("Remove Three")
   tab.click("Close")
-  expect listed(tab) == ["Two 0"]
+  expect your_puzzles(tab) == ["Two 0"]
   tab.visit(link_to(titled("One")))
-  expect listed(tab) == ["One 3", "Two 0"]
+  expect your_puzzles(tab) == ["One 3", "Two 0"]
 }
 
 test "two tabs that open links side by side keep each other's puzzles and results" {
@@ -88,7 +88,7 @@ test "two tabs that open links side by side keep each other's puzzles and result
   (first, second) = (open_tab(link_to(titled("One"))), open_tab(link_to(with_spare("Two"))))
   first.click("Peg E1")
   second.click("Peg E1")
-  expect listed(first) == ["Two 3", "One 3"]
+  expect your_puzzles(first) == ["Two 3", "One 3"]
 }
 
 test "a made puzzle has hints, and waits half-played" {
@@ -115,7 +115,7 @@ test "a link that's cut short, or has no win, says so and saves nothing" {
   tab = open_tab(links[each(0..4)])
   expect tab.is_visible("This link isn't a puzzle that can be played.")
   for key in ["h", "n", "z"] { tab.press(key) }
-  expect tab.count(css("#board")) == 0 and listed(tab) == [] and tab.stored_keys(:local) == []
+  expect tab.count(css("#board")) == 0 and your_puzzles(tab) == [] and tab.stored_keys(:local) == []
   tab.click("Play puzzle 1")
   expect tab.is_visible("First Snap") and tab.address() == "/?puzzle=1"
 }
@@ -169,7 +169,7 @@ fn with_saved_links(links: [Str]) -> BrowserTab {
 
 test "Your puzzles leaves out a link whose win has stopped working, and the others still open" {
   tab = with_saved_links([one, code.write(titled("Other"))])
-  expect listed(tab) == ["Other 0"]
+  expect your_puzzles(tab) == ["Other 0"]
   tab.click("Puzzles")
   tab.click(css(".made .tile"))
   expect tab.texts(css("h2")) == ["Other"]
@@ -185,5 +185,5 @@ test "a listed puzzle's stars go by the par that it opens with" {
   tab.click("Puzzles")
   tab.click(css(".made .tile"))
   play(tab, ["F6", "H7"])
-  expect tab.is_visible(role(:img, "3 of 3 stars")) and listed(tab) == ["Three 3"]
+  expect tab.is_visible(role(:img, "3 of 3 stars")) and your_puzzles(tab) == ["Three 3"]
 }

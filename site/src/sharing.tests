@@ -7,7 +7,7 @@ import ./workshop/code
 
 with test_tabs
 
-fn won_triangle() -> BrowserTab {
+fn build_and_win_triangle() -> BrowserTab {
   tab = build_triangle()
   tab.click("Try it")
   play(tab, ["E1"])
@@ -34,7 +34,7 @@ test "a draft can't be shared until it has its cups and a win" {
 test "a shared link opens the same title and board in a fresh browser, and is listed in both" {
   set_time_limit(120s)
   title = `<b>Näh & 輪ゴム?</b> #1+%`
-  tab = won_triangle()
+  tab = build_and_win_triangle()
   tab.type("Title", title)
   expect readiness(tab) == "Ready to share."
   friend = send(tab)
@@ -54,7 +54,7 @@ test "a shared link opens the same title and board in a fresh browser, and is li
 
 test "an edit needs a new win, and the page finds a shorter one than the maker's" {
   set_time_limit(120s)
-  tab = won_triangle()
+  tab = build_and_win_triangle()
   press_with(tab, "peg", "A1")
   expect readiness(tab) == "Not ready to share. It needs a win on this board."
   tab.click("Try it")
@@ -130,7 +130,7 @@ test "on a board that's too full to settle, the maker's best stands in for par" 
 
 test "Play it opens the shared puzzle in the maker's own tab" {
   set_time_limit(120s)
-  tab = won_triangle()
+  tab = build_and_win_triangle()
   tab.press("s")
   link = tab.value("Link")
   tab.click("Play it")

@@ -6,7 +6,7 @@ import ./page_helpers/reading { caption, holes_with, readiness, readings, score 
 with test_tabs
 
 // The moves in the maker's win, as a try shows them.
-fn best(tab: BrowserTab) -> Text {
+fn your_best(tab: BrowserTab) -> Text {
   tab.click("Try it")
   shown = score(tab)[2]
   tab.click("Go back")
@@ -26,7 +26,7 @@ test "a try has previews and undo, and going back finds the draft as it was" {
   tab.click("Redo")
   tab.click("Go back")
   expect holes_with(tab, "Bead") == "E3" and holes_with(tab, "Peg") == "E1 A6 I6"
-  expect best(tab) == "–"
+  expect your_best(tab) == "–"
 }
 
 test "putting the cups here replaces them and counts as a win, and can be undone" {
@@ -37,12 +37,14 @@ test "putting the cups here replaces them and counts as a win, and can be undone
   tab.click("Peg E1")
   tab.click("Put the cups here")
   expect caption(tab) == "Put a cup at E4. You’ve won in 1 move."
-  expect holes_with(tab, "Cup") == "E4" and holes_with(tab, "Bead") == "E3" and best(tab) == "1"
+  expect holes_with(tab, "Cup") == "E4"
+    and holes_with(tab, "Bead") == "E3"
+    and your_best(tab) == "1"
   tab.click("Undo")
-  expect holes_with(tab, "Cup") == "A1 B1" and best(tab) == "–"
+  expect holes_with(tab, "Cup") == "A1 B1" and your_best(tab) == "–"
   tab.click("Redo")
   tab.reload()
-  expect best(tab) == "1"
+  expect your_best(tab) == "1"
 }
 
 test "the cups can't be put under beads that haven't moved" {
@@ -55,7 +57,7 @@ test "the cups can't be put under beads that haven't moved" {
   tab.hover(css("h1"))
   expect caption(tab).starts_with("Pulled A6")
   tab.click("Go back")
-  expect holes_with(tab, "Cup") == "" and best(tab) == "–"
+  expect holes_with(tab, "Cup") == "" and your_best(tab) == "–"
 }
 
 test "a draft with no beads, or with its bead in a cup, can be played but not won" {
@@ -78,11 +80,11 @@ test "a win outlasts any change to the title, and no change to the board" {
   expect caption(tab) == "You won your draft in 1 move." and tab.count(css(".victory")) == 1
   tab.click("Go back")
   tab.click("Undo")
-  expect tab.value("Title") == "" and best(tab) == "1"
+  expect tab.value("Title") == "" and your_best(tab) == "1"
   tab.type("Limit of the red band", "23")
-  expect best(tab) == "–"
+  expect your_best(tab) == "–"
   tab.click("Undo")
-  expect best(tab) == "1"
+  expect your_best(tab) == "1"
 }
 
 test "a try leaves the open puzzle's game and its results alone" {

@@ -1,8 +1,8 @@
 import random
 import ../rules/grid { all_holes }
-import ../rules/helpers { at, board_of }
 import ../rules/model
 import ../rules/moves
+import ../rules/notation { at, board_of }
 import ../rules/positions { foldings }
 import ../words
 import ../workshop/samples { random_board }

@@ -1,10 +1,10 @@
 import random
 import ../puzzles/catalog
 import ../rules/grid { all_holes }
-import ../rules/helpers { at, holes }
 import ../rules/model
 import ../rules/moves
-import ./tracing { shows_loop, times_round, traced }
+import ../rules/notation { at, holes }
+import ./tracing { shows_loop, times_drawn_round, traced }
 
 fn path_of(corners: Str, others: Str = "", inner_bands: List<Band> = []) -> Text {
   around = Surroundings { pegs: holes("{corners} {others}"), inner_bands }
@@ -59,7 +59,7 @@ test "no band is drawn through a peg, one move either side of each puzzle's solu
 fn expect_true_to(band: Band, around: Surroundings) {
   line = traced(around.path(around.posts(band.wraps)))
   for peg in around.pegs {
-    (drawn, wound) = (times_round(line, center(peg)), model.times_round(band, peg))
+    (drawn, wound) = (times_drawn_round(line, center(peg)), model.times_round(band, peg))
 
     // Nothing shows which way a band runs, and one that hangs is always drawn clockwise.
     expect drawn == if band.wraps.size == 1 { wound.abs() } else { wound }

@@ -1,5 +1,5 @@
 import ../rules/band { Band }
-import ../rules/helpers { at, holes }
+import ../rules/notation { at, holes }
 
 test "a snapping band takes up each peg only once it has reached it" {
   around = Surroundings { pegs: holes("A6 I6 C4 G4"), inner_bands: [] }

@@ -15,9 +15,9 @@ pub fn traced(path: Str) -> List<Point> {
     from = points.last() else Point {}
     match (command, numbers) {
       ("M" | "L", [x, y]) => points.push(Point { x, y })
-      ("Q", [a, b, x, y]) => points.append(curve([from, Point { x: a, y: b }, Point { x, y }]))
+      ("Q", [a, b, x, y]) => points.append(bezier([from, Point { x: a, y: b }, Point { x, y }]))
       ("C", [a, b, c, d, x, y]) =>
-        points.append(curve([from, Point { x: a, y: b }, Point { x: c, y: d }, Point { x, y }]))
+        points.append(bezier([from, Point { x: a, y: b }, Point { x: c, y: d }, Point { x, y }]))
       ("A", [radius, _, _, large, clockwise, x, y]) =>
         points.append(arc(from, Point { x, y }, radius, large == 1.0, clockwise == 1.0))
       ("Z", []) => points.push(points[0])
@@ -31,7 +31,7 @@ pub fn traced(path: Str) -> List<Point> {
 
 const steps = 32
 
-fn curve(controls: [Point]) -> List<Point> {
+fn bezier(controls: [Point]) -> List<Point> {
   List.filled_by(steps, step => {
     var left: List<Point> = controls
     while left.size > 1 {
@@ -91,7 +91,7 @@ fn steps_round(points: [Point], middle: Point) -> List<(F64, F64)> {
 }
 
 // How many times the path goes clockwise round the point, less how many times the other way.
-pub fn times_round(points: [Point], middle: Point) -> Int {
+pub fn times_drawn_round(points: [Point], middle: Point) -> Int {
   var total = 0.0
   for (angle, _) in steps_round(points, middle) { total += angle }
   (total / tau).round().to_int() else panic("it's a small number")

@@ -3,7 +3,7 @@ import test_tabs { BrowserTab, css }
 import ../drawing/point { Point }
 import ../drawing/tracing { nearest_on, traced }
 import ../rules/grid { all_holes }
-import ../rules/helpers { at }
+import ../rules/notation { at }
 
 // The first two bands, by their places on the board.
 pub const red = 0

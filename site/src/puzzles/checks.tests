@@ -1,4 +1,4 @@
-import ../rules/helpers { at }
+import ../rules/notation { at }
 import ./catalog
 
 test "a par isn't exact if its solution doesn't win, or a shorter one does" {

@@ -1,5 +1,5 @@
 import ../rules/board { Board }
-import ../rules/helpers { at }
+import ../rules/notation { at }
 import ../rules/positions { reachable }
 import ./catalog
 

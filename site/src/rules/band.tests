@@ -1,9 +1,9 @@
 import random
 import ./grid { all_holes, names }
-import ./helpers { at, holes, outline }
 import ./model
+import ./notation { at, holes, pegs_of }
 
-fn after_pulling(pulled: Str, corners: Str, others: Str = "") -> Snap {
+fn snap_of_pulling(pulled: Str, corners: Str, others: Str = "") -> Snap {
   pegs = (holes(corners) + holes(others)).filter(peg => peg != at(pulled))
   Band.around(holes(corners), 0).snap(pegs)
 }
@@ -11,27 +11,27 @@ fn after_pulling(pulled: Str, corners: Str, others: Str = "") -> Snap {
 expect Band.around(holes("A1 E1 E4"), 0).length() == 12_000_000
 
 test "a band snaps in, and catches on a peg inside it" {
-  expect outline(after_pulling("E1", "A1 E1 E5 A5").band) == "A1 E5 A5"
-  expect outline(after_pulling("E1", "A1 E1 E5 A5", others: "D2 B4").band) == "A1 D2 E5 A5"
+  expect pegs_of(snap_of_pulling("E1", "A1 E1 E5 A5").band) == "A1 E5 A5"
+  expect pegs_of(snap_of_pulling("E1", "A1 E1 E5 A5", others: "D2 B4").band) == "A1 D2 E5 A5"
 }
 
 test "a dent snaps out, and catches on a peg outside the band" {
-  expect outline(after_pulling("C4", "A1 C4 E1 E5 A5", others: "C2").band) == "A1 C2 E1 E5 A5"
+  expect pegs_of(snap_of_pulling("C4", "A1 C4 E1 E5 A5", others: "C2").band) == "A1 C2 E1 E5 A5"
 }
 
 test "a snap can drag the band off a peg that's still standing" {
-  snap = after_pulling("A1", "A1 C4 E1 E5 A5")
-  expect outline(snap.band) == "A5 C4 E1 E5"
+  snap = snap_of_pulling("A1", "A1 C4 E1 E5 A5")
+  expect pegs_of(snap.band) == "A5 C4 E1 E5"
 
-  dragged = after_pulling("A1", "A1 C2 E1 E5 A5")
-  expect outline(dragged.band) == "A5 E1 E5"
+  dragged = snap_of_pulling("A1", "A1 C2 E1 E5 A5")
+  expect pegs_of(dragged.band) == "A5 E1 E5"
   expect dragged.slips.map(slip => slip.sweep.corner.tip) == holes("A1 C2")
 }
 
 fn tips_after_pulling(pulled: Str, corners: Str) -> List<Hole> {
   route = holes(corners)
   strung = names(if each(false, true) { route.reversed() } else { route })
-  after_pulling(pulled, strung).slips.map(slip => slip.sweep.corner.tip)
+  snap_of_pulling(pulled, strung).slips.map(slip => slip.sweep.corner.tip)
 }
 
 test "of two corners that come loose together, the first clockwise goes first" {
@@ -54,34 +54,34 @@ test "a band turns once round for each loop that it makes" (seed: u32) {
 
 test "a snap leaves a band running its own way, and knows which of its spans are new" {
   corners = each("A1 E1 E5 A5", "A5 E5 E1 A1")
-  snap = after_pulling("E1", corners)
-  expect outline(snap.band) == if corners.starts_with("A1") { "A1 E5 A5" } else { "A1 A5 E5" }
+  snap = snap_of_pulling("E1", corners)
+  expect pegs_of(snap.band) == if corners.starts_with("A1") { "A1 E5 A5" } else { "A1 A5 E5" }
   expect snap.band.wraps.all(wrap => snap.has_moved(wrap) == wrap.joins(at("A1"), at("E5")))
 }
 
 test "a peg that only touches a straight band holds it on that side alone" {
-  expect outline(after_pulling("C1", "A1 C1 E1 C4").band) == "A1 E1 C4"
-  expect outline(after_pulling("A1", "A1 C1 E1 C4").band) == "C1 E1 C4"
+  expect pegs_of(snap_of_pulling("C1", "A1 C1 E1 C4").band) == "A1 E1 C4"
+  expect pegs_of(snap_of_pulling("A1", "A1 C1 E1 C4").band) == "C1 E1 C4"
 
   // The band comes to rest with C3 touching it from outside, so it's free to move further in.
-  touching = after_pulling("A1", "A1 C3 E1 E5 B6 A5").band
-  expect outline(touching) == "A5 C3 E1 E5 B6"
-  expect outline(touching.snap(holes("A5 C3 E5 B6")).band) == "A5 E5 B6"
+  touching = snap_of_pulling("A1", "A1 C3 E1 E5 B6 A5").band
+  expect pegs_of(touching) == "A5 C3 E1 E5 B6"
+  expect pegs_of(touching.snap(holes("A5 C3 E5 B6")).band) == "A5 E5 B6"
 }
 
 test "a band is left on two pegs, then hangs on one, and then drops off" {
-  pair = after_pulling("A1", "A1 E1 E4").band
-  expect outline(pair) == "E1 E4" and pair.length() == 6_000_000
+  pair = snap_of_pulling("A1", "A1 E1 E4").band
+  expect pegs_of(pair) == "E1 E4" and pair.length() == 6_000_000
   ring = pair.snap(holes("E4")).band
-  expect outline(ring) == "E4" and ring.length() == 0
-  expect outline(ring.snap([]).band) == ""
+  expect pegs_of(ring) == "E4" and ring.length() == 0
+  expect pegs_of(ring.snap([]).band) == ""
 }
 
 test "a doubled band slides off a peg that it was only bent round" {
-  bent = after_pulling("A1", "A1 E1 C2 E5").band
-  expect outline(bent) == "C2 E1 C2 E5"
-  expect outline(bent.snap(holes("C2 E5")).band) == "E5"
-  expect outline(bent.snap(holes("E1 E5")).band) == "E1 E5"
+  bent = snap_of_pulling("A1", "A1 E1 C2 E5").band
+  expect pegs_of(bent) == "C2 E1 C2 E5"
+  expect pegs_of(bent.snap(holes("C2 E5")).band) == "E5"
+  expect pegs_of(bent.snap(holes("E1 E5")).band) == "E1 E5"
 }
 
 test "however a band is wound, no pull takes it through a standing peg" (seed: u32) {

@@ -1,6 +1,6 @@
 import ./grid { names }
-import ./helpers { at, board_of, holes, outline }
 import ./model
+import ./notation { at, board_of, holes, pegs_of }
 
 fn beads_after(peg: Str, take board: Board) -> Text {
   _ = board.pull(at(peg))
@@ -31,7 +31,7 @@ test "every band on the peg snaps, and their directions are added" {
   var board = board_of(["A1 I5 A5", "A1 E1 E7"], beads: "C3 D2 B4")
   _ = board.pull(at("A1"))
   expect names(board.beads) == "D4 E2 B5"
-  expect board.bands.map(band => outline(band)) == ["A5 I5", "E1 E7"]
+  expect board.bands.map(band => pegs_of(band)) == ["A5 I5", "E1 E7"]
 }
 
 // Puzzle 16 can reach this band by several orders of moves, which list it from different pegs. The

@@ -1,4 +1,4 @@
-import ./helpers { at }
+import ./notation { at }
 import ./sweep { Corner }
 
 fn beside_e4(x: Int, y: Int) -> Hole { Hole { x: 4 + x, y: 3 + y } }

@@ -1,5 +1,5 @@
 import math { tau }
-import ./helpers { at }
+import ./notation { at }
 
 expect at("A1") == Hole { x: 0, y: 0 }
 expect Hole { x: 8, y: 6 }.name() == "I7"

@@ -1,9 +1,9 @@
 import random
 import ./board { Board }
 import ./grid { all_holes, names }
-import ./helpers { at, board_of, holes, outline }
 import ./model
 import ./moves
+import ./notation { at, board_of, holes, pegs_of }
 import ./positions { foldings }
 
 // Reads the span's start, the peg to hook, and the span's end.
@@ -14,22 +14,22 @@ fn hook_of(text: Str) -> Hook {
 
 fn after_hooking(text: Str, take board: Board) -> Text {
   board.hook(hook_of(text))
-  outline(board.bands[0])
+  pegs_of(board.bands[0])
 }
 
 test "a hook moves no bead, and stores a snap that does" {
   var board = board_of(["A5 I5 E7"], spares: "E1", beads: "E3")
   board.hook(hook_of("A5 E1 I5"))
-  expect outline(board.bands[0]) == "A5 E1 I5 E7" and names(board.beads) == "E3"
+  expect pegs_of(board.bands[0]) == "A5 E1 I5 E7" and names(board.beads) == "E3"
   _ = board.pull(at("E1"))
-  expect outline(board.bands[0]) == "A5 I5 E7" and names(board.beads) == "E4"
+  expect pegs_of(board.bands[0]) == "A5 I5 E7" and names(board.beads) == "E4"
 }
 
 test "a band can be hooked inward, and then snaps outward" {
   var board = board_of(["A2 I2 E7"], spares: "E5", beads: "E3")
   board.hook(hook_of("A2 E5 I2"))
   _ = board.pull(at("E5"))
-  expect outline(board.bands[0]) == "A2 I2 E7" and names(board.beads) == "E2"
+  expect pegs_of(board.bands[0]) == "A2 I2 E7" and names(board.beads) == "E2"
 }
 
 test "a hook can lift the band off a peg" {

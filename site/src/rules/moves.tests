@@ -4,20 +4,21 @@ import ./band { Band, Snap, starting_at, turned_back }
 import ./flick { Flick, flick }
 import ./grid { all_holes }
 import ./model
+import ./notation { lawful_board }
 import ./plan { Plan }
 import ./positions { look }
 import ./wrap { Wrap }
 
-fn random_board(edit rng: Rng) -> Board {
+fn tangled_board(edit rng: Rng) -> Board {
   chosen = rng.sample(all_holes[..rng.between(27, 63)], 14)
   pegs = chosen[..10]
   bands = [model.tangle(edit rng, pegs), model.tangle(edit rng, pegs)]
-  Board.of(pegs, bands, chosen[10..], []) else panic("that isn't a lawful board")
+  lawful_board(pegs, bands, beads: chosen[10..])
 }
 
 test "in any game, a band only gets past the peg that's pulled or hooked" (seed: u32) {
   var rng = random.new(seed)
-  var board = random_board(edit rng)
+  var board = tangled_board(edit rng)
   while rng.choice(candidates(board)) is some(move) {
     next = after(board, move) else {
       if rng.chance(0.05) { return }
@@ -45,7 +46,7 @@ test "a band that doesn't cross itself sweeps just the holes that it has to cros
   }
 }
 
-fn as_followed(band: Band, snap: Snap) -> List<Wrap> {
+fn in_snap_order(band: Band, snap: Snap) -> List<Wrap> {
   if snap.is_backward { turned_back(band.wraps) } else { band.wraps }
 }
 
@@ -58,8 +59,8 @@ test "however a band is tangled, each corner sweeps just the holes that it has t
   while pegs.pop() is not none {
     snap = band.snap(pegs)
     for i, slip in snap.slips {
-      before = if i == 0 { as_followed(band, snap) } else { slip.before }
-      after = snap.slips.get(i + 1)?.before else as_followed(snap.band, snap)
+      before = if i == 0 { in_snap_order(band, snap) } else { slip.before }
+      after = snap.slips.get(i + 1)?.before else in_snap_order(snap.band, snap)
       model.expect_swept(Band { ..band, wraps: before }, Band { ..band, wraps: after }, pegs, [
         slip,
       ])
@@ -72,7 +73,7 @@ test "however a band is tangled, each corner sweeps just the holes that it has t
 
 test "in any game, each stretch pushes toward the line between its own neighbors" (seed: u32) {
   var rng = random.new(seed)
-  var board = random_board(edit rng)
+  var board = tangled_board(edit rng)
   for _ in 0..8 {
     for push in board.pegs.flat_map(peg => board.plan_pull(peg).pushes) {
       corner = push.sweep.corner
@@ -87,7 +88,7 @@ test "a move's preview is what then happens, and a clash is shown for each refus
   seed: u32,
 ) {
   var rng = random.new(seed)
-  var board = random_board(edit rng)
+  var board = tangled_board(edit rng)
   for _ in 0..8 {
     for move in candidates(board) {
       plan = Plan(board, move)
@@ -107,14 +108,14 @@ test "a move's preview is what then happens, and a clash is shown for each refus
 // The solver relies on this when it treats two positions as one.
 test "a move does the same, whichever peg each band is listed from" (seed: u32) {
   var rng = random.new(seed)
-  var board = random_board(edit rng)
+  var board = tangled_board(edit rng)
   for _ in 0..8 {
     bands = board.bands.map(band => Band {
       ..band,
       wraps: starting_at(band.wraps, rng.below(band.wraps.size + 1)),
     })
 
-    relisted = Board.of(board.pegs, bands, board.beads, []) else panic("that isn't a lawful board")
+    relisted = lawful_board(board.pegs, bands, beads: board.beads)
     for peg in board.pegs {
       expect relisted.plan_pull(peg).pushes == board.plan_pull(peg).pushes
     }
@@ -159,14 +160,14 @@ test "bands that lie the same way play the same, wherever and whichever way they
 ) {
   set_time_limit(120s)
   var rng = random.new(seed)
-  var board = random_board(edit rng)
+  var board = tangled_board(edit rng)
   for _ in 0..8 {
     bands = board.bands.map(band => {
       back = turned_back(band.wraps)
       Band { ..band, wraps: starting_at(back, rng.below(back.size + 1)) }
     })
 
-    restrung = Board.of(board.pegs, bands, board.beads, []) else panic("that isn't a lawful board")
+    restrung = lawful_board(board.pegs, bands, beads: board.beads)
     for peg in board.pegs {
       expect pull_outcome(restrung, peg) == pull_outcome(board, peg)
       expect hook_outcomes(restrung, peg) == hook_outcomes(board, peg)

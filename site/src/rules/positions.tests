@@ -4,6 +4,7 @@ import ./band { Band }
 import ./board { Board }
 import ./grid { Hole }
 import ./moves
+import ./notation { lawful_board }
 import ./wrap { Wrap }
 
 // Every board that play can reach, nearest first, with the fewest moves that reach it. Unlike the
@@ -28,7 +29,7 @@ pub fn reachable(start: Board) -> Map<Board, Int> {
 // The boards of a long random game, which folds a band until several strands share a span. A peg
 // that's pulled is put back if it's clear of the band, so that it can be hooked again.
 pub fn foldings(edit rng: Rng, band: Band, pegs: [Hole]) -> List<Board> {
-  var board = Board.of(pegs, [band], [], []) else panic("that isn't a lawful board")
+  var board = lawful_board(pegs, [band])
   var boards: List<Board> = [board]
   for _ in 0..40 {
     peg = pegs[rng.below(pegs.size)]

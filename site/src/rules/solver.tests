@@ -1,8 +1,8 @@
 import random
 import ./band { Band }
 import ./grid { all_holes }
-import ./helpers { at, board_of, holes }
 import ./model
+import ./notation { at, board_of, holes, lawful_board }
 import ./positions { Look, look, reachable }
 
 test "the solver finds the order that wins" {
@@ -28,8 +28,7 @@ test "the search shows every position that play can reach, once and by a shortes
   var rng = random.new(seed)
   chosen = rng.sample(all_holes, 7)
   pegs = chosen[..5]
-  start = Board.of(pegs, [model.tangle(edit rng, pegs)], chosen[5..], [])
-    else panic("that isn't a lawful board")
+  start = lawful_board(pegs, [model.tangle(edit rng, pegs)], beads: chosen[5..])
 
   var expected = Map<Look, Int>(), shown = Map<Look, Int>()
   for board, depth in reachable(start) { _ = expected.get_or_insert(look(board), depth) }

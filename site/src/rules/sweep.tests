@@ -1,13 +1,13 @@
 import ./grid { all_holes, names }
-import ./helpers { at, holes }
 import ./model
+import ./notation { at, holes }
 
 fn corner(text: Str) -> Corner {
   [from, tip, to] = holes(text) else panic("a corner has three holes")
   Corner { from, tip, to }
 }
 
-fn path_of(text: Str, pegs: Str) -> Text { names(corner(text).release(holes(pegs)).path) }
+fn new_path_of(text: Str, pegs: Str) -> Text { names(corner(text).release(holes(pegs)).path) }
 
 fn area_of(text: Str, pegs: Str) -> Text {
   sweep = corner(text).release(holes(pegs))
@@ -15,21 +15,21 @@ fn area_of(text: Str, pegs: Str) -> Text {
 }
 
 test "a corner straightens if nothing is in its triangle" {
-  expect path_of("A5 E1 I5", "A5 I5 E6 B2") == "A5 I5"
+  expect new_path_of("A5 E1 I5", "A5 I5 E6 B2") == "A5 I5"
 }
 
 test "only the outermost pegs catch the band" {
-  expect path_of("A5 E1 I5", "E4 F3 E5 D3") == "A5 D3 F3 I5"
-  expect path_of("I5 E1 A5", "E4 F3 E5 D3") == "I5 F3 D3 A5"
+  expect new_path_of("A5 E1 I5", "E4 F3 E5 D3") == "A5 D3 F3 I5"
+  expect new_path_of("I5 E1 A5", "E4 F3 E5 D3") == "I5 F3 D3 A5"
 }
 
 test "pegs that are exactly in line are all touched, in order" {
-  expect path_of("A5 E1 I5", "G5 C5 E5") == "A5 C5 E5 G5 I5"
-  expect path_of("A5 E1 I5", "E3 C4") == "A5 C4 E3 I5"
+  expect new_path_of("A5 E1 I5", "G5 C5 E5") == "A5 C5 E5 G5 I5"
+  expect new_path_of("A5 E1 I5", "E3 C4") == "A5 C4 E3 I5"
 }
 
 test "a hairpin draws back, and sweeps nothing" {
-  expect path_of("A1 E1 A1", "A1") == "A1"
+  expect new_path_of("A1 E1 A1", "A1") == "A1"
   expect area_of("A1 E1 A1", "A1") == ""
   expect area_of("A1 E1 I1", "") == ""
 }

@@ -1,14 +1,12 @@
 import random
 import ./grid { all_holes, names }
-import ./helpers { at, board_of, holes }
 import ./model
+import ./notation { board_of, lawful_board, pulls }
 import ./positions { reachable }
-
-fn pulls(pegs: [Str]) -> List<Move> { pegs.map(peg => Move.pull(at(peg))) }
 
 fn winning_pulls(pegs: Str) -> Text? {
   board = board_of(["A6 E1 I6"], spares: "A1", beads: "E3", cups: "E4")
-  part = try winning_part(board, holes(pegs).map(peg => Move.pull(peg)))
+  part = try winning_part(board, pulls(pegs))
   names(part.map(move => move.peg()))
 }
 
@@ -24,8 +22,8 @@ test winning_pulls {
 
 test "a search that runs out keeps the known win, and doesn't call it the shortest" {
   board = board_of(["A6 E1 I6"], spares: "A1", beads: "E3", cups: "E4")
-  known = winning_part(board, pulls(["A1", "E1"])) else panic("those moves win")
-  expect improve(board, known, 1000) == Best { moves: pulls(["E1"]), is_shortest: true }
+  known = winning_part(board, pulls("A1 E1")) else panic("those moves win")
+  expect improve(board, known, 1000) == Best { moves: pulls("E1"), is_shortest: true }
   expect improve(board, known, 0) == Best { moves: known, is_shortest: false }
 }
 
@@ -34,7 +32,7 @@ test "given enough effort, the search settles on as few moves as a plain one doe
   chosen = rng.sample(all_holes, 7)
   (pegs, beads) = (chosen[..5], chosen[5..])
   band = model.tangle(edit rng, pegs)
-  var end = Board.of(pegs, [band], beads, []) else panic("that isn't a lawful board")
+  var end = lawful_board(pegs, [band], beads: beads)
   var known = List<Move>()
   for _ in 0..6 {
     move = rng.choice(candidates(end)) else break
@@ -42,7 +40,7 @@ test "given enough effort, the search settles on as few moves as a plain one doe
     known.push(move)
   }
 
-  start = Board.of(pegs, [band], beads, end.beads) else panic("that isn't a lawful board")
+  start = lawful_board(pegs, [band], beads: beads, cups: end.beads)
   win = winning_part(start, known) else panic("the cups are where the moves sent the beads")
   best = improve(start, win, 1_000_000_000)
   fewest = reachable(start).filter((board, _) => board.is_solved()).values().min()

@@ -4,7 +4,7 @@ import ./samples { random_board, triangle, won_at_random, won_triangle }
 // Links and saved drafts are out of our hands, so these bytes have to go on meaning this.
 const triangle_bytes: List<u8> = [1, 3, 4, 45, 53, 1, 22, 1, 31, 1, 3, 45, 4, 53, 22, 0, 4, 128]
 
-test "the ticket's first link is written as it was published" {
+test "the won triangle's link is written as it was published" {
   expect write(won_triangle()) == codec.base64_url(triangle_bytes)
 }
 
@@ -18,7 +18,7 @@ test "a draft reads back the same, and not at all if it's cut short" (seed: u32,
   for size in 0..text.size { expect read(text.first_bytes(size)) is none }
 }
 
-// Reads the ticket's first link, with some of its bytes replaced.
+// Reads the won triangle's link, with some of its bytes replaced.
 fn reads_with(from: Int, to: Int, bytes: [u8]) -> Bool {
   read(codec.base64_url(triangle_bytes[..from] + bytes + triangle_bytes[to..])) is not none
 }

@@ -1,5 +1,5 @@
-import ../rules/helpers { at, holes }
-import ./samples { pulls, triangle, won_triangle }
+import ../rules/notation { at, holes, pulls }
+import ./samples { triangle, won_triangle }
 
 test "putting the cups under the beads makes the moves so far a win" {
   expect Draft(triangle()).lacks() == [:cups(1), :win]

@@ -1,9 +1,9 @@
 import random
 import ../puzzles/catalog
 import ../rules/grid { all_holes, turn }
-import ../rules/helpers { at, holes }
 import ../rules/model
 import ../rules/moves
+import ../rules/notation { at, holes }
 import ./samples { random_board, triangle }
 
 test "an edit that would make an unlawful board is refused, with the hole that's at fault" {

@@ -2,10 +2,10 @@ import codec
 import random
 import ../puzzles/catalog
 import ../puzzles/checks { has_exact_par }
-import ../rules/helpers { at, holes }
+import ../rules/notation { at, holes, pulls }
 import ./draft { Draft }
 import ./layout { Layout, Loop }
-import ./samples { pulls, random_board, triangle, won_at_random, won_triangle }
+import ./samples { random_board, triangle, won_at_random, won_triangle }
 
 test "a link opens with a shorter win than its maker's, if there is one" {
   var draft = won_triangle()

@@ -1,12 +1,13 @@
+// Boards and drafts for tests to start from.
 import random { Rng }
 import ../rules/board { Board }
 import ../rules/grid { all_holes }
-import ../rules/helpers { holes }
 import ../rules/moves { Move }
+import ../rules/notation { holes, pulls }
 import ./draft { Draft }
 import ./layout { Layout, Loop }
 
-// The ticket's first board, before it has a cup.
+// A band round three pegs, and a bead that pulling E1 sends to E4. There's no cup yet.
 pub fn triangle() -> Layout {
   Layout { pegs: holes("A6 E1 I6"), beads: holes("E3"), loops: [Loop(holes("A6 E1 I6"))] }
 }
@@ -25,9 +26,7 @@ pub fn random_board(edit rng: Rng, pegs: Int, beads: Int, bands: Int) -> Board {
   layout.board()
 }
 
-pub fn pulls(pegs: Str) -> List<Move> { holes(pegs).map(peg => Move.pull(peg)) }
-
-// The ticket's first board, once it's ready to share.
+// The triangle with its cup and its win, which is ready to share.
 pub fn won_triangle() -> Draft {
   var draft = Draft(triangle())
   draft.put_cups(holes("E4"), pulls("E1"))
