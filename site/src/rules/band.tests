@@ -99,6 +99,14 @@ test "however a band is wound, no pull takes it through a standing peg" (seed: u
   }
 }
 
+test "the model has an untangled band even for pegs that are all in line" {
+  var rng = random.new(0)
+  pegs = holes("C3 A1 F6 B2 G7 E5")
+  band = model.untangled(edit rng, pegs)
+  model.expect_taut(band, pegs)
+  expect pegs_of(band) == "A1 B2 C3 E5 F6 G7 F6 E5 C3 B2" and model.self_crossings(band, pegs) == 0
+}
+
 test "the model notices a band that has passed through a peg" {
   pegs = holes("A1 E5 A5 D2")
   before = Band.around(holes("A1 E1 E5 A5"), 0)

@@ -26,8 +26,14 @@ pub fn tangle(edit rng: Rng, pegs: [Hole]) -> Band {
   band
 }
 
-// A band that goes once round the middle of its corners, with dents but no crossings.
+// A band that goes once round the middle of its corners, with dents but no crossings. Pegs that
+// are all in line have no middle, so there it runs along one side of them and back along the other.
 pub fn untangled(edit rng: Rng, pegs: [Hole]) -> Band {
+  if pegs.all(peg => turn(pegs[0], pegs[1], peg) == 0) {
+    in_line = pegs.sorted()
+    return band_through([in_line[0], in_line[pegs.size - 1]], pegs)
+  }
+
   loop {
     var corners = rng.sample(pegs, rng.between(3, pegs.size))
     if turn(corners[0], corners[1], corners[2]) == 0 { continue }
