@@ -6,10 +6,11 @@ import ./state/double_press
 import ./state/game
 import ./state/screen
 import ./state/sound
+import ./state/subject { Opened }
 import ./views/bad_link { BadLink }
 import ./views/caption { Caption }
 import ./views/help { Help }
-import ./views/panel { Brief, Gauges, Legend, Score, Tools }
+import ./views/panel { Brief, Gauges, HintButton, Legend, Score, Tools }
 import ./views/picker { Picker }
 import ./views/playfield { Playfield }
 import ./views/share { Share }
@@ -29,9 +30,11 @@ view Page() {
   >
     <Masthead/>
     match screen.current {
-      :playing => <Game/>
+      :playing => match game.subject {
+        :puzzle(opened) => <Game opened={opened}/>
+        :draft(_, _) => <Trial/>
+      }
       :building => <Workshop/>
-      :trying => <Trial/>
       :bad_link => <BadLink/>
     }
     if commands.popup == :puzzles { <Picker/> }
@@ -41,16 +44,16 @@ view Page() {
   </div>
 }
 
-view Game() {
+view Game(opened: Opened) {
   <main class="game">
-    <Brief/>
+    <Brief opened={opened}/>
     <div class="stage">
-      <Playfield key={"{game.source.address()}"}/>
+      <Playfield key={"{opened.source.address()}"}/>
       <Caption/>
     </div>
     <aside>
-      <Score label={words.par_label(game.puzzle)} target={game.puzzle.par()}/>
-      <Tools/>
+      <Score label={words.par_label(opened.puzzle)} target={opened.puzzle.par()}/>
+      <Tools><HintButton/></Tools>
       <Gauges/>
       <Legend/>
     </aside>

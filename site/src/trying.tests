@@ -1,7 +1,10 @@
 // Trying a draft.
 import test_tabs { BrowserTab, css, open_tab }
-import ./page_helpers/acting { build_triangle, choose_tile, play, press_with }
-import ./page_helpers/reading { caption, holes_with, readiness, readings, score }
+import ./page_helpers/acting { begin_drag, build_triangle, choose_tile, play, press_with }
+import ./page_helpers/opening { draft_key, open_puzzle }
+import ./page_helpers/reading {
+  caption, green, holes_with, mid_span, readiness, readings, score, spot,
+}
 
 with test_tabs
 
@@ -138,4 +141,27 @@ test "a win in one tab's try clears another tab's steps to undo, and the try alo
   for tab in [first, second] {
     expect readiness(tab) == "Not ready to share. It needs 1 cup fewer."
   }
+}
+
+test "a try can end in the middle of a drag, and the puzzle that waited takes no harm" {
+  set_time_limit(120s)
+  tab = open_puzzle(1)
+  play(tab, ["E1"])
+  tab.press("w")
+  press_with(tab, "peg", "A6 E1 I6")
+  press_with(tab, "band", "A6 E1 A6 A6 I6 A6")
+  tab.click("Try it")
+
+  // Puzzle 1 has no green band.
+  begin_drag(tab, mid_span(tab, green, "A6", "I6"), spot("E1"))
+  expect caption(tab).starts_with("Can’t hook the green band")
+  tab.store(:local, draft_key, none)
+  tab.pointer_up()
+  expect tab.is_visible("Try it") and tab.address() == "/?workshop"
+  tab.click("Puzzles")
+  expect tab.count(css("[aria-current]")) == 0
+  choose_tile(tab, 1)
+  expect score(tab)[1] == "1" and tab.count(css(".dragging")) == 0
+  tab.click("Puzzles")
+  expect tab.texts(css("[aria-current] .title")) == ["1. First Snap"]
 }

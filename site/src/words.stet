@@ -11,6 +11,9 @@ import ./rules/plan { Plan }
 // These match the colors in styles/pieces.css.
 pub const band_names: List<Text> = ["red", "green", "violet", "orange"]
 
+pub const how_to_pull = "Point at a peg, or tap it, to see its snap. Then press it to pull."
+pub const how_to_hook = "Let go on a brass peg to hook the band over it."
+
 // A length is rounded up, so that one that's over a limit never reads as within it.
 pub fn length_text(length: Int) -> Text {
   tenths = length.ceil_div(length_unit / 10)
@@ -74,6 +77,18 @@ pub fn verdict(moves_made: Int, puzzle: Puzzle) -> Text {
   }
 
   "Solved in {moves_made.with_noun("move", "moves")}. {remark}"
+}
+
+pub fn verdict_on_draft(moves_made: Int) -> Text {
+  "You won your draft in {moves_made.with_noun("move", "moves")}."
+}
+
+const nothing_left = "Nothing is left that could move a bead."
+
+pub fn dead_end() -> Text { "{nothing_left} Undo, or restart." }
+
+pub fn dead_end_in_draft(last_try: Plan?) -> Text {
+  if last_try is some(plan) { "{report(plan)} {nothing_left}" } else { nothing_left }
 }
 
 pub fn span(hook: Hook) -> Text {

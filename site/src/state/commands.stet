@@ -1,17 +1,17 @@
 // What the buttons and the keyboard's shortcuts do.
 import widgets/shortcuts
 import ../puzzles/catalog { PuzzleNumber }
-import ../puzzles/puzzle { Puzzle }
 import ../workshop/layout { Layout, Piece }
 import ../workshop/made
 import ./bench
-import ./game { Source }
+import ./game
 import ./hand
 import ./progress
-import ./screen { Screen }
+import ./screen
 import ./sharing
 import ./shelf
 import ./sound
+import ./subject { Opened }
 
 pub type Command =
   | undo
@@ -57,17 +57,16 @@ pub const all: List<shortcuts.Command<Command>> = [
 ]
 
 // The commands whose keys work on the screen that's showing.
-pub live available: List<shortcuts.Command<Command>> =
-  all.filter(command => applies(command.id, screen.current))
+pub live available: List<shortcuts.Command<Command>> = all.filter(command => applies(command.id))
 
-fn applies(command: Command, showing: Screen) -> Bool {
+fn applies(command: Command) -> Bool {
   match command {
-    :undo | :redo | :let_go => showing != :bad_link
-    :restart => showing is :playing | :trying
-    :edit_from_here => showing is :playing | :trying and game.has_moved
-    :hint | :next => showing == :playing
-    :share => showing is :building | :trying
-    :choose(_) | :try_draft => showing == :building
+    :undo | :redo | :let_go => screen.current != :bad_link
+    :restart => screen.current == :playing
+    :edit_from_here => screen.current == :playing and game.has_moved
+    :hint | :next => screen.puzzle is not none
+    :share => screen.current == :building or game.subject is :draft(_, _)
+    :choose(_) | :try_draft => screen.current == :building
     else => true
   }
 }
@@ -82,7 +81,7 @@ pub fn run(command: Command) {
     :undo => game.take_back()
     :redo => game.redo()
     :restart => game.restart()
-    :hint => hand.ask_for_hint()
+    :hint => if screen.puzzle is some(opened) { hand.ask_for_hint(opened.puzzle) }
     :next => open_puzzle(next_number())
     :puzzles => @popup = :puzzles
     :help => @popup = :help
@@ -90,7 +89,7 @@ pub fn run(command: Command) {
     :let_go => bench.let_go()
     :workshop => open_workshop()
     :start_empty => start_from(Layout {})
-    :start_copy => start_from(Layout.of(game.puzzle.board))
+    :start_copy => start_from(Layout.of(game.last_opened.puzzle.board))
     :edit_from_here => edit_from_here()
     :choose(tool) => bench.choose(tool)
     :try_draft => try_draft()
@@ -104,8 +103,7 @@ pub fn run(command: Command) {
 
 fn try_draft() {
   close_popup()
-  game.begin_trial(bench.draft.board)
-  screen.show(:trying)
+  screen.show_game(:draft(bench.draft.board, game.last_opened))
   Window.focus("board")
 }
 
@@ -117,35 +115,35 @@ fn start_from(layout: Layout) {
 fn edit_from_here() {
   bench.start_from_position(
     game.board,
-    if screen.current == :trying { bench.draft.title } else { "" },
+    if game.subject is :draft(_, _) { bench.draft.title } else { "" },
   )
   open_workshop()
 }
 
 fn open_workshop() {
   close_popup()
-  screen.show(:building)
+  screen.show_workshop()
   Window.focus("tool-{bench.tool.name}")
 }
 
 fn next_number() -> PuzzleNumber {
-  number = game.number else return progress.first_unsolved(1)
+  number = game.last_opened.number() else return progress.first_unsolved(1)
   PuzzleNumber.of(number + 1) else 1
 }
 
-pub fn open_puzzle(number: PuzzleNumber) { open(:numbered(number), catalog.numbered(number)) }
+pub fn open_puzzle(number: PuzzleNumber) {
+  open(Opened { source: :numbered(number), puzzle: catalog.numbered(number) })
+}
 
 pub fn open_made(code: Str) {
   puzzle = made.open(code) else panic("only a link that opens is listed")
   shelf.correct_par(code, puzzle.par())
-  open(:made(code), puzzle)
+  open(Opened { source: :made(code), puzzle })
 }
 
-fn open(source: Source, puzzle: Puzzle) {
-  hand.let_go()
+fn open(opened: Opened) {
   close_popup()
-  game.open(source, puzzle)
-  screen.show(:playing)
+  screen.show_game(:puzzle(opened))
 }
 
 pub fn close_popup() { @popup = none }

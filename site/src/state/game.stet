@@ -1,61 +1,52 @@
-// The puzzle that's being played, and its history.
+// The game that's being played, and its history.
 import router
 import extra/undo
 import ../puzzles/catalog { PuzzleNumber }
-import ../puzzles/puzzle { Puzzle }
 import ../rules/board { Board }
 import ../rules/moves { Move }
 import ../rules/plan { Plan }
 import ../rules/solver { Line }
 import ../workshop/made
-import ./bench
 import ./progress
 import ./shelf
-
-pub type Source = numbered(PuzzleNumber) | made(code: Text)
-
-pub fn Source.address(self) -> Href {
-  match self {
-    :numbered(number) => "?puzzle={number}"
-    :made(code) => "?made={code}"
-  }
-}
+import ./subject { GameKey, Opened, Subject }
 
 // What the page was opened on.
-var arrival: (Source, Puzzle) = made_in_address() else numbered_in_address()
+var arrival: Opened = made_in_address() else numbered_in_address()
 
-pub var source = @arrival.0
-pub var puzzle = @arrival.1
-pub var line = Line { board: @puzzle.board, moves: [] }
+pub var subject = Subject.puzzle(@arrival)
+pub var line = Line { board: @arrival.puzzle.board, moves: [] }
 var history = undo.History<Line>.new()
 
-// The draft's board, while it's being tried in the puzzle's place.
-pub var trial: Board? = none
-
 // The games that were left unfinished, so that looking at another puzzle loses no moves.
-var set_aside = Map<(PuzzleNumber?, Board), (Line, undo.History<Line>)>()
+var set_aside = Map<GameKey, (Line, undo.History<Line>)>()
 
 // The move that was just tried, whether it was made or refused.
 pub var last_try: Plan? = none
 
-pub live number: PuzzleNumber? = if @source is :numbered(found) { found } else { none }
+// The puzzle that the Workshop offers to copy. It needn't be the board that's showing.
+pub live last_opened: Opened = match @subject {
+  :puzzle(opened) | :draft(_, opened) => opened
+}
+
 pub live last_move: Plan? = if @last_try?.is_refused() == false { @last_try } else { none }
 pub live board: Board = @line.board
 pub live has_moved = not @line.moves.is_empty()
-
-// A draft that starts with nothing to solve can be played, but never won.
-pub live is_solved = @board.is_solved() and @trial?.is_solved() != true
+pub live is_solved = @subject.is_won_at(@board)
 pub live can_undo = @history.can_undo()
 pub live can_redo = @history.can_redo()
 
-fn made_in_address() -> (Source, Puzzle)? {
+// It takes a band and three pegs to make a corner that has any area to sweep.
+pub live is_dead_end = @board.bands.all(band => band.wraps.is_empty()) or @board.pegs.size < 3
+
+fn made_in_address() -> Opened? {
   code = try router.query("made")
-  (Source.made(code), try made.open(code))
+  Opened { source: :made(code), puzzle: try made.open(code) }
 }
 
-fn numbered_in_address() -> (Source, Puzzle) {
-  wanted = number_in_address() else progress.first_unsolved(1)
-  (Source.numbered(wanted), catalog.numbered(wanted))
+fn numbered_in_address() -> Opened {
+  number = number_in_address() else progress.first_unsolved(1)
+  Opened { source: :numbered(number), puzzle: catalog.numbered(number) }
 }
 
 fn number_in_address() -> PuzzleNumber? {
@@ -64,28 +55,20 @@ fn number_in_address() -> PuzzleNumber? {
 }
 
 task list_opened_link {
-  if @arrival.0 is :made(code) { shelf.add(code, @arrival.1) }
+  if @arrival.source is :made(code) { shelf.add(code, @arrival.puzzle) }
 }
 
-pub fn open(wanted: Source, found: Puzzle) {
-  put_aside()
-  @trial = none
-  @source = wanted
-  @puzzle = found
-  (@line, @history) = @set_aside.swap_remove((@number, copy found.board))
-    else (Line { board: found.board, moves: [] }, undo.History<Line>.new())
+// Sets the present game aside, and takes up this one where it was left.
+pub fn switch_to(next: Subject) {
+  if not @is_solved and @subject.game_key() is some(key) { @set_aside[key] = (@line, @history) }
+  (@line, @history) =
+    take_up(next) else (Line { board: next.start(), moves: [] }, undo.History<Line>.new())
+  @subject = next
   @last_try = none
 }
 
-pub fn begin_trial(start: Board) {
-  put_aside()
-  @trial = start
-  (@line, @history) = (Line { board: start, moves: [] }, undo.History<Line>.new())
-  @last_try = none
-}
-
-fn put_aside() {
-  if @trial is none and not @is_solved { @set_aside[(@number, @puzzle.board)] = (@line, @history) }
+fn take_up(wanted: Subject) -> (Line, undo.History<Line>)? {
+  @set_aside.swap_remove(try wanted.game_key())
 }
 
 pub fn try_move(move: Move) {
@@ -94,12 +77,7 @@ pub fn try_move(move: Move) {
   next = moves.after(@board, move) else return
   @history.record(@line)
   @line = Line { board: next, moves: @line.moves + [move] }
-  if not @is_solved { return }
-  if @trial is not none { return bench.note_win(@line.moves) }
-  match @source {
-    :numbered(won) => progress.record(won, @line.moves.size)
-    :made(_) => shelf.record(@puzzle.board, @line.moves.size)
-  }
+  if @is_solved { @subject.keep_win(@line.moves) }
 }
 
 pub fn take_back() {

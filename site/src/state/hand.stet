@@ -2,6 +2,7 @@
 import ../drawing/grip { Grip }
 import ../drawing/point { Point }
 import ../puzzles/hint { Hint, hint_for, positions_to_search }
+import ../puzzles/puzzle { Puzzle }
 import ../rules/grid { Hole }
 import ../rules/moves { Move }
 import ../rules/plan { Plan }
@@ -110,9 +111,9 @@ task drop_on_leaving {
   }
 }
 
-pub fn ask_for_hint() {
+pub fn ask_for_hint(puzzle: Puzzle) {
   if game.is_solved { return }
-  @advice = hint_for(game.puzzle, game.line, max_positions: positions_to_search(game.puzzle))
+  @advice = hint_for(puzzle, game.line, max_positions: positions_to_search(puzzle))
 }
 
 pub fn play(move: Move) {

@@ -4,8 +4,8 @@ import ../puzzles/puzzle { Puzzle }
 import ../workshop/code
 import ../workshop/made
 import ./bench
-import ./game { Source }
 import ./shelf
+import ./subject { Source }
 
 // The puzzle is the one that a friend will see, since it's opened from the link.
 pub data Shared { code: Text, link: Text, puzzle: Puzzle }

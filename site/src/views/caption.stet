@@ -2,25 +2,23 @@
 import ../rules/grid { Hole }
 import ../rules/moves { Move }
 import ../state/bench
+import ../state/commands
 import ../state/game
 import ../state/hand
 import ../words
 import ./parts { Stars }
-import ../state/commands
 
 pub view Caption() {
-  live has_stars = game.is_solved and game.trial is none
+  live stars = if game.is_solved { game.subject.stars_for(game.line.moves.size) } else { none }
 
   <div
     class="caption"
     class.victory={game.is_solved and remark() is none}
     class.refusal={hand.preview?.is_refused() == true or remark() is not none}
   >
-    if @has_stars {
-      <Stars count={game.puzzle.stars_for(game.line.moves.size)}/>
-    }
+    if @stars is some(count) { <Stars count={count}/> }
     <p role="status">{message()}</p>
-    if @has_stars {
+    if @stars is not none {
       <button class="primary" autofocus on.click={commands.run(:next)}>"Next puzzle"</button>
     }
     if hand.chosen is some(peg) { <Choices peg={peg}/> }
@@ -55,33 +53,25 @@ view Choice(move: Move, is_first: Bool, children: view()) {
   </button>
 }
 
+// The first of these that has something to say gets the caption.
+fn message() -> Text { remark() else verdict() else about_aim() else about_board() }
+
 // Why the Workshop refused something during a try, until the maker aims at a move.
 fn remark() -> Text? {
   if hand.aim is none and hand.grip is none { bench.remark?.text } else { none }
 }
 
-fn message() -> Text {
-  if remark() is some(text) { return text }
-  if game.is_solved and game.trial is not none {
-    return "You won your draft in {game.line.moves.size.with_noun("move", "moves")}."
-  }
+fn verdict() -> Text? {
+  if game.is_solved { game.subject.verdict(game.line.moves.size) } else { none }
+}
 
-  if game.is_solved { return words.verdict(game.line.moves.size, game.puzzle) }
-
+fn about_aim() -> Text? {
   if hand.advice is some(hint) and hand.aim == hint.move() { return words.advice(hint) }
   if hand.preview is some(plan) { return words.forecast(plan, game.board) }
-  if hand.grip is not none { return "Let go on a brass peg to hook the band over it." }
+  if hand.grip is not none { words.how_to_hook } else { none }
+}
 
-  // It takes three pegs to make a corner that has any area to sweep.
-  if game.board.bands.all(band => band.wraps.is_empty()) or game.board.pegs.size < 3 {
-    if game.trial is none {
-      return "Nothing is left that could move a bead. Undo, or restart."
-    }
-
-    report = game.last_try.map(plan => "{words.report(plan)} ") else ""
-    return "{report}Nothing is left that could move a bead."
-  }
-
-  if game.last_try is some(plan) { return words.report(plan) }
-  "Point at a peg, or tap it, to see its snap. Then press it to pull."
+fn about_board() -> Text {
+  if game.is_dead_end { return game.subject.dead_end(game.last_try) }
+  if game.last_try is some(plan) { words.report(plan) } else { words.how_to_pull }
 }

@@ -5,19 +5,20 @@ import ../rules/grid { length_unit }
 import ../state/commands
 import ../state/game
 import ../state/hand
+import ../state/subject { Opened }
 import ../words
 import ./pieces { PegHead }
 
-pub view Brief() {
+pub view Brief(opened: Opened) {
   <section class="brief">
     <p class="eyebrow">
-      match game.source {
+      match opened.source {
         :numbered(number) => "Puzzle {number} · {catalog.chapter_title(number)}"
         :made(_) => "Your puzzles"
       }
     </p>
-    <h2 dir="auto">{game.puzzle.title}</h2>
-    <p class="tip">{game.puzzle.tip}</p>
+    <h2 dir="auto">{opened.puzzle.title}</h2>
+    <p class="tip">{opened.puzzle.tip}</p>
   </section>
 }
 
@@ -75,7 +76,8 @@ view PegSample(is_spare: Bool) {
   <svg viewBox="-22 -34 44 52" aria-hidden="true"><PegHead is_spare={is_spare}/></svg>
 }
 
-pub view Tools() {
+// The children are any more buttons for the same row.
+pub view Tools(children: view()) {
   <div class="tools">
     <button disabled={not game.can_undo} on.click={commands.run(:undo)}>
       <Icon name={icons.undo_2}/>"Undo"
@@ -86,13 +88,15 @@ pub view Tools() {
     <button disabled={not game.can_undo} on.click={commands.run(:restart)}>
       <Icon name={icons.rotate_ccw}/>"Restart"
     </button>
-    if game.trial is none {
-      <button disabled={game.is_solved} on.click={commands.run(:hint)}>
-        <Icon name={icons.lightbulb}/>"Hint"
-      </button>
-    }
+    children()
   </div>
   <button disabled={not game.has_moved} on.click={commands.run(:edit_from_here)}>
     <Icon name={icons.pencil}/>"Edit from here"
+  </button>
+}
+
+pub view HintButton() {
+  <button disabled={game.is_solved} on.click={commands.run(:hint)}>
+    <Icon name={icons.lightbulb}/>"Hint"
   </button>
 }

@@ -5,7 +5,6 @@ import ../puzzles/catalog { PuzzleNumber }
 import ../puzzles/puzzle { stars }
 import ../rules/board { Board }
 import ../state/commands
-import ../state/game
 import ../state/progress
 import ../state/screen
 import ../state/shelf { Entry }
@@ -65,7 +64,7 @@ view Tile(number: PuzzleNumber) {
 
   <button
     class="plain tile"
-    aria-current={if screen.current == :playing and game.number == number { "true" }}
+    aria-current={if screen.puzzle?.number() == number { "true" }}
     on.click={commands.open_puzzle(number)}
   >
     <Thumbnail board={@puzzle.board}/>
@@ -76,9 +75,9 @@ view Tile(number: PuzzleNumber) {
 
 view MadeTile(entry: Entry) {
   live draft = code.read(entry.code)
-  live is_open = screen.current == :playing
-    and game.source is :made(_)
-    and made.key_of(game.puzzle.board) == entry.board_key
+  live is_open = screen.puzzle is some(opened)
+    and opened.source is :made(_)
+    and made.key_of(opened.puzzle.board) == entry.board_key
 
   found = @draft else return
   name = title.shown(found.title)

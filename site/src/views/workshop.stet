@@ -56,7 +56,11 @@ pub view FreshStarts() {
   <button on.click={commands.run(:start_empty)}><Icon name={icons.eraser}/>"Empty board"</button>
   <button on.click={commands.run(:start_copy)}>
     <Icon name={icons.copy_plus}/>
-    if game.number is some(number) { "Copy puzzle {number}" } else { "Copy open puzzle" }
+    if game.last_opened.number() is some(number) {
+      "Copy puzzle {number}"
+    } else {
+      "Copy open puzzle"
+    }
   </button>
 }
 
