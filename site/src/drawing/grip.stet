@@ -3,7 +3,7 @@ import ../rules/board { Board }
 import ../rules/grid { Hole, distance, length_unit }
 import ../rules/hook { Hook }
 import ../rules/strands
-import ./outline { Surroundings }
+import ./outline { Outline }
 import ./point { Point, center, hole_gap }
 import ./stroke { Stroke }
 
@@ -29,8 +29,7 @@ pub fn Grip.at(press: Point, board: Board, drawn: [List<Stroke>]) -> Grip? {
 
   least = try gaps.filter_map(gap => gap).min()
   band = try gaps.find_last_where(gap => gap is some(found) and found < least + tie)
-  around = Surroundings { pegs: board.pegs, inner_bands: board.bands[..band] }
-  distances = around.distances_to_spans(board.bands[band].wraps, press)
+  distances = Outline(board, band).distances_to_spans(press)
   Grip { band, span: try distances.find(try distances.min()) }
 }
 

@@ -58,10 +58,7 @@ test "a span has at most one button for a peg, and dragging it there does what t
 }
 
 fn at_rest(board: Board) -> List<List<Stroke>> {
-  List.filled_by(board.bands.size, i => {
-    around = Surroundings { pegs: board.pegs, inner_bands: board.bands[..i] }
-    around.strokes(around.posts(board.bands[i].wraps))
-  })
+  List.filled_by(board.bands.size, i => Outline(board, i).strokes())
 }
 
 test "in any game, a press takes the band that the SVG paths show is nearest" (seed: u32) {

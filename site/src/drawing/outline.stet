@@ -1,6 +1,7 @@
 // The curve of a band. To the rules a peg is a point, but here it has a width to go round.
 import math { pi, tau }
 import ../rules/band { Band }
+import ../rules/board { Board }
 import ../rules/grid { Hole }
 import ../rules/wrap { Wrap }
 import ./point { Point, center }
@@ -14,6 +15,11 @@ const lane_width = 8.0
 // doesn't hide it.
 const loop_room = 24.0
 
+// How far below its lane a hanging band is drawn down. The strip by which it's picked up runs on a
+// little further.
+const droop = 49.0
+const droop_strip = droop + 11.0
+
 // A circle that the band goes round, clockwise if the radius is positive. `bend` is roughly the
 // angle that it turns through there, which settles the number of laps. `sway` bows the span that
 // leaves it.
@@ -22,16 +28,27 @@ pub data Post { at: Point, radius: F64, bend: F64 = 0.15 * tau, sway: F64 = 0.0 
 // The straight part of a band between two posts.
 data Run { from: Point, to: Point, angle: F64 }
 
-// What a band has to be drawn round: the standing pegs, and the bands that are nearer to them.
-pub data Surroundings { pegs: List<Hole>, inner_bands: List<Band> }
+// Where one of a board's bands is drawn. It has to go round the standing pegs, and outside the
+// bands before it, which are nearer to them.
+pub type Outline { pub readonly wraps: [Wrap], pegs: [Hole], inner_bands: [Band] }
+
+pub fn Outline.new(board: Board, index: Int) -> Outline {
+  Outline { wraps: board.bands[index].wraps, pegs: board.pegs, inner_bands: board.bands[..index] }
+}
+
+// These three give the band at rest.
+pub fn Outline.posts(self) -> List<Post> { @posts_for(@wraps) }
+pub fn Outline.strokes(self) -> List<Stroke> { @strokes_round(@posts()) }
+pub fn Outline.path(self) -> Text { closed_path(@strokes()) }
 
 pub fn Post.round(peg: Hole, is_clockwise: Bool, room: F64 = 0.0) -> Post {
   radius = first_lane + room
   Post { at: center(peg), radius: if is_clockwise { radius } else { -radius } }
 }
 
-// Bands that share a span take separate lanes, so that neither hides the other.
-pub fn Surroundings.posts(self, wraps: [Wrap]) -> List<Post> {
+// The posts that the band would have in another shape. Bands that share a span take separate lanes,
+// so that neither hides the other.
+pub fn Outline.posts_for(self, wraps: [Wrap]) -> List<Post> {
   wraps.map(wrap => {
     lane = @inner_bands.count(band => band.wraps.any(other => share_a_span(wrap, other)))
     room = lane_width * F64(lane) + if wrap.crosses_itself() { loop_room } else { 0.0 }
@@ -54,10 +71,7 @@ fn share_a_span(a: Wrap, b: Wrap) -> Bool {
   a.peg == b.peg and [a.from, a.to].any(end => end == b.from or end == b.to)
 }
 
-// An SVG path for a band that goes round these posts.
-pub fn Surroundings.path(self, corners: [Post]) -> Text { closed_path(@strokes(corners)) }
-
-pub fn Surroundings.strokes(self, corners: [Post]) -> List<Stroke> {
+pub fn Outline.strokes_round(self, corners: [Post]) -> List<Stroke> {
   if corners is [only] { return hanging_loop(only) }
   posts = @with_grazes(corners)
   runs = runs_between(posts)
@@ -72,8 +86,8 @@ pub fn Surroundings.strokes(self, corners: [Post]) -> List<Stroke> {
 }
 
 // How far the point is from each of the band's spans, as it's drawn at rest.
-pub fn Surroundings.distances_to_spans(self, wraps: [Wrap], point: Point) -> List<F64> {
-  corners = @posts(wraps)
+pub fn Outline.distances_to_spans(self, point: Point) -> List<F64> {
+  corners = @posts()
   List.filled_by(corners.size, i => {
     (start, end) = (corners[i], corners[(i + 1) % corners.size])
     posts = [start] + @grazes(start, end) + [end]
@@ -82,7 +96,7 @@ pub fn Surroundings.distances_to_spans(self, wraps: [Wrap], point: Point) -> Lis
   })
 }
 
-fn Surroundings.with_grazes(self, corners: [Post]) -> List<Post> {
+fn Outline.with_grazes(self, corners: [Post]) -> List<Post> {
   var posts = List<Post>()
   for i, corner in corners {
     posts.push(corner)
@@ -94,7 +108,7 @@ fn Surroundings.with_grazes(self, corners: [Post]) -> List<Post> {
 
 // A span can miss a peg's center by less than the peg's width. It's then drawn bending round that
 // peg, on the side where it really passes.
-fn Surroundings.grazes(self, start: Post, end: Post) -> List<Post> {
+fn Outline.grazes(self, start: Post, end: Post) -> List<Post> {
   run = run_between(start, end)
   span = end.at - start.at
   var found = List<Post>()
@@ -145,9 +159,16 @@ fn bend(arriving: Run, post: Post, leaving: Run) -> Stroke {
 fn hanging_loop(post: Post) -> List<Stroke> {
   radius = post.radius.abs()
   (left, right) = (post.at - Point { x: radius }, post.at + Point { x: radius })
-  sag = radius + 49.0
+  sag = radius + droop
   [
     Stroke.arc(left, post.at, post.bend),
     Stroke.droop(right, right + Point { x: 8.0, y: sag }, left + Point { x: -8.0, y: sag }, left),
   ]
+}
+
+// An SVG path along the span that leaves this wrap, from peg to peg. A band that hangs has no span,
+// so there it goes down the part that droops.
+pub fn span_path(wrap: Wrap) -> Text {
+  end = center(wrap.to) + Point { y: if wrap.to == wrap.peg { droop_strip } else { 0.0 } }
+  "M {center(wrap.peg).svg()} L {end.svg()}"
 }

@@ -3,21 +3,17 @@ import ../puzzles/catalog
 import ../rules/grid { all_holes }
 import ../rules/model
 import ../rules/moves
-import ../rules/notation { at, holes }
+import ../rules/notation { at, board_of, holes, lawful_board }
 import ./tracing { shows_loop, times_drawn_round, traced }
 
-fn path_of(corners: Str, others: Str = "", inner_bands: List<Band> = []) -> Text {
-  around = Surroundings { pegs: holes("{corners} {others}"), inner_bands }
-  around.path(around.posts(Band.around(holes(corners), 0).wraps))
-}
-
 test "a band runs along the outside of its pegs" {
-  expect path_of("A1 C1 C3 A3").starts_with("M 90 73 L 290 73 A 17 17 0 0 1 307 90 L 307 290")
+  board = board_of(["A1 C1 C3 A3"])
+  expect Outline(board, 0).path().starts_with("M 90 73 L 290 73 A 17 17 0 0 1 307 90 L 307 290")
 }
 
 test "a second band on the same span runs outside the first" {
-  inner = Band.around(holes("A1 C1"), 0)
-  expect path_of("A1 C1 C3 A3", inner_bands: [inner]).starts_with("M 90 65 L 290 65 A 25 25")
+  board = board_of(["A1 C1", "A1 C1 C3 A3"])
+  expect Outline(board, 1).path().starts_with("M 90 65 L 290 65 A 25 25")
 }
 
 fn gap(run: Run, peg: Hole) -> F64 {
@@ -26,19 +22,19 @@ fn gap(run: Run, peg: Hole) -> F64 {
   (run.from.toward(run.to, share) - center(peg)).length()
 }
 
-fn expect_clear(band: Band, around: Surroundings) {
-  if band.wraps.size < 2 { return }
-  for run in runs_between(around.with_grazes(around.posts(band.wraps))) {
-    for peg in around.pegs { expect gap(run, peg) > first_lane - 0.01 }
+fn expect_clear(board: Board, index: Int) {
+  outline = Outline(board, index)
+  if outline.wraps.size < 2 { return }
+  for run in runs_between(outline.with_grazes(outline.posts())) {
+    for peg in board.pegs { expect gap(run, peg) > first_lane - 0.01 }
   }
 }
 
 test "a span that only just misses a peg is drawn round it, on its true side" {
-  band = Band.around(holes("A1 I2 E7"), 0)
-  around = Surroundings { pegs: holes("A1 I2 E7 B1"), inner_bands: [] }
-  expect around.with_grazes(around.posts(band.wraps))[1]
-    == Post { at: center(at("B1")), radius: -17.0 }
-  expect_clear(band, around)
+  board = board_of(["A1 I2 E7"], spares: "B1")
+  outline = Outline(board, 0)
+  expect outline.with_grazes(outline.posts())[1] == Post { at: center(at("B1")), radius: -17.0 }
+  expect_clear(board, 0)
 }
 
 test "no band is drawn through a peg, one move either side of each puzzle's solution" {
@@ -46,9 +42,7 @@ test "no band is drawn through a peg, one move either side of each puzzle's solu
   var board = puzzle.board
   for move in puzzle.solution {
     for tried in moves.candidates(board).filter_map(other => moves.after(board, other)) {
-      for i, band in tried.bands {
-        expect_clear(band, Surroundings { pegs: tried.pegs, inner_bands: tried.bands[..i] })
-      }
+      for i in 0..tried.bands.size { expect_clear(tried, i) }
     }
 
     board = moves.after(board, move) else panic("a move was refused")
@@ -56,9 +50,10 @@ test "no band is drawn through a peg, one move either side of each puzzle's solu
 }
 
 // The band's path goes round each peg as often as the band does, and each loop can be seen.
-fn expect_true_to(band: Band, around: Surroundings) {
-  line = traced(around.path(around.posts(band.wraps)))
-  for peg in around.pegs {
+fn expect_drawn_as_wound(board: Board, index: Int) {
+  band = board.bands[index]
+  line = traced(Outline(board, index).path())
+  for peg in board.pegs {
     (drawn, wound) = (times_drawn_round(line, center(peg)), model.times_round(band, peg))
 
     // Nothing shows which way a band runs, and one that hangs is always drawn clockwise.
@@ -77,17 +72,16 @@ test "in any game, each band is drawn winding round the pegs as it really does" 
   var bands = List.filled_by(4, _ => model.tangle(edit rng, pegs))
   while pegs.pop() is not none {
     bands = bands.map(band => band.snap(pegs).band)
-    for i, band in bands {
-      expect_true_to(band, Surroundings { pegs, inner_bands: bands[..i] })
-    }
+    board = lawful_board(pegs, bands)
+    for i in 0..bands.size { expect_drawn_as_wound(board, i) }
   }
 }
 
 test "a loop is drawn for each lap, either way round, and on a band that hangs" {
   (corners, laps) = (holes(each("E4", "E4 F4", "E4 H4 E7", "E4 E7 H4")), each(1, 2, 3))
-  var band = Band.around(corners, 0)
+  var band = Band.around(corners, 99_000_000)
   if corners.size == 1 { band.wraps[0].laps = 1 }
   band.wraps[0].laps += if band.wraps[0].is_clockwise() { laps } else { -laps }
   expect model.is_looped(band.wraps[0])
-  expect_true_to(band, Surroundings { pegs: corners, inner_bands: [] })
+  expect_drawn_as_wound(lawful_board(corners, [band]), 0)
 }

@@ -3,7 +3,7 @@ import math { tau }
 import ../rules/band { Slip }
 import ../rules/grid { turn }
 import ../rules/wrap { Wrap }
-import ./outline { Post, Surroundings }
+import ./outline { Outline, Post }
 import ./point { Point, center }
 
 // These are in milliseconds. The beads' flight in styles/motion.css is timed to match.
@@ -11,16 +11,16 @@ pub const snap_time = 200.0
 pub const quiver_time = 600.0
 
 // The slips are played in the order that the rules made them, gathering speed.
-pub fn posts_during(slips: [Slip], elapsed: F64, around: Surroundings) -> List<Post> {
+pub fn posts_during(slips: [Slip], elapsed: F64, outline: Outline) -> List<Post> {
   share = elapsed / snap_time
   progress = share * share * F64(slips.size)
   index = progress.floor().to_int_clamped(0, slips.size - 1)
-  sliding(slips[index], progress - F64(index), around)
+  sliding(slips[index], progress - F64(index), outline)
 }
 
 // The loose corner slides toward the middle of its new path, and catches on pegs as it meets them.
-fn sliding(slip: Slip, share: F64, around: Surroundings) -> List<Post> {
-  posts = around.posts(slip.before)
+fn sliding(slip: Slip, share: F64, outline: Outline) -> List<Post> {
+  posts = outline.posts_for(slip.before)
   if posts.size == 1 { return posts }
   corner = slip.sweep.corner
   path = slip.sweep.path.map(hole => center(hole))
@@ -49,14 +49,9 @@ fn has_passed(tip: Point, from: Point, to: Point, is_clockwise: Bool) -> Bool {
   ((to - from).cross(tip - from) > 0.0) == is_clockwise
 }
 
-pub fn quivering(
-  wraps: [Wrap],
-  elapsed: F64,
-  around: Surroundings,
-  has_moved: fn(Wrap) -> Bool,
-) -> List<Post> {
-  var posts = around.posts(wraps)
-  for i, wrap in wraps {
+pub fn quivering(outline: Outline, elapsed: F64, has_moved: fn(Wrap) -> Bool) -> List<Post> {
+  var posts = outline.posts()
+  for i, wrap in outline.wraps {
     if has_moved(wrap) { posts[i].sway = sway(elapsed) }
   }
 

@@ -1,8 +1,8 @@
 // The bands in play.
 import page
 import ../drawing/grip { Grip }
-import ../drawing/outline { Post, Surroundings }
-import ../drawing/point { Point, center, picture_width }
+import ../drawing/outline { Outline, Post, span_path }
+import ../drawing/point { Point, picture_width }
 import ../drawing/snapping { posts_during, quivering, snap_time }
 import ../drawing/stroke { Stroke, closed_path }
 import ../state/game
@@ -16,31 +16,32 @@ pub view Bands() {
   }
 }
 
+// The band as it's drawn just now, which may be in a drag or a snap.
 fn strokes_of(index: Int) -> List<Stroke> {
-  around = Surroundings { pegs: game.board.pegs, inner_bands: game.board.bands[..index] }
-  posts = dragged_posts(index, around) else moving_posts(index, around)
-  around.strokes(posts else around.posts(game.board.bands[index].wraps))
+  outline = Outline(game.board, index)
+  posts = dragged_posts(index, outline) else moving_posts(index, outline) else outline.posts()
+  outline.strokes_round(posts)
 }
 
-fn dragged_posts(index: Int, around: Surroundings) -> List<Post>? {
+fn dragged_posts(index: Int, outline: Outline) -> List<Post>? {
   grip = try hand.grip
   if grip.band != index { return none }
-  if hand.preview is some(:hook(_, hooked)) { return around.posts(hooked.wraps) }
-  var posts = around.posts(game.board.bands[index].wraps)
+  if hand.preview is some(:hook(_, hooked)) { return outline.posts_for(hooked.wraps) }
+  var posts = outline.posts()
   posts.insert(grip.span + 1, Post { at: grip.tip(game.board), radius: 0.0 })
   posts
 }
 
-fn moving_posts(index: Int, around: Surroundings) -> List<Post>? {
+fn moving_posts(index: Int, outline: Outline) -> List<Post>? {
   elapsed = try motion.elapsed
   match try game.last_move {
     :pull(pull) if not pull.snaps[index].slips.is_empty() => {
       snap = pull.snaps[index]
-      if elapsed < snap_time { return posts_during(snap.slips, elapsed, around) }
-      quivering(snap.band.wraps, elapsed - snap_time, around, wrap => snap.has_moved(wrap))
+      if elapsed < snap_time { return posts_during(snap.slips, elapsed, outline) }
+      quivering(outline, elapsed - snap_time, wrap => snap.has_moved(wrap))
     }
-    :hook(hook, band) if hook.band == index =>
-      quivering(band.wraps, elapsed, around, wrap => wrap.peg == hook.peg or wrap.to == hook.peg)
+    :hook(hook, _) if hook.band == index =>
+      quivering(outline, elapsed, wrap => wrap.peg == hook.peg or wrap.to == hook.peg)
     else => none
   }
 }
@@ -51,19 +52,19 @@ pub view Handles() {
   <g on.pointerdown={if event.button == 0 { pick_up_nearest(event) }} on.pointermove={}>
     for index, band in game.board.bands key index {
       <path class="handle outline" d={closed_path(strokes_of(index))}/>
-      for span, wrap in band.wraps key span {
-        // A band that hangs on one peg is picked up by the part that droops.
-        end = center(wrap.to) + Point { y: if wrap.to == wrap.peg { 60.0 } else { 0.0 } }
-        <path class="handle" d="M {center(wrap.peg).svg()} L {end.svg()}"/>
-      }
+      for span, wrap in band.wraps key span { <path class="handle" d={span_path(wrap)}/> }
     }
   </g>
 }
 
 fn pick_up_nearest(event: PointerEvent) {
-  box = page.rect("#board") else panic("the handles are on the board")
-  press =
-    Point { x: event.client_x - box.x, y: event.client_y - box.y } * (picture_width / box.width)
   drawn = List.filled_by(game.board.bands.size, index => strokes_of(index))
-  if Grip.at(press, game.board, drawn) is some(grip) { hand.pick_up(grip, event.id) }
+  if Grip.at(place_of(event), game.board, drawn) is some(grip) { hand.pick_up(grip, event.id) }
+}
+
+// Where the pointer is in the board's picture. An event gives pixels in the window, and the board
+// may be drawn at any size.
+pub fn place_of(event: PointerEvent) -> Point {
+  box = page.rect("#board") else panic("only the board listens for the pointer")
+  Point { x: event.client_x - box.x, y: event.client_y - box.y } * (picture_width / box.width)
 }

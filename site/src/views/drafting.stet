@@ -1,5 +1,5 @@
 // The board in the Workshop.
-import ../drawing/outline { Surroundings }
+import ../drawing/outline { Outline }
 import ../drawing/point { line_through, picture_height, picture_width, placed_at }
 import ../rules/board { Board }
 import ../rules/grid { Hole, Step, all_holes }
@@ -72,9 +72,8 @@ fn label_of(hole: Hole, board: Board) -> Text {
 view Pieces(board: Board) {
   for cup in board.cups key cup.name() { <Cup hole={cup} is_filled={board.beads.has(cup)}/> }
   for bead in board.beads key bead.name() { <Bead hole={bead}/> }
-  for index, band in board.bands key index {
-    around = Surroundings { pegs: board.pegs, inner_bands: board.bands[..index] }
-    <Rubber index={index} path={around.path(around.posts(band.wraps))}/>
+  for index in 0..board.bands.size {
+    <Rubber index={index} path={Outline(board, index).path()}/>
   }
   for peg in board.pegs key peg.name() {
     is_spare = board.is_spare(peg)

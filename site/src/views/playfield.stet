@@ -1,11 +1,11 @@
 // The board in play.
 import ../drawing/grip { peg_reach }
-import ../drawing/point { Point, picture_height, picture_width, placed_at }
+import ../drawing/point { picture_height, picture_width, placed_at }
 import ../rules/grid { Hole }
 import ../rules/moves { Move }
 import ../state/game
 import ../state/hand
-import ./bands { Bands, Handles }
+import ./bands { Bands, Handles, place_of }
 import ./forecast { BeadMarks, NewCorner, RefusedHook, SweptAreas }
 import ./pieces { Bead, Cup, Paints, PegHead, Pegboard }
 
@@ -41,11 +41,6 @@ pub view Playfield() {
       }
     </g>
   </svg>
-}
-
-// An event gives pixels on the screen, and the board may be drawn at any size.
-fn place_of(event: PointerEvent) -> Point {
-  Point { x: event.x, y: event.y } * (picture_width / event.width)
 }
 
 view Scene() {
