@@ -1,10 +1,9 @@
 // A rubber band, as the pegs that it goes round, and how it draws tight.
 import ./grid { Hole, distance, turn }
+import ./listing { as_followed, starting_at, turned_back }
 import ./proofs/splices { stays_put }
 import ./proofs/ways
-import ./shape {
-  is_loop, is_relisting, is_reversal, is_strung, laps_round, length_of, misses, stays_aside,
-}
+import ./shape { is_loop, is_strung, laps_round, length_of, misses, stays_aside }
 import ./sweep { Corner, Sweep }
 import ./wrap { Wrap }
 
@@ -47,34 +46,7 @@ pub fn Band.length(self) -> Int {
 
 pub fn Band.leans_on(self, peg: Hole) -> Bool { @wraps.any(wrap => wrap.peg == peg) }
 
-// The wraps, listed from a start that depends on the band's shape and not on how it got there. If a
-// band visits a peg or a span twice, this settles which visit a move deals with first.
-pub fn Band.in_order(self) -> List<Wrap> {
-  claim any index in 0..=@wraps.size { result == starting_at(@wraps, index) }
-  claim is_relisting(result, @wraps)
-
-  var start = 0
-  for index, wrap in @wraps {
-    if index == 0 or wrap < @wraps[start] { continue }
-    if wrap > @wraps[start] or starting_at(@wraps, index) > starting_at(@wraps, start) {
-      start = index
-    }
-  }
-
-  starting_at(@wraps, start)
-}
-
 pub fn Band.turned_back(self) -> Band { Band { wraps: turned_back(@wraps), limit: @limit } }
-
-// The wraps in the order that a snap follows them, and whether that's backward. It's clockwise, so
-// that it makes no difference which way the band was strung. If the band bends as far one way as
-// the other, as a figure of eight does, its pegs' places decide.
-pub fn Band.as_followed(self) -> (List<Wrap>, Bool) {
-  turning = @wraps.sum(wrap => wrap.half_turns())
-  if turning > 0 { return (@in_order(), false) }
-  (ahead, back) = (@in_order(), @turned_back().in_order())
-  if turning < 0 or back > ahead { (back, true) } else { (ahead, false) }
-}
 
 // Every bend in the band presses on one of these pegs.
 pub fn Band.is_tight_on(self, pegs: [Hole]) -> Bool { @wraps.all(wrap => is_held(wrap, pegs)) }
@@ -122,11 +94,11 @@ pub fn Band.snap(self, pegs: [Hole]) -> Snap {
   }
 
   // The steps depend on nothing but the band as it's followed.
-  claim @is_tight_on(pegs) or result.slips == drawn_tight(@as_followed().0, pegs).1
+  claim @is_tight_on(pegs) or result.slips == drawn_tight(as_followed(@wraps).0, pegs).1
 
   if @is_tight_on(pegs) { return Snap { band: self, slips: [] } }
   proof ways.lies_the_same(turned_back(@wraps), @wraps)
-  (start, is_backward) = @as_followed()
+  (start, is_backward) = as_followed(@wraps)
   prove every hole: Hole {
     if is_off(@wraps, hole) { is_off(start, hole) }
   }
@@ -194,19 +166,6 @@ pub fn corner_of(wrap: Wrap) -> Corner { Corner { from: wrap.from, tip: wrap.peg
 fn next_to_slip(wraps: [Wrap], pegs: [Hole]) -> Int? {
   if wraps.find_where(wrap => not pegs.has(wrap.peg)) is some(index) { return index }
   wraps.find_where(wrap => wrap.is_slack())
-}
-
-pub fn starting_at(wraps: [Wrap], index: Int) -> List<Wrap> {
-  claim is_relisting(result, wraps)
-
-  wraps[index..] + wraps[..index]
-}
-
-// The same loop, followed the other way.
-pub fn turned_back(wraps: [Wrap]) -> List<Wrap> {
-  claim is_reversal(result, wraps)
-
-  wraps.reversed().map(wrap => wrap.turned_back())
 }
 
 // Replaces the second wrap with the sweep's path.

@@ -41,11 +41,6 @@ test "of two corners that come loose together, the first clockwise goes first" {
   expect tips_after_pulling("B7", "D5 B7 D6 H5 G1") == holes("B7 D6 D5")
 }
 
-test "a figure of eight is followed from its rightmost peg, toward the neighbor further right" {
-  corners = holes(each("A1 A5 I1 H5", "H5 I1 A5 A1"))
-  expect Band.around(corners, 0).as_followed().0.map(wrap => wrap.peg) == holes("H5 A1 A5 I1")
-}
-
 test "a band turns once round for each loop that it makes" (seed: u32) {
   var rng = random.new(seed)
   band = model.tangle(edit rng, rng.sample(all_holes, 8))

@@ -32,14 +32,14 @@ pub spec fn are_distinct(holes: [Hole]) -> Bool {
   }
 }
 
-fn has_repeat(holes: [Hole]) -> Bool {
-  claim result == not are_distinct(holes)
+pub fn first_repeat(holes: [Hole]) -> Hole? {
+  claim (result is none) == are_distinct(holes)
 
   for later, hole in holes {
-    if holes[..later].has(hole) { return true }
+    if holes[..later].has(hole) { return hole }
   }
 
-  false
+  none
 }
 
 // Returns none if the pieces don't make a lawful board.
@@ -48,7 +48,8 @@ pub fn Board.of(pegs: [Hole], bands: [Band], beads: [Hole], cups: [Hole]) -> Boa
     board.pegs == pegs and board.bands == bands and board.beads == beads and board.cups == cups
   }
 
-  if has_repeat(pegs) or has_repeat(beads) or beads.any(bead => pegs.has(bead)) { return none }
+  if first_repeat(pegs) is not none or first_repeat(beads) is not none { return none }
+  if beads.any(bead => pegs.has(bead)) { return none }
   if not bands.all(band => band.is_strung_on(pegs) and band.is_tight_on(pegs)) { return none }
   if bands.any(band => band.length() > band.limit) { return none }
   Board { pegs, bands, beads, cups }
@@ -177,7 +178,7 @@ pub fn Board.pull(edit self, peg: Hole) -> Pull {
   pull = @plan_pull(peg)
   beads = pull.landings()
   prove every i, bead in @beads { beads[i].is_within_a_step_of(bead) }
-  if has_repeat(beads) { fail PullRefusal.clash }
+  if first_repeat(beads) is not none { fail PullRefusal.clash }
   bands = pull.snaps.map(snap => snap.band)
   self = Board { pegs: @pegs_without(peg), bands, beads, cups: @cups }
   pull

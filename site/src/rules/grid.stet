@@ -11,6 +11,9 @@ pub type Row = Int where 0 <= it < rows
 
 // The top left hole is at 0, 0, and y points down.
 pub data Hole { x: Column, y: Row }
+
+// Holes compare by column and then by row. That decides which loose corner snaps first, in
+// listing.stet, and the keys that results are saved under. So x has to stay the first field.
 pub Hole is Ordered
 
 // The way from one hole to another.

@@ -1,6 +1,7 @@
 // Stretching a band over one more peg.
-import ./band { Band, starting_at }
+import ./band { Band }
 import ./grid { Hole, turn }
+import ./listing { in_order, starting_at }
 import ./proofs/laps
 import ./shape { is_loop, is_strung, laps_round, misses }
 import ./strands
@@ -37,13 +38,17 @@ pub fn hooked(band: Band, hook: Hook, pegs: [Hole]) -> Band {
   if not band.wraps.any(wrap => hook.picks_up(wrap)) { fail HookRefusal.no_span }
   if band.wraps.size > 1 and turn(hook.from, hook.peg, hook.to) == 0 { fail HookRefusal.no_hold }
   if pegs.first_where(peg => hook.passes_over(peg)) is some(peg) { fail HookRefusal.blocked(peg) }
-  listed = band.in_order()
+  listed = in_order(band.wraps)
   index = hook.facing_strand(listed) else fail HookRefusal.tangled
   if not hook.picks_up(listed[index]) { fail HookRefusal.tangled }
   prove is_strung(listed, pegs)
   picked = starting_at(listed, index)
   prove is_strung(picked, pegs)
   wraps = stretched(picked, hook)
+  prove every peg in pegs {
+    peg == hook.peg or laps_round(wraps, peg) == laps_round(band.wraps, peg)
+  }
+
   if is_tangled(wraps, hook) { fail HookRefusal.tangled }
 
   // The stretch may lift the band off the pegs at either end of the span.

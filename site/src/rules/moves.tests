@@ -1,8 +1,9 @@
 import random { Rng }
 import ../words
-import ./band { Band, Snap, starting_at, turned_back }
+import ./band { Band, Snap }
 import ./flick { Flick, flick }
 import ./grid { all_holes }
+import ./listing { starting_at, turned_back }
 import ./model
 import ./notation { lawful_board }
 import ./plan { Plan }

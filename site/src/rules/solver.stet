@@ -1,7 +1,7 @@
 // A breadth-first search of the positions that a board can reach.
-import ./band { starting_at }
 import ./board { Board }
 import ./grid { Hole }
+import ./listing { in_order, starting_at }
 import ./moves { Move }
 import ./wrap { Wrap }
 
@@ -22,7 +22,7 @@ fn fingerprint(board: Board) -> Fingerprint {
     any start in 0..=band.wraps.size { result.bands[i] == starting_at(band.wraps, start) }
   }
 
-  bands = board.bands.map(band => band.in_order())
+  bands = board.bands.map(band => in_order(band.wraps))
   Fingerprint { pegs: board.pegs, beads: board.beads.sorted(), bands }
 }
 

@@ -1,6 +1,6 @@
 // Which strand lies on which side, where a band runs between the same two pegs more than once.
-import ./band { starting_at, turned_back }
 import ./grid { Hole, turn }
+import ./listing { listings, starting_at, turned_back }
 import ./wrap { Wrap, is_earlier }
 
 // Of the strands that share this wrap's span, finds the one that a hook to the peg has to take. If
@@ -35,17 +35,12 @@ pub fn outermost(wraps: [Wrap], from: Hole, to: Hole, is_on_left: Bool) -> Int? 
 // Whether no strand that comes to the route's first peg along the same span parts from it to that
 // side.
 fn stays_outside(route: [Wrap], is_on_left: Bool) -> Bool {
-  both_ways: List<List<Wrap>> = [route, turned_back(route)]
-  for way in both_ways {
-    for index, wrap in way {
-      if wrap.from != route[0].from or wrap.peg != route[0].peg { continue }
-      other = starting_at(way, index)
-      if is_on_left and parts_left(other, route) { return false }
-      if not is_on_left and parts_left(route, other) { return false }
-    }
-  }
-
-  true
+  beside = listings(route, wrap => wrap.from == route[0].from and wrap.peg == route[0].peg)
+  not beside.any(other => if is_on_left {
+    parts_left(other, route)
+  } else {
+    parts_left(route, other)
+  })
 }
 
 // Follows two routes that start side by side, and says whether the first is on the left where they

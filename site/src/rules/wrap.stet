@@ -5,6 +5,9 @@ import ./grid { Hole, turn }
 // passes round the middle one, or how many times. So picture a ray that points east from the peg:
 // `laps` counts how often the band crosses that clockwise, less how often it crosses the other way.
 pub data Wrap { from: Hole, peg: Hole, to: Hole, laps: Int }
+
+// Wraps compare field by field, and listing.stet goes by that to choose which loose corner snaps
+// first. So reordering the fields would change how bands snap.
 pub Wrap is Ordered
 
 // A wrap that goes round its peg just far enough to press on it.

@@ -1,6 +1,6 @@
 // The pieces that a maker has asked for, and whether they make a board.
 import ../rules/band { Band }
-import ../rules/board { Board, are_distinct }
+import ../rules/board { Board, are_distinct, first_repeat }
 import ../rules/grid { Hole, length_unit }
 import ../rules/shape { length_of }
 
@@ -120,16 +120,6 @@ fn check_span(from: Hole, to: Hole, band: Int, standing: [Hole]) {
 }
 
 fn in_reading_order(holes: [Hole]) -> List<Hole> { holes.sorted_by(hole => (hole.y, hole.x)) }
-
-pub fn first_repeat(holes: [Hole]) -> Hole? {
-  claim (result is none) == are_distinct(holes)
-
-  for later, hole in holes {
-    if holes[..later].has(hole) { return hole }
-  }
-
-  none
-}
 
 // What can be put in a hole.
 pub type Part = peg | bead | cup

@@ -1,8 +1,9 @@
 // A made puzzle, as it's played.
 import ../puzzles/puzzle { Puzzle }
-import ../rules/band { Band, starting_at, turned_back }
+import ../rules/band { Band }
 import ../rules/board { Board }
 import ../rules/grid { length_unit, names }
+import ../rules/listing { listings }
 import ../rules/wins { can_win_in, improve, wins }
 import ../rules/wrap { Wrap }
 import ./code
@@ -59,12 +60,11 @@ pub fn key_of(board: Board) -> Text {
 }
 
 fn band_key(band: Band) -> Text {
-  both_ways: List<List<Wrap>> = [band.wraps, turned_back(band.wraps)]
-  listings = both_ways.flat_map(way => List.filled_by(way.size, i => listing(starting_at(way, i))))
-  "{listings.min() else ""} {band.limit / length_unit}"
+  spellings = listings(band.wraps, _ => true).map(listed => spelling(listed))
+  "{spellings.min() else ""} {band.limit / length_unit}"
 }
 
 // Each peg, and the side of it that the band passes.
-fn listing(wraps: [Wrap]) -> Text {
+fn spelling(wraps: [Wrap]) -> Text {
   wraps.map(wrap => "{wrap.peg.name()}{if wrap.is_clockwise() { "+" } else { "-" }}").join("")
 }

@@ -2,11 +2,12 @@
 //
 // Play can leave a band as no draft may have it. So this makes the nearest draft that's allowed,
 // and reports each way in which that isn't the position.
-import ../rules/band { Band, turned_back }
-import ../rules/board { Board }
+import ../rules/band { Band }
+import ../rules/board { Board, first_repeat }
 import ../rules/grid { length_unit }
+import ../rules/listing { match_either_way, turned_back }
 import ./draft { Draft }
-import ./layout { Layout, Loop, first_repeat, least_limit, most_slack }
+import ./layout { Layout, Loop, least_limit, most_slack }
 
 // A band that's hanging on one peg, or doubled round a peg, is left out. The others are named by
 // their places in the draft.
@@ -51,7 +52,7 @@ pub fn as_draft(position: Board) -> Copied {
         and are_same(kept[..index], draft.board.bands[..index])
     }
 
-    if not has_same_shape(kept[index], band) { differences.push(:restrung(index)) }
+    if not match_either_way(kept[index].wraps, band.wraps) { differences.push(:restrung(index)) }
     if band.limit != kept[index].limit { differences.push(:lowered_limit(index)) }
   }
 
@@ -69,15 +70,11 @@ spec fn are_same(bands: [Band], copies: [Band]) -> Bool {
 // its left is strung the other way round.
 fn nearest_loop(band: Band) -> Loop {
   pegs = band.wraps.map(wrap => wrap.peg)
-  is_backward = has_same_shape(band, Band.around(pegs.reversed(), 0))
-    and not has_same_shape(band, Band.around(pegs, 0))
+  is_backward = match_either_way(band.wraps, Band.around(pegs.reversed(), 0).wraps)
+    and not match_either_way(band.wraps, Band.around(pegs, 0).wraps)
 
   Loop {
     pegs: if is_backward { pegs.reversed() } else { pegs },
     limit: min(band.limit / length_unit, least_limit(band) + most_slack),
   }
-}
-
-fn has_same_shape(band: Band, other: Band) -> Bool {
-  other.wraps == band.wraps or other.wraps == turned_back(band.wraps)
 }

@@ -2,6 +2,7 @@
 import ../band { Band }
 import ../flick { flick, pushes_of }
 import ../grid { Hole, distance }
+import ../listing { as_followed, in_order }
 import ../shape { is_loop, is_reversal, is_strung, laps_round, length_of, misses }
 import ../wrap { Wrap, laps_the_short_way }
 
@@ -40,14 +41,15 @@ proof fn is_as_tight(back: Band, strung: Band, pegs: [Hole]) {
 
 proof fn is_followed_alike(strung: Band, back: Band) {
   require back == strung.turned_back()
-  claim if strung.as_followed() returns one and back.as_followed() returns other {
+  claim if as_followed(strung.wraps) returns one and as_followed(back.wraps) returns other {
     one.0 == other.0
   }
 
-  if strung.as_followed() returns _ and back.as_followed() returns _ {
+  if as_followed(strung.wraps) returns _ and as_followed(back.wraps) returns _ {
     prove back.turned_back() == strung
     bends_back(back.wraps, strung.wraps)
-    prove not (back.in_order() > strung.in_order() and strung.in_order() > back.in_order())
+    prove not (in_order(back.wraps) > in_order(strung.wraps)
+      and in_order(strung.wraps) > in_order(back.wraps))
   }
 }
 
