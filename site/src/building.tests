@@ -17,6 +17,22 @@ test "a band shows its length, and the limits that it can be set to" {
   expect readings(tab) == ["20.9 of 41"]
 }
 
+test "each tool counts what it has placed, and its key chooses it" {
+  set_time_limit(120s)
+  tab = build_triangle()
+  expect tab.texts(css(".tools small")) == ["3/16", "1/6", "0/6", "1/4"]
+  for (key, label, instruction) in [
+    ("1", "Pegs", "Press a hole to place a peg"),
+    ("2", "Beads", "Press a hole to place a bead"),
+    ("3", "Cups", "Press a hole to place a cup"),
+    ("4", "Bands", "Press pegs in order"),
+  ] {
+    tab.press(key)
+    expect tab.has_text(css(".tools [aria-pressed=true]"), label)
+    expect caption(tab).starts_with(instruction)
+  }
+}
+
 test "a refused edit says why, marks where, and changes nothing" {
   set_time_limit(120s)
   tab = build_triangle()

@@ -49,7 +49,7 @@ test "a position becomes a draft that can be won and shared, while its puzzle wa
   play(tab, ["E1"])
   tab.click(edit_here)
   expect draft_shown(tab) == after_e1("") and readiness(tab) == wants_win
-  expect caption(tab) == "Copied the position." and tab.count(css(".refusal")) == 0
+  expect caption(tab) == "Copied the position." and tab.count(css(".warns")) == 0
   tab.click("Try it")
   play(tab, ["A6"])
   friend = send(tab)
@@ -178,6 +178,7 @@ test "the caption says what a draft couldn't hold, and the rest outlasts a reloa
   play(tab, pulled.split(' ').list())
   tab.click(edit_here)
   expect caption(tab) == "{not_exact} {said}" and readings(tab).size == bands
+  expect tab.count(css(".warns")) == 1
   draft = draft_shown(tab)
   tab.reload()
   expect draft_shown(tab) == draft

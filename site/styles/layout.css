@@ -92,7 +92,7 @@ html { scrollbar-gutter: stable; background: var(--bench) }
   text-align: center;
 }
 
-.caption.refusal { background: #5c1520; color: #ffe1e1 }
+.caption.warns { background: #5c1520; color: #ffe1e1 }
 .caption.victory { background: #14543a; font-size: 1.1rem; font-weight: 600 }
 .victory .stars { font-size: 1.9rem }
 

@@ -7,10 +7,10 @@ import ../rules/moves { Move }
 import ../rules/solver { Line }
 import ../workshop/code
 import ../workshop/draft { Draft }
-import ../workshop/layout { Change, Fault, Layout, Piece, check_route }
+import ../workshop/layout { Change, Fault, Layout, check_route }
 import ../workshop/position
 import ../workshop/remarks { Remark }
-import ../workshop/title
+import ../workshop/tool { Tool }
 
 live saved = storage.slot("pull-the-peg.draft", "", on.outside_change: follow_other_tab())
 
@@ -24,7 +24,7 @@ pub live can_redo = @history.can_redo()
 type Run = typing | sliding(band: Int)
 var run: Run? = none
 
-pub var tool = Piece.peg
+pub var tool = Tool.piece(:peg)
 
 // The pegs of the band that's being strung.
 pub var route: List<Hole> = []
@@ -35,29 +35,33 @@ pub var remark: Remark? = none
 // Undo mustn't erase what another tab has done.
 fn follow_other_tab() {
   @history.clear()
-  let_go()
+  empty_hands()
 }
 
-pub fn let_go() {
+// For when the maker is done with the title or a slider. Their next edit is then another step to
+// undo, even if it's to the same thing.
+pub fn end_undo_step() { @run = none }
+
+// For when the maker has turned to something else, so that the last remark is out of date. A band
+// that's half strung stays in hand.
+pub fn clear_remark() { @remark = none }
+
+// For when the maker lets go, changes tool, or loses the draft to another tab. This does both of
+// the above, and also drops a band that's half strung.
+pub fn empty_hands() {
+  end_undo_step()
+  clear_remark()
   @route = []
-  move_on()
 }
 
-pub fn move_on() {
-  @remark = none
-  @run = none
-}
-
-pub fn choose(wanted: Piece) {
-  let_go()
+pub fn choose(wanted: Tool) {
+  empty_hands()
   @tool = wanted
 }
 
 pub fn press(hole: Hole) {
   match @tool {
-    :peg => change(:toggle(:peg, hole))
-    :bead => change(:toggle(:bead, hole))
-    :cup => change(:toggle(:cup, hole))
+    :piece(piece) => change(:toggle(piece, hole))
     :band => string_to(hole)
   }
 }
@@ -91,26 +95,19 @@ pub fn retitle(typed: Str) {
   var next = copy @draft
   next.retitle(typed)
   step_to(next, Run.typing)
-  if next.title != typed {
-    @remark = Remark {
-      text: "A title can have up to {title.most_characters} characters.",
-      is_refusal: true,
-    }
-  }
+  if next.title != typed { @remark = remarks.title_cut() }
 }
-
-pub fn end_run() { @run = none }
 
 pub fn start_from(layout: Layout) {
   step_to(Draft(layout) catch _ { panic("every puzzle's board can be built") }, none)
-  @tool = :peg
+  @tool = :piece(:peg)
 }
 
 pub fn start_from_position(board: Board, titled: Str) {
   var copied = position.as_draft(board)
   copied.draft.retitle(titled)
   step_to(copied.draft, none)
-  @tool = :peg
+  @tool = :piece(:peg)
   @remark = remarks.copied(copied.differences)
 }
 

@@ -1,8 +1,9 @@
 // What the buttons and the keyboard's shortcuts do.
 import widgets/shortcuts
 import ../puzzles/catalog { PuzzleNumber }
-import ../workshop/layout { Layout, Piece }
+import ../workshop/layout { Layout }
 import ../workshop/made
+import ../workshop/tool { Tool }
 import ./bench
 import ./game
 import ./hand
@@ -27,7 +28,7 @@ pub type Command =
   | start_empty
   | start_copy
   | edit_from_here
-  | choose(Piece)
+  | choose(Tool)
   | try_draft
   | put_cups
   | share
@@ -47,9 +48,9 @@ pub const all: List<shortcuts.Command<Command>> = [
   shortcuts.Command { id: Command.help, label: "How to play", keys: "?" },
   shortcuts.Command { id: Command.sound, label: "Sound on or off", keys: "m" },
   shortcuts.Command { id: Command.let_go, label: "Let go", keys: "escape" },
-  shortcuts.Command { id: Command.choose(:peg), label: "Workshop: pegs", keys: "1" },
-  shortcuts.Command { id: Command.choose(:bead), label: "Workshop: beads", keys: "2" },
-  shortcuts.Command { id: Command.choose(:cup), label: "Workshop: cups", keys: "3" },
+  shortcuts.Command { id: Command.choose(:piece(:peg)), label: "Workshop: pegs", keys: "1" },
+  shortcuts.Command { id: Command.choose(:piece(:bead)), label: "Workshop: beads", keys: "2" },
+  shortcuts.Command { id: Command.choose(:piece(:cup)), label: "Workshop: cups", keys: "3" },
   shortcuts.Command { id: Command.choose(:band), label: "Workshop: bands", keys: "4" },
   shortcuts.Command { id: Command.try_draft, label: "Workshop: try it", keys: "t" },
   shortcuts.Command { id: Command.share, label: "Workshop: share", keys: "s" },
@@ -74,7 +75,8 @@ fn applies(command: Command) -> Bool {
 pub fn run(command: Command) {
   // Whatever is in hand belongs to the position as it was.
   hand.let_go()
-  bench.move_on()
+  bench.clear_remark()
+  bench.end_undo_step()
   match command {
     :undo if screen.current == :building => bench.take_back()
     :redo if screen.current == :building => bench.redo()
@@ -86,7 +88,7 @@ pub fn run(command: Command) {
     :puzzles => @popup = :puzzles
     :help => @popup = :help
     :sound => sound.toggle()
-    :let_go => bench.let_go()
+    :let_go => bench.empty_hands()
     :workshop => open_workshop()
     :start_empty => start_from(Layout {})
     :start_copy => start_from(Layout.of(game.last_opened.puzzle.board))
@@ -123,7 +125,7 @@ fn edit_from_here() {
 fn open_workshop() {
   close_popup()
   screen.show_workshop()
-  Window.focus("tool-{bench.tool.name}")
+  Window.focus("tool-{bench.tool.name()}")
 }
 
 fn next_number() -> PuzzleNumber {

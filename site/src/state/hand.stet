@@ -118,7 +118,7 @@ pub fn ask_for_hint(puzzle: Puzzle) {
 
 pub fn play(move: Move) {
   let_go()
-  bench.move_on()
+  bench.clear_remark()
   game.try_move(move)
   motion.start()
   if game.last_try is some(plan) { sound.accompany(plan, game.board, game.is_solved) }

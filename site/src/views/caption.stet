@@ -14,7 +14,7 @@ pub view Caption() {
   <div
     class="caption"
     class.victory={game.is_solved and remark() is none}
-    class.refusal={hand.preview?.is_refused() == true or remark() is not none}
+    class.warns={hand.preview?.is_refused() == true or remark() is not none}
   >
     if @stars is some(count) { <Stars count={count}/> }
     <p role="status">{message()}</p>

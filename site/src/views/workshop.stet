@@ -6,8 +6,9 @@ import ../state/bench
 import ../state/commands
 import ../state/game
 import ../words
-import ../workshop/layout { Piece, least_limit, most_slack }
+import ../workshop/layout { least_limit, most_slack }
 import ../workshop/remarks
+import ../workshop/tool { Tool, all_tools }
 import ./drafting { DraftBoard }
 import ./pieces { PegHead }
 import ./share { ShareButton }
@@ -23,10 +24,10 @@ pub view Workshop() {
         autocomplete="off"
         value={bench.draft.title}
         on.input={bench.retitle(value)}
-        on.change={bench.end_run()}
+        on.change={bench.end_undo_step()}
       />
       <div class="tools" role="group" aria-label="Pieces">
-        for piece in Piece.all { <Tool piece={piece}/> }
+        for tool in all_tools key tool.name() { <ToolButton tool={tool}/> }
       </div>
     </section>
     <div class="stage">
@@ -64,37 +65,38 @@ pub view FreshStarts() {
   </button>
 }
 
-view Tool(piece: Piece) {
-  board = bench.draft.board
-  (label, count) = match piece {
-    :peg => ("Pegs", board.pegs.size)
-    :bead => ("Beads", board.beads.size)
-    :cup => ("Cups", board.cups.size)
-    :band => ("Bands", board.bands.size)
-  }
+table label_of(tool: Tool) -> Str {
+  :piece(:peg)  => "Pegs"
+  :piece(:bead) => "Beads"
+  :piece(:cup)  => "Cups"
+  :band         => "Bands"
+}
+
+view ToolButton(tool: Tool) {
+  (count, most) = tool.tally(bench.draft.board)
 
   <button
-    id="tool-{piece.name}"
-    aria-pressed={bench.tool == piece}
-    on.click={commands.run(:choose(piece))}
+    id="tool-{tool.name()}"
+    aria-pressed={bench.tool == tool}
+    on.click={commands.run(:choose(tool))}
   >
     <svg class="sample" viewBox="-30 -34 60 60" aria-hidden="true">
-      match piece {
-        :peg => <PegHead is_spare={false}/>
-        :bead => <circle fill="url(#glass)" cy="-5" r="21"/>
-        :cup => <g class="cup">
+      match tool {
+        :piece(:peg) => <PegHead is_spare={false}/>
+        :piece(:bead) => <circle fill="url(#glass)" cy="-5" r="21"/>
+        :piece(:cup) => <g class="cup">
           <circle class="rim" cy="-5" r="27"/><circle class="well" cy="-5" r="20"/>
         </g>
         :band => <path class="band-0 band-body" d="M0 -26 L24 16 H-24 Z"/>
       }
     </svg>
-    {label}
-    <small>"{count}/{piece.most}"</small>
+    {label_of(tool)}
+    <small>"{count}/{most}"</small>
   </button>
 }
 
 view DraftCaption() {
-  <div class="caption" class.refusal={bench.remark?.is_refusal == true}>
+  <div class="caption" class.warns={bench.remark?.is_warning == true}>
     <p role="status">{message()}</p>
     if bench.route.last() is some(last) {
       <div class="choices">
@@ -109,7 +111,7 @@ view DraftCaption() {
         </button>
         <button
           on.click={
-            bench.let_go()
+            bench.empty_hands()
             go_back_to(last)
           }
         >
@@ -172,7 +174,7 @@ view Limit(index: Int, band: Band) {
         max={least + most_slack}
         value={band.limit / length_unit}
         on.input={bench.change(:set_limit(index, value))}
-        on.change={bench.end_run()}
+        on.change={bench.end_undo_step()}
       />
       <small>"{least + most_slack}"</small>
     </div>

@@ -4,12 +4,22 @@ import ../rules/board { Board, are_distinct, first_repeat }
 import ../rules/grid { Hole, length_unit }
 import ../rules/shape { length_of }
 
+// What can be put in a hole, and how many of each a board may have.
 pub table Piece | most: Int {
   peg           | 16
   bead          | 6
   cup           | 6
-  band          | 4
 }
+
+pub fn Piece.holes_on(self, board: Board) -> [Hole] {
+  match self {
+    :peg => board.pegs
+    :bead => board.beads
+    :cup => board.cups
+  }
+}
+
+pub const most_bands = 4
 
 // How far above its length a band's limit can be set.
 pub const most_slack = 20
@@ -27,6 +37,7 @@ pub data Layout {
 // Why a layout isn't a board. A band is named by its place in the list.
 pub type Fault =
   | too_many(Piece)
+  | too_many_bands
   | shared_hole(Hole)
   | too_few_pegs
   | repeated_peg(Hole)
@@ -79,7 +90,7 @@ pub fn Layout.board(self) -> Board {
   if @pegs.size > Piece.peg.most { fail Fault.too_many(:peg) }
   if @beads.size > Piece.bead.most { fail Fault.too_many(:bead) }
   if @cups.size > Piece.cup.most { fail Fault.too_many(:cup) }
-  if @loops.size > Piece.band.most { fail Fault.too_many(:band) }
+  if @loops.size > most_bands { fail Fault.too_many_bands }
   (pegs, beads, cups) = (in_reading_order(@pegs), in_reading_order(@beads), in_reading_order(@cups))
   if first_repeat(pegs + beads) is some(hole) { fail Fault.shared_hole(hole) }
   if first_repeat(cups) is some(hole) { fail Fault.shared_hole(hole) }
@@ -105,7 +116,7 @@ fn Loop.band(self, index: Int, standing: [Hole]) -> Band {
 pub fn check_route(route: [Hole], band: Int, standing: [Hole]) {
   claim if succeeds { are_distinct(route) }
 
-  if band >= Piece.band.most { fail Fault.too_many(:band) }
+  if band >= most_bands { fail Fault.too_many_bands }
   if first_repeat(route) is some(peg) { fail Fault.repeated_peg(peg) }
   for i, peg in route {
     if not standing.has(peg) { fail Fault.missing_peg(band, peg) }
@@ -121,20 +132,9 @@ fn check_span(from: Hole, to: Hole, band: Int, standing: [Hole]) {
 
 fn in_reading_order(holes: [Hole]) -> List<Hole> { holes.sorted_by(hole => (hole.y, hole.x)) }
 
-// What can be put in a hole.
-pub type Part = peg | bead | cup
-
-pub fn Part.is_at(self, hole: Hole, board: Board) -> Bool {
-  match self {
-    :peg => board.pegs.has(hole)
-    :bead => board.beads.has(hole)
-    :cup => board.cups.has(hole)
-  }
-}
-
-// A maker's edit to the board. A part that's toggled is placed, or removed if it's there.
+// A maker's edit to the board. A piece that's toggled is placed, or removed if it's there.
 pub type Change =
-  | toggle(Part, Hole)
+  | toggle(Piece, Hole)
   | string(List<Hole>)
   | unstring(band: Int)
   | set_limit(band: Int, limit: Int)

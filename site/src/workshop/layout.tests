@@ -55,7 +55,7 @@ test "there can be 16 pegs, 6 beads, 6 cups and 4 bands, and no more" {
   expect full.after(:toggle(:peg, at("I7"))).board() fails Fault.too_many(:peg)
   expect full.after(:toggle(:bead, at("I7"))).board() fails Fault.too_many(:bead)
   expect full.after(:toggle(:cup, at("I7"))).board() fails Fault.too_many(:cup)
-  expect full.after(:string(holes("A1 B1"))).board() fails Fault.too_many(:band)
+  expect full.after(:string(holes("A1 B1"))).board() fails Fault.too_many_bands
 }
 
 test "a numbered puzzle's board can be copied exactly" {

@@ -3,17 +3,21 @@ import ../rules/board { Board }
 import ../rules/grid { Hole }
 import ../words { band_names }
 import ./draft { Draft, Lack }
-import ./layout { Change, Fault, Piece }
+import ./layout { Change, Fault }
 import ./position { Difference }
+import ./title
+import ./tool { Tool }
 
-// What the caption says, and the hole to mark if it's a refusal.
-pub data Remark { text: Text, is_refusal: Bool = false, at: Hole? = none }
+// What the caption says, and any hole to mark. It warns if the maker didn't get just what they
+// asked for, because an edit was refused, a title was cut short or a copy differs from its
+// position.
+pub data Remark { text: Text, is_warning: Bool = false, at: Hole? = none }
 
-pub table instruction(tool: Piece) -> Str {
-  :peg  => "Press a hole to place a peg, or a peg to remove it."
-  :bead => "Press a hole to place a bead, or a bead to remove it."
-  :cup  => "Press a hole to place a cup, or a cup to remove it. A cup may lie under a peg or a bead."
-  :band => "Press pegs in order to string a band round them, and the first again to close the loop."
+pub table instruction(tool: Tool) -> Str {
+  :piece(:peg)  => "Press a hole to place a peg, or a peg to remove it."
+  :piece(:bead) => "Press a hole to place a bead, or a bead to remove it."
+  :piece(:cup)  => "Press a hole to place a cup, or a cup to remove it. A cup may lie under a peg or a bead."
+  :band         => "Press pegs in order to string a band round them, and the first again to close the loop."
 }
 
 pub fn stringing(route: [Hole]) -> Text {
@@ -29,7 +33,8 @@ pub fn done(change: Change, board: Board) -> Remark {
     :unstring(band) if band < board.bands.size - 1 => "Removed the {band_names[band]} band. The {band_names[band + 1]} band is now {band_names[band]}."
     :unstring(band) => "Removed the {band_names[band]} band."
     :set_limit(band, limit) => "The {band_names[band]} band can stretch to {limit}."
-    :toggle(piece, hole) if piece.is_at(hole, board) => "Removed the {piece.name} at {hole.name()}."
+    :toggle(piece, hole) if piece.holes_on(board).has(hole) =>
+      "Removed the {piece.name} at {hole.name()}."
     :toggle(piece, hole) => "Placed a {piece.name} at {hole.name()}."
   }
 
@@ -40,7 +45,7 @@ pub fn refused(change: Change, fault: Fault, board: Board) -> Remark {
   (attempt, place): (Text, Hole?) = match change {
     :string(pegs) => ("string that band", pegs.last())
     :unstring(_) | :set_limit(_, _) => ("change that band", none)
-    :toggle(piece, hole) if piece.is_at(hole, board) =>
+    :toggle(piece, hole) if piece.holes_on(board).has(hole) =>
       ("remove the {piece.name} at {hole.name()}", hole)
     :toggle(piece, hole) => ("place a {piece.name} at {hole.name()}", hole)
   }
@@ -51,13 +56,14 @@ pub fn refused(change: Change, fault: Fault, board: Board) -> Remark {
     else => place
   }
 
-  Remark { text: "Can’t {attempt}: {reason(fault, board)}.", is_refusal: true, at }
+  Remark { text: "Can’t {attempt}: {reason(fault, board)}.", is_warning: true, at }
 }
 
 fn reason(fault: Fault, board: Board) -> Text {
   is_strung = fault is :missing_peg(band, _) | :over_peg(band, _) and band < board.bands.size
   match fault {
     :too_many(piece) => "a board can have at most {piece.most} {piece.name}s"
+    :too_many_bands => "a board can have at most {layout.most_bands} bands"
     :shared_hole(hole) => "a {if board.pegs.has(hole) { "peg" } else { "bead" }} is there"
     :too_few_pegs => "it needs two or more pegs"
     :repeated_peg(peg) => "it already goes round {peg.name()}"
@@ -69,6 +75,10 @@ fn reason(fault: Fault, board: Board) -> Text {
   }
 }
 
+pub fn title_cut() -> Remark {
+  Remark { text: "A title can have up to {title.most_characters} characters.", is_warning: true }
+}
+
 pub fn unmoved(board: Board) -> Remark {
   text = if board.beads.is_empty() {
     "Can’t put the cups here: there are no beads. Go back, and place one."
@@ -76,7 +86,7 @@ pub fn unmoved(board: Board) -> Remark {
     "Can’t put the cups here: the beads have to move first."
   }
 
-  Remark { text, is_refusal: true }
+  Remark { text, is_warning: true }
 }
 
 pub fn cups_put(draft: Draft) -> Remark {
@@ -111,7 +121,7 @@ pub fn copied(differences: [Difference]) -> Remark {
     text.add(" Lowered the {colors(lowered, "band’s limit", "bands’ limits")} to the most allowed.")
   }
 
-  Remark { text, is_refusal: true }
+  Remark { text, is_warning: true }
 }
 
 // As in "red band", or "red and green bands".
