@@ -4,6 +4,7 @@ import storage
 import ../puzzles/puzzle { Puzzle }
 import ../rules/board { Board }
 import ../workshop/code { read }
+import ../workshop/draft { Draft }
 import ../workshop/made { key_of }
 
 // The par is kept so that the list can show stars without a search.
@@ -15,8 +16,12 @@ Shelf is Json
 
 live saved = storage.slot("pull-the-peg.made", Shelf {})
 
-// The newest comes first. A link whose win has stopped working is left out.
-pub live entries: List<Entry> = @saved.value.entries.filter(entry => read(entry.code) is not none)
+// An entry, and the draft that its link holds.
+pub data Listed { entry: Entry, draft: Draft }
+
+// The newest comes first. A link that can't be read, as when its win is stale, is left out.
+pub live listed: List<Listed> =
+  @saved.value.entries.filter_map(entry => Listed { entry, draft: try read(entry.code) })
 
 pub fn add(code: Str, puzzle: Puzzle) {
   entry = Entry { board_key: key_of(puzzle.board), code, par: puzzle.par() }

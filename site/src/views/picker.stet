@@ -8,7 +8,7 @@ import ../state/commands
 import ../state/progress
 import ../state/screen
 import ../state/shelf { Entry }
-import ../workshop/code
+import ../workshop/draft { Draft }
 import ../workshop/made
 import ../workshop/title
 import ./parts { Popup, Stars }
@@ -20,7 +20,7 @@ pub view Picker() {
   <Popup title="Puzzles">
     // This takes the focus when the last of "Your puzzles" is removed.
     <div class="picker" tabindex="-1">
-      if not shelf.entries.is_empty() { <Shelf/> }
+      if not shelf.listed.is_empty() { <Shelf/> }
       for chapter in catalog.chapters {
         <h3 class="eyebrow">{chapter.title}</h3>
         <div class="tiles">
@@ -44,7 +44,7 @@ pub view Picker() {
           </div>
         </section>
       </div>
-      if shelf.entries.is_empty() { <Shelf/> }
+      if shelf.listed.is_empty() { <Shelf/> }
     </div>
   </Popup>
 }
@@ -52,8 +52,10 @@ pub view Picker() {
 view Shelf() {
   <h3 class="eyebrow">"Your puzzles"</h3>
   <div class="tiles shelf" tabindex="-1">
-    for entry in shelf.entries { <MadeTile entry={entry}/> }
-    if shelf.entries.is_empty() {
+    for item in shelf.listed key item.entry.board_key {
+      <MadeTile entry={item.entry} draft={item.draft}/>
+    }
+    if shelf.listed.is_empty() {
       <p>"A puzzle that you share, or open from a friend’s link, is kept here."</p>
     }
   </div>
@@ -73,14 +75,12 @@ view Tile(number: PuzzleNumber) {
   </button>
 }
 
-view MadeTile(entry: Entry) {
-  live draft = code.read(entry.code)
+view MadeTile(entry: Entry, draft: Draft) {
   live is_open = screen.puzzle is some(opened)
     and opened.source is :made(_)
     and made.key_of(opened.puzzle.board) == entry.board_key
 
-  found = @draft else return
-  name = title.shown(found.title)
+  name = title.shown(draft.title)
 
   <div class="made">
     <button
@@ -88,7 +88,7 @@ view MadeTile(entry: Entry) {
       aria-current={if @is_open { "true" }}
       on.click={commands.open_made(entry.code)}
     >
-      <Thumbnail board={found.board}/>
+      <Thumbnail board={draft.board}/>
       <span class="title" dir="auto">{name}</span>
       <Stars count={shelf.best(entry.board_key).map(moves => stars(moves, entry.par)) else 0}/>
     </button>

@@ -59,20 +59,25 @@ fn bytes_of(move: Move) -> List<u8> {
   }
 }
 
+// A text may have been written when the rules were otherwise, so its win may have stopped working.
+// The draft then has no win, unless the first few of those moves make one.
+type Reading = sound(Draft) | stale_win(Draft)
+
 // Anyone may have written the text. It's none unless the Workshop could have made this draft.
 pub fn read(text: Str) -> Draft? {
-  (draft, moves) = decoded(text) catch _ { return none }
-  if (draft.win?.size else 0) == moves { draft } else { none }
+  reading = decoded(text) catch _ { return none }
+  if reading is :sound(draft) { draft } else { none }
 }
 
-// A maker's own draft outlasts a win that has stopped working.
+// A maker's own draft outlasts a stale win.
 pub fn read_saved(text: Str) -> Draft? {
-  (draft, _) = decoded(text) catch _ { return none }
-  draft
+  reading = decoded(text) catch _ { return none }
+  match reading {
+    :sound(draft) | :stale_win(draft) => draft
+  }
 }
 
-// The draft, and the number of moves that were written as its win, whether or not they do win.
-fn decoded(text: Str) -> (Draft, Int) {
+fn decoded(text: Str) -> Reading {
   bytes = codec.from_base64_exact(text, codec.base64_url_safe) else fail Garbled {}
   var input = cursor.new(bytes)
   if input.u8() != version { fail Garbled {} }
@@ -93,7 +98,7 @@ fn decoded(text: Str) -> (Draft, Int) {
   draft.retitle(title)
   draft.note_win(line)
   if draft.title != title { fail Garbled {} }
-  (draft, line.size)
+  if line.is_empty() or draft.win == line { :sound(draft) } else { :stale_win(draft) }
 }
 
 fn next_move(edit input: Cursor) -> Move {

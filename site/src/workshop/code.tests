@@ -38,3 +38,12 @@ test "a link isn't read if it has been altered to something that the Workshop co
   expect not reads_with(17, 17, [45])              // A move after the win.
   expect not reads_with(16, 16, [200, 45, 4, 53])  // A hook of a band that isn't there.
 }
+
+test "a stale win spoils a link, but a saved draft keeps its board, and any moves that do win" {
+  // The first pulls a peg that doesn't win, and the second plays on after the win.
+  (from, to) = each((16, 17), (17, 17))
+  text = codec.base64_url(triangle_bytes[..from] + [45] + triangle_bytes[to..])
+  saved = read_saved(text) else panic("the board is lawful")
+  expect read(text) is none and saved.board == won_triangle().board
+  expect saved.win == if from == to { won_triangle().win } else { none }
+}
