@@ -1,4 +1,4 @@
-import test_tabs { css, open_tab, wait }
+import test_tabs { css, open_tab, role, wait }
 import ./page_helpers/acting { play }
 import ./page_helpers/opening { open_device, open_puzzle }
 import ./page_helpers/reading { band_path, caption, holes_with, red, score }
@@ -49,6 +49,19 @@ test "two pulls solve the first puzzle, and then the board takes no more" {
   expect tab.attribute(css("[aria-label='Bead G4']"), "style")?.contains("690px 390px") == true
   tab.press_in("Peg I6", "enter")
   expect holes_with(tab, "Peg") == "D3 G5 I6"
+}
+
+test "the first game in README.md goes as it's shown there" {
+  tab = open_tab("/")
+  tab.hover("Peg E1")
+  expect caption(tab) == "Pull E1: E3 → E4, F4 → F5."
+  kinds = ["Peg", "Spare peg", "Bead"]
+  play(tab, ["E1"])
+  expect kinds.map(kind => holes_with(tab, kind)) == ["D3 A6 I6", "G5", "E4 F5"]
+  play(tab, ["A6"])
+  expect kinds.map(kind => holes_with(tab, kind)) == ["D3 G5 I6", "", "F3 G4"]
+  expect caption(tab) == "Solved in 2 moves. Nobody can do it in fewer!"
+  expect tab.is_visible(role(:img, "3 of 3 stars"))
 }
 
 test "a pull that would clash is refused, and the clash stays on show" {
